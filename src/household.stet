@@ -1,0 +1,14 @@
+// What the family has told the officer, in their own terms.
+
+pub type People = Int where 1 <= it <= 99
+
+// Riel to the dollar. The range catches a zero too many or too few.
+pub type Rate = Int where 1000 <= it <= 10_000
+
+pub data Household { name: Text = "", village: Text = "", people: People = 5, rate: Rate = 4000 }
+
+pub fn Household.title(self) -> Text {
+  name = if @name.is_empty() { "New household" } else { @name }
+  place = if @village.is_empty() { "" } else { ", {@village}" }
+  "{name}{place} · {@people.with_noun("person", "people")} · $1 = {@rate.with_commas()}r"
+}

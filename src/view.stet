@@ -1,0 +1,26 @@
+// What the screen shows, and what each key does. This runs again after every key, so the state is
+// changed only inside handlers.
+import extra/term_ui as ui
+import extra/tui { Style }
+import ./app { App }
+import ./form_view
+import ./look
+
+pub fn show(edit state: App) {
+  ui.label(" {state.household.title()}", style: Style { reverse: true, bold: true })
+  ui.column(height: :fill, padding: (1, 0), () => {
+    match state.screen {
+      :home => home(edit state)
+      :form(page) => form_view.show(edit state, page)
+    }
+
+    look.warning_line(state.warning)
+    ui.key_help()
+  })
+}
+
+fn home(edit state: App) {
+  ui.spacer()
+  if ui.is_pressed(:char('h'), help: "household") { state.go_to(:form(:household)) }
+  if ui.is_pressed(:char('q'), help: "quit") { ui.quit() }
+}

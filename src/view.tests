@@ -1,0 +1,49 @@
+import ./household { Household }
+
+const up = "\x1b[A"
+const down = "\x1b[B"
+const escape = "\x1b"
+
+// The view on a screen of 80 by 24, with no terminal.
+type Desk { state: App, session: ui.Session }
+
+fn Desk.new(family: Household = Household {}) -> Desk {
+  Desk { state: App.new(family), session: ui.Session.new((80, 24)) }
+}
+
+// Types the keys, and returns what's then on the screen.
+fn Desk.press(edit self, keys: Str) -> Text {
+  @session.send_keys(keys, uses_alt: false)
+  frame = @session.render((edit provider) => with ui.View = edit provider { show(edit @state) })
+  frame.text()
+}
+
+test "a new interview asks who the family is, and Enter keeps what a row has" {
+  var desk = Desk()
+  expect desk.press("").contains("Who is the head of the household?")
+  expect desk.press("Sok\rពោធិ៍\r\r4,100\r").contains("quit")
+  expect desk.state.household == Household { name: "Sok", village: "ពោធិ៍", people: 5, rate: 4100 }
+}
+
+test "an entry that's refused stays to be mended, and Esc drops it" {
+  var desk = Desk()
+  expect desk.press("\r\r\r410\r").contains("Type a whole number from 1,000 to 10,000.")
+  expect desk.press(up).contains("> 410")
+  expect not desk.press(escape).contains("Type a whole number")
+  expect desk.state.household.rate == 4000 and desk.state.screen is :form(_)
+  expect desk.press(escape).contains("quit")
+}
+
+test "the arrows store what was typed" {
+  var desk = Desk()
+  expect desk.press("Sok{down}{down}1{up}").contains("Which village")
+  expect desk.press("").contains("Sok · 1 person")
+}
+
+test "q is a letter in a form, and quits from the first screen" {
+  var desk = Desk()
+  _ = desk.press("q\r{escape}")
+  expect desk.state.household.name == "q" and not desk.session.has_quit()
+  _ = desk.press("q")
+  expect desk.session.has_quit()
+}
