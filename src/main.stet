@@ -1,29 +1,45 @@
-// budget
+// budget FILE
 //
-// Interviews a household about its year.
+// Interviews a household about its year. The interview is saved in FILE after each answer, and if
+// FILE is already there, it carries on from it.
 import cli
 import io
 import screen_io { ScreenIo }
+import system
 import terminal
 import extra/term_ui as ui
 import ./app { App }
-import ./household { Household }
+import ./interview_file { FileError, InterviewFile }
 import ./view
 
-// Interviews a household about its year.
-data Options is cli.Cli {}
+// Interviews a household about its year, and keeps the interview in FILE.
+data Options { file: cli.File }
+
+Options is cli.Cli { file as "FILE" }
 
 // How long the program has to finish after a signal such as SIGTERM.
 const time_to_stop = 5s
+const save_interval = 250ms
 
 // Nothing here uses Alt, so Esc and a quick second key are two keys.
 const screen_options = ui.Options { uses_mouse: false, uses_alt: false }
 
+type State { app: App, file: InterviewFile }
+
+// The family is waiting, so the interview goes on after a failure, and the save is tried again.
+fn autosave(edit state: State) {
+  if ui.every("save", save_interval) {
+    state.app.save_failure.clear()
+    state.file.save(state.app.household) catch e { state.app.save_failure = e.message }
+  }
+}
+
 // Takes over the terminal, runs the view until it ends, and then puts the terminal back.
-fn run_on_screen(edit app: App) -> ui.Ending {
+fn run_on_screen(edit state: State) -> ui.Ending {
   (ending, received) = terminal.full_screen(time_to_stop, screen => with ScreenIo = screen.io() {
-    ui.run(edit app, screen_options, (edit draft, edit provider) => with ui.View = edit provider {
-      view.show(edit draft)
+    ui.run(edit state, screen_options, (edit draft, edit provider) => with ui.View = edit provider {
+      view.show(edit draft.app)
+      autosave(edit draft)
     })
   })
 
@@ -32,15 +48,27 @@ fn run_on_screen(edit app: App) -> ui.Ending {
   ending
 }
 
-fn main() -> u8 {
-  _ = cli.read<Options>("budget") catch e { return cli.report(e) }
-  var app = App.new(Household {})
-  ending = run_on_screen(edit app) catch e {
-    return io.report(1, "budget: can't use the terminal: {e}")
+fn complain(message: Str) -> u8 { io.report(1, "budget: {system.unquoted_line(message)}") }
+
+fn run_interview(take file: InterviewFile) -> u8 {
+  var state = State { app: App.new(file.household), file }
+  ending = run_on_screen(edit state) catch e { return complain("can't use the terminal: {e}") }
+  state.file.save(state.app.household) catch e {
+    Console.print(interview_file.encode(state.app.household))
+    return complain("can't save the interview, so it's printed above: {e.message}")
   }
 
   match ending {
     :quit => 0
     :interrupted => 130  // as a shell reports Ctrl-C
   }
+}
+
+fn main() -> u8 {
+  options = cli.read<Options>("budget") catch e { return cli.report(e) }
+
+  // A family's finances are nobody else's business.
+  system.private_file_modes()
+  file = InterviewFile.open(options.file.path()) catch e { return complain(e.message) }
+  run_interview(file)
 }

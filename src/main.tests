@@ -1,38 +1,105 @@
-// These tests run the real main on a fake terminal. Time is simulated, so waiting takes no time.
-import sockets { FakeSignals }
-import system { FakeEnv, FakeLog, FakeStdin, FakeStdout }
-import unix { FakeTerminal }
-
-with Env = FakeEnv.new(),
-  Log = FakeLog.new(),
-  Signals = FakeSignals.new(),
-  Stdin = FakeStdin { input: [], stays_open: true },
-  Stdout, Console = FakeStdout.new(),
-  Terminal = FakeTerminal.new()
-
-test "q quits, and the terminal is put back" {
-  // If the q were lost, the program would rightly keep running.
-  run_as_written()
-  Stdin.after(1s, "\x1b")
-  Stdin.after(2s, "q")
-  expect main() == 0 and Terminal.mode is :normal
-  expect Stdout.out.contains("Village")
+// These tests run the real main on a simulated machine, where waiting takes no time.
+import json
+import tasks
+import extra/tui
+import server/scenarios {
+  HostProcess, becomes_true, main_host, read_file, run_command, start_command, write_file,
 }
 
-test "Ctrl-C isn't a success" {
-  run_as_written()
-  Stdin.after(1s, "\x03")
-  expect main() == 130
+const escape = "\x1b"
+
+fn screen(program: HostProcess) -> Text {
+  var pane = tui.Pane.new(80, 24, 0)
+  _ = pane.push(program.terminal_output().bytes)
+  pane.frame(0).text()
 }
 
-test "the terminal is put back after SIGTERM" {
-  run_as_written()  // If the signal were lost, the program would rightly keep running.
-  Signals.after(1s, :term)
-  _ = main()
-  expect Terminal.mode is :normal and Signals.exit_signal == :term
+// Types the keys, and waits for the screen to show the text.
+fn press(program: HostProcess, keys: Str, expected: Str) {
+  program.type_text(keys)
+  expect becomes_true(5s, () => screen(program).contains(expected))
 }
 
-test "it says so if there's no terminal" {
-  Terminal.attached = false
-  expect main() == 1 and Log.lines.any(line => line.contains("can't use the terminal"))
+fn start(expected: Str) -> HostProcess {
+  program = start_command("sok.json", has_terminal: true)
+  press(program, "", expected)
+  program
+}
+
+fn saved_name() -> Text? {
+  saved = json.parse(try read_file("sok.json")) catch _ { panic("the file is damaged") }
+  saved.at("household").at("name").as_text()
+}
+
+test "an interview is saved at the end, and carries on from there" with scenarios {
+  scenarios.run(main, autostart: false, () => {
+    first = start("Who is the head")
+    first.type_text("Sok\r{escape}q")
+    expect first.wait_for_exit(5s) == 0 and saved_name() == "Sok"
+    _ = start("Sok · 5 people")
+  })
+}
+
+test "an answer survives however the program is stopped" with scenarios {
+  scenarios.run(main, autostart: false, () => {
+    program = start("Who is the head")
+    press(program, "Sok\r", "Which village")
+    match each("Ctrl-C", "term", "kill") {
+      "Ctrl-C" => program.type_text("\x03")
+      "term" => program.signal(:term)
+      else => {
+        _ = tasks.sleep(1s)
+        program.signal(:kill)
+      }
+    }
+
+    expect program.wait_for_exit(5s) is some(code) and code != 0
+    expect saved_name() == "Sok"
+  })
+}
+
+test "two copies on one file don't overwrite each other" with scenarios {
+  scenarios.run(main, autostart: false, () => {
+    (first, second) = (start("Who is the head"), start("Who is the head"))
+    first.type_text("Sok\r{escape}q")
+    second.type_text("Dara\r{escape}q")
+    codes = (first.wait_for_exit(9s), second.wait_for_exit(9s))
+    (winner, loser, unsaved) = if codes.0 == 0 {
+      ("Sok", second, "Dara")
+    } else {
+      ("Dara", first, "Sok")
+    }
+
+    expect codes == (0, 1) or codes == (1, 0)
+    expect saved_name() == winner and loser.terminal_output().contains("\"name\": \"{unsaved}\"")
+  })
+}
+
+test "a full disk is shown until a save gets through" with scenarios {
+  scenarios.run(main, autostart: false, () => {
+    program = start("Who is the head")
+    main_host().edit_disk(disk => disk.free_bytes = 0)
+    press(program, "Sok\r", "Not saved")
+    main_host().edit_disk(disk => disk.free_bytes = 1 << 20)
+    expect becomes_true(5s, () => not screen(program).contains("Not saved"))
+    expect saved_name() == "Sok"
+  })
+}
+
+test "a file that isn't an interview is left alone" with scenarios {
+  scenarios.run(main, autostart: false, () => {
+    contents = each("", "shopping list", `{"household":{"rate":0}}`, `{"household":{"goats":2}}`)
+    write_file("sok.json", contents)
+    outcome = run_command("sok.json")
+    expect outcome.exit_code == 1 and outcome.stderr.contains("doesn't hold an interview")
+    expect read_file("sok.json") == contents
+  })
+}
+
+test "it says so if there's no terminal" with scenarios {
+  scenarios.run(main, autostart: false, () => {
+    outcome = run_command("sok.json")
+    expect outcome.exit_code == 1 and outcome.stderr.contains("can't use the terminal")
+    expect read_file("sok.json") is none
+  })
 }

@@ -1,0 +1,52 @@
+// The file that holds one household's interview.
+import io
+import json { Json }
+import ./household { Household }
+
+data Saved { household: Household }
+Saved is Json { is_saved = true }
+
+pub data FileError { message: Text }
+
+pub type InterviewFile {
+  path: Path,
+  pub readonly household: Household,
+  // What this run last read from the file or wrote to it, or none if there was no file.
+  contents: List<u8>?,
+  // What it has failed to write since. A save can fail after its bytes have reached the file.
+  attempts: List<List<u8>> = [],
+}
+
+pub fn encode(household: Household) -> Text { json.pretty(json.encode(Saved { household })) + "\n" }
+
+// A file that isn't there yet is a new interview.
+pub fn InterviewFile.open(take path: Path) -> InterviewFile {
+  contents = io.read(path) catch e {
+    if e.reason is not :missing { fail FileError { message: "can't read the interview: {e}" } }
+    return InterviewFile { path, contents: none, household: Household {} }
+  }
+
+  saved = json.decode_saved<Saved>(contents) catch e {
+    fail FileError { message: "that file doesn't hold an interview: {e}" }
+  }
+
+  InterviewFile { path, contents, household: saved.household }
+}
+
+// Saves the interview if it has changed, unless another program has written the file meanwhile.
+pub fn InterviewFile.save(edit self, household: Household) {
+  if household == @household and @attempts.is_empty() { return }
+  contents = encode(household).into_bytes()
+  @attempts.push_unique(contents)
+  io.update(@path, wait: 2s, f: found => {
+    if found is some(bytes) and @contents != bytes and not @attempts.any(own => own == bytes) {
+      fail FileError { message: "another program has changed the file" }
+    }
+
+    copy contents
+  }) catch io.Error(e) {
+    fail FileError { message: "{e}" }
+  }
+
+  (@household, @contents, @attempts) = (household, contents, [])
+}
