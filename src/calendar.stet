@@ -1,0 +1,134 @@
+// Months, seasons, and how an amount that comes every day or every harvest spreads across a year.
+import ./typed { Refusal }
+
+// The year is a typical one, so it has no leap day.
+pub table Month | full_name: Str | days: Size {
+  jan           | "January"      | 31
+  feb           | "February"     | 28
+  mar           | "March"        | 31
+  apr           | "April"        | 30
+  may           | "May"          | 31
+  jun           | "June"         | 30
+  jul           | "July"         | 31
+  aug           | "August"       | 31
+  sep           | "September"    | 30
+  oct           | "October"      | 31
+  nov           | "November"     | 30
+  dec           | "December"     | 31
+}
+
+pub fn Month.label(self) -> Text { @full_name.first_bytes(3) }
+
+// December is followed by January, since each year is taken to be like the last.
+pub fn Month.plus(self, months: Int) -> Month { Month.all[(Int(self) + months).floor_mod(12)] }
+
+pub type Season = List<Month> where not it.is_empty()
+
+pub fn all_year() -> Season { Month.all.map(month => month) }
+
+// Names the months by their runs, as in "Apr, Nov-Jan".
+pub fn months_text(months: [Month]) -> Text {
+  if months.is_empty() { return "none" }
+  if Month.all.all(month => months.has(month)) { return "all year" }
+
+  var runs = List<Text>()
+  for first in Month.all {
+    if not months.has(first) or months.has(first.plus(-1)) { continue }
+    var last = first
+    while months.has(last.plus(1)) { last = last.plus(1) }
+    runs.push(if first == last { first.label() } else { "{first.label()}-{last.label()}" })
+  }
+
+  runs.join(", ")
+}
+
+fn parse_month(word: Str) -> Month? {
+  if typed.whole_number(word) is some(number) { return Month.all.get(number - 1) }
+  if word.size < 3 { return none }
+  Month.all.first_where(month => month.full_name.lower_ascii().starts_with(word))
+}
+
+// Returns the months of a run such as "nov-jan", or of a single month.
+fn parse_run(run: Str) -> List<Month>? {
+  (from, to) = run.cut('-')
+  (first, last) = (try parse_month(from.trim()), try parse_month((to else from).trim()))
+  List.filled_by((Int(last) - Int(first)).floor_mod(12) + 1, step => first.plus(step))
+}
+
+pub fn parse_season(entry: Str) -> Season {
+  plain = typed.normalize(entry)
+  if plain == "all" or plain == "all year" { return all_year() }
+
+  var named = List<Month>()
+  for run in plain.split(',') {
+    months = parse_run(run)
+      else fail Refusal { message: "Type months as in: nov-jan, or 4, 9-10, or all." }
+    named.append(months)
+  }
+
+  Month.all.filter(month => named.has(month))
+}
+
+pub type DaysAMonth = Int where 1 <= it <= 31
+pub type TimesAYear = Int where 1 <= it <= 365
+
+pub type Rhythm = day | market_day(DaysAMonth) | week | month | occasion(TimesAYear)
+
+// How often something happens, and in which months.
+pub data Timing { rhythm: Rhythm, season: Season }
+
+// An amount for each month from January: in riel, or in milligrams.
+pub type Monthly = [i128; 12]
+
+pub const nothing: Monthly = [0; 12]
+
+// How much of the year's amount falls in this month, compared with the others.
+fn Timing.weight(self, month: Month) -> Size {
+  claim (result > 0) == @season.has(month)
+
+  if not @season.has(month) { return 0 }
+  match @rhythm {
+    :day | :week => month.days
+    :market_day(days) => min(days, month.days)
+    :month | :occasion(_) => 1
+  }
+}
+
+fn Timing.weights(self) -> List<Size> { Month.all.map(month => @weight(month)) }
+
+// How many times it happens in a year.
+pub fn Timing.times(self) -> Int {
+  claim result >= 1
+
+  total = @weights().sum()
+  match @rhythm {
+    :day | :market_day(_) | :month => total
+    :week => (total + 3) / 7  // the nearest whole number of weeks
+    :occasion(times) => times
+  }
+}
+
+// Shares a yearly amount among the months of the season. What can't be divided is carried on to
+// the next month, so nothing is lost to rounding.
+pub fn Timing.spread(self, yearly: i128) -> Monthly {
+  require yearly >= 0
+  claim result.sum() == yearly
+  claim every share in result { share >= 0 }
+  claim every month: Month {
+    if not @season.has(month) { result[Int(month)] == 0 }
+  }
+
+  weights = @weights()
+  whole = weights.sum()
+  var shares = nothing, carry: i128 = 0
+  for at, weight in weights {
+    invariant 0 <= carry < whole and shares.sum() * whole + carry == yearly * weights[..at].sum()
+    invariant every later in at..12 { shares[later] == 0 }
+
+    due = yearly * weight + carry
+    shares[at] = due / whole
+    carry = due % whole
+  }
+
+  shares
+}
