@@ -1,9 +1,7 @@
 // What the family has told the officer, in their own terms.
+import ./money { Rate }
 
 pub type People = Int where 1 <= it <= 99
-
-// Riel to the dollar. The range catches a zero too many or too few.
-pub type Rate = Int where 1000 <= it <= 10_000
 
 pub data Household { name: Text = "", village: Text = "", people: People = 5, rate: Rate = 4000 }
 
