@@ -1,5 +1,5 @@
 // One thing that brings the family money or costs them money, in their own terms.
-import ./calendar { Timing }
+import ./calendar { Timing, all_year }
 import ./money { Money }
 
 pub table Year | title: Str {
@@ -32,3 +32,31 @@ pub fn Activity.timing(self) -> Timing {
 }
 
 pub fn Activity.timing_of(self, cost: Cost) -> Timing { cost.own_timing else @timing() }
+
+// What the officer can add to an interview.
+pub table Kind | key: Char | title: Str | examples: Str {
+  takings      | 't'       | "Takings"  | "a stall, wages, money sent home"
+  spending     | 's'       | "Spending" | "food, school, weddings, illness"
+}
+
+// An activity of this kind, before anything has been asked about it.
+pub fn Kind.blank(self) -> Activity {
+  daily = Timing { rhythm: :day, season: all_year() }
+  terms: Terms = match self {
+    :takings => :takings(Payment { amount: Money {}, in_poor_year: :unasked, timing: daily })
+    :spending => :spending(Payment { amount: Money {}, in_poor_year: :same, timing: daily })
+  }
+
+  Activity { name: @title, terms }
+}
+
+pub fn Activity.is_blank(self) -> Bool { Kind.all.any(kind => kind.blank() == self) }
+
+// The activity in a few of the family's words.
+pub fn Activity.description(self) -> Text {
+  each_time = match @terms {
+    :takings(payment) | :spending(payment) => payment.amount.text()
+  }
+
+  "{each_time} {@timing().text()}"
+}

@@ -1,15 +1,19 @@
 // The state of the interface, and what the officer can do to it. Nothing here draws or saves.
 import unicode
+import ./activity { Kind }
 import ./form { Entry, Form, Row }
 import ./household { Household }
 import ./pages
 
-pub type Page = household
+pub type Page = household | activity(Size)
+pub type Dialog = add_activity | remove_activity
 pub type Screen = home | form(Page)
 
 pub data App {
   household: Household,
   screen: Screen = :home,
+  dialog: Dialog? = none,
+  selected_activity: Size = 0,
   // The selected row of a form, and what has been typed there but not yet entered.
   row: Size = 0,
   typed: Text = "",
@@ -29,9 +33,24 @@ pub fn App.go_to(edit self, screen: Screen) {
   (@screen, @row, @typed, @warning) = (screen, 0, "", "")
 }
 
+pub fn App.add_activity(edit self, kind: Kind) {
+  (@dialog, @selected_activity) = (none, @household.activities.size)
+  @household.activities.push(kind.blank())
+  @go_to(:form(:activity(@selected_activity)))
+}
+
+pub fn App.remove_activity(edit self) { _ = @household.activities.remove(@selected_activity) }
+
+// An activity that was added and left untouched was added by mistake.
+fn App.leave_form(edit self) {
+  @household.activities.retain(each => not each.is_blank())
+  @go_to(:home)
+}
+
 fn fill(page: Page, edit sheet: Form, edit family: Household) {
   match page {
     :household => pages.household_page(edit sheet, edit family)
+    :activity(at) => pages.activity_page(edit sheet, edit family.activities[at])
   }
 }
 
@@ -66,10 +85,10 @@ pub fn App.select_row(edit self, page: Page, row: Size) {
 // Stores the row and goes on to the next, or leaves the form after its last.
 pub fn App.enter_row(edit self, page: Page) {
   if not @store_typed(page) { return }
-  if @row + 1 < @rows(page).size { @row += 1 } else { @go_to(:home) }
+  if @row + 1 < @rows(page).size { @row += 1 } else { @leave_form() }
 }
 
 // Drops what's been typed, or leaves the form if nothing has been.
 pub fn App.escape_form(edit self) {
-  if @typed.is_empty() { @go_to(:home) } else { (@typed, @warning) = ("", "") }
+  if @typed.is_empty() { @leave_form() } else { (@typed, @warning) = ("", "") }
 }

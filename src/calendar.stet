@@ -77,6 +77,19 @@ pub type Rhythm = day | market_day(DaysAMonth) | week | month | occasion(TimesAY
 // How often something happens, and in which months.
 pub data Timing { rhythm: Rhythm, season: Season }
 
+pub fn Timing.text(self) -> Text {
+  how_often: Text = match @rhythm {
+    :day => "a day"
+    :market_day(days) => "on {days.with_noun("day", "days")} a month"
+    :week => "a week"
+    :month => "a month"
+    :occasion(1) => "once"
+    :occasion(times) => "{times} times"
+  }
+
+  "{how_often}, {months_text(@season)}"
+}
+
 // An amount for each month from January: in riel, or in milligrams.
 pub type Monthly = [i128; 12]
 

@@ -1,9 +1,12 @@
 // A form is described once, by a function that calls `ask` for each field in turn. Running that
 // function lists the rows to draw, and if the form holds an entry, it also stores that in its
 // field.
+import ./calendar { Season }
+import ./money { Money }
 import ./typed { Refusal }
 
-pub data Row { label: Text, prompt: Text, value: Text }
+// A row that has `choices` is answered by the number of one, counting from 1.
+pub data Row { label: Text, prompt: Text, value: Text, choices: List<Text> = [] }
 
 // What was typed in one row.
 pub data Entry { row: Size, typed: Text }
@@ -32,4 +35,41 @@ pub fn Form.ask<T: Owned>(
 
 pub fn Form.ask_name(edit self, label: Str, prompt: Str, edit name: Text) {
   @ask(label, prompt, edit name, shown => shown, entered => typed.name(entered))
+}
+
+pub fn Form.ask_money(edit self, label: Str, prompt: Str, edit amount: Money) {
+  @ask(
+    label,
+    "{prompt} (20000r, $5 or $2 + 3000r)",
+    edit amount,
+    shown => shown.text(),
+    money.parse,
+  )
+}
+
+pub fn Form.ask_season(edit self, label: Str, prompt: Str, edit season: Season) {
+  @ask(
+    label,
+    "{prompt} (nov-jan, or 4, 9-10, or all)",
+    edit season,
+    shown => calendar.months_text(shown),
+    calendar.parse_season,
+  )
+}
+
+// Adds a row of choices. Returns the position of the one that's entered, if that's a change.
+pub fn Form.choose(edit self, label: Str, prompt: Str, choices: [Str], current: Size) -> Size? {
+  var chosen = current
+  if @typed_in_next_row() is some(entered) {
+    chosen = typed.whole_number_in(entered, 1, choices.size) - 1
+  }
+
+  @rows.push(Row {
+    label,
+    prompt,
+    value: choices[chosen],
+    choices: choices.map(choice => Text(choice)),
+  })
+
+  if chosen == current { none } else { chosen }
 }

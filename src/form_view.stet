@@ -1,19 +1,51 @@
 // A form on the screen: its rows, and below them the question to ask and a place for the answer.
+import unicode
 import extra/term_ui as ui
+import ./activity { Activity }
 import ./app { App, Page }
+import ./calendar { Month }
+import ./cash
 import ./form { Row }
 import ./look
+import ./money { Rate, figure }
 
 const label_width = 18
 
 pub fn show(edit state: App, page: Page) {
   rows = state.rows(page)
-  current = rows[state.row]
-  selected = ui.list("rows", rows.size, state.row, takes_focus: false, at => show_row(rows[at]))
+  var selected = state.row
+  ui.row(height: :fill, gap: 1, () => {
+    selected = ui.list("rows", rows.size, state.row, takes_focus: false, at => show_row(rows[at]))
+    if page is :activity(at) {
+      show_months(state.household.activities[at], state.household.rate)
+    }
+  })
+
   state.select_row(page, selected)
   ui.separator()
-  ask(edit state, page, current)
+  ui.text(rows[selected].prompt, style: look.heading)
+  if rows[selected].choices.is_empty() {
+    ask_text(edit state, page, rows[selected])
+  } else {
+    ask_choice(edit state, page, rows[selected])
+  }
+
   if ui.is_pressed(:escape, help: "back") { state.escape_form() }
+}
+
+// The officer sees the year take shape as she types.
+fn show_months(subject: Activity, rate: Rate) {
+  (income, outgoings) =
+    (cash.income(subject, :normal, rate), cash.outgoings(subject, :normal, rate))
+  var rows: List<List<Text>> = [["", "Cash in", "Cash out"]]
+  for at, month in Month.all {
+    rows.push([month.label(), figure(income.months[at]), figure(outgoings.months[at])])
+  }
+
+  rows.push(["Year", figure(income.yearly), figure(outgoings.yearly)])
+  ui.panel("Normal year, riel", width: :fit, height: :fit, padding: (1, 0), () => {
+    for line in unicode.format_table(rows, [:left, :right, :right]).lines() { ui.label(line) }
+  })
 }
 
 fn show_row(row: Row) {
@@ -23,8 +55,7 @@ fn show_row(row: Row) {
   })
 }
 
-fn ask(edit state: App, page: Page, row: Row) {
-  ui.text(row.prompt, style: look.heading)
+fn ask_text(edit state: App, page: Page, row: Row) {
   var is_entered = false
   ui.row(gap: 1, () => {
     ui.label(">")
@@ -32,4 +63,18 @@ fn ask(edit state: App, page: Page, row: Row) {
   })
 
   if is_entered { state.enter_row(page) }
+}
+
+fn ask_choice(edit state: App, page: Page, row: Row) {
+  var labels = List<Text>()
+  for at, choice in row.choices {
+    labels.push("[{at + 1}] {choice}")
+    if ui.is_pressed(:char(Char(u8('1' + at)))) {
+      state.typed = "{at + 1}"
+      state.enter_row(page)
+    }
+  }
+
+  ui.text(labels.join("  "))
+  if ui.is_pressed(:enter, help: "keep") { state.enter_row(page) }
 }

@@ -1,9 +1,16 @@
 // What the family has told the officer, in their own terms.
+import ./activity { Activity }
 import ./money { Rate }
 
 pub type People = Int where 1 <= it <= 99
 
-pub data Household { name: Text = "", village: Text = "", people: People = 5, rate: Rate = 4000 }
+pub data Household {
+  name: Text = "",
+  village: Text = "",
+  people: People = 5,
+  rate: Rate = 4000,
+  activities: List<Activity> = [],
+}
 
 pub fn Household.title(self) -> Text {
   name = if @name.is_empty() { "New household" } else { @name }

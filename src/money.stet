@@ -29,6 +29,11 @@ pub fn Money.is_zero(self) -> Bool { self == Money {} }
 
 pub fn with_commas(number: i128) -> Text { number.text().with_commas() }
 
+// A number for a table, in which a dash is easier to skip than a 0.
+pub fn figure(number: i128) -> Text {
+  if number == 0 { "-" } else { with_commas(number) }
+}
+
 pub fn riel_text(riel: i128) -> Text { "{with_commas(riel)}r" }
 
 // A total in riel, and then to the nearest dollar.

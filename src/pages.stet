@@ -1,7 +1,10 @@
 // The pages of the interview: which fields each has, and how the officer asks for them.
+import ./activity { Activity, InPoorYear, Payment }
+import ./calendar { Rhythm, Timing }
 import ./form { Form }
 import ./household { Household }
-import ./typed
+import ./money
+import ./typed { Refusal }
 
 pub fn household_page(edit page: Form, edit family: Household) {
   page.ask_name("Household", "Who is the head of the household?", edit family.name)
@@ -20,4 +23,84 @@ pub fn household_page(edit page: Form, edit family: Household) {
     rate => rate.with_commas(),
     entered => typed.whole_number_in(entered, 1000, 10_000),
   )
+}
+
+const rhythm_names = ["day", "market or work day", "week", "month", "occasion"]
+const rhythm_defaults: [Rhythm; 5] = [:day, :market_day(8), :week, :month, :occasion(1)]
+
+table rhythm_position(rhythm: Rhythm) -> Size {
+  :day           => 0
+  :market_day(_) => 1
+  :week          => 2
+  :month         => 3
+  :occasion(_)   => 4
+}
+
+fn ask_timing(edit page: Form, edit timing: Timing) {
+  prompt = "How does the family count it? By the..."
+  if page.choose("Counted by the", prompt, rhythm_names, rhythm_position(timing.rhythm))
+      is some(at) {
+    timing.rhythm = rhythm_defaults[at]
+  }
+
+  match edit timing.rhythm {
+    :market_day(days) => page.ask(
+      "Days a month",
+      "On how many days a month?",
+      edit days,
+      shown => "{shown}",
+      entered => typed.whole_number_in(entered, 1, 31),
+    )
+    :occasion(times) => page.ask(
+      "Times a year",
+      "How many times in a year?",
+      edit times,
+      shown => "{shown}",
+      entered => typed.whole_number_in(entered, 1, 365),
+    )
+    :day | :week | :month => {}
+  }
+
+  page.ask_season("Months", "In which months?", edit timing.season)
+}
+
+fn ask_poor_year<T: Owned>(
+  edit page: Form,
+  prompt: Str,
+  edit answer: InPoorYear<T>,
+  show: fn(T) -> Text,
+  parse: fn(Str) -> T fails Refusal,
+) {
+  page.ask(
+    "In a poor year",
+    "{prompt} (an amount, or same)",
+    edit answer,
+    shown => match shown {
+      :unasked => "not asked"
+      :same => "same"
+      :instead(value) => show(value)
+    },
+    entered => if typed.normalize(entered) == "same" { :same } else { :instead(parse(entered)) },
+  )
+}
+
+fn ask_payment(edit page: Form, verb: Str, edit payment: Payment) {
+  ask_timing(edit page, edit payment.timing)
+  unit = rhythm_names[rhythm_position(payment.timing.rhythm)]
+  page.ask_money("Amount", "How much {verb} each {unit}?", edit payment.amount)
+  ask_poor_year(
+    edit page,
+    "And each {unit} in a poor year?",
+    edit payment.in_poor_year,
+    shown => shown.text(),
+    money.parse,
+  )
+}
+
+pub fn activity_page(edit page: Form, edit subject: Activity) {
+  page.ask_name("Name", "What does the family call it?", edit subject.name)
+  match edit subject.terms {
+    :takings(payment) => ask_payment(edit page, "is taken, before costs,", edit payment)
+    :spending(payment) => ask_payment(edit page, "is spent", edit payment)
+  }
 }

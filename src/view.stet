@@ -4,13 +4,14 @@ import extra/term_ui as ui
 import extra/tui { Style }
 import ./app { App }
 import ./form_view
+import ./home_view
 import ./look
 
 pub fn show(edit state: App) {
   ui.label(" {state.household.title()}", style: Style { reverse: true, bold: true })
   ui.column(height: :fill, padding: (1, 0), () => {
     match state.screen {
-      :home => home(edit state)
+      :home => home_view.show(edit state)
       :form(page) => form_view.show(edit state, page)
     }
 
@@ -18,10 +19,4 @@ pub fn show(edit state: App) {
     if not state.save_failure.is_empty() { look.warning_line("Not saved: {state.save_failure}") }
     ui.key_help()
   })
-}
-
-fn home(edit state: App) {
-  ui.spacer()
-  if ui.is_pressed(:char('h'), help: "household") { state.go_to(:form(:household)) }
-  if ui.is_pressed(:char('q'), help: "quit") { ui.quit() }
 }

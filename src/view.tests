@@ -1,4 +1,6 @@
+import ./activity
 import ./household { Household }
+import ./samples
 
 const up = "\x1b[A"
 const down = "\x1b[B"
@@ -46,4 +48,48 @@ test "q is a letter in a form, and quits from the first screen" {
   expect desk.state.household.name == "q" and not desk.session.has_quit()
   _ = desk.press("q")
   expect desk.session.has_quit()
+}
+
+// Returns the words of the line that has this text, with one space between them.
+fn line_with(screen: Str, text: Str) -> Text {
+  line =
+    screen.lines().first_where(each => each.contains(text)) else panic("no {text} in\n{screen}")
+  line.words().list().join(" ")
+}
+
+fn desk_with(take activities: List<activity.Activity>) -> Desk {
+  Desk(Household { name: "Sok", activities })
+}
+
+test "takings are entered by the market day, and their months appear beside them" {
+  var desk = desk_with([])
+  screen = desk.press("atNoodle stall\r212\rdec-may\r$10 + 5000r\r")
+  expect line_with(screen, "Dec ").contains("Dec 540,000 -")
+  expect line_with(screen, "Year").contains("Year 3,240,000 -")
+  expect line_with(desk.press("35000r\r"), "Noodle").ends_with("3,240,000 -")
+  expect desk.state.household.activities.map(each => each.terms) == [samples.noodle_stall().terms]
+}
+
+test "an amount with no currency isn't accepted" {
+  var desk = desk_with([])
+  expect desk.press("asFood\r\r\r5\r").contains("Say riel or dollars")
+}
+
+test "choosing the same rhythm again keeps its days" {
+  var desk = desk_with([samples.noodle_stall()])
+  _ = desk.press("\r\r2")
+  expect desk.state.household.activities == [samples.noodle_stall()]
+}
+
+test "an activity that's left untouched isn't kept" {
+  var desk = desk_with([])
+  _ = desk.press("at{escape}")
+  expect desk.state.household.activities.is_empty()
+}
+
+test "an activity is deleted only after a yes" {
+  var desk = desk_with([samples.noodle_stall()])
+  expect desk.press("d").contains("Delete Noodle stall?")
+  expect desk.press("\rn").contains("Noodle stall")
+  expect desk.press("dy").contains("Press a to add")
 }

@@ -1,0 +1,68 @@
+// The first screen: the family's activities, and the keys that lead everywhere else.
+import extra/term_ui as ui
+import ./activity { Activity, Kind }
+import ./app { App }
+import ./cash
+import ./look
+import ./money { Rate, figure }
+
+const columns = [
+  ui.TableColumn { title: "Activity", width: :at_most(18) },
+  ui.TableColumn { title: "In their terms", width: :fill },
+  ui.TableColumn { title: "Riel in", width: :fit, align: :right },
+  ui.TableColumn { title: "Riel out", width: :fit, align: :right },
+]
+
+pub fn show(edit state: App) {
+  if ui.is_pressed(:char('a'), help: "add") { state.dialog = :add_activity }
+  if state.household.activities.is_empty() {
+    ui.text("\nPress a to add each thing that brings the family money or rice, or costs it.")
+    ui.spacer()
+  } else {
+    activity_list(edit state)
+  }
+
+  if ui.is_pressed(:char('h'), help: "household") { state.go_to(:form(:household)) }
+  if ui.is_pressed(:char('q'), help: "quit") { ui.quit() }
+  if state.dialog is :add_activity { add_dialog(edit state) }
+  if state.dialog is :remove_activity {
+    name = state.household.activities[state.selected_activity].name
+    if look.confirm_removal(name, edit state.dialog) { state.remove_activity() }
+  }
+}
+
+fn activity_list(edit state: App) {
+  state.selected_activity = ui.table_list(
+    "activities",
+    columns,
+    state.household.activities.size,
+    state.selected_activity,
+    (row, column) => {
+      content = cell_text(state.household.activities[row], column, state.household.rate)
+      ui.label(content, align: columns[column].align)
+    },
+  )
+  if ui.is_pressed(:enter, help: "edit") { state.go_to(:form(:activity(state.selected_activity))) }
+  if ui.is_pressed(:char('d'), help: "delete") { state.dialog = :remove_activity }
+}
+
+fn cell_text(subject: Activity, column: Size, rate: Rate) -> Text {
+  match column {
+    0 => subject.name
+    1 => subject.description()
+    2 => figure(cash.income(subject, :normal, rate).yearly)
+    else => figure(cash.outgoings(subject, :normal, rate).yearly)
+  }
+}
+
+fn add_dialog(edit state: App) {
+  ui.dialog("add", "Add an activity", width: :fixed(60), () => {
+    for kind in Kind.all {
+      ui.label("[{kind.key}] {kind.title.pad_end(12)} {kind.examples}")
+      if ui.is_pressed(:char(kind.key)) { state.add_activity(kind) }
+    }
+
+    if ui.is_pressed(:escape, help: "cancel") { state.dialog = none }
+    ui.key_help()
+  })
+}
