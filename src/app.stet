@@ -6,7 +6,7 @@ import ./household { Household }
 import ./pages
 
 pub type Page = household | activity(Size)
-pub type Dialog = add_activity | remove_activity
+pub type Dialog = add_activity | remove_activity | remove_cost(Size)
 pub type Screen = home | form(Page)
 
 pub data App {
@@ -40,6 +40,14 @@ pub fn App.add_activity(edit self, kind: Kind) {
 }
 
 pub fn App.remove_activity(edit self) { _ = @household.activities.remove(@selected_activity) }
+
+// The selection goes to the row that takes the cost's place.
+pub fn App.remove_cost(edit self, activity_at: Size, cost_at: Size) {
+  @row = @rows(:activity(activity_at)).find_where(row => row.cost == cost_at)
+    else panic("each cost has rows")
+  _ = @household.activities[activity_at].costs.remove(cost_at)
+  @warning.clear()
+}
 
 // An activity that was added and left untouched was added by mistake.
 fn App.leave_form(edit self) {

@@ -5,8 +5,15 @@ import ./calendar { Season }
 import ./money { Money }
 import ./typed { Refusal }
 
-// A row that has `choices` is answered by the number of one, counting from 1.
-pub data Row { label: Text, prompt: Text, value: Text, choices: List<Text> = [] }
+pub data Row {
+  label: Text,
+  prompt: Text,
+  value: Text,
+  // If there are any, the row is answered by the number of one, counting from 1.
+  choices: List<Text> = [],
+  // The position of the activity's cost that this row is about.
+  cost: Size? = none,
+}
 
 // What was typed in one row.
 pub data Entry { row: Size, typed: Text }
@@ -72,4 +79,12 @@ pub fn Form.choose(edit self, label: Str, prompt: Str, choices: [Str], current: 
   })
 
   if chosen == current { none } else { chosen }
+}
+
+// Indents the rows from `first` on under the first of them, and marks them as one cost's.
+pub fn Form.group_as_cost(edit self, first: Size, cost: Size) {
+  for at in first..@rows.size {
+    @rows[at].cost = cost
+    if at > first { @rows[at].label.insert(0, "  ") }
+  }
 }

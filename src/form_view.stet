@@ -31,6 +31,21 @@ pub fn show(edit state: App, page: Page) {
   }
 
   if ui.is_pressed(:escape, help: "back") { state.escape_form() }
+  if page is :activity(at) { offer_removal(edit state, at, rows[selected].cost) }
+}
+
+// The input would take Delete for itself, so this takes it first, while nothing is typed.
+fn offer_removal(edit state: App, activity_at: Size, selected_cost: Size?) {
+  if state.dialog is :remove_cost(at) {
+    name = state.household.activities[activity_at].costs[at].name
+    if look.confirm_removal(name, edit state.dialog) { state.remove_cost(activity_at, at) }
+  } else if selected_cost is some(at) and state.typed.is_empty() {
+    _ = ui.is_pressed(:delete, help: "delete this cost")
+    ui.intercept_keys(event => {
+      if event is :key(:delete, _) { state.dialog = :remove_cost(at) }
+      state.dialog is not none
+    })
+  }
 }
 
 // The officer sees the year take shape as she types.

@@ -1,5 +1,5 @@
 // The pages of the interview: which fields each has, and how the officer asks for them.
-import ./activity { Activity, InPoorYear, Payment }
+import ./activity { Activity, Cost, InPoorYear, Payment }
 import ./calendar { Rhythm, Timing }
 import ./form { Form }
 import ./household { Household }
@@ -34,6 +34,11 @@ table rhythm_position(rhythm: Rhythm) -> Size {
   :week          => 2
   :month         => 3
   :occasion(_)   => 4
+}
+
+fn each_time(timing: Timing) -> Text {
+  if timing.rhythm is :occasion(1) { return "in all" }
+  "each {rhythm_names[rhythm_position(timing.rhythm)]}"
 }
 
 fn ask_timing(edit page: Form, edit timing: Timing) {
@@ -86,15 +91,50 @@ fn ask_poor_year<T: Owned>(
 
 fn ask_payment(edit page: Form, verb: Str, edit payment: Payment) {
   ask_timing(edit page, edit payment.timing)
-  unit = rhythm_names[rhythm_position(payment.timing.rhythm)]
-  page.ask_money("Amount", "How much {verb} each {unit}?", edit payment.amount)
+  unit = each_time(payment.timing)
+  page.ask_money("Amount", "How much {verb} {unit}?", edit payment.amount)
   ask_poor_year(
     edit page,
-    "And each {unit} in a poor year?",
+    "And {unit} in a poor year?",
     edit payment.in_poor_year,
     shown => shown.text(),
     money.parse,
   )
+}
+
+fn ask_cost(edit page: Form, edit cost: Cost, activity_timing: Timing) {
+  page.ask_name("Cost", "What is the cost for?", edit cost.name)
+  current = if cost.own_timing is none { 0 } else { 1 }
+  choices = ["with the activity", "at its own times"]
+  if page.choose("Paid", "When is it paid?", choices, current) is some(at) {
+    cost.own_timing = if at == 0 {
+      none
+    } else {
+      Timing { ..activity_timing, rhythm: :occasion(1) }
+    }
+  }
+
+  if edit cost.own_timing is some(timing) { ask_timing(edit page, edit timing) }
+  unit = each_time(cost.own_timing else activity_timing)
+  page.ask_money("Amount", "How much is paid {unit}?", edit cost.amount)
+}
+
+// A name that's typed in the last row becomes a new cost, whose rows take that row's place.
+fn ask_costs(edit page: Form, edit subject: Activity) {
+  timing = subject.timing()
+  for at in 0..subject.costs.size {
+    first_row = page.rows.size
+    ask_cost(edit page, edit subject.costs[at], timing)
+    page.group_as_cost(first_row, at)
+  }
+
+  var name = ""
+  page.ask_name(
+    "+ Add a cost",
+    "What else does it cost? Name it, or press Enter to finish.",
+    edit name,
+  )
+  if not name.is_empty() { subject.costs.push(Cost { name }) }
 }
 
 pub fn activity_page(edit page: Form, edit subject: Activity) {
@@ -103,4 +143,6 @@ pub fn activity_page(edit page: Form, edit subject: Activity) {
     :takings(payment) => ask_payment(edit page, "is taken, before costs,", edit payment)
     :spending(payment) => ask_payment(edit page, "is spent", edit payment)
   }
+
+  if subject.terms is :takings(_) { ask_costs(edit page, edit subject) }
 }

@@ -4,6 +4,7 @@ import ./samples
 
 const up = "\x1b[A"
 const down = "\x1b[B"
+const delete = "\x1b[3~"
 const escape = "\x1b"
 
 // The view on a screen of 80 by 24, with no terminal.
@@ -66,7 +67,7 @@ test "takings are entered by the market day, and their months appear beside them
   screen = desk.press("atNoodle stall\r212\rdec-may\r$10 + 5000r\r")
   expect line_with(screen, "Dec ").contains("Dec 540,000 -")
   expect line_with(screen, "Year").contains("Year 3,240,000 -")
-  expect line_with(desk.press("35000r\r"), "Noodle").ends_with("3,240,000 -")
+  expect line_with(desk.press("35000r\r\r"), "Noodle").ends_with("3,240,000 -")
   expect desk.state.household.activities.map(each => each.terms) == [samples.noodle_stall().terms]
 }
 
@@ -92,4 +93,22 @@ test "an activity is deleted only after a yes" {
   expect desk.press("d").contains("Delete Noodle stall?")
   expect desk.press("\rn").contains("Noodle stall")
   expect desk.press("dy").contains("Press a to add")
+}
+
+test "costs are added by naming them, with the activity's times or their own" {
+  var desk = desk_with([])
+  _ = desk.press("atNoodle stall\r212\rdec-may\r$10 + 5000r\r35000r\r")
+  expect desk.press("Ingredients\r\r").contains("How much is paid each market or work day?")
+  expect desk.press("20000r\rPitch\r2\r\rnov\r").contains("How much is paid in all?")
+  expect line_with(desk.press("$25\r\r"), "Noodle").ends_with("3,240,000 1,540,000")
+  expect desk.state.household.activities == [samples.noodle_stall()]
+}
+
+test "a cost is deleted from any of its rows, after a yes" {
+  var desk = desk_with([samples.noodle_stall()])
+  expect not desk.press("\r{delete}").contains("Delete")
+  expect desk.press("{down.repeat(each(6..9))}{delete}").contains("Delete Ingredients?")
+  expect not desk.press("y").contains("Ingredients")
+  expect desk.state.household.activities[0].costs.map(cost => cost.name) == ["Pitch"]
+  expect desk.press("{delete}y").contains("What else does it cost?")
 }
