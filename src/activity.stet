@@ -1,32 +1,25 @@
 // One thing that brings the family money or costs them money, in their own terms.
-import ./calendar { Timing, all_year }
+import ./calendar { InPoorYear, Timing, Year, all_year }
+import ./harvest { Harvest }
+import ./measure { Measure }
 import ./money { Money }
-
-pub table Year | title: Str {
-  normal       | "Normal year"
-  poor         | "Poor year"
-}
-
-// What the family says that something comes to in a poor year.
-pub type InPoorYear<T> = unasked | same | instead(T)
 
 // An amount that's paid or received each time.
 pub data Payment { amount: Money, in_poor_year: InPoorYear<Money>, timing: Timing }
 
-pub fn Payment.amount_in(self, year: Year) -> Money {
-  if year is :poor and @in_poor_year is :instead(amount) { amount } else { @amount }
-}
+pub fn Payment.amount_in(self, year: Year) -> Money { @in_poor_year.or_normal(year, @amount) }
 
 // What has to be paid for an activity, such as fertilizer or stock. With no timing of its own, it's
 // paid each time the activity happens.
 pub data Cost { name: Text, amount: Money = Money {}, own_timing: Timing? = none }
 
-pub type Terms = takings(Payment) | spending(Payment)
+pub type Terms = harvest(Harvest) | takings(Payment) | spending(Payment)
 
 pub data Activity { name: Text, terms: Terms, costs: List<Cost> = [] }
 
 pub fn Activity.timing(self) -> Timing {
   match @terms {
+    :harvest(crop) => crop.timing
     :takings(payment) | :spending(payment) => payment.timing
   }
 }
@@ -34,15 +27,21 @@ pub fn Activity.timing(self) -> Timing {
 pub fn Activity.timing_of(self, cost: Cost) -> Timing { cost.own_timing else @timing() }
 
 // What the officer can add to an interview.
-pub table Kind | key: Char | title: Str | examples: Str {
-  takings      | 't'       | "Takings"  | "a stall, wages, money sent home"
-  spending     | 's'       | "Spending" | "food, school, weddings, illness"
+pub table Kind  | key: Char | title: Str      | examples: Str {
+  rice_harvest  | 'r'       | "Rice harvest"  | "wet-season or dry-season rice"
+  other_harvest | 'o'       | "Other produce" | "cassava, vegetables, fish, chickens"
+  takings       | 't'       | "Takings"       | "a stall, wages, money sent home"
+  spending      | 's'       | "Spending"      | "food, school, weddings, illness"
 }
 
 // An activity of this kind, before anything has been asked about it.
 pub fn Kind.blank(self) -> Activity {
   daily = Timing { rhythm: :day, season: all_year() }
+  after_rains = Timing { rhythm: :occasion(1), season: [:nov, :dec] }
+  sack = Measure { name: "sack", kilograms: 50 }
   terms: Terms = match self {
+    :rice_harvest => :harvest(Harvest { is_rice: true, measure: sack, timing: after_rains })
+    :other_harvest => :harvest(Harvest { is_rice: false, measure: sack, timing: after_rains })
     :takings => :takings(Payment { amount: Money {}, in_poor_year: :unasked, timing: daily })
     :spending => :spending(Payment { amount: Money {}, in_poor_year: :same, timing: daily })
   }
@@ -55,6 +54,7 @@ pub fn Activity.is_blank(self) -> Bool { Kind.all.any(kind => kind.blank() == se
 // The activity in a few of the family's words.
 pub fn Activity.description(self) -> Text {
   each_time = match @terms {
+    :harvest(crop) => crop.measure.quantity_text(crop.harvested)
     :takings(payment) | :spending(payment) => payment.amount.text()
   }
 

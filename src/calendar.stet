@@ -22,6 +22,18 @@ pub fn Month.label(self) -> Text { @full_name.first_bytes(3) }
 // December is followed by January, since each year is taken to be like the last.
 pub fn Month.plus(self, months: Int) -> Month { Month.all[(Int(self) + months).floor_mod(12)] }
 
+pub table Year | title: Str {
+  normal       | "Normal year"
+  poor         | "Poor year"
+}
+
+// What the family says that something comes to in a poor year.
+pub type InPoorYear<T> = unasked | same | instead(T)
+
+pub fn InPoorYear.or_normal<T: Copy>(self, year: Year, normal: T) -> T {
+  if year is :poor and self is :instead(value) { value } else { normal }
+}
+
 pub type Season = List<Month> where not it.is_empty()
 
 pub fn all_year() -> Season { Month.all.map(month => month) }

@@ -1,4 +1,4 @@
-import ./samples { noodle_stall, spending, timing }
+import ./samples { growing, noodle_stall, paddy, sacks, spending, timing }
 
 fn in_thousands(flow: Flow) -> List<i128> { flow.months.map(riel => riel / 1000) }
 
@@ -24,4 +24,32 @@ test "any activity's months add up to its year" (any_activity: Activity, year: Y
   for flow in [income(any_activity, year, rate), outgoings(any_activity, year, rate)] {
     expect flow.months.sum() == flow.yearly
   }
+}
+
+test "only the rice that's sold is income, in the months that it's sold" {
+  expect in_thousands(income(growing(paddy()), :normal, 4000))
+    == [1320, 0, 0, 0, 0, 0, 0, 0, 0, 0, 0, 0]
+  at_harvest = growing(Harvest { ..paddy(), sale_season: none })
+  expect in_thousands(income(at_harvest, :normal, 4000)) == [0, 0, 0, 0, 0, 0, 0, 0, 0, 0, 660, 660]
+  all_kept = growing(Harvest { ..paddy(), kept: sacks(56), sold: sacks(0) })
+  expect income(all_kept, each(Year.all), 4000).yearly == 0
+}
+
+test "what a poor year takes comes out of the sales" {
+  (poor_harvest, sacks_sold) = each((70, 24), (60, 24), (50, 14), (36, 0), (0, 0))
+  crop = Harvest { ..paddy(), in_poor_year: :instead(sacks(poor_harvest)) }
+  expect income(growing(crop), :poor, 4000).yearly == sacks_sold * 50 * 1100
+}
+
+test "a daily catch is sold on each day of its season" {
+  fish = Harvest {
+    ..paddy(),
+    is_rice: false,
+    timing: timing(:day, "feb-mar"),
+    sold: Quantity { count: 1.5, unit: :kg },
+    price: measure.Price { amount: samples.amount("$2"), per: :kg },
+    sale_season: none,
+  }
+
+  expect in_thousands(income(growing(fish), :normal, 4000))[..4] == [0, 12 * 28, 12 * 31, 0]
 }

@@ -2,6 +2,7 @@
 // function lists the rows to draw, and if the form holds an entry, it also stores that in its
 // field.
 import ./calendar { Season }
+import ./measure { Measure, Price, Quantity }
 import ./money { Money }
 import ./typed { Refusal }
 
@@ -61,6 +62,37 @@ pub fn Form.ask_season(edit self, label: Str, prompt: Str, edit season: Season) 
     edit season,
     shown => calendar.months_text(shown),
     calendar.parse_season,
+  )
+}
+
+pub fn Form.ask_measure(edit self, edit unit: Measure) {
+  prompt = "What do they measure it in, and what does one weigh? (sack 50, tang 24, can 0.25)"
+  @ask("Measure", prompt, edit unit, shown => shown.text(), measure.parse_measure)
+}
+
+pub fn Form.ask_quantity(
+  edit self,
+  label: Str,
+  prompt: Str,
+  unit: Measure,
+  edit quantity: Quantity,
+) {
+  @ask(
+    label,
+    "{prompt} ({unit.name}, kg or t)",
+    edit quantity,
+    shown => unit.quantity_text(shown),
+    entered => unit.parse_quantity(entered),
+  )
+}
+
+pub fn Form.ask_price(edit self, prompt: Str, unit: Measure, edit price: Price) {
+  @ask(
+    "Price",
+    "{prompt} (1100r/kg or $14/{unit.name})",
+    edit price,
+    shown => unit.price_text(shown),
+    entered => unit.parse_price(entered),
   )
 }
 

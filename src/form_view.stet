@@ -9,7 +9,7 @@ import ./form { Row }
 import ./look
 import ./money { Rate, figure }
 
-const label_width = 18
+const label_width = 19
 
 pub fn show(edit state: App, page: Page) {
   rows = state.rows(page)

@@ -1,7 +1,8 @@
 // The pages of the interview: which fields each has, and how the officer asks for them.
-import ./activity { Activity, Cost, InPoorYear, Payment }
-import ./calendar { Rhythm, Timing }
+import ./activity { Activity, Cost, Payment }
+import ./calendar { InPoorYear, Rhythm, Timing }
 import ./form { Form }
+import ./harvest { Harvest }
 import ./household { Household }
 import ./money
 import ./typed { Refusal }
@@ -25,7 +26,7 @@ pub fn household_page(edit page: Form, edit family: Household) {
   )
 }
 
-const rhythm_names = ["day", "market or work day", "week", "month", "occasion"]
+const rhythm_names = ["day", "market or work day", "week", "month", "harvest or occasion"]
 const rhythm_defaults: [Rhythm; 5] = [:day, :market_day(8), :week, :month, :occasion(1)]
 
 table rhythm_position(rhythm: Rhythm) -> Size {
@@ -69,6 +70,8 @@ fn ask_timing(edit page: Form, edit timing: Timing) {
   page.ask_season("Months", "In which months?", edit timing.season)
 }
 
+fn is_same(entry: Str) -> Bool { typed.normalize(entry) == "same" }
+
 fn ask_poor_year<T: Owned>(
   edit page: Form,
   prompt: Str,
@@ -85,7 +88,7 @@ fn ask_poor_year<T: Owned>(
       :same => "same"
       :instead(value) => show(value)
     },
-    entered => if typed.normalize(entered) == "same" { :same } else { :instead(parse(entered)) },
+    entered => if is_same(entered) { :same } else { :instead(parse(entered)) },
   )
 }
 
@@ -100,6 +103,52 @@ fn ask_payment(edit page: Form, verb: Str, edit payment: Payment) {
     shown => shown.text(),
     money.parse,
   )
+}
+
+fn ask_sale(edit page: Form, edit crop: Harvest) {
+  page.ask_price("What price does it fetch?", crop.measure, edit crop.price)
+  page.ask(
+    "Sold in",
+    "In which months is it sold? (jan-feb, or same for as it's harvested)",
+    edit crop.sale_season,
+    shown => if shown is some(months) { calendar.months_text(months) } else { "as it's harvested" },
+    entered => if is_same(entered) { none } else { calendar.parse_season(entered) },
+  )
+}
+
+fn ask_harvest(edit page: Form, edit crop: Harvest) {
+  page.ask_measure(edit crop.measure)
+  ask_timing(edit page, edit crop.timing)
+  (unit, when) = (crop.measure, each_time(crop.timing))
+  produce = if crop.is_rice { "paddy" } else { "of it" }
+  page.ask_quantity(
+    "Harvested",
+    "How much {produce} do they get {when}?",
+    unit,
+    edit crop.harvested,
+  )
+  ask_poor_year(
+    edit page,
+    "And {when} in a poor year?",
+    edit crop.in_poor_year,
+    shown => unit.quantity_text(shown),
+    entered => unit.parse_quantity(entered),
+  )
+  page.ask_quantity(
+    "Left in store",
+    "How much is still in store from the year before?",
+    unit,
+    edit crop.stored,
+  )
+  page.ask_quantity("Kept to eat", "How much is kept for the family {when}?", unit, edit crop.kept)
+  page.ask_quantity(
+    "Seed, rent, gifts",
+    "How much goes on seed, rent or gifts {when}?",
+    unit,
+    edit crop.set_aside,
+  )
+  page.ask_quantity("Sold", "How much is sold {when}?", unit, edit crop.sold)
+  if crop.sold.count > 0 { ask_sale(edit page, edit crop) }
 }
 
 fn ask_cost(edit page: Form, edit cost: Cost, activity_timing: Timing) {
@@ -140,9 +189,10 @@ fn ask_costs(edit page: Form, edit subject: Activity) {
 pub fn activity_page(edit page: Form, edit subject: Activity) {
   page.ask_name("Name", "What does the family call it?", edit subject.name)
   match edit subject.terms {
+    :harvest(crop) => ask_harvest(edit page, edit crop)
     :takings(payment) => ask_payment(edit page, "is taken, before costs,", edit payment)
     :spending(payment) => ask_payment(edit page, "is spent", edit payment)
   }
 
-  if subject.terms is :takings(_) { ask_costs(edit page, edit subject) }
+  if subject.terms is :harvest(_) | :takings(_) { ask_costs(edit page, edit subject) }
 }

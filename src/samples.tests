@@ -1,7 +1,10 @@
 // Activities for the tests, written as the officer would type them.
 import ./activity { Activity, Cost, Payment }
 import ./calendar { Rhythm, Timing }
+import ./harvest { Harvest }
+import ./measure { Measure, Price, Quantity }
 import ./money { Money }
+import ./typed
 
 pub fn amount(entry: Str) -> Money {
   money.parse(entry) catch _ { panic("that's money") }
@@ -31,4 +34,26 @@ pub fn spending(name: Str, each_time: Str, when: Timing) -> Activity {
     name,
     terms: :spending(Payment { amount: amount(each_time), in_poor_year: :same, timing: when }),
   }
+}
+
+pub fn sacks(count: Int) -> Quantity { Quantity { count: typed.Number.units(count * 100) } }
+
+// Of 60 sacks of 50 kg, 32 are eaten, 4 are seed and 24 are sold. A poor year gives 30.
+pub fn paddy() -> Harvest {
+  Harvest {
+    is_rice: true,
+    measure: Measure { name: "sack", kilograms: 50 },
+    timing: timing(:occasion(1), "nov-dec"),
+    harvested: sacks(60),
+    in_poor_year: :instead(sacks(30)),
+    kept: sacks(32),
+    set_aside: sacks(4),
+    sold: sacks(24),
+    price: Price { amount: amount("1100r"), per: :kg },
+    sale_season: [:jan],
+  }
+}
+
+pub fn growing(take crop: Harvest) -> Activity {
+  Activity { name: "Wet rice", terms: :harvest(crop) }
 }

@@ -112,3 +112,12 @@ test "a cost is deleted from any of its rows, after a yes" {
   expect desk.state.household.activities[0].costs.map(cost => cost.name) == ["Pitch"]
   expect desk.press("{delete}y").contains("What else does it cost?")
 }
+
+test "a harvest is entered by the sack, and its price is asked for only if some is sold" {
+  var desk = desk_with([])
+  expect not desk.press("arWet rice\r\r\r\r\r60\r30\r\r32\r4\r").contains("Price")
+  expect desk.press("24\r1100r\r").contains("Say what the price is for")
+  expect line_with(desk.press("/kg\rjan\r\r"), "Wet rice")
+    == "Wet rice 60 sacks once, Nov-Dec 1,320,000 -"
+  expect desk.state.household.activities == [samples.growing(samples.paddy())]
+}
