@@ -1,7 +1,7 @@
 // One thing that brings the family money or costs them money, in their own terms.
 import ./calendar { InPoorYear, Timing, Year, all_year }
 import ./harvest { Harvest }
-import ./measure { Measure }
+import ./measure { Measure, Price, Quantity }
 import ./money { Money }
 
 // An amount that's paid or received each time.
@@ -13,7 +13,26 @@ pub fn Payment.amount_in(self, year: Year) -> Money { @in_poor_year.or_normal(ye
 // paid each time the activity happens.
 pub data Cost { name: Text, amount: Money = Money {}, own_timing: Timing? = none }
 
-pub type Terms = harvest(Harvest) | takings(Payment) | spending(Payment)
+// An amount of rice that's eaten or bought each time. If it isn't milled, it's paddy.
+pub data Portion {
+  is_milled: Bool = true,
+  measure: Measure,
+  quantity: Quantity = Quantity {},
+  timing: Timing,
+}
+
+pub fn Portion.yearly(self) -> i128 {
+  claim result >= 0
+
+  @measure.weigh(@quantity) * @timing.times()
+}
+
+pub type Terms =
+  | harvest(Harvest)
+  | takings(Payment)
+  | spending(Payment)
+  | rice_eaten(Portion)
+  | rice_bought(Portion, Price)
 
 pub data Activity { name: Text, terms: Terms, costs: List<Cost> = [] }
 
@@ -21,6 +40,7 @@ pub fn Activity.timing(self) -> Timing {
   match @terms {
     :harvest(crop) => crop.timing
     :takings(payment) | :spending(payment) => payment.timing
+    :rice_eaten(portion) | :rice_bought(portion, _) => portion.timing
   }
 }
 
@@ -32,18 +52,24 @@ pub table Kind  | key: Char | title: Str      | examples: Str {
   other_harvest | 'o'       | "Other produce" | "cassava, vegetables, fish, chickens"
   takings       | 't'       | "Takings"       | "a stall, wages, money sent home"
   spending      | 's'       | "Spending"      | "food, school, weddings, illness"
+  rice_eaten    | 'e'       | "Rice eaten"    | "at the family's meals, grown or bought"
+  rice_bought   | 'b'       | "Rice bought"   | "or borrowed, or received as pay or a gift"
 }
 
 // An activity of this kind, before anything has been asked about it.
 pub fn Kind.blank(self) -> Activity {
   daily = Timing { rhythm: :day, season: all_year() }
   after_rains = Timing { rhythm: :occasion(1), season: [:nov, :dec] }
+  monthly = Timing { rhythm: :month, season: all_year() }
+  can = Measure { name: "can", kilograms: 0.25 }
   sack = Measure { name: "sack", kilograms: 50 }
   terms: Terms = match self {
     :rice_harvest => :harvest(Harvest { is_rice: true, measure: sack, timing: after_rains })
     :other_harvest => :harvest(Harvest { is_rice: false, measure: sack, timing: after_rains })
     :takings => :takings(Payment { amount: Money {}, in_poor_year: :unasked, timing: daily })
     :spending => :spending(Payment { amount: Money {}, in_poor_year: :same, timing: daily })
+    :rice_eaten => :rice_eaten(Portion { measure: can, timing: daily })
+    :rice_bought => :rice_bought(Portion { measure: sack, timing: monthly }, Price {})
   }
 
   Activity { name: @title, terms }
@@ -56,6 +82,8 @@ pub fn Activity.description(self) -> Text {
   each_time = match @terms {
     :harvest(crop) => crop.measure.quantity_text(crop.harvested)
     :takings(payment) | :spending(payment) => payment.amount.text()
+    :rice_eaten(portion) | :rice_bought(portion, _) =>
+      portion.measure.quantity_text(portion.quantity)
   }
 
   "{each_time} {@timing().text()}"

@@ -1,35 +1,10 @@
 // Turns an activity into cash coming in and going out, month by month.
-import arrays
 import ./activity { Activity }
-import ./calendar { Monthly, Timing, Year }
+import ./calendar { Timing, Year }
+import ./flow { Flow }
 import ./harvest { Harvest }
 import ./measure { Quantity }
 import ./money { Money, Rate }
-
-// An amount in riel for a year, and for each of its months.
-pub type Flow { pub readonly yearly: i128, pub readonly months: Monthly }
-  // Whatever is shown of an activity, a cost or a whole household is one of these.
-  claim @months.sum() == @yearly
-  claim every amount in @months { amount >= 0 }
-
-pub fn Flow.nothing() -> Flow { Flow { yearly: 0, months: calendar.nothing } }
-
-pub fn Flow.spread(yearly: i128, timing: Timing) -> Flow {
-  require yearly >= 0
-  claim result.yearly == yearly
-
-  Flow { yearly, months: timing.spread(yearly) }
-}
-
-pub fn Flow.plus(self, other: Flow) -> Flow {
-  claim result.yearly == @yearly + other.yearly
-  claim every at in 0..12 { result.months[at] == @months[at] + other.months[at] }
-
-  Flow {
-    yearly: @yearly + other.yearly,
-    months: arrays.filled_by(at => @months[at] + other.months[at]),
-  }
-}
 
 fn repeated(amount: Money, timing: Timing, rate: Rate) -> Flow {
   Flow.spread(amount.in_riel(rate, timing.times()), timing)
@@ -51,7 +26,7 @@ pub fn income(activity: Activity, year: Year, rate: Rate) -> Flow {
   match activity.terms {
     :harvest(crop) => sales(crop, year, rate)
     :takings(payment) => repeated(payment.amount_in(year), payment.timing, rate)
-    :spending(_) => Flow.nothing()
+    :spending(_) | :rice_eaten(_) | :rice_bought(_, _) => Flow.nothing()
   }
 }
 
@@ -85,7 +60,9 @@ pub proof fn a_poor_harvest_never_earns_more(activity: Activity, rate: Rate) {
 // An activity's costs are paid in a poor year too, since they come before anyone knows.
 pub fn outgoings(activity: Activity, year: Year, rate: Rate) -> Flow {
   var total = match activity.terms {
-    :harvest(_) | :takings(_) => Flow.nothing()
+    :harvest(_) | :takings(_) | :rice_eaten(_) => Flow.nothing()
+    :rice_bought(portion, price) =>
+      Flow.spread(portion.measure.value(portion.yearly(), price, rate), portion.timing)
     :spending(payment) => repeated(payment.amount_in(year), payment.timing, rate)
   }
 

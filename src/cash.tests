@@ -1,4 +1,4 @@
-import ./samples { growing, noodle_stall, paddy, sacks, spending, timing }
+import ./samples { growing, noodle_stall, paddy, spending, timing, units }
 
 fn in_thousands(flow: Flow) -> List<i128> { flow.months.map(riel => riel / 1000) }
 
@@ -31,13 +31,13 @@ test "only the rice that's sold is income, in the months that it's sold" {
     == [1320, 0, 0, 0, 0, 0, 0, 0, 0, 0, 0, 0]
   at_harvest = growing(Harvest { ..paddy(), sale_season: none })
   expect in_thousands(income(at_harvest, :normal, 4000)) == [0, 0, 0, 0, 0, 0, 0, 0, 0, 0, 660, 660]
-  all_kept = growing(Harvest { ..paddy(), kept: sacks(56), sold: sacks(0) })
+  all_kept = growing(Harvest { ..paddy(), kept: units(56), sold: units(0) })
   expect income(all_kept, each(Year.all), 4000).yearly == 0
 }
 
 test "what a poor year takes comes out of the sales" {
   (poor_harvest, sacks_sold) = each((70, 24), (60, 24), (50, 14), (36, 0), (0, 0))
-  crop = Harvest { ..paddy(), in_poor_year: :instead(sacks(poor_harvest)) }
+  crop = Harvest { ..paddy(), in_poor_year: :instead(units(poor_harvest)) }
   expect income(growing(crop), :poor, 4000).yearly == sacks_sold * 50 * 1100
 }
 
@@ -52,4 +52,11 @@ test "a daily catch is sold on each day of its season" {
   }
 
   expect in_thousands(income(growing(fish), :normal, 4000))[..4] == [0, 12 * 28, 12 * 31, 0]
+}
+
+test "rice that's bought costs cash, and rice that's eaten is neither income nor a cost" {
+  expect in_thousands(outgoings(samples.buying(2, "sep-oct"), :normal, 4000))[7..11]
+    == [0, 240, 240, 0]
+  meals = samples.eating(11)
+  expect income(meals, :normal, 4000).yearly == 0 and outgoings(meals, :normal, 4000).yearly == 0
 }

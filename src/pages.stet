@@ -1,5 +1,5 @@
 // The pages of the interview: which fields each has, and how the officer asks for them.
-import ./activity { Activity, Cost, Payment }
+import ./activity { Activity, Cost, Payment, Portion }
 import ./calendar { InPoorYear, Rhythm, Timing }
 import ./form { Form }
 import ./harvest { Harvest }
@@ -151,6 +151,19 @@ fn ask_harvest(edit page: Form, edit crop: Harvest) {
   if crop.sold.count > 0 { ask_sale(edit page, edit crop) }
 }
 
+fn ask_portion(edit page: Form, verb: Str, edit portion: Portion) {
+  current = if portion.is_milled { 0 } else { 1 }
+  if page.choose("Rice", "Is it counted as milled rice or as paddy?", ["milled", "paddy"], current)
+      is some(at) {
+    portion.is_milled = at == 0
+  }
+
+  page.ask_measure(edit portion.measure)
+  ask_timing(edit page, edit portion.timing)
+  prompt = "How much does the whole family {verb} {each_time(portion.timing)}?"
+  page.ask_quantity("Quantity", prompt, portion.measure, edit portion.quantity)
+}
+
 fn ask_cost(edit page: Form, edit cost: Cost, activity_timing: Timing) {
   page.ask_name("Cost", "What is the cost for?", edit cost.name)
   current = if cost.own_timing is none { 0 } else { 1 }
@@ -192,6 +205,11 @@ pub fn activity_page(edit page: Form, edit subject: Activity) {
     :harvest(crop) => ask_harvest(edit page, edit crop)
     :takings(payment) => ask_payment(edit page, "is taken, before costs,", edit payment)
     :spending(payment) => ask_payment(edit page, "is spent", edit payment)
+    :rice_eaten(portion) => ask_portion(edit page, "eat", edit portion)
+    :rice_bought(portion, price) => {
+      ask_portion(edit page, "get", edit portion)
+      page.ask_price("What do they pay, or 0 if it's free?", portion.measure, edit price)
+    }
   }
 
   if subject.terms is :harvest(_) | :takings(_) { ask_costs(edit page, edit subject) }

@@ -1,5 +1,5 @@
 // Activities for the tests, written as the officer would type them.
-import ./activity { Activity, Cost, Payment }
+import ./activity { Activity, Cost, Payment, Portion }
 import ./calendar { Rhythm, Timing }
 import ./harvest { Harvest }
 import ./measure { Measure, Price, Quantity }
@@ -36,7 +36,8 @@ pub fn spending(name: Str, each_time: Str, when: Timing) -> Activity {
   }
 }
 
-pub fn sacks(count: Int) -> Quantity { Quantity { count: typed.Number.units(count * 100) } }
+// So many of the family's own measure.
+pub fn units(count: Int) -> Quantity { Quantity { count: typed.Number.units(count * 100) } }
 
 // Of 60 sacks of 50 kg, 32 are eaten, 4 are seed and 24 are sold. A poor year gives 30.
 pub fn paddy() -> Harvest {
@@ -44,11 +45,11 @@ pub fn paddy() -> Harvest {
     is_rice: true,
     measure: Measure { name: "sack", kilograms: 50 },
     timing: timing(:occasion(1), "nov-dec"),
-    harvested: sacks(60),
-    in_poor_year: :instead(sacks(30)),
-    kept: sacks(32),
-    set_aside: sacks(4),
-    sold: sacks(24),
+    harvested: units(60),
+    in_poor_year: :instead(units(30)),
+    kept: units(32),
+    set_aside: units(4),
+    sold: units(24),
     price: Price { amount: amount("1100r"), per: :kg },
     sale_season: [:jan],
   }
@@ -56,4 +57,21 @@ pub fn paddy() -> Harvest {
 
 pub fn growing(take crop: Harvest) -> Activity {
   Activity { name: "Wet rice", terms: :harvest(crop) }
+}
+
+pub fn eating(cans_a_day: Int) -> Activity {
+  can = Measure { name: "can", kilograms: 0.25 }
+  portion = Portion { measure: can, quantity: units(cans_a_day), timing: timing(:day, "all") }
+  Activity { name: "Rice eaten", terms: :rice_eaten(portion) }
+}
+
+// Buys milled rice at $30 for a sack of 50 kg.
+pub fn buying(sacks_a_month: Int, months: Str) -> Activity {
+  portion = Portion {
+    measure: paddy().measure,
+    quantity: units(sacks_a_month),
+    timing: timing(:month, months),
+  }
+
+  Activity { name: "Rice bought", terms: :rice_bought(portion, Price { amount: amount("$30") }) }
 }

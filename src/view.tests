@@ -121,3 +121,9 @@ test "a harvest is entered by the sack, and its price is asked for only if some 
     == "Wet rice 60 sacks once, Nov-Dec 1,320,000 -"
   expect desk.state.household.activities == [samples.growing(samples.paddy())]
 }
+
+test "rice is eaten by the can and bought by the sack" {
+  var desk = desk_with([])
+  _ = desk.press("ae\r\r\r\r\r11\rab\r\r\r\rsep-oct\r2\r$30/sack\r")
+  expect desk.state.household.activities == [samples.eating(11), samples.buying(2, "sep-oct")]
+}

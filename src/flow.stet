@@ -1,0 +1,28 @@
+// An amount for a year together with its months, which can't disagree.
+import arrays
+import ./calendar { Monthly, Timing }
+
+// Cash is in riel, and produce is in milligrams.
+pub type Flow { pub readonly yearly: i128, pub readonly months: Monthly }
+  // Whatever is shown of an activity, a cost or a whole household is one of these.
+  claim @months.sum() == @yearly
+  claim every amount in @months { amount >= 0 }
+
+pub fn Flow.nothing() -> Flow { Flow { yearly: 0, months: calendar.nothing } }
+
+pub fn Flow.spread(yearly: i128, timing: Timing) -> Flow {
+  require yearly >= 0
+  claim result.yearly == yearly
+
+  Flow { yearly, months: timing.spread(yearly) }
+}
+
+pub fn Flow.plus(self, other: Flow) -> Flow {
+  claim result.yearly == @yearly + other.yearly
+  claim every at in 0..12 { result.months[at] == @months[at] + other.months[at] }
+
+  Flow {
+    yearly: @yearly + other.yearly,
+    months: arrays.filled_by(at => @months[at] + other.months[at]),
+  }
+}
