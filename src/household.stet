@@ -4,11 +4,15 @@ import ./money { Rate }
 
 pub type People = Int where 1 <= it <= 99
 
+// The kilograms of rice that 100 kg of paddy gives at the mill.
+pub type Milling = Int where 40 <= it <= 80
+
 pub data Household {
   name: Text = "",
   village: Text = "",
   people: People = 5,
   rate: Rate = 4000,
+  milling: Milling = 64,
   activities: List<Activity> = [],
 }
 

@@ -24,6 +24,13 @@ pub fn household_page(edit page: Form, edit family: Household) {
     rate => rate.with_commas(),
     entered => typed.whole_number_in(entered, 1000, 10_000),
   )
+  page.ask(
+    "Milling yield",
+    "How many kg of rice does the mill give back for 100 kg of paddy?",
+    edit family.milling,
+    milling => "{milling}%",
+    entered => typed.whole_number_in(entered.trim().trim_suffix("%"), 40, 80),
+  )
 }
 
 const rhythm_names = ["day", "market or work day", "week", "month", "harvest or occasion"]

@@ -2,6 +2,7 @@
 import ./activity { Activity, Cost, Payment, Portion }
 import ./calendar { Rhythm, Timing }
 import ./harvest { Harvest }
+import ./household { Household }
 import ./measure { Measure, Price, Quantity }
 import ./money { Money }
 import ./typed
@@ -74,4 +75,8 @@ pub fn buying(sacks_a_month: Int, months: Str) -> Activity {
   }
 
   Activity { name: "Rice bought", terms: :rice_bought(portion, Price { amount: amount("$30") }) }
+}
+
+pub fn household_of(take activities: List<Activity>) -> Household {
+  Household { name: "Sok", activities }
 }

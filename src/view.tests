@@ -24,8 +24,9 @@ fn Desk.press(edit self, keys: Str) -> Text {
 test "a new interview asks who the family is, and Enter keeps what a row has" {
   var desk = Desk()
   expect desk.press("").contains("Who is the head of the household?")
-  expect desk.press("Sok\rពោធិ៍\r\r4,100\r").contains("quit")
-  expect desk.state.household == Household { name: "Sok", village: "ពោធិ៍", people: 5, rate: 4100 }
+  expect desk.press("Sok\rពោធិ៍\r\r4,100\r60%\r").contains("quit")
+  expect desk.state.household
+    == Household { name: "Sok", village: "ពោធិ៍", people: 5, rate: 4100, milling: 60 }
 }
 
 test "an entry that's refused stays to be mended, and Esc drops it" {
@@ -59,7 +60,7 @@ fn line_with(screen: Str, text: Str) -> Text {
 }
 
 fn desk_with(take activities: List<activity.Activity>) -> Desk {
-  Desk(Household { name: "Sok", activities })
+  Desk(samples.household_of(activities))
 }
 
 test "takings are entered by the market day, and their months appear beside them" {

@@ -1,0 +1,56 @@
+import ./harvest { Harvest }
+import ./measure { kilogram }
+import ./samples { buying, eating, growing, household_of, paddy, timing, units }
+
+fn short_months(family: Household, year: Year) -> Text {
+  short = store(family, year).short
+  calendar.months_text(Month.all.filter(month => short[Int(month)] > 0))
+}
+
+test "rice that's sold is kept apart from rice that's eaten" {
+  family = household_of([growing(paddy()), eating(11), buying(1, "oct")])
+  grams = Movement.all.map(movement => moved(family, movement, :normal).yearly / 1000)
+  expect grams == [3000 * 640, 50_000, 1200 * 640, 200 * 640, 11 * 250 * 365]
+}
+
+test "meals that are counted in paddy are milled first" {
+  var meals = eating(4)
+  if edit meals.terms is :rice_eaten(portion) { portion.is_milled = false }
+  expect moved(household_of([meals]), :eaten, :normal).yearly == 365 * kilogram * 64 / 100
+}
+
+test "other produce isn't rice" {
+  family = household_of([growing(Harvest { ..paddy(), is_rice: false, stored: units(5) })])
+  expect moved(family, each(Movement.all), :normal).yearly == 0 and stored(family) == 0
+}
+
+test "a poor harvest runs out just before the next one" {
+  family = household_of([growing(paddy()), eating(11)])
+  expect store(family, :normal).first_month == :nov and short_months(family, :normal) == "none"
+  expect short_months(family, :poor) == "Aug-Oct"
+}
+
+test "rice that's in store or bought closes the gap" {
+  with_store = household_of([growing(Harvest { ..paddy(), stored: units(6) }), eating(11)])
+  expect short_months(with_store, :poor) == "none"
+  expect short_months(household_of([growing(paddy()), eating(11), buying(2, "aug-sep")]), :poor)
+    == "none"
+}
+
+test "what's left of one harvest lasts into the next" {
+  twice = Harvest {
+    ..paddy(),
+    timing: timing(:occasion(2), "mar, nov"),
+    harvested: units(16),
+    sold: units(0),
+    set_aside: units(0),
+  }
+
+  expect short_months(household_of([growing(twice), eating(11)]), :normal) == "none"
+}
+
+test "just as much is short as the year's uses exceed its sources" (family: Household, year: Year) {
+  yearly = Movement.all.map(movement => moved(family, movement, year).yearly)
+  deficit = yearly[2] + yearly[3] + yearly[4] - stored(family) - yearly[0] - yearly[1]
+  expect store(family, year).short.sum() == max(deficit, 0)
+}
