@@ -17,6 +17,12 @@ pub fn Flow.spread(yearly: i128, timing: Timing) -> Flow {
   Flow { yearly, months: timing.spread(yearly) }
 }
 
+pub fn Flow.of_months(months: Monthly) -> Flow {
+  require months.all(amount => amount >= 0)
+
+  Flow { yearly: months.sum(), months }
+}
+
 pub fn Flow.plus(self, other: Flow) -> Flow {
   claim result.yearly == @yearly + other.yearly
   claim every at in 0..12 { result.months[at] == @months[at] + other.months[at] }

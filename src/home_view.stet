@@ -1,10 +1,13 @@
 // The first screen: the family's activities, and the keys that lead everywhere else.
 import extra/term_ui as ui
+import extra/tui { Run }
 import ./activity { Activity, Kind }
 import ./app { App }
+import ./calendar { Month, Year }
 import ./cash
 import ./look
 import ./money { Rate, figure }
+import ./outlook { Outlook }
 
 const columns = [
   ui.TableColumn { title: "Activity", width: :at_most(18) },
@@ -20,6 +23,9 @@ pub fn show(edit state: App) {
     ui.spacer()
   } else {
     activity_list(edit state)
+    ui.separator()
+    for year in Year.all { lean_strip(Outlook(state.household, year), year) }
+    ui.separator()
   }
 
   if ui.is_pressed(:char('h'), help: "household") { state.go_to(:form(:household)) }
@@ -53,6 +59,22 @@ fn cell_text(subject: Activity, column: Size, rate: Rate) -> Text {
     2 => figure(cash.income(subject, :normal, rate).yearly)
     else => figure(cash.outgoings(subject, :normal, rate).yearly)
   }
+}
+
+// The twelve months, with the lean ones named.
+fn lean_strip(outlook: Outlook, year: Year) {
+  var runs: List<Run> = [Run { text: "Lean, {year.name} year".pad_end(19) }]
+  for month in Month.all {
+    runs.push(
+      if outlook.is_lean(month) {
+        Run { text: "{month.label()} ", style: look.alert }
+      } else {
+        Run { text: " ·  ", style: look.muted }
+      }
+    )
+  }
+
+  ui.styled_text(runs, wraps: false)
 }
 
 fn add_dialog(edit state: App) {

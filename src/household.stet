@@ -1,6 +1,6 @@
 // What the family has told the officer, in their own terms.
 import ./activity { Activity }
-import ./money { Rate }
+import ./money { Money, Rate }
 
 pub type People = Int where 1 <= it <= 99
 
@@ -13,6 +13,8 @@ pub data Household {
   people: People = 5,
   rate: Rate = 4000,
   milling: Milling = 64,
+  // What a kilogram of milled rice costs at the market.
+  rice_price: Money = Money { riel: 2500 },
   activities: List<Activity> = [],
 }
 

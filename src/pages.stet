@@ -31,6 +31,11 @@ pub fn household_page(edit page: Form, edit family: Household) {
     milling => "{milling}%",
     entered => typed.whole_number_in(entered.trim().trim_suffix("%"), 40, 80),
   )
+  page.ask_money(
+    "Rice price a kg",
+    "What does a kg of milled rice cost when they have to buy it?",
+    edit family.rice_price,
+  )
 }
 
 const rhythm_names = ["day", "market or work day", "week", "month", "harvest or occasion"]

@@ -80,3 +80,13 @@ pub fn buying(sacks_a_month: Int, months: Str) -> Activity {
 pub fn household_of(take activities: List<Activity>) -> Household {
   Household { name: "Sok", activities }
 }
+
+// A family whose stories agree.
+pub fn farming_family() -> Household {
+  household_of([
+    growing(paddy()),
+    noodle_stall(),
+    eating(11),
+    spending("Food", "7000r", timing(:day, "all")),
+  ])
+}

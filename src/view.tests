@@ -24,7 +24,7 @@ fn Desk.press(edit self, keys: Str) -> Text {
 test "a new interview asks who the family is, and Enter keeps what a row has" {
   var desk = Desk()
   expect desk.press("").contains("Who is the head of the household?")
-  expect desk.press("Sok\rពោធិ៍\r\r4,100\r60%\r").contains("quit")
+  expect desk.press("Sok\rពោធិ៍\r\r4,100\r60%\r\r").contains("quit")
   expect desk.state.household
     == Household { name: "Sok", village: "ពោធិ៍", people: 5, rate: 4100, milling: 60 }
 }
@@ -127,4 +127,10 @@ test "rice is eaten by the can and bought by the sack" {
   var desk = desk_with([])
   _ = desk.press("ae\r\r\r\r\r11\rab\r\r\r\rsep-oct\r2\r$30/sack\r")
   expect desk.state.household.activities == [samples.eating(11), samples.buying(2, "sep-oct")]
+}
+
+test "the first screen names the lean months" {
+  var desk = Desk(samples.farming_family())
+  expect line_with(desk.press(""), "normal")
+    == "Lean, normal year · · · · · Jun Jul Aug Sep Oct Nov ·"
 }
