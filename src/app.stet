@@ -7,7 +7,7 @@ import ./pages
 
 pub type Page = household | activity(Size)
 pub type Dialog = add_activity | remove_activity | remove_cost(Size)
-pub type Screen = home | form(Page)
+pub type Screen = home | form(Page) | rice
 
 pub data App {
   household: Household,

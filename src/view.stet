@@ -6,6 +6,8 @@ import ./app { App }
 import ./form_view
 import ./home_view
 import ./look
+import ./report { Report, Tone }
+import ./rice_report
 
 pub fn show(edit state: App) {
   ui.label(" {state.household.title()}", style: Style { reverse: true, bold: true })
@@ -13,10 +15,30 @@ pub fn show(edit state: App) {
     match state.screen {
       :home => home_view.show(edit state)
       :form(page) => form_view.show(edit state, page)
+      :rice => show_report(edit state, rice_report.of(state.household))
     }
 
     look.warning_line(state.warning)
     if not state.save_failure.is_empty() { look.warning_line("Not saved: {state.save_failure}") }
     ui.key_help()
   })
+}
+
+table style_of(tone: Tone) -> Style {
+  :plain   => Style {}
+  :heading => look.heading
+  :alert   => look.alert
+}
+
+fn show_report(edit state: App, page: Report) {
+  ui.scroll_list(
+    "report",
+    page.lines.size,
+    at => ui.text(page.lines[at].text, style: style_of(page.lines[at].tone)),
+  )
+  if ui.is_pressed(:char(' '), help: "more") {
+    ui.scroll_to("report", max(ui.visible_items("report").1 - 1, 0))
+  }
+
+  if ui.is_pressed(:escape, help: "back") { state.go_to(:home) }
 }

@@ -52,11 +52,12 @@ test "q is a letter in a form, and quits from the first screen" {
   expect desk.session.has_quit()
 }
 
-// Returns the words of the line that has this text, with one space between them.
+// Returns the words of the line that has this text, with one space between them and no
+// scroll bar.
 fn line_with(screen: Str, text: Str) -> Text {
   line =
     screen.lines().first_where(each => each.contains(text)) else panic("no {text} in\n{screen}")
-  line.words().list().join(" ")
+  line.trim_suffix("┃").trim_suffix("│").words().list().join(" ")
 }
 
 fn desk_with(take activities: List<activity.Activity>) -> Desk {
@@ -133,4 +134,14 @@ test "the first screen names the lean months" {
   var desk = Desk(samples.farming_family())
   expect line_with(desk.press(""), "normal")
     == "Lean, normal year · · · · · Jun Jul Aug Sep Oct Nov ·"
+}
+
+test "the rice page separates what's sold from what's eaten, in both years" {
+  var desk = Desk(samples.farming_family())
+  normal = desk.press("r")
+  expect line_with(normal, "Harvested") == "Harvested Bought Sold Seed etc. Eaten In store Short"
+  expect line_with(normal, "Jan") == "Jan - - 768 - 85 771 -"
+  expect line_with(normal, "Year") == "Year 1,920 - 768 128 1,004 -"
+  expect line_with(desk.press(" "), "960") == "Year 960 - - 128 1,004 172"
+  expect desk.press(escape).contains("In their terms")
 }

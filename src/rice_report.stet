@@ -1,0 +1,62 @@
+// The rice page: where the household's rice comes from and goes, month by month.
+import ./calendar { Month, Monthly, Year }
+import ./household { Household }
+import ./measure { kilogram, weight_text }
+import ./money { figure }
+import ./report { Report, TableRow }
+import ./rice { Movement }
+
+fn nearest_kg(weight: i128) -> i128 { (weight + kilogram / 2) / kilogram }
+
+// Rounds the running total and not each month, so that the months shown add up to the year shown.
+pub fn whole_kg(weights: Monthly) -> Monthly {
+  claim result.sum() == (weights.sum() + kilogram / 2) / kilogram
+
+  var rounded = calendar.nothing, total: i128 = 0
+  for at, weight in weights {
+    invariant total == weights[..at].sum() and rounded.sum() == nearest_kg(total)
+    invariant every later in at..12 { rounded[later] == 0 }
+
+    rounded[at] = nearest_kg(total + weight) - nearest_kg(total)
+    total += weight
+  }
+
+  rounded
+}
+
+// A shortage that rounds to nothing still makes a month lean, so it has to show.
+pub fn shortage_text(short: Monthly, at: Size) -> Text {
+  shown = whole_kg(short)[at]
+  if shown == 0 and short[at] > 0 { "<1" } else { figure(shown) }
+}
+
+fn add_year(edit page: Report, family: Household, year: Year) {
+  store = rice.store(family, year)
+  columns = Movement.all.map(movement => whole_kg(rice.moved(family, movement, year).months))
+  var rows: List<TableRow> = [
+    TableRow {
+      cells: [""] + Movement.all.map(movement => Text(movement.title)) + ["In store", "Short"],
+    },
+  ]
+  for step in 0..12 {
+    month = store.first_month.plus(step)
+    at = Int(month)
+    var cells: List<Text> = [month.label()] + columns.map(column => figure(column[at]))
+    cells += [figure(nearest_kg(store.left[at])), shortage_text(store.short, at)]
+    rows.push(TableRow { cells, tone: if store.short[at] > 0 { :alert } else { :plain } })
+  }
+
+  totals = columns.map(column => figure(column.sum()))
+  rows.push(TableRow { cells: ["Year"] + totals + ["", figure(nearest_kg(store.short.sum()))] })
+  page.add_heading("{year.title}, in kg of milled rice")
+  page.add_table(rows)
+}
+
+pub fn of(family: Household) -> Report {
+  var page = Report()
+  page.add(
+    "100 kg of paddy counts as {family.milling} kg. Left from earlier years: {weight_text(rice.stored(family))}."
+  )
+  for year in Year.all { add_year(edit page, family, year) }
+  page
+}
