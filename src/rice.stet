@@ -15,9 +15,12 @@ pub table Movement | title: Str {
 
 pub fn milled(paddy: i128, milling: Milling) -> i128 { paddy * milling / 100 }
 
+pub fn milled_portion(portion: Portion, milling: Milling) -> i128 {
+  if portion.is_milled { portion.yearly() } else { milled(portion.yearly(), milling) }
+}
+
 fn portion_flow(portion: Portion, milling: Milling) -> Flow {
-  weight = if portion.is_milled { portion.yearly() } else { milled(portion.yearly(), milling) }
-  Flow.spread(weight, portion.timing)
+  Flow.spread(milled_portion(portion, milling), portion.timing)
 }
 
 fn moved_by(activity: Activity, movement: Movement, year: Year, milling: Milling) -> Flow {

@@ -1,0 +1,93 @@
+// Sets the produce that a family says it used against what it says it had, in a normal year.
+import ./activity { Activity, Portion }
+import ./harvest { Harvest }
+import ./household { Household, Milling }
+import ./measure { Measure, Quantity }
+import ./rice { milled }
+
+// The rule is stated here on the family's own words, apart from the code that weighs them.
+spec fn tenths_of_gram(unit: Measure, quantity: Quantity) -> Int {
+  quantity.count.units * match quantity.unit {
+    :own => unit.kilograms.units
+    :kg => 100
+    :tonne => 100_000
+  }
+}
+
+// How much more went out than came in, if `eaten` was eaten each time.
+spec fn harvest_excess(crop: Harvest, eaten: Int) -> Int {
+  gone =
+    eaten + tenths_of_gram(crop.measure, crop.sold) + tenths_of_gram(crop.measure, crop.set_aside)
+  (gone - tenths_of_gram(crop.measure, crop.harvested)) * crop.timing.times()
+    - tenths_of_gram(crop.measure, crop.stored)
+}
+
+pub spec fn uses_too_much(crop: Harvest) -> Bool {
+  harvest_excess(crop, tenths_of_gram(crop.measure, crop.kept)) > 0
+}
+
+spec fn portion_milligrams(portion: Portion, milling: Int) -> Int {
+  percent = if portion.is_milled { 100 } else { milling }
+  tenths_of_gram(portion.measure, portion.quantity) * portion.timing.times() * percent
+}
+
+spec fn rice_excess(activity: Activity, milling: Int) -> Int {
+  match activity.terms {
+    :harvest(crop) => if crop.is_rice { harvest_excess(crop, 0) * milling } else { 0 }
+    :rice_eaten(portion) => portion_milligrams(portion, milling)
+    :rice_bought(portion, _) => -portion_milligrams(portion, milling)
+    :takings(_) | :spending(_) => 0
+  }
+}
+
+pub spec fn uses_too_much_rice(family: Household) -> Bool {
+  family.activities.sum(activity => rice_excess(activity, family.milling)) > 0
+}
+
+// In milligrams.
+pub data Balance { used: i128 = 0, available: i128 = 0 }
+
+pub fn Balance.is_overdrawn(self) -> Bool { @used > @available }
+
+// One harvest by itself: what's sold, kept and set aside, against what came in or was in store.
+pub fn of_harvest(crop: Harvest) -> Balance {
+  claim result.is_overdrawn() == uses_too_much(crop)
+
+  Balance {
+    used: crop.yearly(crop.sold) + crop.yearly(crop.kept) + crop.yearly(crop.set_aside),
+    available: crop.yearly(crop.harvested) + crop.measure.weigh(crop.stored),
+  }
+}
+
+// Rice that's kept isn't counted here, since the meals say how much is really eaten.
+fn rice_of(activity: Activity, milling: Milling) -> Balance {
+  claim result.used - result.available == rice_excess(activity, milling)
+
+  match activity.terms {
+    :harvest(crop) if crop.is_rice => Balance {
+      used: milled(crop.yearly(crop.sold) + crop.yearly(crop.set_aside), milling),
+      available: milled(crop.yearly(crop.harvested) + crop.measure.weigh(crop.stored), milling),
+    }
+    :rice_eaten(portion) => Balance { used: rice.milled_portion(portion, milling) }
+    :rice_bought(portion, _) => Balance { available: rice.milled_portion(portion, milling) }
+    :harvest(_) | :takings(_) | :spending(_) => Balance {}
+  }
+}
+
+// All of the household's rice, once milled: sales and meals against every harvest, purchase and
+// store.
+pub fn of_rice(family: Household) -> Balance {
+  claim result.is_overdrawn() == uses_too_much_rice(family)
+
+  var total = Balance {}
+  for at, activity in family.activities {
+    invariant total.used - total.available
+      == family.activities[..at].sum(done => rice_excess(done, family.milling))
+
+    part = rice_of(activity, family.milling)
+    total.used += part.used
+    total.available += part.available
+  }
+
+  total
+}

@@ -1,0 +1,23 @@
+import ./measure { kilogram }
+import ./samples { buying, eating, growing, household_of, paddy, units }
+
+test "a harvest is overdrawn by the smallest excess, unless the store covers it" {
+  expect of_harvest(paddy()) == Balance { used: 3000 * kilogram, available: 3000 * kilogram }
+  greedy = Harvest { ..paddy(), sold: Quantity { count: 1200.01, unit: :kg } }
+  expect of_harvest(greedy).is_overdrawn()
+  expect not of_harvest(Harvest { ..greedy, stored: units(1) }).is_overdrawn()
+}
+
+test "meals are set against what's left after milling, and against what's bought" {
+  expect not of_rice(household_of([growing(paddy()), eating(11)])).is_overdrawn()
+  expect of_rice(household_of([growing(paddy()), eating(12)])).is_overdrawn()
+  expect not of_rice(household_of([growing(paddy()), eating(12), buying(1, "sep-oct")]))
+    .is_overdrawn()
+  expect of_rice(household_of([eating(1)])).is_overdrawn()
+  expect not of_rice(household_of([])).is_overdrawn()
+}
+
+test "rice is overdrawn just when the rice page shows a shortage" (family: Household) {
+  total = of_rice(family)
+  expect rice.store(family, :normal).short.sum() == max(total.used - total.available, 0)
+}
