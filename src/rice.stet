@@ -3,6 +3,7 @@
 import ./activity { Activity, Portion }
 import ./calendar { Month, Monthly, Year }
 import ./flow { Flow }
+import ./harvest { Harvest }
 import ./household { Household, Milling }
 
 pub table Movement | title: Str {
@@ -46,16 +47,25 @@ pub fn moved(family: Household, movement: Movement, year: Year) -> Flow {
   total
 }
 
-// The rice that's left from earlier years.
-pub fn stored(family: Household) -> i128 {
+fn over_rice_harvests(family: Household, paddy: fn(Harvest) -> i128) -> i128 {
   var total: i128 = 0
   for activity in family.activities {
     if activity.terms is :harvest(crop) and crop.is_rice {
-      total += milled(crop.measure.weigh(crop.stored), family.milling)
+      total += milled(paddy(crop), family.milling)
     }
   }
 
   total
+}
+
+// The rice that's left from earlier years.
+pub fn stored(family: Household) -> i128 {
+  over_rice_harvests(family, crop => crop.measure.weigh(crop.stored))
+}
+
+// The rice that the family says it keeps to eat, which needn't be what its meals come to.
+pub fn kept(family: Household) -> i128 {
+  over_rice_harvests(family, crop => crop.yearly(crop.kept))
 }
 
 // What's in the rice store at the end of each month, and what was needed but wasn't there.

@@ -1,0 +1,228 @@
+// What the officer should ask when the family's stories don't agree.
+import ./activity { Activity }
+import ./balance { Balance }
+import ./calendar { InPoorYear, Year }
+import ./cash
+import ./harvest { Harvest }
+import ./household { Household }
+import ./measure { Measure, Price, kilogram, weight_text }
+import ./money { Rate, riel_text }
+import ./outlook { Outlook }
+import ./rice
+
+// A question holds the figures that raised it, so an answer doesn't outlive them.
+pub type Question = about(activity: Text, Doubt) | household(HouseholdDoubt)
+
+pub type Doubt =
+  | overdrawn(Balance)
+  | unaccounted(Balance)
+  | no_amount
+  | no_price
+  | odd_rice_price(riel_a_kg: i128, at_market: i128)
+  | loses_money(income: i128, costs: i128)
+  | poor_year_unasked
+  | poor_year_better
+  | entered_twice
+
+pub type HouseholdDoubt =
+  | rice_overdrawn(Balance)
+  | rice_left_over(kept_or_bought: i128, eaten: i128)
+  | no_meals
+  | odd_meals(grams_a_day: i128)
+  | overspent(income: i128, outgoings: i128)
+  | underspent(income: i128, outgoings: i128)
+
+// Figures from memory are rough, so small gaps raise no question. Overdrawn produce has no margin.
+const unaccounted_percent = 10
+const rice_left_over_percent = 25
+const overspent_percent = 10
+const underspent_percent = 100
+const odd_price_factor = 5
+const fewest_grams_a_day = 200
+const most_grams_a_day = 800
+
+fn exceeds_by(amount: i128, other: i128, percent: Int) -> Bool {
+  amount * 100 > other * (100 + percent)
+}
+
+fn poor_year_doubt<T>(answer: InPoorYear<T>, is_better: Bool) -> Doubt? {
+  if answer is :unasked { :poor_year_unasked } else if is_better { :poor_year_better } else { none }
+}
+
+// A price that's far from the market's usually has the wrong currency or the wrong unit.
+fn rice_price_doubt(unit: Measure, price: Price, family: Household) -> Doubt? {
+  (paid, at_market) =
+    (unit.value(kilogram, price, family.rate), family.rice_price.in_riel(family.rate))
+  is_odd = paid > at_market * odd_price_factor or paid * odd_price_factor < at_market
+  if is_odd and not price.amount.is_zero() { :odd_rice_price(paid, at_market) } else { none }
+}
+
+fn sale_doubt(crop: Harvest, family: Household) -> Doubt? {
+  if crop.sold.count == 0 { return none }
+  if crop.price.amount.is_zero() { return :no_price }
+  if crop.is_rice { rice_price_doubt(crop.measure, crop.price, family) } else { none }
+}
+
+fn unaccounted_doubt(crop: Harvest) -> Doubt? {
+  (used, harvested) = (balance.of_harvest(crop).used, crop.harvested_in(:normal))
+  if (harvested - used) * 100 <= harvested * unaccounted_percent { return none }
+  :unaccounted(Balance { used, available: harvested })
+}
+
+fn loss_doubt(subject: Activity, rate: Rate) -> Doubt? {
+  (income, costs) =
+    (cash.income(subject, :normal, rate).yearly, cash.outgoings(subject, :normal, rate).yearly)
+  if costs > income { :loses_money(income, costs) } else { none }
+}
+
+fn lacks_amount(subject: Activity) -> Bool {
+  subject.costs.any(cost => cost.amount.is_zero()) or match subject.terms {
+    :harvest(crop) => crop.harvested.count == 0
+    :takings(payment) | :spending(payment) =>
+      Year.all.all(year => payment.amount_in(year).is_zero())
+    :rice_eaten(portion) | :rice_bought(portion, _) => portion.quantity.count == 0
+  }
+}
+
+// Everything about one activity that looks like a slip, apart from overdrawn produce.
+fn slips(subject: Activity, family: Household) -> List<Doubt> {
+  doubts: List<Doubt?> = match subject.terms {
+    :harvest(crop) => [
+      unaccounted_doubt(crop),
+      sale_doubt(crop, family),
+      // A crop that feeds the family is worth growing at a loss of cash.
+      if crop.kept.count == 0 { loss_doubt(subject, family.rate) } else { none },
+      poor_year_doubt(crop.in_poor_year, crop.harvested_in(:poor) > crop.harvested_in(:normal)),
+    ]
+    :takings(payment) => [
+      loss_doubt(subject, family.rate),
+      poor_year_doubt(
+        payment.in_poor_year,
+        payment.amount_in(:poor).in_riel(family.rate) > payment.amount.in_riel(family.rate),
+      ),
+    ]
+    :rice_bought(portion, price) => [rice_price_doubt(portion.measure, price, family)]
+    :spending(_) | :rice_eaten(_) => []
+  }
+
+  var found = doubts.filter_map(doubt => doubt)
+  if lacks_amount(subject) { found.push(:no_amount) }
+  if family.activities.count(other => other == subject) > 1 { found.push(:entered_twice) }
+  found
+}
+
+fn meal_doubts(family: Household) -> List<HouseholdDoubt> {
+  eaten = rice.moved(family, :eaten, :normal).yearly
+  if eaten == 0 { return [:no_meals] }
+
+  var doubts = List<HouseholdDoubt>()
+  grams_a_day = eaten / (1000 * 365 * family.people)
+  if not (fewest_grams_a_day <= grams_a_day <= most_grams_a_day) {
+    doubts.push(:odd_meals(grams_a_day))
+  }
+
+  to_eat = rice.kept(family) + rice.moved(family, :bought, :normal).yearly
+  if exceeds_by(to_eat, eaten, rice_left_over_percent) {
+    doubts.push(:rice_left_over(to_eat, eaten))
+  }
+
+  doubts
+}
+
+fn cash_doubt(family: Household) -> HouseholdDoubt? {
+  normal = Outlook(family, :normal)
+  (income, outgoings) = (normal.income.yearly, normal.outgoings.yearly)
+  if exceeds_by(outgoings, income, overspent_percent) { return :overspent(income, outgoings) }
+  if exceeds_by(income, outgoings, underspent_percent) {
+    :underspent(income, outgoings)
+  } else {
+    none
+  }
+}
+
+// Whether these questions ask about every story that uses more produce than the family had.
+pub spec fn covers_overdrawn(asked: [Question], family: Household) -> Bool {
+  (if balance.uses_too_much_rice(family) {
+    any question in asked { question is :household(:rice_overdrawn(_)) }
+  } else {
+    true
+  }) and every subject in family.activities { covers_harvest(asked, subject) }
+}
+
+pub spec fn covers_harvest(asked: [Question], subject: Activity) -> Bool {
+  if subject.terms is :harvest(crop) and balance.uses_too_much(crop) {
+    any question in asked {
+      question is :about(name, :overdrawn(_)) and name == subject.name
+    }
+  } else {
+    true
+  }
+}
+
+fn overdrawn_questions(family: Household) -> List<Question> {
+  claim covers_overdrawn(result, family)
+
+  var raised = List<Question>()
+  for at, subject in family.activities {
+    invariant every done in family.activities[..at] { covers_harvest(raised, done) }
+
+    if subject.terms is :harvest(crop) and balance.of_harvest(crop).is_overdrawn() {
+      raised.push(:about(subject.name, :overdrawn(balance.of_harvest(crop))))
+    }
+  }
+
+  all_rice = balance.of_rice(family)
+  if all_rice.is_overdrawn() { raised.push(:household(:rice_overdrawn(all_rice))) }
+  raised
+}
+
+fn other_questions(family: Household) -> List<Question> {
+  var raised = List<Question>()
+  for subject in family.activities {
+    for doubt in slips(subject, family) { raised.push_unique(:about(subject.name, doubt)) }
+  }
+
+  for doubt in meal_doubts(family) { raised.push(:household(doubt)) }
+  if cash_doubt(family) is some(doubt) { raised.push(:household(doubt)) }
+  raised
+}
+
+// Overdrawn produce comes first, since it matters most.
+pub fn raised_by(family: Household) -> List<Question> {
+  claim covers_overdrawn(result, family)
+
+  overdrawn_questions(family) + other_questions(family)
+}
+
+fn Doubt.text(self) -> Text {
+  match self {
+    :overdrawn(produce) => "{weight_text(produce.used)} is sold, kept or set aside, but only {weight_text(produce.available)} was harvested or in store. Where does the rest come from?"
+    :unaccounted(produce) => "{weight_text(produce.available)} is harvested, but only {weight_text(produce.used)} is sold, kept or set aside. Where does the rest go?"
+    :no_amount => "an amount is still 0. What should it be?"
+    :no_price => "some is sold, but it has no price. What does it fetch?"
+    :odd_rice_price(paid, at_market) => "the price comes to {riel_text(paid)} a kg, and rice is {riel_text(at_market)} at the market. Are the currency and the unit right?"
+    :loses_money(income, costs) => "it costs {riel_text(costs)} a year and brings in {riel_text(income)}. Why do they keep it up?"
+    :poor_year_unasked =>
+      "what does it bring in a poor year? Until that's entered, it counts as the same."
+    :poor_year_better => "it brings more in a poor year than in a normal one. Is that so?"
+    :entered_twice => "it's entered twice with the same figures. Are there really two?"
+  }
+}
+
+fn HouseholdDoubt.text(self) -> Text {
+  match self {
+    :rice_overdrawn(total) => "Rice: once milled, {weight_text(total.used)} is sold, eaten or set aside, but only {weight_text(total.available)} was harvested, bought or in store. Where does the rest come from?"
+    :rice_left_over(to_eat, eaten) => "Rice: once milled, {weight_text(to_eat)} is kept or bought, but meals come to {weight_text(eaten)}. Is the rest sold, or fed to animals?"
+    :no_meals => "Rice: no meals are entered. How much rice does the family eat?"
+    :odd_meals(grams) => "Rice: meals come to {money.with_commas(grams)} g a day for each person, where {fewest_grams_a_day} to {most_grams_a_day} is usual. Who eats here, and how much?"
+    :overspent(income, outgoings) => "Cash: {riel_text(outgoings)} goes out in a normal year, but only {riel_text(income)} comes in. Is there other income, or a loan?"
+    :underspent(income, outgoings) => "Cash: {riel_text(income)} comes in over a normal year, but only {riel_text(outgoings)} goes out. Is the rest saved, or is some spending missing?"
+  }
+}
+
+pub fn Question.text(self) -> Text {
+  match self {
+    :about(name, doubt) => "{name}: {doubt.text()}"
+    :household(doubt) => doubt.text()
+  }
+}

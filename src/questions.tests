@@ -1,0 +1,92 @@
+import ./samples {
+  amount, buying, eating, farming_family, growing, household_of, paddy, spending, timing, units,
+}
+
+fn texts(family: Household) -> List<Text> { raised_by(family).map(question => question.text()) }
+
+// The farming family, with another story about its rice harvest.
+fn with_harvest(take crop: Harvest) -> Household {
+  var family = farming_family()
+  family.activities[0] = growing(crop)
+  family
+}
+
+fn with_another(take extra: Activity) -> Household {
+  var family = farming_family()
+  family.activities.push(extra)
+  family
+}
+
+fn asks(family: Household, words: Str) -> Bool { texts(family).any(text => text.contains(words)) }
+
+test "stories that agree raise no question" { expect texts(farming_family()) == [] }
+
+test "selling and eating more than there was is asked about first" {
+  expect texts(with_harvest(Harvest { ..paddy(), sold: units(30) })) == [
+    "Wet rice: 3,300 kg is sold, kept or set aside, but only 3,000 kg was harvested or in store. Where does the rest come from?",
+    "Rice: once milled, 2,091.75 kg is sold, eaten or set aside, but only 1,920 kg was harvested, bought or in store. Where does the rest come from?",
+  ]
+}
+
+test "produce other than rice can be overdrawn too" {
+  cassava = Harvest { ..paddy(), is_rice: false, kept: units(33) }
+  expect raised_by(with_another(growing(cassava))) is [:about(_, :overdrawn(_)), ..]
+}
+
+test "meals that the harvest can't cover are asked about until the rice is bought" {
+  var family = with_another(eating(1))
+  expect raised_by(family) is [:household(:rice_overdrawn(_))]
+  family.activities.push(buying(2, "oct"))
+  expect texts(family) == []
+}
+
+test "a harvest may leave a tenth unexplained" {
+  expect not asks(with_harvest(Harvest { ..paddy(), sold: units(18) }), "Where does the rest go?")
+  expect asks(with_harvest(Harvest { ..paddy(), sold: units(17) }), "only 2,650 kg is sold, kept")
+}
+
+test "a price that's missing, or in the wrong currency or unit, is asked about" {
+  expect asks(with_harvest(Harvest { ..paddy(), price: Price {} }), "it has no price")
+  price =
+    each(Price { amount: amount("1100r"), per: :own }, Price { amount: amount("$1100"), per: :kg })
+  expect asks(with_harvest(Harvest { ..paddy(), price }), "Are the currency and the unit right?")
+}
+
+test "a poor year that's missing or better is asked about" {
+  expect asks(
+    with_harvest(Harvest { ..paddy(), in_poor_year: :unasked }),
+    "what does it bring in a poor year?",
+  )
+  expect asks(
+    with_harvest(Harvest { ..paddy(), in_poor_year: :instead(units(61)) }),
+    "more in a poor year",
+  )
+  expect texts(with_harvest(Harvest { ..paddy(), in_poor_year: :same })) == []
+}
+
+test "an activity that's empty, repeated or run at a loss is asked about" {
+  expect texts(with_another(spending("School", "0", timing(:month, "all"))))
+    == ["School: an amount is still 0. What should it be?"]
+  expect texts(with_another(samples.noodle_stall())).count(text => text.contains("entered twice"))
+    == 1
+  var family = farming_family()
+  family.activities[1].costs[0].amount = amount("$20")
+  expect asks(family, "Noodle stall: it costs 5,860,000r a year and brings in 3,240,000r.")
+}
+
+test "meals are set against the family's size and the rice that it keeps" {
+  expect asks(household_of([]), "no meals are entered")
+  expect asks(Household { ..farming_family(), people: 2 }, "1,375 g a day for each person")
+  expect asks(with_another(buying(1, "jan-jun")), "1,324 kg is kept or bought")
+}
+
+test "a year's cash has to be near a balance" {
+  expect asks(with_another(spending("Loan", "$20", timing(:month, "all"))), "Is there other income")
+  var frugal = farming_family()
+  _ = frugal.activities.pop()
+  expect asks(frugal, "is some spending missing?")
+}
+
+test "any household's questions can be put into words" (family: Household) {
+  expect texts(family).all(text => text.contains("?"))
+}
