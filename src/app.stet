@@ -1,20 +1,23 @@
 // The state of the interface, and what the officer can do to it. Nothing here draws or saves.
 import unicode
-import ./activity { Kind }
+import ./activity { Activity, Kind }
 import ./form { Entry, Form, Row }
 import ./household { Household }
+import ./interview { Interview }
 import ./pages
+import ./questions { Question }
 
 pub type Page = household | activity(Size)
-pub type Dialog = add_activity | remove_activity | remove_cost(Size)
-pub type Screen = home | form(Page) | rice
+pub type Dialog = add_activity | remove_activity | remove_cost(Size) | answer
+pub type Screen = home | form(Page) | rice | questions
 
 pub data App {
-  household: Household,
+  interview: Interview,
   screen: Screen = :home,
   dialog: Dialog? = none,
   selected_activity: Size = 0,
-  // The selected row of a form, and what has been typed there but not yet entered.
+  // The selected row of a form or of the questions, and what has been typed there but not yet
+  // entered.
   row: Size = 0,
   typed: Text = "",
   // Says why the last key did nothing.
@@ -24,34 +27,49 @@ pub data App {
 }
 
 // An interview that has only just begun starts by asking who the family is.
-pub fn App.new(take household: Household) -> App {
-  screen: Screen = if household == Household {} { :form(:household) } else { :home }
-  App { household, screen }
+pub fn App.new(take interview: Interview) -> App {
+  screen: Screen = if interview.household == Household {} { :form(:household) } else { :home }
+  App { interview, screen }
 }
 
 pub fn App.go_to(edit self, screen: Screen) {
   (@screen, @row, @typed, @warning) = (screen, 0, "", "")
 }
 
-pub fn App.add_activity(edit self, kind: Kind) {
-  (@dialog, @selected_activity) = (none, @household.activities.size)
-  @household.activities.push(kind.blank())
-  @go_to(:form(:activity(@selected_activity)))
+fn App.change_activities(edit self, change: fn(edit List<Activity>)) {
+  var family = @interview.household
+  change(edit family.activities)
+  @interview.revise(family)
 }
 
-pub fn App.remove_activity(edit self) { _ = @household.activities.remove(@selected_activity) }
+pub fn App.edit_activity(edit self, at: Size) {
+  @selected_activity = at
+  @go_to(:form(:activity(at)))
+}
+
+pub fn App.add_activity(edit self, kind: Kind) {
+  @dialog = none
+  at = @interview.household.activities.size
+  @change_activities(activities => activities.push(kind.blank()))
+  @edit_activity(at)
+}
+
+pub fn App.remove_activity(edit self) {
+  at = @selected_activity
+  @change_activities(activities => { _ = activities.remove(at) })
+}
 
 // The selection goes to the row that takes the cost's place.
 pub fn App.remove_cost(edit self, activity_at: Size, cost_at: Size) {
   @row = @rows(:activity(activity_at)).find_where(row => row.cost == cost_at)
     else panic("each cost has rows")
-  _ = @household.activities[activity_at].costs.remove(cost_at)
+  @change_activities(activities => { _ = activities[activity_at].costs.remove(cost_at) })
   @warning.clear()
 }
 
 // An activity that was added and left untouched was added by mistake.
 fn App.leave_form(edit self) {
-  @household.activities.retain(each => not each.is_blank())
+  @change_activities(activities => activities.retain(each => not each.is_blank()))
   @go_to(:home)
 }
 
@@ -63,7 +81,7 @@ fn fill(page: Page, edit sheet: Form, edit family: Household) {
 }
 
 pub fn App.rows(self, page: Page) -> List<Row> {
-  var sheet = Form.new(), family = copy @household
+  var sheet = Form.new(), family = copy @interview.household
   fill(page, edit sheet, edit family) catch _ { panic("only an entry can be refused") }
   sheet.rows
 }
@@ -72,13 +90,13 @@ pub fn App.rows(self, page: Page) -> List<Row> {
 fn App.store_typed(edit self, page: Page) -> Bool {
   @warning.clear()
   if not unicode.trim(@typed).is_empty() {
-    var sheet = Form.new(Entry { row: @row, typed: @typed }), family = @household
+    var sheet = Form.new(Entry { row: @row, typed: @typed }), family = @interview.household
     fill(page, edit sheet, edit family) catch refusal {
       @warning = refusal.message
       return false
     }
 
-    @household = family
+    @interview.revise(family)
   }
 
   @typed.clear()
@@ -99,4 +117,32 @@ pub fn App.enter_row(edit self, page: Page) {
 // Drops what's been typed, or leaves the form if nothing has been.
 pub fn App.escape_form(edit self) {
   if @typed.is_empty() { @leave_form() } else { (@typed, @warning) = ("", "") }
+}
+
+// Returns the position of the activity that a question is about.
+pub fn App.activity_in(self, question: Question) -> Size? {
+  :about(name, _) = question else return none
+  @interview.household.activities.find_where(each => each.name == name)
+}
+
+pub fn App.begin_answer(edit self, question: Question) {
+  (@dialog, @typed) = (:answer, @interview.note_for(question) else "")
+}
+
+// Stores the answer, and goes on to the first question that's still open.
+pub fn App.finish_answer(edit self, question: Question) {
+  @interview.answer(question, unicode.trim(@typed))
+  @dialog = none
+  @select_open_question()
+}
+
+fn App.select_open_question(edit self) {
+  if @interview.questions().find_where(each => @interview.note_for(each) is none) is some(at) {
+    @row = at
+  }
+}
+
+pub fn App.show_questions(edit self) {
+  @go_to(:questions)
+  @select_open_question()
 }

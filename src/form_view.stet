@@ -17,7 +17,7 @@ pub fn show(edit state: App, page: Page) {
   ui.row(height: :fill, gap: 1, () => {
     selected = ui.list("rows", rows.size, state.row, takes_focus: false, at => show_row(rows[at]))
     if page is :activity(at) {
-      show_months(state.household.activities[at], state.household.rate)
+      show_months(state.interview.household.activities[at], state.interview.household.rate)
     }
   })
 
@@ -37,7 +37,7 @@ pub fn show(edit state: App, page: Page) {
 // The input would take Delete for itself, so this takes it first, while nothing is typed.
 fn offer_removal(edit state: App, activity_at: Size, selected_cost: Size?) {
   if state.dialog is :remove_cost(at) {
-    name = state.household.activities[activity_at].costs[at].name
+    name = state.interview.household.activities[activity_at].costs[at].name
     if look.confirm_removal(name, edit state.dialog) { state.remove_cost(activity_at, at) }
   } else if selected_cost is some(at) and state.typed.is_empty() {
     _ = ui.is_pressed(:delete, help: "delete this cost")

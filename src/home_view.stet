@@ -18,22 +18,24 @@ const columns = [
 
 pub fn show(edit state: App) {
   if ui.is_pressed(:char('a'), help: "add") { state.dialog = :add_activity }
-  if state.household.activities.is_empty() {
+  if state.interview.household.activities.is_empty() {
     ui.text("\nPress a to add each thing that brings the family money or rice, or costs it.")
     ui.spacer()
   } else {
     activity_list(edit state)
     ui.separator()
-    for year in Year.all { lean_strip(Outlook(state.household, year), year) }
+    for year in Year.all { lean_strip(Outlook(state.interview.household, year), year) }
+    question_count(state.interview.open_questions().size)
     ui.separator()
   }
 
   if ui.is_pressed(:char('h'), help: "household") { state.go_to(:form(:household)) }
   if ui.is_pressed(:char('r'), help: "rice") { state.go_to(:rice) }
+  if ui.is_pressed(:char('?'), help: "questions") { state.show_questions() }
   if ui.is_pressed(:char('q'), help: "quit") { ui.quit() }
   if state.dialog is :add_activity { add_dialog(edit state) }
   if state.dialog is :remove_activity {
-    name = state.household.activities[state.selected_activity].name
+    name = state.interview.household.activities[state.selected_activity].name
     if look.confirm_removal(name, edit state.dialog) { state.remove_activity() }
   }
 }
@@ -42,14 +44,15 @@ fn activity_list(edit state: App) {
   state.selected_activity = ui.table_list(
     "activities",
     columns,
-    state.household.activities.size,
+    state.interview.household.activities.size,
     state.selected_activity,
     (row, column) => {
-      content = cell_text(state.household.activities[row], column, state.household.rate)
+      content =
+        cell_text(state.interview.household.activities[row], column, state.interview.household.rate)
       ui.label(content, align: columns[column].align)
     },
   )
-  if ui.is_pressed(:enter, help: "edit") { state.go_to(:form(:activity(state.selected_activity))) }
+  if ui.is_pressed(:enter, help: "edit") { state.edit_activity(state.selected_activity) }
   if ui.is_pressed(:char('d'), help: "delete") { state.dialog = :remove_activity }
 }
 
@@ -76,6 +79,11 @@ fn lean_strip(outlook: Outlook, year: Year) {
   }
 
   ui.styled_text(runs, wraps: false)
+}
+
+fn question_count(open: Size) {
+  if open == 0 { return ui.label("No open questions", style: look.muted) }
+  ui.label("{open.with_noun("question", "questions")} to ask", style: look.alert)
 }
 
 fn add_dialog(edit state: App) {

@@ -2,41 +2,49 @@
 import io
 import json { Json }
 import ./household { Household }
+import ./interview { Answer, Interview }
 
-data Saved { household: Household }
+data Saved { household: Household, answers: List<Answer> = [] }
 Saved is Json { is_saved = true }
 
 pub data FileError { message: Text }
 
 pub type InterviewFile {
   path: Path,
-  pub readonly household: Household,
+  pub readonly interview: Interview,
   // What this run last read from the file or wrote to it, or none if there was no file.
   contents: List<u8>?,
   // What it has failed to write since. A save can fail after its bytes have reached the file.
   attempts: List<List<u8>> = [],
 }
 
-pub fn encode(household: Household) -> Text { json.pretty(json.encode(Saved { household })) + "\n" }
+pub fn encode(interview: Interview) -> Text {
+  saved = Saved { household: interview.household, answers: interview.answers }
+  json.pretty(json.encode(saved)) + "\n"
+}
+
+fn decode(contents: [u8]) -> Interview {
+  saved = json.decode_saved<Saved>(contents) catch e {
+    fail FileError { message: "that file doesn't hold an interview: {e}" }
+  }
+
+  Interview(saved.household, saved.answers)
+}
 
 // A file that isn't there yet is a new interview.
 pub fn InterviewFile.open(take path: Path) -> InterviewFile {
   contents = io.read(path) catch e {
     if e.reason is not :missing { fail FileError { message: "can't read the interview: {e}" } }
-    return InterviewFile { path, contents: none, household: Household {} }
+    return InterviewFile { path, contents: none, interview: Interview() }
   }
 
-  saved = json.decode_saved<Saved>(contents) catch e {
-    fail FileError { message: "that file doesn't hold an interview: {e}" }
-  }
-
-  InterviewFile { path, contents, household: saved.household }
+  InterviewFile { path, contents, interview: decode(contents) }
 }
 
 // Saves the interview if it has changed, unless another program has written the file meanwhile.
-pub fn InterviewFile.save(edit self, household: Household) {
-  if household == @household and @attempts.is_empty() { return }
-  contents = encode(household).into_bytes()
+pub fn InterviewFile.save(edit self, interview: Interview) {
+  if interview == @interview and @attempts.is_empty() { return }
+  contents = encode(interview).into_bytes()
   @attempts.push_unique(contents)
   io.update(@path, wait: 2s, f: found => {
     if found is some(bytes) and @contents != bytes and not @attempts.any(own => own == bytes) {
@@ -48,5 +56,5 @@ pub fn InterviewFile.save(edit self, household: Household) {
     fail FileError { message: "{e}" }
   }
 
-  (@household, @contents, @attempts) = (household, contents, [])
+  (@interview, @contents, @attempts) = (interview, contents, [])
 }

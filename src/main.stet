@@ -30,7 +30,7 @@ type State { app: App, file: InterviewFile }
 fn autosave(edit state: State) {
   if ui.every("save", save_interval) {
     state.app.save_failure.clear()
-    state.file.save(state.app.household) catch e { state.app.save_failure = e.message }
+    state.file.save(state.app.interview) catch e { state.app.save_failure = e.message }
   }
 }
 
@@ -51,10 +51,10 @@ fn run_on_screen(edit state: State) -> ui.Ending {
 fn complain(message: Str) -> u8 { io.report(1, "budget: {system.unquoted_line(message)}") }
 
 fn run_interview(take file: InterviewFile) -> u8 {
-  var state = State { app: App.new(file.household), file }
+  var state = State { app: App.new(file.interview), file }
   ending = run_on_screen(edit state) catch e { return complain("can't use the terminal: {e}") }
-  state.file.save(state.app.household) catch e {
-    Console.print(interview_file.encode(state.app.household))
+  state.file.save(state.app.interview) catch e {
+    Console.print(interview_file.encode(state.app.interview))
     return complain("can't save the interview, so it's printed above: {e.message}")
   }
 

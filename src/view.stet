@@ -6,16 +6,18 @@ import ./app { App }
 import ./form_view
 import ./home_view
 import ./look
+import ./questions_view
 import ./report { Report, Tone }
 import ./rice_report
 
 pub fn show(edit state: App) {
-  ui.label(" {state.household.title()}", style: Style { reverse: true, bold: true })
+  ui.label(" {state.interview.household.title()}", style: Style { reverse: true, bold: true })
   ui.column(height: :fill, padding: (1, 0), () => {
     match state.screen {
       :home => home_view.show(edit state)
       :form(page) => form_view.show(edit state, page)
-      :rice => show_report(edit state, rice_report.of(state.household))
+      :questions => questions_view.show(edit state)
+      :rice => show_report(edit state, rice_report.of(state.interview.household))
     }
 
     look.warning_line(state.warning)

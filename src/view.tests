@@ -1,5 +1,6 @@
 import ./activity
 import ./household { Household }
+import ./interview { Interview }
 import ./samples
 
 const up = "\x1b[A"
@@ -11,7 +12,7 @@ const escape = "\x1b"
 type Desk { state: App, session: ui.Session }
 
 fn Desk.new(family: Household = Household {}) -> Desk {
-  Desk { state: App.new(family), session: ui.Session.new((80, 24)) }
+  Desk { state: App.new(Interview(family)), session: ui.Session.new((80, 24)) }
 }
 
 // Types the keys, and returns what's then on the screen.
@@ -25,7 +26,7 @@ test "a new interview asks who the family is, and Enter keeps what a row has" {
   var desk = Desk()
   expect desk.press("").contains("Who is the head of the household?")
   expect desk.press("Sok\rពោធិ៍\r\r4,100\r60%\r\r").contains("quit")
-  expect desk.state.household
+  expect desk.state.interview.household
     == Household { name: "Sok", village: "ពោធិ៍", people: 5, rate: 4100, milling: 60 }
 }
 
@@ -34,7 +35,7 @@ test "an entry that's refused stays to be mended, and Esc drops it" {
   expect desk.press("\r\r\r410\r").contains("Type a whole number from 1,000 to 10,000.")
   expect desk.press(up).contains("> 410")
   expect not desk.press(escape).contains("Type a whole number")
-  expect desk.state.household.rate == 4000 and desk.state.screen is :form(_)
+  expect desk.state.interview.household.rate == 4000 and desk.state.screen is :form(_)
   expect desk.press(escape).contains("quit")
 }
 
@@ -47,7 +48,7 @@ test "the arrows store what was typed" {
 test "q is a letter in a form, and quits from the first screen" {
   var desk = Desk()
   _ = desk.press("q\r{escape}")
-  expect desk.state.household.name == "q" and not desk.session.has_quit()
+  expect desk.state.interview.household.name == "q" and not desk.session.has_quit()
   _ = desk.press("q")
   expect desk.session.has_quit()
 }
@@ -70,7 +71,8 @@ test "takings are entered by the market day, and their months appear beside them
   expect line_with(screen, "Dec ").contains("Dec 540,000 -")
   expect line_with(screen, "Year").contains("Year 3,240,000 -")
   expect line_with(desk.press("35000r\r\r"), "Noodle").ends_with("3,240,000 -")
-  expect desk.state.household.activities.map(each => each.terms) == [samples.noodle_stall().terms]
+  expect desk.state.interview.household.activities.map(each => each.terms)
+    == [samples.noodle_stall().terms]
 }
 
 test "an amount with no currency isn't accepted" {
@@ -81,13 +83,13 @@ test "an amount with no currency isn't accepted" {
 test "choosing the same rhythm again keeps its days" {
   var desk = desk_with([samples.noodle_stall()])
   _ = desk.press("\r\r2")
-  expect desk.state.household.activities == [samples.noodle_stall()]
+  expect desk.state.interview.household.activities == [samples.noodle_stall()]
 }
 
 test "an activity that's left untouched isn't kept" {
   var desk = desk_with([])
   _ = desk.press("at{escape}")
-  expect desk.state.household.activities.is_empty()
+  expect desk.state.interview.household.activities.is_empty()
 }
 
 test "an activity is deleted only after a yes" {
@@ -103,7 +105,7 @@ test "costs are added by naming them, with the activity's times or their own" {
   expect desk.press("Ingredients\r\r").contains("How much is paid each market or work day?")
   expect desk.press("20000r\rPitch\r2\r\rnov\r").contains("How much is paid in all?")
   expect line_with(desk.press("$25\r\r"), "Noodle").ends_with("3,240,000 1,540,000")
-  expect desk.state.household.activities == [samples.noodle_stall()]
+  expect desk.state.interview.household.activities == [samples.noodle_stall()]
 }
 
 test "a cost is deleted from any of its rows, after a yes" {
@@ -111,7 +113,7 @@ test "a cost is deleted from any of its rows, after a yes" {
   expect not desk.press("\r{delete}").contains("Delete")
   expect desk.press("{down.repeat(each(6..9))}{delete}").contains("Delete Ingredients?")
   expect not desk.press("y").contains("Ingredients")
-  expect desk.state.household.activities[0].costs.map(cost => cost.name) == ["Pitch"]
+  expect desk.state.interview.household.activities[0].costs.map(cost => cost.name) == ["Pitch"]
   expect desk.press("{delete}y").contains("What else does it cost?")
 }
 
@@ -121,13 +123,14 @@ test "a harvest is entered by the sack, and its price is asked for only if some 
   expect desk.press("24\r1100r\r").contains("Say what the price is for")
   expect line_with(desk.press("/kg\rjan\r\r"), "Wet rice")
     == "Wet rice 60 sacks once, Nov-Dec 1,320,000 -"
-  expect desk.state.household.activities == [samples.growing(samples.paddy())]
+  expect desk.state.interview.household.activities == [samples.growing(samples.paddy())]
 }
 
 test "rice is eaten by the can and bought by the sack" {
   var desk = desk_with([])
   _ = desk.press("ae\r\r\r\r\r11\rab\r\r\r\rsep-oct\r2\r$30/sack\r")
-  expect desk.state.household.activities == [samples.eating(11), samples.buying(2, "sep-oct")]
+  expect desk.state.interview.household.activities
+    == [samples.eating(11), samples.buying(2, "sep-oct")]
 }
 
 test "the first screen names the lean months" {
@@ -144,4 +147,33 @@ test "the rice page separates what's sold from what's eaten, in both years" {
   expect line_with(normal, "Year") == "Year 1,920 - 768 128 1,004 -"
   expect line_with(desk.press(" "), "960") == "Year 960 - - 128 1,004 172"
   expect desk.press(escape).contains("In their terms")
+}
+
+// The family says it sold 30 sacks, which leaves too few for its meals.
+fn desk_with_questions() -> Desk {
+  var family = samples.farming_family()
+  if edit family.activities[0].terms is :harvest(crop) { crop.sold = samples.units(30) }
+  Desk(family)
+}
+
+test "each question takes an answer, which can be taken back" {
+  var desk = desk_with_questions()
+  expect desk.press("").contains("2 questions to ask")
+  expect desk.press("?").contains("[ ] Wet rice: 3,300 kg is sold")
+  expect desk.press("\rFrom her mother\r").contains("[x] Wet rice")
+  expect desk.press("\rThe same\r{escape}").contains("No open questions")
+  expect desk.press("?\r").contains("From her mother")
+  expect desk.press("\x15 \r{escape}").contains("1 question to ask")
+}
+
+test "correcting the figures makes the questions go" {
+  var desk = desk_with_questions()
+  expect desk.press("?e{down.repeat(10)}24\r{escape}?").contains("nothing to ask")
+}
+
+test "an answer doesn't cover other figures" {
+  var desk = desk_with_questions()
+  _ = desk.press("?\rA gift\r\rA gift\r{escape}")
+  expect desk.press("\r{down.repeat(10)}31\r{escape}").contains("2 questions to ask")
+  expect desk.press("\r{down.repeat(10)}30\r{escape}").contains("No open questions")
 }
