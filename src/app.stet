@@ -126,7 +126,7 @@ pub fn App.activity_in(self, question: Question) -> Size? {
 }
 
 pub fn App.begin_answer(edit self, question: Question) {
-  (@dialog, @typed) = (:answer, @interview.note_for(question) else "")
+  (@dialog, @typed, @warning) = (:answer, @interview.note_for(question) else "", "")
 }
 
 // Stores the answer, and goes on to the first question that's still open.
@@ -145,4 +145,11 @@ fn App.select_open_question(edit self) {
 pub fn App.show_questions(edit self) {
   @go_to(:questions)
   @select_open_question()
+}
+
+// If questions are still open, they're shown instead.
+pub fn App.close_interview(edit self) {
+  if @interview.close() { return }
+  @show_questions()
+  @warning = "The interview can't close until each question is settled."
 }

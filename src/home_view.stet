@@ -32,6 +32,10 @@ pub fn show(edit state: App) {
   if ui.is_pressed(:char('h'), help: "household") { state.go_to(:form(:household)) }
   if ui.is_pressed(:char('r'), help: "rice") { state.go_to(:rice) }
   if ui.is_pressed(:char('?'), help: "questions") { state.show_questions() }
+  if not state.interview.is_closed and ui.is_pressed(:char('c'), help: "close") {
+    state.close_interview()
+  }
+
   if ui.is_pressed(:char('q'), help: "quit") { ui.quit() }
   if state.dialog is :add_activity { add_dialog(edit state) }
   if state.dialog is :remove_activity {

@@ -5,8 +5,16 @@ import ./questions { Question }
 pub type Note = Text where not it.is_blank()
 pub data Answer { question: Question, note: Note }
 
-// An answer is kept after its question has gone, so that it comes back if a slip is undone.
-pub type Interview { pub readonly household: Household, pub readonly answers: List<Answer> }
+pub type Interview {
+  pub readonly household: Household,
+  // An answer is kept after its question has gone, so that it comes back if a slip is undone.
+  pub readonly answers: List<Answer>,
+  pub readonly is_closed: Bool = false,
+}
+  // No interview is closed while a story that uses more produce than there was is unexplained.
+  claim if @is_closed { questions.covers_overdrawn(answered(@answers), @household) }
+
+spec fn answered(answers: [Answer]) -> [Question] { answers.map(answer => answer.question) }
 
 pub fn Interview.new(
   take household: Household = Household {},
@@ -15,7 +23,10 @@ pub fn Interview.new(
   Interview { household, answers }
 }
 
-pub fn Interview.revise(edit self, take household: Household) { @household = household }
+// A change opens the interview again, since it may raise new questions.
+pub fn Interview.revise(edit self, take household: Household) {
+  if household != @household { self = Interview { household, answers: @answers } }
+}
 
 pub fn Interview.questions(self) -> List<Question> { questions.raised_by(@household) }
 
@@ -27,8 +38,25 @@ pub fn Interview.open_questions(self) -> List<Question> {
   @questions().filter(question => not @answers.any(answer => answer.question == question))
 }
 
-// A blank note takes the answer back.
+// A blank note takes the answer back. Like any change, that opens the interview again.
 pub fn Interview.answer(edit self, take question: Question, note: Str) {
+  if @note_for(question) == note { return }
+  @is_closed = false
   @answers.retain(answer => answer.question != question)
   if not note.is_blank() { @answers.push(Answer { question, note }) }
+}
+
+// Closes the interview, and returns true, if every question has an answer.
+pub fn Interview.close(edit self) -> Bool {
+  claim result == (old self).open_questions().is_empty()
+  claim @is_closed == (result or old @is_closed)
+  claim @household == old @household and @answers == old @answers
+
+  if not @open_questions().is_empty() { return false }
+  @is_closed = true
+  true
+}
+
+pub fn Interview.status(self) -> Text {
+  if @is_closed { "Closed" } else { "Open" }
 }

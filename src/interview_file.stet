@@ -4,7 +4,7 @@ import json { Json }
 import ./household { Household }
 import ./interview { Answer, Interview }
 
-data Saved { household: Household, answers: List<Answer> = [] }
+data Saved { household: Household, answers: List<Answer> = [], is_closed: Bool = false }
 Saved is Json { is_saved = true }
 
 pub data FileError { message: Text }
@@ -19,7 +19,12 @@ pub type InterviewFile {
 }
 
 pub fn encode(interview: Interview) -> Text {
-  saved = Saved { household: interview.household, answers: interview.answers }
+  saved = Saved {
+    household: interview.household,
+    answers: interview.answers,
+    is_closed: interview.is_closed,
+  }
+
   json.pretty(json.encode(saved)) + "\n"
 }
 
@@ -28,7 +33,10 @@ fn decode(contents: [u8]) -> Interview {
     fail FileError { message: "that file doesn't hold an interview: {e}" }
   }
 
-  Interview(saved.household, saved.answers)
+  // A file that was edited by hand may raise new questions, and then it stays open.
+  var loaded = Interview(saved.household, saved.answers)
+  if saved.is_closed { _ = loaded.close() }
+  loaded
 }
 
 // A file that isn't there yet is a new interview.

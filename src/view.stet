@@ -11,7 +11,11 @@ import ./report { Report, Tone }
 import ./rice_report
 
 pub fn show(edit state: App) {
-  ui.label(" {state.interview.household.title()}", style: Style { reverse: true, bold: true })
+  ui.row(gap: 1, padding: (1, 0), style: Style { reverse: true, bold: true }, () => {
+    ui.label(state.interview.household.title(), width: :fill)
+    ui.label(state.interview.status())
+  })
+
   ui.column(height: :fill, padding: (1, 0), () => {
     match state.screen {
       :home => home_view.show(edit state)

@@ -177,3 +177,18 @@ test "an answer doesn't cover other figures" {
   expect desk.press("\r{down.repeat(10)}31\r{escape}").contains("2 questions to ask")
   expect desk.press("\r{down.repeat(10)}30\r{escape}").contains("No open questions")
 }
+
+test "an interview doesn't close until each question is answered" {
+  var desk = desk_with_questions()
+  expect desk.press("c").contains("can't close until")
+  expect desk.press("\rA gift\r{escape}c").contains("can't close until")
+  expect not desk.state.interview.is_closed
+  _ = desk.press("\rA gift\r{escape}c")
+  expect desk.state.interview.is_closed and desk.press("").contains("Closed")
+}
+
+test "looking through a closed interview leaves it closed, and a change opens it" {
+  var desk = Desk(samples.farming_family())
+  expect desk.press("c{escape}\r\r\r{escape}").contains("Closed")
+  expect desk.press("h\r\r6\r").contains("Open") and not desk.state.interview.is_closed
+}
