@@ -9,7 +9,7 @@ import ./questions { Question }
 
 pub type Page = household | activity(Size)
 pub type Dialog = add_activity | remove_activity | remove_cost(Size) | answer
-pub type Screen = home | form(Page) | rice | questions
+pub type Screen = home | form(Page) | rice | questions | summary
 
 pub data App {
   interview: Interview,
@@ -147,9 +147,9 @@ pub fn App.show_questions(edit self) {
   @select_open_question()
 }
 
-// If questions are still open, they're shown instead.
+// Shows the summary, or else the questions that are still open.
 pub fn App.close_interview(edit self) {
-  if @interview.close() { return }
+  if @interview.close() { return @go_to(:summary) }
   @show_questions()
   @warning = "The interview can't close until each question is settled."
 }

@@ -34,6 +34,10 @@ pub fn InPoorYear.or_normal<T: Copy>(self, year: Year, normal: T) -> T {
   if year is :poor and self is :instead(value) { value } else { normal }
 }
 
+pub fn months_between(first: Month, last: Month) -> List<Month> {
+  List.filled_by((Int(last) - Int(first)).floor_mod(12) + 1, step => first.plus(step))
+}
+
 pub type Season = List<Month> where not it.is_empty()
 
 pub fn all_year() -> Season { Month.all.map(month => month) }
@@ -64,7 +68,7 @@ fn parse_month(word: Str) -> Month? {
 fn parse_run(run: Str) -> List<Month>? {
   (from, to) = run.cut('-')
   (first, last) = (try parse_month(from.trim()), try parse_month((to else from).trim()))
-  List.filled_by((Int(last) - Int(first)).floor_mod(12) + 1, step => first.plus(step))
+  months_between(first, last)
 }
 
 pub fn parse_season(entry: Str) -> Season {

@@ -32,6 +32,7 @@ pub fn show(edit state: App) {
   if ui.is_pressed(:char('h'), help: "household") { state.go_to(:form(:household)) }
   if ui.is_pressed(:char('r'), help: "rice") { state.go_to(:rice) }
   if ui.is_pressed(:char('?'), help: "questions") { state.show_questions() }
+  if ui.is_pressed(:char('s'), help: "summary") { state.go_to(:summary) }
   if not state.interview.is_closed and ui.is_pressed(:char('c'), help: "close") {
     state.close_interview()
   }

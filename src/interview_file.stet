@@ -49,6 +49,8 @@ pub fn InterviewFile.open(take path: Path) -> InterviewFile {
   InterviewFile { path, contents, interview: decode(contents) }
 }
 
+pub fn InterviewFile.exists(self) -> Bool { @contents is not none }
+
 // Saves the interview if it has changed, unless another program has written the file meanwhile.
 pub fn InterviewFile.save(edit self, interview: Interview) {
   if interview == @interview and @attempts.is_empty() { return }

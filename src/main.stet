@@ -1,4 +1,4 @@
-// budget FILE
+// budget FILE [--summary]
 //
 // Interviews a household about its year. The interview is saved in FILE after each answer, and if
 // FILE is already there, it carries on from it.
@@ -10,10 +10,14 @@ import terminal
 import extra/term_ui as ui
 import ./app { App }
 import ./interview_file { FileError, InterviewFile }
+import ./summary
 import ./view
 
 // Interviews a household about its year, and keeps the interview in FILE.
-data Options { file: cli.File }
+data Options {
+  file: cli.File,
+  summary: Bool,  // print the household summary instead
+}
 
 Options is cli.Cli { file as "FILE" }
 
@@ -64,11 +68,20 @@ fn run_interview(take file: InterviewFile) -> u8 {
   }
 }
 
+fn print_summary(file: InterviewFile) -> u8 {
+  if not file.exists() { return complain("there's no such interview") }
+  io.write_stdout(summary.of(file.interview).text()) catch e {
+    return complain("output was lost: {e}")
+  }
+
+  0
+}
+
 fn main() -> u8 {
   options = cli.read<Options>("budget") catch e { return cli.report(e) }
 
   // A family's finances are nobody else's business.
   system.private_file_modes()
   file = InterviewFile.open(options.file.path()) catch e { return complain(e.message) }
-  run_interview(file)
+  if options.summary { print_summary(file) } else { run_interview(file) }
 }

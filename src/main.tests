@@ -103,3 +103,13 @@ test "it says so if there's no terminal" with scenarios {
     expect read_file("sok.json") is none
   })
 }
+
+test "the summary is printed without a terminal" with scenarios {
+  scenarios.run(main, autostart: false, () => {
+    missing = run_command("sok.json --summary")
+    expect missing.exit_code == 1 and missing.stderr.contains("no such interview")
+    write_file("sok.json", `{"household":{"name":"Sok"}}`)
+    printed = run_command("sok.json --summary")
+    expect printed.exit_code == 0 and printed.stdout.starts_with("Sok · 5 people")
+  })
+}

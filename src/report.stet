@@ -1,5 +1,9 @@
 // A page of text, which is the same on the screen and on paper.
+import printf
 import unicode
+import extra/tui { Run }
+
+const paper_width = 80
 
 pub type Tone = plain | heading | alert
 pub data Line { text: Text, tone: Tone }
@@ -16,13 +20,30 @@ pub fn Report.add_heading(edit self, title: Str) {
   @add(title, :heading)
 }
 
-// The first cell of a row is its name, and the others are figures.
-pub data TableRow { cells: List<Text>, tone: Tone = :plain }
+// The first cell of a row is its name, and the others are figures. A remark follows them.
+pub data TableRow { cells: List<Text>, remark: Text = "", tone: Tone = :plain }
 
 pub fn Report.add_table(edit self, rows: [TableRow]) {
   alignments: List<unicode.Align> =
     List.filled_by(rows[0].cells.size, at => if at == 0 { :left } else { :right })
   for at, line in unicode.format_table(rows.map(row => row.cells), alignments).lines() {
-    @add(line, rows[at].tone)
+    @add("{line}  {rows[at].remark}".trim_end(), rows[at].tone)
   }
+}
+
+// Names and answers are anyone's text, so they can't be allowed to control a terminal.
+pub fn Report.text(self) -> Text {
+  var printed = ""
+  for line in @lines {
+    if line.text.is_empty() {
+      printed.add("\n")
+      continue
+    }
+
+    for row in tui.wrap([Run { text: printf.replace_control_chars(line.text) }], paper_width) {
+      printed.add("{row.map(run => run.text).join("").trim_end()}\n")
+    }
+  }
+
+  printed
 }

@@ -6,7 +6,7 @@ import ./money { figure }
 import ./report { Report, TableRow }
 import ./rice { Movement }
 
-fn nearest_kg(weight: i128) -> i128 { (weight + kilogram / 2) / kilogram }
+pub fn nearest_kg(weight: i128) -> i128 { (weight + kilogram / 2) / kilogram }
 
 // Rounds the running total and not each month, so that the months shown add up to the year shown.
 pub fn whole_kg(weights: Monthly) -> Monthly {
@@ -25,7 +25,7 @@ pub fn whole_kg(weights: Monthly) -> Monthly {
 }
 
 // A shortage that rounds to nothing still makes a month lean, so it has to show.
-pub fn shortage_text(short: Monthly, at: Size) -> Text {
+fn shortage_text(short: Monthly, at: Size) -> Text {
   shown = whole_kg(short)[at]
   if shown == 0 and short[at] > 0 { "<1" } else { figure(shown) }
 }

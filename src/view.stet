@@ -9,6 +9,7 @@ import ./look
 import ./questions_view
 import ./report { Report, Tone }
 import ./rice_report
+import ./summary
 
 pub fn show(edit state: App) {
   ui.row(gap: 1, padding: (1, 0), style: Style { reverse: true, bold: true }, () => {
@@ -21,6 +22,7 @@ pub fn show(edit state: App) {
       :home => home_view.show(edit state)
       :form(page) => form_view.show(edit state, page)
       :questions => questions_view.show(edit state)
+      :summary => show_report(edit state, summary.of(state.interview))
       :rice => show_report(edit state, rice_report.of(state.interview.household))
     }
 

@@ -189,6 +189,7 @@ test "an interview doesn't close until each question is answered" {
 
 test "looking through a closed interview leaves it closed, and a change opens it" {
   var desk = Desk(samples.farming_family())
-  expect desk.press("c{escape}\r\r\r{escape}").contains("Closed")
+  expect desk.press("c").contains("Normal year: Jun-Nov")
+  expect desk.press("{escape}\r\r\r{escape}").contains("Closed")
   expect desk.press("h\r\r6\r").contains("Open") and not desk.state.interview.is_closed
 }

@@ -1,0 +1,182 @@
+// The household summary: its lean months first, and then the figures behind them.
+import ./calendar { Month, Year, months_text }
+import ./cash
+import ./household { Household }
+import ./interview { Interview }
+import ./measure { weight_text }
+import ./money { Rate, figure, total_text }
+import ./outlook { Outlook }
+import ./report { Report, TableRow }
+import ./rice { Movement }
+import ./rice_report { nearest_kg }
+
+// The columns on each side of a chart's axis.
+const bar_width = 8
+
+fn add_findings(edit page: Report, outlook: Outlook, year: Year, rate: Rate) {
+  lean = outlook.lean_months()
+  page.add("{year.title}: {months_text(lean)}", if lean.is_empty() { :plain } else { :alert })
+  if outlook.hardest_stretch() is some(stretch) {
+    months = months_text(calendar.months_between(stretch.first, stretch.last))
+    page.add("  To save or borrow: {total_text(stretch.shortfall, rate)}, to cover {months}")
+  }
+
+  without_rice = Month.all.filter(month => outlook.lacks_rice(month))
+  if not without_rice.is_empty() {
+    page.add(
+      "  Rice is short by {weight_text(outlook.rice_short.sum())}, in {months_text(without_rice)}"
+    )
+  }
+
+  left = outlook.income.yearly - outlook.outgoings.yearly
+  page.add(
+    "  The year ends {total_text(left.abs(), rate)} {if left < 0 { "behind" } else { "ahead" }}"
+  )
+}
+
+// Draws a shortfall to the left of the axis and a surplus to its right. Neither is ever invisible.
+fn bar(left_over: i128, largest: i128) -> Text {
+  length = if left_over == 0 {
+    0
+  } else {
+    Int((left_over.abs() * bar_width + largest - 1) / largest)
+  }
+
+  (below, above) = if left_over < 0 { (length, 0) } else { (0, length) }
+  " ".repeat(bar_width - below)
+    + "▒".repeat(below)
+    + "│"
+    + "█".repeat(above)
+    + " ".repeat(bar_width - above)
+}
+
+table lean_reason(lacks_cash: Bool, lacks_rice: Bool) -> Str {
+  true  | true  => "lean: cash, rice"
+  true  | false => "lean: cash"
+  false | true  => "lean: rice"
+  false | false => ""
+}
+
+fn add_months(edit page: Report, outlook: Outlook, year: Year, largest: i128) {
+  (income, outgoings) = (outlook.income, outlook.outgoings)
+  var rows: List<TableRow> = [TableRow { cells: ["", "Cash in", "Cash out", "Left over"] }]
+  for at, month in Month.all {
+    left = outlook.left_over(month)
+    rows.push(TableRow {
+      cells: [month.label(), figure(income.months[at]), figure(outgoings.months[at]), figure(left)],
+      remark: "{bar(left, largest)} {lean_reason(left < 0, outlook.lacks_rice(month))}",
+      tone: if outlook.is_lean(month) { :alert } else { :plain },
+    })
+  }
+
+  totals = [income.yearly, outgoings.yearly, income.yearly - outgoings.yearly]
+  rows.push(figures_row("Year", totals))
+  page.add_heading("{year.title}, in riel")
+  page.add_table(rows)
+}
+
+fn figures_row(name: Str, figures: [i128]) -> TableRow {
+  TableRow { cells: [Text(name)] + figures.map(figure) }
+}
+
+fn add_activities(edit page: Report, family: Household, normal: Outlook, poor: Outlook) {
+  var rows: List<TableRow> = [
+    TableRow { cells: ["", "Normal in", "Normal out", "Poor in", "Poor out"] },
+  ]
+  for activity in family.activities {
+    var figures = List<i128>()
+    for year in Year.all {
+      figures.push(cash.income(activity, year, family.rate).yearly)
+      figures.push(cash.outgoings(activity, year, family.rate).yearly)
+    }
+
+    if figures.any(riel => riel != 0) { rows.push(figures_row(activity.name, figures)) }
+  }
+
+  if poor.extra_rice.yearly > 0 {
+    rows.push(figures_row("Extra rice to buy", [0, 0, 0, poor.extra_rice.yearly]))
+  }
+
+  totals = [
+    normal.income.yearly,
+    normal.outgoings.yearly,
+    poor.income.yearly,
+    poor.outgoings.yearly,
+  ]
+  rows.push(figures_row("All", totals))
+  page.add_heading("Cash for the year, in riel")
+  page.add_table(rows)
+}
+
+fn add_produce(edit page: Report, family: Household) {
+  var rows: List<TableRow> = [TableRow { cells: ["", "Harvested", "Sold", "Kept", "Seed etc."] }]
+  for activity in family.activities {
+    :harvest(crop) = activity.terms else continue
+    weights = [crop.harvested, crop.sold, crop.kept, crop.set_aside].map(each => crop.yearly(each))
+    rows.push(figures_row(activity.name, weights.map(nearest_kg)))
+  }
+
+  if rows.size == 1 { return }
+  page.add_heading("Produce in a normal year, in kg as harvested")
+  page.add_table(rows)
+  page.add("What's kept for the family isn't counted as cash.")
+}
+
+fn add_rice(edit page: Report, family: Household) {
+  var rows: List<TableRow> = [TableRow { cells: [""] + Movement.all.map(each => Text(each.title)) }]
+  for year in Year.all {
+    rows.push(
+      figures_row(
+        year.title,
+        Movement.all.map(each => nearest_kg(rice.moved(family, each, year).yearly)),
+      )
+    )
+  }
+
+  page.add_heading("Rice, in kg once milled")
+  page.add_table(rows)
+}
+
+fn add_questions(edit page: Report, interview: Interview) {
+  for at, question in interview.questions() {
+    if at == 0 { page.add_heading("Questions") } else { page.add("") }
+    page.add(question.text())
+    if interview.note_for(question) is some(note) {
+      page.add("  Answer: {note}")
+    } else {
+      page.add("  Not answered", :alert)
+    }
+  }
+}
+
+pub fn of(interview: Interview) -> Report {
+  family = interview.household
+  var page = Report()
+  page.add_heading(family.title())
+  if not interview.is_closed {
+    open = interview.open_questions().size
+    page.add(
+      "Draft: the interview is open, with {open.with_noun("question", "questions")} to ask.",
+      :alert,
+    )
+  }
+
+  (normal, poor) = (Outlook(family, :normal), Outlook(family, :poor))
+  page.add_heading("Lean months")
+  add_findings(edit page, normal, :normal, family.rate)
+  add_findings(edit page, poor, :poor, family.rate)
+
+  // The two charts share a scale, so that they can be compared.
+  var largest: i128 = 0
+  for month in Month.all {
+    largest = max(largest, max(normal.left_over(month).abs(), poor.left_over(month).abs()))
+  }
+
+  add_months(edit page, normal, :normal, largest)
+  add_months(edit page, poor, :poor, largest)
+  add_activities(edit page, family, normal, poor)
+  add_produce(edit page, family)
+  add_rice(edit page, family)
+  add_questions(edit page, interview)
+  page
+}
