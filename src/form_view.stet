@@ -30,8 +30,14 @@ pub fn show(edit state: App, page: Page) {
     ask_choice(edit state, page, rows[selected])
   }
 
-  if ui.is_pressed(:escape, help: "back") { state.escape_form() }
+  if ui.is_pressed(:escape) { state.escape_form() }
   if page is :activity(at) { offer_removal(edit state, at, rows[selected].cost) }
+}
+
+// `ui.key_help` would leave out the keys that the input takes.
+pub fn key_help(state: App, page: Page) {
+  deleting = if state.rows(page)[state.row].cost is none { "" } else { "  del delete this cost" }
+  ui.label("enter next  ↑↓ move  escape back{deleting}", style: look.muted)
 }
 
 // The input would take Delete for itself, so this takes it first, while nothing is typed.
@@ -40,7 +46,6 @@ fn offer_removal(edit state: App, activity_at: Size, selected_cost: Size?) {
     name = state.interview.household.activities[activity_at].costs[at].name
     if look.confirm_removal(name, edit state.dialog) { state.remove_cost(activity_at, at) }
   } else if selected_cost is some(at) and state.typed.is_empty() {
-    _ = ui.is_pressed(:delete, help: "delete this cost")
     ui.intercept_keys(event => {
       if event is :key(:delete, _) { state.dialog = :remove_cost(at) }
       state.dialog is not none
@@ -91,5 +96,5 @@ fn ask_choice(edit state: App, page: Page, row: Row) {
   }
 
   ui.text(labels.join("  "))
-  if ui.is_pressed(:enter, help: "keep") { state.enter_row(page) }
+  if ui.is_pressed(:enter) { state.enter_row(page) }
 }

@@ -25,18 +25,13 @@ pub fn show(edit state: App) {
     activity_list(edit state)
     ui.separator()
     for year in Year.all { lean_strip(Outlook(state.interview.household, year), year) }
-    question_count(state.interview.open_questions().size)
-    ui.separator()
   }
 
+  next_step(edit state)
+  ui.separator()
   if ui.is_pressed(:char('h'), help: "household") { state.go_to(:form(:household)) }
   if ui.is_pressed(:char('r'), help: "rice") { state.go_to(:rice) }
-  if ui.is_pressed(:char('?'), help: "questions") { state.show_questions() }
   if ui.is_pressed(:char('s'), help: "summary") { state.go_to(:summary) }
-  if not state.interview.is_closed and ui.is_pressed(:char('c'), help: "close") {
-    state.close_interview()
-  }
-
   if ui.is_pressed(:char('q'), help: "quit") { ui.quit() }
   if state.dialog is :add_activity { add_dialog(edit state) }
   if state.dialog is :remove_activity {
@@ -86,15 +81,25 @@ fn lean_strip(outlook: Outlook, year: Year) {
   ui.styled_text(runs, wraps: false)
 }
 
-fn question_count(open: Size) {
-  if open == 0 { return ui.label("No open questions", style: look.muted) }
-  ui.label("{open.with_noun("question", "questions")} to ask", style: look.alert)
+// This line explains its own keys, so that the others fit on one line of help.
+fn next_step(edit state: App) {
+  open = state.interview.open_questions().size
+  if state.interview.is_closed {
+    ui.label("The interview is closed. Any change opens it again.")
+  } else if open == 0 {
+    ui.label("No open questions. Press c to close the interview, or ? to see the answers.")
+  } else {
+    ui.label("{open.with_noun("question", "questions")} to ask: press ?", style: look.alert)
+  }
+
+  if ui.is_pressed(:char('?')) { state.show_questions() }
+  if ui.is_pressed(:char('c')) { state.close_interview() }
 }
 
 fn add_dialog(edit state: App) {
-  ui.dialog("add", "Add an activity", width: :fixed(60), () => {
+  ui.dialog("add", "Add an activity", width: :fixed(66), () => {
     for kind in Kind.all {
-      ui.label("[{kind.key}] {kind.title.pad_end(12)} {kind.examples}")
+      ui.label("[{kind.key}] {kind.title.pad_end(14)} {kind.examples}")
       if ui.is_pressed(:char(kind.key)) { state.add_activity(kind) }
     }
 

@@ -49,7 +49,7 @@ fn answer_dialog(edit state: App, question: Question) {
   ui.dialog("answer", "What does the family say?", width: :percent(90), gap: 1, () => {
     ui.text(question.text())
     if ui.text_input("note", edit state.typed, max_rows: 4) { state.finish_answer(question) }
-    if ui.is_pressed(:escape, help: "cancel") { state.dialog = none }
-    ui.key_help()
+    if ui.is_pressed(:escape) { state.dialog = none }
+    ui.label("enter save  escape cancel", style: look.muted)
   })
 }

@@ -193,3 +193,30 @@ test "looking through a closed interview leaves it closed, and a change opens it
   expect desk.press("{escape}\r\r\r{escape}").contains("Closed")
   expect desk.press("h\r\r6\r").contains("Open") and not desk.state.interview.is_closed
 }
+
+test "each screen lists its keys on one line" {
+  var desk = desk_with_questions()
+  expect line_with(desk.press(""), "quit")
+    == "a add enter edit d delete h household r rice s summary q quit"
+  expect line_with(desk.press("\r"), "back") == "enter next ↑↓ move escape back"
+  expect line_with(desk.press("{escape}?\r"), "cancel").contains("enter save escape cancel")
+}
+
+const entries = [
+  "ar", "ao", "at", "as", "ae", "ab", "h", "r", "?", "s", "c", "dy", "e", "y", " ", "1", "2", "5",
+  "\r", "\r\r\r", "\x1b[A", "\x1b[B", "\x1b[F", "\x1b[6~", "\x1b[3~", "\x1b", "\t", "0\r", "12\r",
+  "$5\r", "900r/kg\r", "same\r", "nov-feb\r", "tang 24\r", "1000000 t\r",
+]
+
+test "no keys break the form, or close it with a question open" (
+  choices: List<u8>,
+  columns: u8,
+  rows: u8,
+) {
+  var desk = desk_with_questions()
+  desk.session.resize((columns % 100 + 1, rows % 40 + 1))
+  for choice in choices.first_items(60) {
+    _ = desk.press(entries[choice % entries.size])
+    expect not desk.state.interview.is_closed or desk.state.interview.open_questions().is_empty()
+  }
+}
