@@ -113,3 +113,22 @@ test "the summary is printed without a terminal" with scenarios {
     expect printed.exit_code == 0 and printed.stdout.starts_with("Sok · 5 people")
   })
 }
+
+test "a crash, a power cut or a failing disk never damages the file" with scenarios {
+  scenarios.run(main, autostart: false, () => {
+    first = start("Who is the head")
+    first.type_text("Sok\r{escape}q")
+    expect first.wait_for_exit(5s) == 0
+
+    second = start("Sok · 5 people")
+    var exit_code: Int? = none
+    simulate(() => {
+      second.type_text("hDara\r")
+      _ = tasks.sleep(1s)
+      second.type_text("{escape}q")
+      exit_code = second.wait_for_exit(1m)
+    })
+
+    expect saved_name() == "Dara" or (saved_name() == "Sok" and exit_code != 0)
+  })
+}
