@@ -119,12 +119,6 @@ pub fn App.escape_form(edit self) {
   if @typed.is_empty() { @leave_form() } else { (@typed, @warning) = ("", "") }
 }
 
-// Returns the position of the activity that a question is about.
-pub fn App.activity_in(self, question: Question) -> Size? {
-  :about(name, _) = question else return none
-  @interview.household.activities.find_where(each => each.name == name)
-}
-
 pub fn App.begin_answer(edit self, question: Question) {
   (@dialog, @typed, @warning) = (:answer, @interview.note_for(question) else "", "")
 }

@@ -36,7 +36,7 @@ pub fn show(edit state: App, page: Page) {
 
 // `ui.key_help` would leave out the keys that the input takes.
 pub fn key_help(state: App, page: Page) {
-  deleting = if state.rows(page)[state.row].cost is none { "" } else { "  del delete this cost" }
+  deleting = if state.rows(page)[state.row].cost is none { "" } else { "  delete remove this cost" }
   ui.label("enter next  ↑↓ move  escape back{deleting}", style: look.muted)
 }
 

@@ -194,16 +194,39 @@ pub fn raised_by(family: Household) -> List<Question> {
   overdrawn_questions(family) + other_questions(family)
 }
 
+// Returns the position of the activity that raised a question. Several may have its name.
+pub fn source_of(question: Question, family: Household) -> Size? {
+  :about(name, doubt) = question else return none
+  family.activities.find_where(subject => {
+    is_overdrawn = subject.terms is :harvest(crop) and doubt == :overdrawn(balance.of_harvest(crop))
+    subject.name == name and (is_overdrawn or slips(subject, family).has(doubt))
+  })
+}
+
 fn Doubt.text(self) -> Text {
   match self {
-    :overdrawn(produce) => "{weight_text(produce.used)} is sold, kept or set aside, but only {weight_text(produce.available)} was harvested or in store. Where does the rest come from?"
-    :unaccounted(produce) => "{weight_text(produce.available)} is harvested, but only {weight_text(produce.used)} is sold, kept or set aside. Where does the rest go?"
+    :overdrawn(produce) => {
+      "{weight_text(produce.used)} is sold, kept or set aside, but only "
+        + "{weight_text(produce.available)} was harvested or in store. Where does the rest come "
+        + "from?"
+    }
+    :unaccounted(produce) => {
+      "{weight_text(produce.available)} is harvested, but only {weight_text(produce.used)} "
+        + "is sold, kept or set aside. Where does the rest go?"
+    }
     :no_amount => "an amount is still 0. What should it be?"
     :no_price => "some is sold, but it has no price. What does it fetch?"
-    :odd_rice_price(paid, at_market) => "the price comes to {riel_text(paid)} a kg, and rice is {riel_text(at_market)} at the market. Are the currency and the unit right?"
-    :loses_money(income, costs) => "it costs {riel_text(costs)} a year and brings in {riel_text(income)}. Why do they keep it up?"
-    :poor_year_unasked =>
+    :odd_rice_price(paid, at_market) => {
+      "the price comes to {riel_text(paid)} a kg, and rice is {riel_text(at_market)} at the "
+        + "market. Are the currency and the unit right?"
+    }
+    :loses_money(income, costs) => {
+      "it costs {riel_text(costs)} a year and brings in {riel_text(income)}. Why do they "
+        + "keep it up?"
+    }
+    :poor_year_unasked => {
       "what does it bring in a poor year? Until that's entered, it counts as the same."
+    }
     :poor_year_better => "it brings more in a poor year than in a normal one. Is that so?"
     :entered_twice => "it's entered twice with the same figures. Are there really two?"
   }
@@ -211,12 +234,28 @@ fn Doubt.text(self) -> Text {
 
 fn HouseholdDoubt.text(self) -> Text {
   match self {
-    :rice_overdrawn(total) => "Rice: once milled, {weight_text(total.used)} is sold, eaten or set aside, but only {weight_text(total.available)} was harvested, bought or in store. Where does the rest come from?"
-    :rice_left_over(to_eat, eaten) => "Rice: once milled, {weight_text(to_eat)} is kept or bought, but meals come to {weight_text(eaten)}. Is the rest sold, or fed to animals?"
+    :rice_overdrawn(total) => {
+      "Rice: once milled, {weight_text(total.used)} is sold, eaten or set aside, but only "
+        + "{weight_text(total.available)} was harvested, bought or in store. Where does the rest "
+        + "come from?"
+    }
+    :rice_left_over(to_eat, eaten) => {
+      "Rice: once milled, {weight_text(to_eat)} is kept or bought, but meals come to "
+        + "{weight_text(eaten)}. Is the rest sold, or fed to animals?"
+    }
     :no_meals => "Rice: no meals are entered. How much rice does the family eat?"
-    :odd_meals(grams) => "Rice: meals come to {money.with_commas(grams)} g a day for each person, where {fewest_grams_a_day} to {most_grams_a_day} is usual. Who eats here, and how much?"
-    :overspent(income, outgoings) => "Cash: {riel_text(outgoings)} goes out in a normal year, but only {riel_text(income)} comes in. Is there other income, or a loan?"
-    :underspent(income, outgoings) => "Cash: {riel_text(income)} comes in over a normal year, but only {riel_text(outgoings)} goes out. Is the rest saved, or is some spending missing?"
+    :odd_meals(grams) => {
+      "Rice: meals come to {money.with_commas(grams)} g a day for each person, where "
+        + "{fewest_grams_a_day} to {most_grams_a_day} is usual. Who eats here, and how much?"
+    }
+    :overspent(income, outgoings) => {
+      "Cash: {riel_text(outgoings)} goes out in a normal year, but only {riel_text(income)} "
+        + "comes in. Is there other income, or a loan?"
+    }
+    :underspent(income, outgoings) => {
+      "Cash: {riel_text(income)} comes in over a normal year, but only "
+        + "{riel_text(outgoings)} goes out. Is the rest saved, or is some spending missing?"
+    }
   }
 }
 

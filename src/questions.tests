@@ -90,3 +90,11 @@ test "a year's cash has to be near a balance" {
 test "any household's questions can be put into words" (family: Household) {
   expect texts(family).all(text => text.contains("?"))
 }
+
+test "a question leads to its own activity, among several of one name" {
+  family = with_another(
+    growing(each(Harvest { ..paddy(), sold: units(30) }, Harvest { ..paddy(), price: Price {} }))
+  )
+  expect source_of(raised_by(family)[0], family) == 4
+  expect source_of(:household(:no_meals), family) is none
+}

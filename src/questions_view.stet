@@ -20,7 +20,7 @@ pub fn show(edit state: App) {
     )
     selected = raised[state.row]
     if ui.is_pressed(:enter, help: "write the answer") { state.begin_answer(selected) }
-    if state.activity_in(selected) is some(at)
+    if questions.source_of(selected, state.interview.household) is some(at)
         and ui.is_pressed(:char('e'), help: "edit the figures") {
       state.edit_activity(at)
     }
