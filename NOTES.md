@@ -12,3 +12,41 @@
 4. Riel are never taken for dollars, or dollars for riel.
 5. A month in which we run short is never shown as a good one, and a failed harvest never makes us look richer.
 6. What the officer has entered isn't lost, and nobody else's work is overwritten.
+
+## Other rules
+**Amounts**
+- Totals are in whole riel. An activity's amount, and each of its costs, is rounded once for the year.
+- The year has 365 days, and December runs on into January. A weekly amount counts the nearest whole number of weeks in its season.
+- Daily and weekly amounts follow the length of each month. Market days are limited to the days that a month has. Harvests and occasions are shared evenly among their months.
+- A number has at most two decimals, and commas only between thousands. Riel are whole.
+- An entry goes up to $1,000,000, 10,000,000,000r or 1,000,000 of any unit. A measure weighs 0.01 to 1,000 kg. A dollar is 1,000 to 10,000 riel, the mill gives 40 to 80%, and a household has 1 to 99 people.
+- A new household starts with 5 people, 4,000r to the dollar, a yield of 64% and rice at 2,500r a kg.
+
+**Rice**
+- Rice is harvested as paddy, and compared as the milled rice that it would give.
+- The household's rice is used up by its meals, and not by what each harvest is said to keep. Only rice can be entered as bought produce. Other food that's bought is spending.
+- The rice year begins with the largest harvest, unless beginning in another month leaves less missing. So rice is short only if the whole year's uses exceed its sources.
+
+**A poor year**
+- Each harvest, taking and spending has its own poor-year amount. Prices, an activity's costs, meals, seed and rice already bought stay the same.
+- What a harvest loses comes out of its sales first. Rice that's then short, beyond any normal year's gap, is costed at the market price, and its month still counts as lean.
+- The sum "to save or borrow" is the largest shortfall of cash over any run of up to twelve months.
+
+**Questions**
+- Produce is overdrawn by any excess at all. Seed, rent and gifts count as used.
+- A question is also raised when:
+  - over 10% of a harvest is unexplained, or the rice kept and bought exceeds the meals by over 25%;
+  - no meals are entered, or they come to under 200 g or over 800 g a day for each person;
+  - a normal year's outgoings exceed its income by over 10%, or its income is over twice its outgoings;
+  - takings, or a harvest of which nothing is kept, cost more than they bring in;
+  - a sale has no price, or a rice price is over five times or under a fifth of the market's;
+  - a harvest or taking has no poor-year amount, or a better one than normal;
+  - an amount is still 0, or an activity is entered twice.
+- An answer belongs to its question's wording. If a name or a figure in that changes, it's asked again.
+- Any change opens a closed interview again. An open interview's summary is marked as a draft.
+
+**The file**
+- It's JSON, readable only by its owner, and saved within a quarter of a second of each entry. Text that hasn't been entered yet isn't saved.
+- A file that isn't an interview, or that another program has changed meanwhile, is never overwritten.
+- A save that fails is shown, and tried again. If it still fails at the end, the interview is printed, and the exit code is 1.
+- An activity that's added and left untouched is dropped.
