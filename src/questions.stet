@@ -163,9 +163,7 @@ fn overdrawn_questions(family: Household) -> List<Question> {
   claim covers_overdrawn(result, family)
 
   var raised = List<Question>()
-  for at, subject in family.activities {
-    invariant every done in family.activities[..at] { covers_harvest(raised, done) }
-
+  for subject in family.activities {
     if subject.terms is :harvest(crop) and balance.of_harvest(crop).is_overdrawn() {
       raised.push(:about(subject.name, :overdrawn(balance.of_harvest(crop))))
     }

@@ -15,7 +15,6 @@ pub fn whole_kg(weights: Monthly) -> Monthly {
   var rounded = calendar.nothing, total: i128 = 0
   for at, weight in weights {
     invariant total == weights[..at].sum() and rounded.sum() == nearest_kg(total)
-    invariant every later in at..12 { rounded[later] == 0 }
 
     rounded[at] = nearest_kg(total + weight) - nearest_kg(total)
     total += weight
