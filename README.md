@@ -39,4 +39,4 @@ NOTES.md says what makes a month lean, how a poor year is worked out and which q
 - **Dollars are changed at the given rate,** to the nearest riel.
 - **The lean months** are exactly those whose worked-out cash falls short, or whose rice does.
 
-These hold for calculations that finish. The rest is only tested: reading what's typed, counting how many times a year something happens, adding the activities up into the household's months, finding when the rice runs short, the other questions, the screens and the summary, and saving. The tests of saving include crashes, power cuts, a full disk and two copies on one file.
+These hold for calculations that finish. The rest is only tested: reading what's typed, counting how many times a year something happens, adding the activities up into the household's months, finding when the rice runs short, the other questions, asking again when a figure changes, the screens and the summary, and saving. The tests of saving include crashes, power cuts, a full disk and two copies on one file.

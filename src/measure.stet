@@ -32,9 +32,21 @@ pub fn Measure.weigh(self, quantity: Quantity) -> i128 {
   quantity.count.units * @hundredth(quantity.unit)
 }
 
+spec fn milligrams_in(measure: Measure, unit: Unit) -> Int {
+  match unit {
+    :own => measure.kilograms.units * 10_000
+    :kg => 1_000_000
+    :tonne => 1_000_000_000
+  }
+}
+
 // What this weight of produce fetches at this price, in riel.
 pub fn Measure.value(self, weight: i128, price: Price, rate: Rate) -> i128 {
   require weight >= 0
+
+  // It's the price times the number of units, to within half a riel.
+  spec unit = milligrams_in(self, price.per)
+  claim (result * 100 * unit - money.worth(price.amount, rate) * weight).abs() <= 50 * unit
 
   price.amount.in_riel(rate, weight, 100 * @hundredth(price.per))
 }
