@@ -1,5 +1,4 @@
 // An amount for a year together with its months, which can't disagree.
-import arrays
 import ./calendar { Monthly, Timing }
 
 // Cash is in riel, and produce is in milligrams.
@@ -27,8 +26,7 @@ pub fn Flow.plus(self, other: Flow) -> Flow {
   claim result.yearly == @yearly + other.yearly
   claim every at in 0..12 { result.months[at] == @months[at] + other.months[at] }
 
-  Flow {
-    yearly: @yearly + other.yearly,
-    months: arrays.filled_by(at => @months[at] + other.months[at]),
-  }
+  var months = calendar.nothing
+  for at in 0..12 { months[at] = @months[at] + other.months[at] }
+  Flow { yearly: @yearly + other.yearly, months }
 }

@@ -1,5 +1,4 @@
 // The whole household's year: its cash month by month, and which months are lean.
-import arrays
 import ./calendar { Month, Monthly, Year }
 import ./cash
 import ./flow { Flow }
@@ -13,9 +12,13 @@ pub data Outlook { income: Flow, outgoings: Flow, extra_rice: Flow, rice_short: 
 // Rice that's missing even in a normal year isn't costed, since the family didn't say they buy it.
 fn extra_rice_cost(family: Household, short: Monthly) -> Flow {
   usually_short = rice.store(family, :normal).short
-  Flow.of_months(arrays.filled_by(at => {
-    family.rice_price.in_riel(family.rate, max(short[at] - usually_short[at], 0), kilogram)
-  }))
+  var costs = calendar.nothing
+  for at in 0..12 {
+    extra = max(short[at] - usually_short[at], 0)
+    costs[at] = family.rice_price.in_riel(family.rate, extra, kilogram)
+  }
+
+  Flow.of_months(costs)
 }
 
 pub fn Outlook.new(family: Household, year: Year) -> Outlook {
