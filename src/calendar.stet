@@ -111,9 +111,87 @@ pub type Monthly = [i128; 12]
 
 pub const nothing: Monthly = [0; 12]
 
+// The days, market days or months of the season that are in this month.
+pub spec fn turns_in(timing: Timing, month: Month) -> Int {
+  opaque
+
+  claim 0 <= result <= 31 and (result > 0) == timing.season.has(month)
+
+  if not timing.season.has(month) { return 0 }
+  match timing.rhythm {
+    :day | :week => month.days
+    :market_day(days) => if days <= month.days { days } else { month.days }
+    :month | :occasion(_) => 1
+  }
+}
+
+// The same, in the year's first so many months.
+pub spec fn turns_by(timing: Timing, months: Int) -> Int {
+  claim result >= 0
+
+  if not (1 <= months <= 12) { return 0 }
+  turns_by(timing, months - 1) + turns_in(timing, Month.all[months - 1])
+}
+
+pub spec fn turns_a_year(timing: Timing) -> Int {
+  opaque
+
+  claim result >= 1 by { has_turns(timing, timing.season[0], 12) }
+
+  turns_by(timing, 12)
+}
+
+proof fn has_turns(timing: Timing, month: Month, months: Int) {
+  require timing.season.has(month) and Int(month) < months <= 12
+  claim turns_by(timing, months) >= turns_in(timing, month)
+}
+
+pub spec fn times_a_year(timing: Timing) -> Int {
+  opaque
+
+  claim result >= 1
+
+  match timing.rhythm {
+    :occasion(times) => times
+    :week => (2 * turns_a_year(timing) + 7) / 14
+    :day | :market_day(_) | :month => turns_a_year(timing)
+  }
+}
+
+// How much of a yearly amount has fallen due after so many months, rounded down.
+spec fn due_by(yearly: Int, timing: Timing, months: Int) -> Int {
+  opaque
+
+  yearly * turns_by(timing, months) / turns_a_year(timing)
+}
+
+proof fn due_is(yearly: Int, timing: Timing, months: Int, paid: Int, carry: Int) {
+  require yearly >= 0 and 0 <= carry < turns_a_year(timing)
+  require paid * turns_a_year(timing) + carry == yearly * turns_by(timing, months)
+  claim paid == due_by(yearly, timing, months)
+}
+
+// One month's part of a yearly amount.
+pub spec fn share_of(yearly: Int, timing: Timing, month: Month) -> Int {
+  opaque
+
+  claim if yearly == 0 or not timing.season.has(month) { result == 0 }
+
+  due_by(yearly, timing, Int(month) + 1) - due_by(yearly, timing, Int(month))
+}
+
+// Rounding moves less than a riel into or out of any month.
+pub proof fn a_share_follows_its_turns(yearly: Int, timing: Timing, month: Month) {
+  require yearly >= 0
+
+  spec whole = turns_a_year(timing)
+  claim (share_of(yearly, timing, month) * whole - yearly * turns_in(timing, month)).abs() < whole
+}
+
 // How much of the year's amount falls in this month, compared with the others.
 fn Timing.weight(self, month: Month) -> Size {
   claim (result > 0) == @season.has(month)
+  claim result == turns_in(self, month)
 
   if not @season.has(month) { return 0 }
   match @rhythm {
@@ -123,11 +201,19 @@ fn Timing.weight(self, month: Month) -> Size {
   }
 }
 
-fn Timing.weights(self) -> List<Size> { Month.all.map(month => @weight(month)) }
+fn Timing.weights(self) -> List<Size> {
+  claim result.size == 12
+  claim every at in 0..12 { result[at] == turns_in(self, Month.all[at]) }
+  claim every months in 0..=12 { result[..months].sum() == turns_by(self, months) }
+  claim result.sum() == turns_a_year(self)
+
+  Month.all.map(month => @weight(month))
+}
 
 // How many times it happens in a year.
 pub fn Timing.times(self) -> Int {
   claim result >= 1
+  claim result == times_a_year(self)
 
   total = @weights().sum()
   match @rhythm {
@@ -143,6 +229,7 @@ pub fn Timing.spread(self, yearly: i128) -> Monthly {
   require yearly >= 0
   claim result.sum() == yearly
   claim every share in result { share >= 0 }
+  claim every at in 0..12 { result[at] == share_of(yearly, self, Month.all[at]) }
   claim every month: Month {
     if not @season.has(month) { result[Int(month)] == 0 }
   }
@@ -151,12 +238,17 @@ pub fn Timing.spread(self, yearly: i128) -> Monthly {
   whole = weights.sum()
   var shares = nothing, carry: i128 = 0
   for at, weight in weights {
-    invariant 0 <= carry < whole and shares.sum() * whole + carry == yearly * weights[..at].sum()
+    invariant 0 <= carry < whole and shares.sum() * whole + carry == yearly * turns_by(self, at)
+    invariant shares.sum() == due_by(yearly, self, at)
     invariant every later in at..12 { shares[later] == 0 }
+    invariant every done in 0..at { shares[done] == share_of(yearly, self, Month.all[done]) }
 
+    prove turns_by(self, at + 1) == turns_by(self, at) + weight
     due = yearly * weight + carry
     shares[at] = due / whole
     carry = due % whole
+    proof due_is(yearly, self, at + 1, shares.sum(), carry)
+    prove shares[at] == share_of(yearly, self, Month.all[at])
   }
 
   shares

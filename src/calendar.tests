@@ -30,6 +30,11 @@ test "a daily amount follows the length of each month" {
   expect timing(:day, "jan-feb").spread(59_000) == [31_000, 28_000, 0, 0, 0, 0, 0, 0, 0, 0, 0, 0]
 }
 
+// The claims take these from the same table as the code.
+test "each month has its days" {
+  expect timing(:day, "all").spread(365) == [31, 28, 31, 30, 31, 30, 31, 31, 30, 31, 30, 31]
+}
+
 test "an amount that doesn't divide is shared as evenly as it can be" {
   expect timing(:occasion(1), "nov-jan").spread(100) == [33, 0, 0, 0, 0, 0, 0, 0, 0, 0, 33, 34]
 }
