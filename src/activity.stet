@@ -21,8 +21,17 @@ pub data Portion {
   timing: Timing,
 }
 
+pub spec fn portion_weight(portion: Portion) -> Int {
+  opaque
+
+  claim result >= 0
+
+  measure.weight_of(portion.measure, portion.quantity) * calendar.times_a_year(portion.timing)
+}
+
 pub fn Portion.yearly(self) -> i128 {
   claim result >= 0
+  claim result == portion_weight(self)
 
   @measure.weigh(@quantity) * @timing.times()
 }

@@ -1,5 +1,5 @@
 // An amount for a year together with its months, which can't disagree.
-import ./calendar { Monthly, Timing }
+import ./calendar { Month, Monthly, Timing }
 
 // Cash is in riel, and produce is in milligrams.
 pub type Flow { pub readonly yearly: i128, pub readonly months: Monthly }
@@ -7,11 +7,18 @@ pub type Flow { pub readonly yearly: i128, pub readonly months: Monthly }
   claim @months.sum() == @yearly
   claim every amount in @months { amount >= 0 }
 
-pub fn Flow.nothing() -> Flow { Flow { yearly: 0, months: calendar.nothing } }
+pub fn Flow.nothing() -> Flow {
+  claim result.yearly == 0 and every amount in result.months { amount == 0 }
+
+  Flow { yearly: 0, months: calendar.nothing }
+}
 
 pub fn Flow.spread(yearly: i128, timing: Timing) -> Flow {
   require yearly >= 0
   claim result.yearly == yearly
+  claim every month: Month {
+    result.months[Int(month)] == calendar.share_of(yearly, timing, month)
+  }
 
   Flow { yearly, months: timing.spread(yearly) }
 }

@@ -21,14 +21,43 @@ pub data Harvest {
   sale_season: Season? = none,
 }
 
+pub spec fn weight_a_year(crop: Harvest, each_time: Quantity) -> Int {
+  opaque
+
+  claim result >= 0
+
+  measure.weight_of(crop.measure, each_time) * calendar.times_a_year(crop.timing)
+}
+
+pub spec fn weight_harvested(crop: Harvest, year: Year) -> Int {
+  match (year, crop.in_poor_year) {
+    (:poor, :instead(quantity)) => weight_a_year(crop, quantity)
+    else => weight_a_year(crop, crop.harvested)
+  }
+}
+
+pub spec fn weight_sold(crop: Harvest, year: Year) -> Int {
+  claim result >= 0
+
+  lost = weight_a_year(crop, crop.harvested) - weight_harvested(crop, year)
+  max(weight_a_year(crop, crop.sold) - max(lost, 0), 0)
+}
+
+pub spec fn when_sold(crop: Harvest) -> Timing {
+  if crop.sale_season is some(season) { Timing { ..crop.timing, season } } else { crop.timing }
+}
+
 // What one of the harvest's quantities weighs over a whole year.
 pub fn Harvest.yearly(self, each_time: Quantity) -> i128 {
   claim result >= 0
+  claim result == weight_a_year(self, each_time)
 
   @measure.weigh(each_time) * @timing.times()
 }
 
 pub fn Harvest.harvested_in(self, year: Year) -> i128 {
+  claim result == weight_harvested(self, year)
+
   @yearly(@in_poor_year.or_normal(year, @harvested))
 }
 
@@ -36,6 +65,7 @@ fn Harvest.lost_in(self, year: Year) -> i128 { max(@yearly(@harvested) - @harves
 
 // A family feeds itself first, so what a poor year takes comes out of its sales.
 pub fn Harvest.sold_in(self, year: Year) -> i128 {
+  claim result == weight_sold(self, year)
   claim 0 <= result <= @yearly(@sold)
   claim if year is :normal { result == @yearly(@sold) }
 
@@ -49,5 +79,7 @@ pub fn Harvest.sold_in(self, year: Year) -> i128 {
 }
 
 pub fn Harvest.sale_timing(self) -> Timing {
+  claim result == when_sold(self)
+
   Timing { rhythm: @timing.rhythm, season: @sale_season else @timing.season }
 }

@@ -28,16 +28,30 @@ fn Measure.hundredth(self, unit: Unit) -> Int {
 pub fn Measure.weigh(self, quantity: Quantity) -> i128 {
   claim result >= 0
   claim (result == 0) == (quantity.count == 0)
+  claim result == weight_of(self, quantity)
 
   quantity.count.units * @hundredth(quantity.unit)
 }
 
-spec fn milligrams_in(measure: Measure, unit: Unit) -> Int {
+pub spec fn milligrams_in(measure: Measure, unit: Unit) -> Int {
   match unit {
     :own => measure.kilograms.units * 10_000
     :kg => 1_000_000
     :tonne => 1_000_000_000
   }
+}
+
+// In milligrams.
+pub spec fn weight_of(measure: Measure, quantity: Quantity) -> Int {
+  opaque
+
+  claim result >= 0
+
+  quantity.count.units * (milligrams_in(measure, quantity.unit) / 100)
+}
+
+pub spec fn price_of(measure: Measure, weight: Int, price: Price, rate: Rate) -> Int {
+  money.riel_for(price.amount, rate, weight, milligrams_in(measure, price.per))
 }
 
 // What this weight of produce fetches at this price, in riel.
@@ -47,6 +61,7 @@ pub fn Measure.value(self, weight: i128, price: Price, rate: Rate) -> i128 {
   // It's the price times the number of units, to within half a riel.
   spec unit = milligrams_in(self, price.per)
   claim (result * 100 * unit - money.worth(price.amount, rate) * weight).abs() <= 50 * unit
+  claim result == price_of(self, weight, price, rate)
 
   price.amount.in_riel(rate, weight, 100 * @hundredth(price.per))
 }

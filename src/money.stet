@@ -14,12 +14,24 @@ pub spec fn worth(amount: Money, rate: Int) -> Int {
   amount.riel * 100 + amount.dollars.units * rate
 }
 
+// The same for `parts / whole` of it, to the nearest riel.
+pub spec fn riel_for(amount: Money, rate: Rate, parts: Int, whole: Int) -> Int {
+  opaque
+
+  claim result >= 0
+  claim if parts == 0 { result == 0 }
+
+  if parts < 0 or whole <= 0 { return 0 }
+  (worth(amount, rate) * parts + 50 * whole) / (100 * whole)
+}
+
 // Returns what `parts / whole` of this amount comes to, to the nearest riel. Rounding comes last,
 // so that a small price on a large harvest loses nothing.
 pub fn Money.in_riel(self, rate: Rate, parts: i128 = 1, whole: i128 = 1) -> i128 {
   require parts >= 0 and whole > 0
   claim result >= 0
   claim -50 * whole < result * 100 * whole - worth(self, rate) * parts <= 50 * whole
+  claim result == riel_for(self, rate, parts, whole)
 
   hundredths: i128 = @riel * 100 + @dollars.units * rate
   (hundredths * parts + 50 * whole) / (100 * whole)
