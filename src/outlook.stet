@@ -1,9 +1,12 @@
 // The whole household's year: its cash month by month, and which months are lean.
+import ./activity { Activity }
 import ./calendar { Month, Monthly, Year }
-import ./cash
+import ./cash { earned, earned_in, spent, spent_in }
 import ./flow { Flow }
+import ./harvest { Harvest }
 import ./household { Household }
-import ./measure { kilogram }
+import ./measure { Quantity, kilogram }
+import ./money { Rate }
 import ./rice
 
 // `outgoings` includes `extra_rice`, which is what it costs to make up for a poor harvest.
@@ -21,16 +24,118 @@ fn extra_rice_cost(family: Household, short: Monthly) -> Flow {
   Flow.of_months(costs)
 }
 
-pub fn Outlook.new(family: Household, year: Year) -> Outlook {
-  rice_short = rice.store(family, year).short
-  extra_rice = extra_rice_cost(family, rice_short)
-  var income = Flow.nothing(), outgoings = extra_rice
-  for activity in family.activities {
-    income = income.plus(cash.income(activity, year, family.rate))
-    outgoings = outgoings.plus(cash.outgoings(activity, year, family.rate))
+spec fn all_earned(activities: [Activity], year: Year, rate: Rate) -> Int {
+  activities.sum(activity => earned(activity, year, rate))
+}
+
+spec fn all_earned_in(month: Month, activities: [Activity], year: Year, rate: Rate) -> Int {
+  activities.sum(activity => earned_in(month, activity, year, rate))
+}
+
+spec fn all_spent(activities: [Activity], year: Year, rate: Rate) -> Int {
+  activities.sum(activity => spent(activity, year, rate))
+}
+
+spec fn all_spent_in(month: Month, activities: [Activity], year: Year, rate: Rate) -> Int {
+  activities.sum(activity => spent_in(month, activity, year, rate))
+}
+
+fn total_income(family: Household, year: Year) -> Flow {
+  claim result.yearly == all_earned(family.activities, year, family.rate)
+  claim every month: Month {
+    result.months[Int(month)] == all_earned_in(month, family.activities, year, family.rate)
   }
 
-  Outlook { income, outgoings, extra_rice, rice_short }
+  var total = Flow.nothing()
+  for at, activity in family.activities {
+    invariant total.yearly == all_earned(family.activities[..at], year, family.rate)
+    invariant every month: Month {
+      total.months[Int(month)] == all_earned_in(month, family.activities[..at], year, family.rate)
+    }
+
+    total = total.plus(cash.income(activity, year, family.rate))
+  }
+
+  total
+}
+
+fn total_outgoings(family: Household, year: Year) -> Flow {
+  claim result.yearly == all_spent(family.activities, year, family.rate)
+  claim every month: Month {
+    result.months[Int(month)] == all_spent_in(month, family.activities, year, family.rate)
+  }
+
+  var total = Flow.nothing()
+  for at, activity in family.activities {
+    invariant total.yearly == all_spent(family.activities[..at], year, family.rate)
+    invariant every month: Month {
+      total.months[Int(month)] == all_spent_in(month, family.activities[..at], year, family.rate)
+    }
+
+    total = total.plus(cash.outgoings(activity, year, family.rate))
+  }
+
+  total
+}
+
+pub fn Outlook.new(family: Household, year: Year) -> Outlook {
+  // The household's cash is that of its activities, and nothing else but the extra rice.
+  claim result.income.yearly == all_earned(family.activities, year, family.rate)
+  claim result.outgoings.yearly
+    == all_spent(family.activities, year, family.rate) + result.extra_rice.yearly
+  claim every month: Month {
+    result.income.months[Int(month)] == all_earned_in(month, family.activities, year, family.rate)
+  }
+
+  claim every month: Month {
+    result.outgoings.months[Int(month)]
+      == all_spent_in(month, family.activities, year, family.rate)
+        + result.extra_rice.months[Int(month)]
+  }
+
+  rice_short = rice.store(family, year).short
+  extra_rice = extra_rice_cost(family, rice_short)
+  outgoings = total_outgoings(family, year).plus(extra_rice)
+  Outlook { income: total_income(family, year), outgoings, extra_rice, rice_short }
+}
+
+// The household, if one of its harvests were told in another way.
+spec fn retells(second: Household, first: Household, at: Size, crop: Harvest) -> Bool {
+  at < first.activities.size
+    and identical(second, Household { ..first, activities: second.activities })
+    and identical(second.activities, first.activities.with_item_at(at, Activity {
+      ..first.activities[at],
+      terms: :harvest(crop),
+    }))
+}
+
+// However much of a harvest is kept, stored or set aside, the household has not a riel more income
+// in any month of either year.
+pub proof fn kept_produce_is_not_household_income(
+  first: Household,
+  second: Household,
+  at: Size,
+  crop: Harvest,
+  kept: Quantity,
+  stored: Quantity,
+  set_aside: Quantity,
+  year: Year,
+  month: Month,
+) {
+  require retells(second, first, at, Harvest { ..crop, kept, stored, set_aside })
+  require first.activities[at].terms == :harvest(crop)
+
+  claim if Outlook(first, year) returns before {
+    if Outlook(second, year) returns after {
+      before.income.months[Int(month)] == after.income.months[Int(month)]
+        and before.income.yearly == after.income.yearly
+    }
+  }
+
+  prove earned(first.activities[at], year, first.rate)
+    == earned(second.activities[at], year, first.rate)
+  prove earned_in(month, first.activities[at], year, first.rate)
+    == earned_in(month, second.activities[at], year, first.rate)
 }
 
 pub fn Outlook.left_over(self, month: Month) -> i128 {
