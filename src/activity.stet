@@ -45,6 +45,15 @@ pub type Terms =
 
 pub data Activity { name: Text, terms: Terms, costs: List<Cost> = [] }
 
+// For claims. It mustn't call `timing`, or a slip there would be in them too.
+pub spec fn when_done(subject: Activity) -> Timing {
+  match subject.terms {
+    :harvest(crop) => crop.timing
+    :takings(payment) | :spending(payment) => payment.timing
+    :rice_eaten(portion) | :rice_bought(portion, _) => portion.timing
+  }
+}
+
 pub fn Activity.timing(self) -> Timing {
   match @terms {
     :harvest(crop) => crop.timing

@@ -1,5 +1,5 @@
 // Turns an activity into cash coming in and going out, month by month.
-import ./activity { Activity, Cost, Payment, portion_weight }
+import ./activity { Activity, Cost, Payment, portion_weight, when_done }
 import ./calendar { Month, Timing, Year, share_of, times_a_year }
 import ./flow { Flow }
 import ./harvest { Harvest, weight_sold, when_sold }
@@ -24,14 +24,6 @@ pub spec fn earned(subject: Activity, year: Year, rate: Rate) -> Int {
     :harvest(crop) => price_of(crop.measure, weight_sold(crop, year), crop.price, rate)
     :takings(payment) => payment_total(payment, year, rate)
     :spending(_) | :rice_eaten(_) | :rice_bought(_, _) => 0
-  }
-}
-
-spec fn when_done(subject: Activity) -> Timing {
-  match subject.terms {
-    :harvest(crop) => crop.timing
-    :takings(payment) | :spending(payment) => payment.timing
-    :rice_eaten(portion) | :rice_bought(portion, _) => portion.timing
   }
 }
 

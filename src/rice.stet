@@ -1,10 +1,11 @@
 // Follows the household's rice from all of its sources to all of its uses. Families harvest paddy
 // and eat milled rice, so every weight here is what it would come to once milled.
-import ./activity { Activity, Portion }
-import ./calendar { Month, Monthly, Year }
+import ./activity { Activity, Portion, portion_weight, when_done }
+import ./calendar { Month, Monthly, Timing, Year, share_of }
 import ./flow { Flow }
-import ./harvest { Harvest }
+import ./harvest { Harvest, weight_a_year, weight_harvested, weight_sold, when_sold }
 import ./household { Household, Milling }
+import ./measure { weight_of }
 
 pub table Movement | title: Str {
   harvested        | "Harvested"
@@ -14,7 +15,81 @@ pub table Movement | title: Str {
   eaten            | "Eaten"
 }
 
-pub fn milled(paddy: i128, milling: Milling) -> i128 { paddy * milling / 100 }
+// What the family's own words come to, apart from the code that works it out.
+spec fn once_milled(paddy: Int, milling: Int) -> Int {
+  opaque
+
+  paddy * milling / 100
+}
+
+spec fn as_rice(portion: Portion, milling: Milling) -> Int {
+  once_milled(portion_weight(portion), if portion.is_milled { 100 } else { milling })
+}
+
+pub spec fn weight_moved(
+  subject: Activity,
+  movement: Movement,
+  year: Year,
+  milling: Milling,
+) -> Int {
+  opaque
+
+  match (subject.terms, movement) {
+    (:harvest(crop), _) if not crop.is_rice => 0
+    (:harvest(crop), :harvested) => once_milled(weight_harvested(crop, year), milling)
+    (:harvest(crop), :sold) => once_milled(weight_sold(crop, year), milling)
+    (:harvest(crop), :set_aside) => once_milled(weight_a_year(crop, crop.set_aside), milling)
+    (:rice_bought(portion, _), :bought) | (:rice_eaten(portion), :eaten) =>
+      as_rice(portion, milling)
+    else => 0
+  }
+}
+
+spec fn when_moved(subject: Activity, movement: Movement) -> Timing {
+  if subject.terms is :harvest(crop) and movement is :sold {
+    when_sold(crop)
+  } else {
+    when_done(subject)
+  }
+}
+
+spec fn moved_in(
+  month: Month,
+  subject: Activity,
+  movement: Movement,
+  year: Year,
+  milling: Milling,
+) -> Int {
+  opaque
+
+  share_of(weight_moved(subject, movement, year, milling), when_moved(subject, movement), month)
+}
+
+spec fn all_moved(family: Household, movement: Movement, year: Year) -> Int {
+  family.activities.sum(subject => weight_moved(subject, movement, year, family.milling))
+}
+
+spec fn all_moved_in(month: Month, family: Household, movement: Movement, year: Year) -> Int {
+  family.activities.sum(subject => moved_in(month, subject, movement, year, family.milling))
+}
+
+spec fn weight_stored(subject: Activity, milling: Milling) -> Int {
+  if subject.terms is :harvest(crop) and crop.is_rice {
+    once_milled(weight_of(crop.measure, crop.stored), milling)
+  } else {
+    0
+  }
+}
+
+pub spec fn all_stored(family: Household) -> Int {
+  family.activities.sum(subject => weight_stored(subject, family.milling))
+}
+
+pub fn milled(paddy: i128, milling: Milling) -> i128 {
+  claim result == once_milled(paddy, milling)
+
+  paddy * milling / 100
+}
 
 pub fn milled_portion(portion: Portion, milling: Milling) -> i128 {
   if portion.is_milled { portion.yearly() } else { milled(portion.yearly(), milling) }
@@ -25,6 +100,11 @@ fn portion_flow(portion: Portion, milling: Milling) -> Flow {
 }
 
 fn moved_by(activity: Activity, movement: Movement, year: Year, milling: Milling) -> Flow {
+  claim result.yearly == weight_moved(activity, movement, year, milling)
+  claim every month: Month {
+    result.months[Int(month)] == moved_in(month, activity, movement, year, milling)
+  }
+
   match activity.terms {
     :harvest(crop) if crop.is_rice => match movement {
       :harvested => Flow.spread(milled(crop.harvested_in(year), milling), crop.timing)
@@ -39,8 +119,21 @@ fn moved_by(activity: Activity, movement: Movement, year: Year, milling: Milling
 }
 
 pub fn moved(family: Household, movement: Movement, year: Year) -> Flow {
+  claim result.yearly == all_moved(family, movement, year)
+  claim every month: Month {
+    result.months[Int(month)] == all_moved_in(month, family, movement, year)
+  }
+
   var total = Flow.nothing()
-  for activity in family.activities {
+  for at, activity in family.activities {
+    invariant total.yearly
+      == family.activities[..at].sum(done => weight_moved(done, movement, year, family.milling))
+    invariant every month: Month {
+      total.months[Int(month)] == family.activities[..at].sum(
+        done => moved_in(month, done, movement, year, family.milling)
+      )
+    }
+
     total = total.plus(moved_by(activity, movement, year, family.milling))
   }
 
@@ -60,6 +153,8 @@ fn over_rice_harvests(family: Household, paddy: fn(Harvest) -> i128) -> i128 {
 
 // The rice that's left from earlier years.
 pub fn stored(family: Household) -> i128 {
+  claim result == all_stored(family) and result >= 0
+
   over_rice_harvests(family, crop => crop.measure.weigh(crop.stored))
 }
 
