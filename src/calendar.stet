@@ -20,7 +20,11 @@ pub table Month | full_name: Str | days: Size {
 pub fn Month.label(self) -> Text { @full_name.first_bytes(3) }
 
 // December is followed by January, since each year is taken to be like the last.
-pub fn Month.plus(self, months: Int) -> Month { Month.all[(Int(self) + months).floor_mod(12)] }
+pub fn Month.plus(self, months: Int) -> Month {
+  claim Int(result) == (Int(self) + months).floor_mod(12)
+
+  Month.all[(Int(self) + months).floor_mod(12)]
+}
 
 pub table Year | title: Str {
   normal       | "Normal year"

@@ -1,5 +1,7 @@
 // Follows the household's rice from all of its sources to all of its uses. Families harvest paddy
 // and eat milled rice, so every weight here is what it would come to once milled.
+part proofs/rice
+
 import ./activity { Activity, Portion, portion_weight, when_done }
 import ./calendar { Month, Monthly, Timing, Year, share_of }
 import ./flow { Flow }
@@ -166,17 +168,104 @@ pub fn kept(family: Household) -> i128 {
 // What's in the rice store at the end of each month, and what was needed but wasn't there.
 pub data Store { first_month: Month, left: Monthly, short: Monthly }
 
+// How much more rice comes in than goes out in this month.
+spec fn net_in(month: Month, family: Household, year: Year) -> Int {
+  all_moved_in(month, family, :harvested, year)
+    + all_moved_in(month, family, :bought, year)
+    - all_moved_in(month, family, :sold, year)
+    - all_moved_in(month, family, :set_aside, year)
+    - all_moved_in(month, family, :eaten, year)
+}
+
+// The same over the whole year.
+spec fn net_a_year(family: Household, year: Year) -> Int {
+  all_moved(family, :harvested, year)
+    + all_moved(family, :bought, year)
+    - all_moved(family, :sold, year)
+    - all_moved(family, :set_aside, year)
+    - all_moved(family, :eaten, year)
+}
+
+// How far the year's uses exceed its sources.
+pub spec fn missing(family: Household, year: Year) -> Int {
+  max(-(all_stored(family) + net_a_year(family, year)), 0)
+}
+
+// A month begins with what the last one left. Whatever it needs beyond that is short, and no more.
+spec fn is_carried_into(at: Int, store: Store, opening: Int, net: Int) -> Bool {
+  if not (0 <= at < 12) { return false }
+  before = if at == Int(store.first_month) { opening } else { store.left[(at + 11) % 12] }
+  store.left[at] == max(before + net, 0) and store.short[at] == max(-(before + net), 0)
+}
+
+fn net_changes(family: Household, year: Year) -> Monthly {
+  claim every month: Month { result[Int(month)] == net_in(month, family, year) }
+  claim result.sum() == net_a_year(family, year)
+
+  gained = moved(family, :harvested, year).plus(moved(family, :bought, year))
+  used = moved(family, :sold, year)
+    .plus(moved(family, :set_aside, year))
+    .plus(moved(family, :eaten, year))
+  var changes = calendar.nothing
+  for at in 0..12 { changes[at] = gained.months[at] - used.months[at] }
+  changes
+}
+
 fn run_from(first_month: Month, opening: i128, changes: Monthly) -> Store {
+  require opening >= 0
+  claim every at in 0..12 { is_carried_into(at, result, opening, changes[at]) }
+
+  spec least = max(-(opening + changes.sum()), 0)
+  claim result.short.sum() >= least
+  claim if Int(first_month) == low_point(changes, 11) { result.short.sum() == least }
+
   var store = Store { first_month, left: calendar.nothing, short: calendar.nothing }
   var level = opening
+  spec first = Int(first_month)
   for step in 0..12 {
+    invariant store.first_month == first_month
+    invariant level >= 0 and level == opening + gain(changes, first, step) + store.short.sum()
+    invariant level == if step == 0 { opening } else { store.left[(first + step + 11) % 12] }
+    invariant store.short.sum() >= 0
+    invariant if first == low_point(changes, 11) { store.short.sum() <= least }
+    invariant every month in 0..12 {
+      if steps_to(month, first) < step {
+        is_carried_into(month, store, opening, changes[month])
+      } else {
+        store.short[month] == 0
+      }
+    }
+
     at = Int(first_month.plus(step))
+    prove steps_to(at, first) == step
+    proof gain_grows(changes, first, step, at)
+    proof low_point_is_best(changes, step + 1)
     store.short[at] = max(-(level + changes[at]), 0)
     level += changes[at] + store.short[at]
     store.left[at] = level
   }
 
   store
+}
+
+fn least_short(preferred: Month, opening: i128, changes: Monthly) -> Store {
+  require opening >= 0
+  claim every at in 0..12 { is_carried_into(at, result, opening, changes[at]) }
+  claim result.short.sum() == max(-(opening + changes.sum()), 0)
+
+  spec least = max(-(opening + changes.sum()), 0)
+  spec best_step = steps_to(low_point(changes, 11), Int(preferred))
+  var best = run_from(preferred, opening, changes)
+  for step in 1..12 {
+    invariant every at in 0..12 { is_carried_into(at, best, opening, changes[at]) }
+    invariant best.short.sum() >= least
+    invariant if best_step < step { best.short.sum() == least }
+
+    run = run_from(preferred.plus(step), opening, changes)
+    if run.short.sum() < best.short.sum() { best = run }
+  }
+
+  best
 }
 
 // The month in which the largest rice harvest begins, or January if there's none.
@@ -192,13 +281,12 @@ fn main_harvest_month(family: Household) -> Month {
 // December's harvest feeds the next spring, so the store's year doesn't begin in January. It begins
 // with the main harvest, unless another month would show that less rice is really missing.
 pub fn store(family: Household, year: Year) -> Store {
-  var changes = calendar.nothing
-  for movement in Movement.all {
-    sign = if movement is :harvested | :bought { 1 } else { -1 }
-    for at, weight in moved(family, movement, year).months { changes[at] += sign * weight }
+  claim every month: Month {
+    is_carried_into(Int(month), result, all_stored(family), net_in(month, family, year))
   }
 
-  (harvest_month, opening) = (main_harvest_month(family), stored(family))
-  runs = List.filled_by(12, step => run_from(harvest_month.plus(step), opening, changes))
-  runs.min_by(run => run.short.sum()) else panic("there are twelve runs")
+  // No shortage is hidden by the choice of the first month, and none is made up.
+  claim result.short.sum() == missing(family, year)
+
+  least_short(main_harvest_month(family), stored(family), net_changes(family, year))
 }
