@@ -29,7 +29,7 @@
 
 **A poor year**
 - Each harvest, taking and spending has its own poor-year amount. Prices, an activity's costs, meals, seed and rice already bought stay the same.
-- What a harvest loses comes out of its sales first. Rice that's then short, beyond any normal year's gap, is costed at the market price, and its month still counts as lean.
+- What a harvest loses comes out of its sales first. Rice that's then short, beyond any normal year's gap, is costed at the market price, and its month still counts as lean. The two years' shortages are compared by their totals, and the difference is bought in the first months of the rice year that lack more than usual.
 - The sum "to save or borrow" is the largest shortfall of cash over any run of up to twelve months.
 
 **Questions**

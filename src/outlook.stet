@@ -6,19 +6,37 @@ import ./flow { Flow }
 import ./harvest { Harvest }
 import ./household { Household }
 import ./measure { Quantity, kilogram }
-import ./money { Rate }
-import ./rice
+import ./money { Money, Rate, riel_for }
+import ./rice { missing }
 
 // `outgoings` includes `extra_rice`, which is what it costs to make up for a poor harvest.
 pub data Outlook { income: Flow, outgoings: Flow, extra_rice: Flow, rice_short: Monthly }
 
-// Rice that's missing even in a normal year isn't costed, since the family didn't say they buy it.
-fn extra_rice_cost(family: Household, short: Monthly) -> Flow {
-  usually_short = rice.store(family, :normal).short
-  var costs = calendar.nothing
-  for at in 0..12 {
-    extra = max(short[at] - usually_short[at], 0)
-    costs[at] = family.rice_price.in_riel(family.rate, extra, kilogram)
+// What it costs to buy the rice that a year lacks beyond what a normal one does. The normal year's
+// gap isn't costed, since the family didn't say they buy it.
+spec fn extra_rice_price(family: Household, year: Year) -> Int {
+  extra = max(missing(family, year) - missing(family, :normal), 0)
+  riel_for(family.rice_price, family.rate, extra, kilogram)
+}
+
+// Rounds the running total and not each month, so that more rice never costs less.
+fn market_cost(weights: Monthly, price: Money, rate: Rate) -> Flow {
+  claim result.yearly == riel_for(price, rate, weights.sum(), kilogram)
+  claim every at in 0..12 {
+    if weights[at] == 0 { result.months[at] == 0 }
+  }
+
+  var costs = calendar.nothing, bought: i128 = 0
+  for at, weight in weights {
+    invariant bought == weights[..at].sum()
+      and costs.sum() == riel_for(price, rate, bought, kilogram)
+    invariant every month in 0..12 {
+      if month >= at or weights[month] == 0 { costs[month] == 0 }
+    }
+
+    costs[at] =
+      price.in_riel(rate, bought + weight, kilogram) - price.in_riel(rate, bought, kilogram)
+    bought += weight
   }
 
   Flow.of_months(costs)
@@ -93,10 +111,19 @@ pub fn Outlook.new(family: Household, year: Year) -> Outlook {
         + result.extra_rice.months[Int(month)]
   }
 
-  rice_short = rice.store(family, year).short
-  extra_rice = extra_rice_cost(family, rice_short)
+  claim result.extra_rice.yearly == extra_rice_price(family, year)
+  claim every at in 0..12 {
+    if result.extra_rice.months[at] > 0 { result.rice_short[at] > 0 }
+  }
+
+  claim result.rice_short == rice.store(family, year).short
+  claim result.rice_short.sum() == missing(family, year)
+
+  store = rice.store(family, year)
+  to_buy = store.short_beyond(rice.store(family, :normal))
+  extra_rice = market_cost(to_buy, family.rice_price, family.rate)
   outgoings = total_outgoings(family, year).plus(extra_rice)
-  Outlook { income: total_income(family, year), outgoings, extra_rice, rice_short }
+  Outlook { income: total_income(family, year), outgoings, extra_rice, rice_short: store.short }
 }
 
 // The household, if one of its harvests were told in another way.

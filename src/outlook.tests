@@ -1,5 +1,6 @@
+import ./activity
 import ./calendar { months_text }
-import ./samples { eating, farming_family, growing, household_of, paddy, spending, timing }
+import ./samples { eating, farming_family, growing, household_of, paddy, spending, timing, units }
 
 test "the lean months are those after the stall closes" {
   normal = Outlook(farming_family(), :normal)
@@ -17,6 +18,53 @@ test "a poor year has no rice to sell, and rice to buy" {
   // They eat 1,003.75 kg, and the 26 sacks that aren't seed give 832 kg.
   expect poor.extra_rice.yearly == 171_750 * 2500 / 1000
   expect poor.outgoings.yearly == 1_540_000 + 365 * 7000 + poor.extra_rice.yearly
+}
+
+// Harvests so many sacks in one month, and sells so many in another at 100r a kg.
+fn field(harvested: Int, in_poor_year: Int, month: Str, sold: Int, sale: Month) -> Activity {
+  growing(Harvest {
+    is_rice: true,
+    measure: paddy().measure,
+    timing: timing(:occasion(1), month),
+    harvested: units(harvested),
+    in_poor_year: :instead(units(in_poor_year)),
+    sold: units(sold),
+    price: measure.Price { amount: samples.amount("100r"), per: :kg },
+    sale_season: [sale],
+  })
+}
+
+// A family that eats a sack of paddy a month.
+fn living_on(take fields: List<Activity>) -> Household {
+  meals = activity.Portion {
+    is_milled: false,
+    measure: paddy().measure,
+    quantity: units(1),
+    timing: timing(:month, "all"),
+  }
+
+  household_of(fields + [Activity { name: "Meals", terms: :rice_eaten(meals) }])
+}
+
+test "a normal year's gap isn't costed when a poor year moves it to other months" {
+  family = living_on([field(18, 2, "sep", 16, :feb)])
+  (normal, poor) = (Outlook(family, :normal), Outlook(family, :poor))
+  expect poor.rice_short.sum() == normal.rice_short.sum() and poor.rice_short != normal.rice_short
+  expect poor.extra_rice.yearly == 0
+}
+
+test "what's short beyond a normal year's gap is bought in the first months that are newly short" {
+  poor = Outlook(living_on([field(18, 0, "sep", 16, :feb)]), :poor)
+  expect poor.extra_rice.months == [0, 0, 0, 0, 0, 0, 0, 0, 80_000, 80_000, 0, 0]
+}
+
+test "losing a second harvest doesn't leave the family better off" {
+  ends = [4, 0].map(sacks => {
+    poor = Outlook(living_on([field(8, 2, "nov", 6, :sep), field(4, sacks, "jun", 4, :dec)]), :poor)
+    poor.income.yearly - poor.outgoings.yearly
+  })
+
+  expect ends[1] <= ends[0]
 }
 
 test "a month without rice is lean even if cash is left over" {

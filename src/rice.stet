@@ -287,6 +287,37 @@ pub fn store(family: Household, year: Year) -> Store {
 
   // No shortage is hidden by the choice of the first month, and none is made up.
   claim result.short.sum() == missing(family, year)
+  claim every at in 0..12 { result.short[at] >= 0 }
 
   least_short(main_harvest_month(family), stored(family), net_changes(family, year))
+}
+
+// What's short beyond the usual year's gap, in the first months that lack more than they usually
+// do. The two years are compared by their totals, since a shortage can move to other months.
+pub fn Store.short_beyond(self, usual: Store) -> Monthly {
+  claim result.sum() == max(@short.sum() - usual.short.sum(), 0)
+  claim every at in 0..12 { 0 <= result[at] <= max(@short[at] - usual.short[at], 0) }
+
+  total = max(@short.sum() - usual.short.sum(), 0)
+  var extra = calendar.nothing, rest = total
+  spec first = Int(@first_month)
+  for step in 0..12 {
+    invariant rest >= 0 and extra.sum() + rest == total
+    invariant rest == 0 or extra.sum() >= gain(@short, first, step) - gain(usual.short, first, step)
+    invariant every month in 0..12 {
+      0 <= extra[month] <= max(@short[month] - usual.short[month], 0)
+    }
+
+    invariant every month in 0..12 {
+      if steps_to(month, first) >= step { extra[month] == 0 }
+    }
+
+    at = Int(@first_month.plus(step))
+    proof gain_grows(@short, first, step, at)
+    proof gain_grows(usual.short, first, step, at)
+    extra[at] = min(max(@short[at] - usual.short[at], 0), rest)
+    rest -= extra[at]
+  }
+
+  extra
 }
