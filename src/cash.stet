@@ -8,7 +8,7 @@ import ./money { Money, Rate, riel_for }
 
 // What the family's own words come to. These share none of the code that they judge, and they never
 // look at what's kept, stored or set aside.
-spec fn payment_total(payment: Payment, year: Year, rate: Rate) -> Int {
+pub spec fn payment_total(payment: Payment, year: Year, rate: Rate) -> Int {
   each_time = match (year, payment.in_poor_year) {
     (:poor, :instead(amount)) => amount
     else => payment.amount

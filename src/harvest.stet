@@ -24,7 +24,7 @@ pub data Harvest {
 pub spec fn weight_a_year(crop: Harvest, each_time: Quantity) -> Int {
   opaque
 
-  claim result >= 0
+  claim result >= 0 and result % 100 == 0
 
   measure.weight_of(crop.measure, each_time) * calendar.times_a_year(crop.timing)
 }

@@ -45,7 +45,7 @@ pub spec fn milligrams_in(measure: Measure, unit: Unit) -> Int {
 pub spec fn weight_of(measure: Measure, quantity: Quantity) -> Int {
   opaque
 
-  claim result >= 0
+  claim result >= 0 and result % 100 == 0
 
   quantity.count.units * (milligrams_in(measure, quantity.unit) / 100)
 }

@@ -25,6 +25,11 @@ pub spec fn riel_for(amount: Money, rate: Rate, parts: Int, whole: Int) -> Int {
   (worth(amount, rate) * parts + 50 * whole) / (100 * whole)
 }
 
+pub proof fn less_is_worth_no_more(amount: Money, rate: Rate, less: Int, more: Int, whole: Int) {
+  require 0 <= less <= more
+  claim riel_for(amount, rate, less, whole) <= riel_for(amount, rate, more, whole)
+}
+
 // Returns what `parts / whole` of this amount comes to, to the nearest riel. Rounding comes last,
 // so that a small price on a large harvest loses nothing.
 pub fn Money.in_riel(self, rate: Rate, parts: i128 = 1, whole: i128 = 1) -> i128 {

@@ -1,10 +1,12 @@
 // The whole household's year: its cash month by month, and which months are lean.
+part proofs/outlook
+
 import ./activity { Activity }
 import ./calendar { Month, Monthly, Year }
-import ./cash { earned, earned_in, spent, spent_in }
+import ./cash { earned, earned_in, payment_total, spent, spent_in }
 import ./flow { Flow }
-import ./harvest { Harvest }
-import ./household { Household }
+import ./harvest { Harvest, weight_a_year, weight_harvested }
+import ./household { Household, Milling }
 import ./measure { Quantity, kilogram }
 import ./money { Money, Rate, riel_for }
 import ./rice { missing }
@@ -12,11 +14,10 @@ import ./rice { missing }
 // `outgoings` includes `extra_rice`, which is what it costs to make up for a poor harvest.
 pub data Outlook { income: Flow, outgoings: Flow, extra_rice: Flow, rice_short: Monthly }
 
-// What it costs to buy the rice that a year lacks beyond what a normal one does. The normal year's
-// gap isn't costed, since the family didn't say they buy it.
-spec fn extra_rice_price(family: Household, year: Year) -> Int {
-  extra = max(missing(family, year) - missing(family, :normal), 0)
-  riel_for(family.rice_price, family.rate, extra, kilogram)
+// The rice that a year lacks beyond what a normal one does. The normal year's gap isn't costed,
+// since the family didn't say they buy it.
+spec fn extra_weight(family: Household, year: Year) -> Int {
+  max(missing(family, year) - missing(family, :normal), 0)
 }
 
 // Rounds the running total and not each month, so that more rice never costs less.
@@ -111,7 +112,8 @@ pub fn Outlook.new(family: Household, year: Year) -> Outlook {
         + result.extra_rice.months[Int(month)]
   }
 
-  claim result.extra_rice.yearly == extra_rice_price(family, year)
+  claim result.extra_rice.yearly
+    == riel_for(family.rice_price, family.rate, extra_weight(family, year), kilogram)
   claim every at in 0..12 {
     if result.extra_rice.months[at] > 0 { result.rice_short[at] > 0 }
   }
@@ -163,6 +165,84 @@ pub proof fn kept_produce_is_not_household_income(
     == earned(second.activities[at], year, first.rate)
   prove earned_in(month, first.activities[at], year, first.rate)
     == earned_in(month, second.activities[at], year, first.rate)
+}
+
+// Whether a year has no more income than another, no less to pay and no less rice missing.
+spec fn Outlook.is_no_richer_than(self, other: Outlook) -> Bool {
+  @income.yearly <= other.income.yearly
+    and @outgoings.yearly >= other.outgoings.yearly
+    and @rice_short.sum() >= other.rice_short.sum()
+}
+
+// Whatever else the family has said, making one poor harvest smaller never improves its poor year.
+pub proof fn a_worse_harvest_is_never_richer(
+  first: Household,
+  second: Household,
+  at: Size,
+  crop: Harvest,
+  less: Quantity,
+) {
+  require retells(second, first, at, Harvest { ..crop, in_poor_year: :instead(less) })
+  require first.activities[at].terms == :harvest(crop)
+  require weight_a_year(crop, less) <= weight_harvested(crop, :poor)
+
+  claim if Outlook(first, :poor) returns before {
+    if Outlook(second, :poor) returns after { after.is_no_richer_than(before) }
+  }
+
+  spec (was, now) = (first.activities[at], second.activities[at])
+  spec worse = Harvest { ..crop, in_poor_year: :instead(less) }
+  smaller_harvest(now, worse, :poor, was, crop, :poor, first.rate, first.milling)
+  same_in_other_ways(now, was, crop, less, first.rate, first.milling)
+  prove all_earned(second.activities, :poor, second.rate)
+    <= all_earned(first.activities, :poor, first.rate)
+  prove all_spent(second.activities, :poor, second.rate)
+    == all_spent(first.activities, :poor, first.rate)
+  prove rice.all_stored(second) == rice.all_stored(first)
+  prove missing(second, :normal) == missing(first, :normal)
+  prove missing(second, :poor) >= missing(first, :poor)
+  money.less_is_worth_no_more(
+    first.rice_price,
+    first.rate,
+    extra_weight(first, :poor),
+    extra_weight(second, :poor),
+    kilogram,
+  )
+}
+
+// Whether the family says that it gets more from an activity in a poor year, or spends less on it.
+spec fn gains_in_poor_year(subject: Activity, rate: Rate) -> Bool {
+  match subject.terms {
+    :harvest(crop) => weight_harvested(crop, :poor) > weight_harvested(crop, :normal)
+    :takings(payment) => payment_total(payment, :poor, rate) > payment_total(payment, :normal, rate)
+    :spending(payment) =>
+      payment_total(payment, :poor, rate) < payment_total(payment, :normal, rate)
+    :rice_eaten(_) | :rice_bought(_, _) => false
+  }
+}
+
+pub proof fn a_poor_year_is_never_richer(family: Household) {
+  require every subject in family.activities { not gains_in_poor_year(subject, family.rate) }
+
+  claim if Outlook(family, :normal) returns normal {
+    if Outlook(family, :poor) returns poor { poor.is_no_richer_than(normal) }
+  }
+
+  prove every subject in family.activities {
+    earned(subject, :poor, family.rate) <= earned(subject, :normal, family.rate)
+      and spent(subject, :poor, family.rate) >= spent(subject, :normal, family.rate)
+      and rice.net_of(subject, :poor, family.milling)
+        <= rice.net_of(subject, :normal, family.milling)
+  } by {
+    no_gain(subject, family.rate, family.milling)
+  }
+
+  sum_le(
+    family.activities,
+    each => rice.net_of(each, :poor, family.milling),
+    each => rice.net_of(each, :normal, family.milling),
+  )
+  prove missing(family, :poor) >= missing(family, :normal)
 }
 
 pub fn Outlook.left_over(self, month: Month) -> i128 {

@@ -18,8 +18,10 @@ pub table Movement | title: Str {
 }
 
 // What the family's own words come to, apart from the code that works it out.
-spec fn once_milled(paddy: Int, milling: Int) -> Int {
+pub spec fn once_milled(paddy: Int, milling: Int) -> Int {
   opaque
+
+  claim if paddy % 100 == 0 { result * 100 == paddy * milling }
 
   paddy * milling / 100
 }
@@ -75,7 +77,7 @@ spec fn all_moved_in(month: Month, family: Household, movement: Movement, year: 
   family.activities.sum(subject => moved_in(month, subject, movement, year, family.milling))
 }
 
-spec fn weight_stored(subject: Activity, milling: Milling) -> Int {
+pub spec fn weight_stored(subject: Activity, milling: Milling) -> Int {
   if subject.terms is :harvest(crop) and crop.is_rice {
     once_milled(weight_of(crop.measure, crop.stored), milling)
   } else {
@@ -186,8 +188,22 @@ spec fn net_a_year(family: Household, year: Year) -> Int {
     - all_moved(family, :eaten, year)
 }
 
+// The same for one activity.
+pub spec fn net_of(subject: Activity, year: Year, milling: Milling) -> Int {
+  weight_moved(subject, :harvested, year, milling)
+    + weight_moved(subject, :bought, year, milling)
+    - weight_moved(subject, :sold, year, milling)
+    - weight_moved(subject, :set_aside, year, milling)
+    - weight_moved(subject, :eaten, year, milling)
+}
+
 // How far the year's uses exceed its sources.
 pub spec fn missing(family: Household, year: Year) -> Int {
+  claim result == max(
+    -(all_stored(family) + family.activities.sum(each => net_of(each, year, family.milling))),
+    0,
+  )
+
   max(-(all_stored(family) + net_a_year(family, year)), 0)
 }
 
