@@ -262,15 +262,69 @@ pub fn Outlook.lean_months(self) -> List<Month> {
   Month.all.filter(month => @is_lean(month))
 }
 
+// From the family's own words to the months that are shown as lean.
+pub proof fn lean_just_when_short(family: Household, year: Year, month: Month) {
+  spec (income, outgoings) = (
+    all_earned_in(month, family.activities, year, family.rate),
+    all_spent_in(month, family.activities, year, family.rate),
+  )
+
+  claim if Outlook(family, year) returns outlook {
+    if outlook.is_lean(month) returns is_lean {
+      is_lean == (outgoings > income or outlook.rice_short[Int(month)] > 0)
+    }
+  }
+}
+
 // A run of months, and how much more goes out than comes in over all of it.
 pub data Stretch { first: Month, last: Month, shortfall: i128 }
+
+// How much more goes out than comes in over so many months from `first`.
+spec fn Outlook.shortfall_over(self, first: Month, months: Int) -> Int {
+  if months <= 0 { return 0 }
+  last = (Int(first) + months - 1) % 12
+  @shortfall_over(first, months - 1) + @outgoings.months[last] - @income.months[last]
+}
+
+spec fn Outlook.really_has(self, stretch: Stretch?) -> Bool {
+  some(run) = stretch else return true
+  months = (Int(run.last) + 12 - Int(run.first)) % 12 + 1
+  run.shortfall > 0 and run.shortfall == @shortfall_over(run.first, months)
+}
 
 // Returns the run of months that needs the most saved or borrowed, or none if no month needs any.
 // Of two that need as much, it's the shorter.
 pub fn Outlook.hardest_stretch(self) -> Stretch? {
+  claim @really_has(result)
+  claim every first: Month {
+    every months in 1..=12 { @shortfall_over(first, months) <= (result?.shortfall else 0) }
+  }
+
   var hardest: Stretch? = none, shortfalls = calendar.nothing
   for step in 0..12 {
+    invariant @really_has(hardest)
+    invariant every start: Month { shortfalls[Int(start)] == @shortfall_over(start, step) }
+    invariant every start: Month {
+      every months in 1..=step {
+        @shortfall_over(start, months) <= (hardest?.shortfall else 0)
+      }
+    }
+
     for at, first in Month.all {
+      invariant @really_has(hardest)
+      invariant every start: Month {
+        shortfalls[Int(start)]
+          == @shortfall_over(start, if Int(start) < at { step + 1 } else { step })
+      }
+
+      invariant every start: Month {
+        every months in 1..=step + 1 {
+          if months <= step or Int(start) < at {
+            @shortfall_over(start, months) <= (hardest?.shortfall else 0)
+          }
+        }
+      }
+
       last = first.plus(step)
       shortfalls[at] -= @left_over(last)
       if shortfalls[at] > (hardest?.shortfall else 0) {
