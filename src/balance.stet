@@ -1,9 +1,10 @@
 // Sets the produce that a family says it used against what it says it had, in a normal year.
 import ./activity { Activity, Portion }
-import ./harvest { Harvest }
+import ./calendar { times_a_year }
+import ./harvest { Harvest, weight_a_year }
 import ./household { Household, Milling }
-import ./measure { Measure, Quantity }
-import ./rice { milled }
+import ./measure { Measure, Quantity, weight_of }
+import ./rice { as_rice, milled, once_milled }
 
 // The rule is stated here on the family's own words, apart from the code that weighs them.
 spec fn tenths_of_gram(unit: Measure, quantity: Quantity) -> Int {
@@ -18,7 +19,7 @@ spec fn tenths_of_gram(unit: Measure, quantity: Quantity) -> Int {
 spec fn harvest_excess(crop: Harvest, eaten: Int) -> Int {
   gone =
     eaten + tenths_of_gram(crop.measure, crop.sold) + tenths_of_gram(crop.measure, crop.set_aside)
-  (gone - tenths_of_gram(crop.measure, crop.harvested)) * crop.timing.times()
+  (gone - tenths_of_gram(crop.measure, crop.harvested)) * times_a_year(crop.timing)
     - tenths_of_gram(crop.measure, crop.stored)
 }
 
@@ -28,7 +29,7 @@ pub spec fn uses_too_much(crop: Harvest) -> Bool {
 
 spec fn portion_milligrams(portion: Portion, milling: Int) -> Int {
   percent = if portion.is_milled { 100 } else { milling }
-  tenths_of_gram(portion.measure, portion.quantity) * portion.timing.times() * percent
+  tenths_of_gram(portion.measure, portion.quantity) * times_a_year(portion.timing) * percent
 }
 
 spec fn rice_excess(activity: Activity, milling: Int) -> Int {
@@ -44,6 +45,69 @@ pub spec fn uses_too_much_rice(family: Household) -> Bool {
   family.activities.sum(activity => rice_excess(activity, family.milling)) > 0
 }
 
+// The two figures that a question gives, in milligrams.
+pub spec fn harvest_used(crop: Harvest) -> Int {
+  opaque
+
+  weight_a_year(crop, crop.sold)
+    + weight_a_year(crop, crop.kept)
+    + weight_a_year(crop, crop.set_aside)
+}
+
+pub spec fn harvest_available(crop: Harvest) -> Int {
+  opaque
+
+  weight_a_year(crop, crop.harvested) + weight_of(crop.measure, crop.stored)
+}
+
+spec fn rice_used_by(activity: Activity, milling: Milling) -> Int {
+  match activity.terms {
+    :harvest(crop) if crop.is_rice =>
+      once_milled(weight_a_year(crop, crop.sold) + weight_a_year(crop, crop.set_aside), milling)
+    :rice_eaten(portion) => as_rice(portion, milling)
+    else => 0
+  }
+}
+
+spec fn rice_available_from(activity: Activity, milling: Milling) -> Int {
+  match activity.terms {
+    :harvest(crop) if crop.is_rice => once_milled(harvest_available(crop), milling)
+    :rice_bought(portion, _) => as_rice(portion, milling)
+    else => 0
+  }
+}
+
+proof fn figures_give_excess(activity: Activity, milling: Milling) {
+  claim rice_used_by(activity, milling) - rice_available_from(activity, milling)
+    == rice_excess(activity, milling)
+
+  match activity.terms {
+    :harvest(crop) => {
+      prove every each: Quantity {
+        weight_of(crop.measure, each) == 100 * tenths_of_gram(crop.measure, each)
+      }
+
+      spec gone = weight_a_year(crop, crop.sold) + weight_a_year(crop, crop.set_aside)
+      prove gone % 100 == 0 and harvest_available(crop) % 100 == 0
+      prove gone - harvest_available(crop) == 100 * harvest_excess(crop, 0)
+    }
+    :rice_eaten(portion) | :rice_bought(portion, _) => {
+      prove weight_of(portion.measure, portion.quantity)
+        == 100 * tenths_of_gram(portion.measure, portion.quantity)
+      prove as_rice(portion, milling) == portion_milligrams(portion, milling)
+    }
+    :takings(_) | :spending(_) => {}
+  }
+}
+
+pub spec fn rice_used(family: Household) -> Int {
+  family.activities.sum(activity => rice_used_by(activity, family.milling))
+}
+
+pub spec fn rice_available(family: Household) -> Int {
+  family.activities.sum(activity => rice_available_from(activity, family.milling))
+}
+
 // In milligrams.
 pub data Balance { used: i128 = 0, available: i128 = 0 }
 
@@ -52,6 +116,7 @@ pub fn Balance.is_overdrawn(self) -> Bool { @used > @available }
 // One harvest by itself: what's sold, kept and set aside, against what came in or was in store.
 pub fn of_harvest(crop: Harvest) -> Balance {
   claim result.is_overdrawn() == uses_too_much(crop)
+  claim result.used == harvest_used(crop) and result.available == harvest_available(crop)
 
   Balance {
     used: crop.yearly(crop.sold) + crop.yearly(crop.kept) + crop.yearly(crop.set_aside),
@@ -62,6 +127,10 @@ pub fn of_harvest(crop: Harvest) -> Balance {
 // Rice that's kept isn't counted here, since the meals say how much is really eaten.
 fn rice_of(activity: Activity, milling: Milling) -> Balance {
   claim result.used - result.available == rice_excess(activity, milling)
+  claim result.used == rice_used_by(activity, milling)
+  claim result.available == rice_available_from(activity, milling)
+
+  proof figures_give_excess(activity, milling)
 
   match activity.terms {
     :harvest(crop) if crop.is_rice => Balance {
@@ -78,11 +147,15 @@ fn rice_of(activity: Activity, milling: Milling) -> Balance {
 // store.
 pub fn of_rice(family: Household) -> Balance {
   claim result.is_overdrawn() == uses_too_much_rice(family)
+  claim result.used == rice_used(family) and result.available == rice_available(family)
 
   var total = Balance {}
   for at, activity in family.activities {
     invariant total.used - total.available
       == family.activities[..at].sum(done => rice_excess(done, family.milling))
+    invariant total.used == family.activities[..at].sum(done => rice_used_by(done, family.milling))
+    invariant total.available
+      == family.activities[..at].sum(done => rice_available_from(done, family.milling))
 
     part = rice_of(activity, family.milling)
     total.used += part.used

@@ -23,6 +23,8 @@ pub type Doubt =
   | poor_year_unasked
   | poor_year_better
   | entered_twice
+  // As `overdrawn`, when so many earlier harvests have the same name and figures.
+  | also_overdrawn(Balance, earlier: Size)
 
 pub type HouseholdDoubt =
   | rice_overdrawn(Balance)
@@ -140,35 +142,123 @@ fn cash_doubt(family: Household) -> HouseholdDoubt? {
   }
 }
 
+spec fn gives(figures: Balance, used: Int, available: Int) -> Bool {
+  figures.used == used and figures.available == available
+}
+
+spec fn is_overdrawn(subject: Activity) -> Bool {
+  subject.terms is :harvest(crop) and balance.uses_too_much(crop)
+}
+
+// Whether this is an overdrawn harvest with this name and these figures.
+spec fn fits(subject: Activity, name: Text, figures: Balance) -> Bool {
+  subject.terms is :harvest(crop)
+    and is_overdrawn(subject)
+    and subject.name == name
+    and gives(figures, balance.harvest_used(crop), balance.harvest_available(crop))
+}
+
+// Whether the question is about this very harvest, with the figures that it has now.
+spec fn is_about_harvest(question: Question, activities: [Activity], at: Int) -> Bool {
+  if not (0 <= at < activities.size) { return false }
+  match question {
+    :about(name, :overdrawn(figures)) => fits(activities[at], name, figures)
+      and activities[..at].count(other => fits(other, name, figures)) == 0
+    :about(name, :also_overdrawn(figures, earlier)) => fits(activities[at], name, figures)
+      and activities[..at].count(other => fits(other, name, figures)) == earlier
+    else => false
+  }
+}
+
+pub proof fn no_question_covers_two_harvests(
+  question: Question,
+  activities: [Activity],
+  first: Int,
+  second: Int,
+) {
+  require first < second and is_about_harvest(question, activities, first)
+  claim not is_about_harvest(question, activities, second)
+}
+
+spec fn is_about_rice(question: Question, family: Household) -> Bool {
+  question is :household(:rice_overdrawn(figures))
+    and gives(figures, balance.rice_used(family), balance.rice_available(family))
+}
+
 // Whether these questions ask about every story that uses more produce than the family had.
 pub spec fn covers_overdrawn(asked: [Question], family: Household) -> Bool {
   (if balance.uses_too_much_rice(family) {
-    any question in asked { question is :household(:rice_overdrawn(_)) }
+    any question in asked { is_about_rice(question, family) }
   } else {
     true
-  }) and every subject in family.activities { covers_harvest(asked, subject) }
+  })
+    and every at, subject in family.activities {
+      if is_overdrawn(subject) {
+        any question in asked { is_about_harvest(question, family.activities, at) }
+      }
+    }
 }
 
-pub spec fn covers_harvest(asked: [Question], subject: Activity) -> Bool {
-  if subject.terms is :harvest(crop) and balance.uses_too_much(crop) {
-    any question in asked {
-      question is :about(name, :overdrawn(_)) and name == subject.name
+data Overdraft { name: Text, figures: Balance }
+
+fn overdraft_of(subject: Activity) -> Overdraft? {
+  claim (result is not none) == is_overdrawn(subject)
+  claim if result is some(found) { fits(subject, found.name, found.figures) }
+
+  :harvest(crop) = subject.terms else return none
+  figures = balance.of_harvest(crop)
+  if figures.is_overdrawn() { Overdraft { name: subject.name, figures } } else { none }
+}
+
+// Returns a question for each activity that's an overdrawn harvest. Those that would read the same
+// are numbered, so that each needs its own answer.
+fn harvest_questions(activities: [Activity]) -> List<Question?> {
+  claim result.size == activities.size
+  claim every at, subject in activities {
+    if result[at] is some(question) {
+      is_about_harvest(question, activities, at)
+    } else {
+      not is_overdrawn(subject)
     }
-  } else {
-    true
   }
+
+  overdrafts = activities.map(overdraft_of)
+  var raised = List<Question?>()
+  for at, overdraft in overdrafts {
+    invariant raised.size == at
+    invariant every done in 0..at {
+      if raised[done] is some(question) {
+        is_about_harvest(question, activities, done)
+      } else {
+        not is_overdrawn(activities[done])
+      }
+    }
+
+    if overdraft is some(Overdraft { name, figures }) {
+      earlier = overdrafts[..at].count(other => other == overdraft)
+      prove every done in 0..at {
+        (overdrafts[done] == overdraft) == fits(activities[done], name, figures)
+      }
+
+      prove earlier == activities[..at].count(other => fits(other, name, figures))
+      raised.push(
+        :about(
+          name,
+          if earlier == 0 { :overdrawn(figures) } else { :also_overdrawn(figures, earlier) },
+        )
+      )
+    } else {
+      raised.push(none)
+    }
+  }
+
+  raised
 }
 
 fn overdrawn_questions(family: Household) -> List<Question> {
   claim covers_overdrawn(result, family)
 
-  var raised = List<Question>()
-  for subject in family.activities {
-    if subject.terms is :harvest(crop) and balance.of_harvest(crop).is_overdrawn() {
-      raised.push(:about(subject.name, :overdrawn(balance.of_harvest(crop))))
-    }
-  }
-
+  var raised = harvest_questions(family.activities).filter_map(question => question)
   all_rice = balance.of_rice(family)
   if all_rice.is_overdrawn() { raised.push(:household(:rice_overdrawn(all_rice))) }
   raised
@@ -195,10 +285,13 @@ pub fn raised_by(family: Household) -> List<Question> {
 // Returns the position of the activity that raised a question. Several may have its name.
 pub fn source_of(question: Question, family: Household) -> Size? {
   :about(name, doubt) = question else return none
-  family.activities.find_where(subject => {
-    is_overdrawn = subject.terms is :harvest(crop) and doubt == :overdrawn(balance.of_harvest(crop))
-    subject.name == name and (is_overdrawn or slips(subject, family).has(doubt))
-  })
+  if doubt is :overdrawn(_) | :also_overdrawn(_, _) {
+    return harvest_questions(family.activities).find_where(each => each == question)
+  }
+
+  family.activities.find_where(
+    subject => subject.name == name and slips(subject, family).has(doubt)
+  )
 }
 
 fn Doubt.text(self) -> Text {
@@ -208,6 +301,8 @@ fn Doubt.text(self) -> Text {
         + "{weight_text(produce.available)} was harvested or in store. Where does the rest come "
         + "from?"
     }
+    :also_overdrawn(produce, earlier) =>
+      "for number {earlier + 1} of these too, {Doubt.overdrawn(produce).text()}"
     :unaccounted(produce) => {
       "{weight_text(produce.available)} is harvested, but only {weight_text(produce.used)} "
         + "is sold, kept or set aside. Where does the rest go?"

@@ -98,3 +98,14 @@ test "a question leads to its own activity, among several of one name" {
   expect source_of(raised_by(family)[0], family) == 4
   expect source_of(:household(:no_meals), family) is none
 }
+
+test "two harvests with one name and the same totals are asked about apart" {
+  cassava = Harvest { ..paddy(), is_rice: false, kept: units(33) }
+  var family = with_another(growing(cassava))
+  family.activities.push(growing(Harvest { ..cassava, kept: units(32), sold: units(25) }))
+  expect texts(family)[..2] == [
+    "Wet rice: 3,050 kg is sold, kept or set aside, but only 3,000 kg was harvested or in store. Where does the rest come from?",
+    "Wet rice: for number 2 of these too, 3,050 kg is sold, kept or set aside, but only 3,000 kg was harvested or in store. Where does the rest come from?",
+  ]
+  expect raised_by(family)[..2].map(question => source_of(question, family) else -1) == [4, 5]
+}

@@ -26,7 +26,7 @@ pub spec fn once_milled(paddy: Int, milling: Int) -> Int {
   paddy * milling / 100
 }
 
-spec fn as_rice(portion: Portion, milling: Milling) -> Int {
+pub spec fn as_rice(portion: Portion, milling: Milling) -> Int {
   once_milled(portion_weight(portion), if portion.is_milled { 100 } else { milling })
 }
 
