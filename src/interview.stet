@@ -25,6 +25,9 @@ pub fn Interview.new(
 
 // A change opens the interview again, since it may raise new questions.
 pub fn Interview.revise(edit self, take household: Household) {
+  claim @household == old household and @answers == old @answers
+  claim @is_closed == (old @is_closed and old household == old @household)
+
   if household != @household { self = Interview { household, answers: @answers } }
 }
 
@@ -40,6 +43,17 @@ pub fn Interview.open_questions(self) -> List<Question> {
 
 // A blank note takes the answer back. Like any change, that opens the interview again.
 pub fn Interview.answer(edit self, take question: Question, note: Str) {
+  claim @household == old @household
+  claim every other in old @answers {
+    if other.question != old question { @answers.has(other) }
+  }
+
+  // It never answers another question.
+  claim every given in @answers { given.question == old question or (old @answers).has(given) }
+  claim if not note.is_blank() {
+    any given in @answers { given.question == old question and given.note == note }
+  }
+
   if @note_for(question) == note { return }
   @is_closed = false
   @answers.retain(answer => answer.question != question)

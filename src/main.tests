@@ -58,6 +58,43 @@ test "an answer survives however the program is stopped" with scenarios {
   })
 }
 
+test "an entry is saved within a quarter of a second, whatever is done next" with scenarios {
+  scenarios.run(main, autostart: false, () => {
+    program = start("Who is the head")
+    program.type_text("Sok\r")
+
+    // She waits, goes on typing, or has a dialog open.
+    for key in each(["", "", ""], ["K", "o", "h"], ["\x1b", "a", ""]) {
+      program.type_text(key)
+      _ = tasks.sleep(85ms)
+    }
+
+    expect saved_name() == "Sok"
+  })
+}
+
+test "a file that another program changes is kept, and the interview is printed" with scenarios {
+  scenarios.run(main, autostart: false, () => {
+    program = start("Who is the head")
+    program.type_text("Sok\r")
+    expect becomes_true(5s, () => saved_name() == "Sok")
+    theirs = each(`{"household":{"name":"Dara"}}`, "shopping list", "")
+    write_file("sok.json", theirs)
+    press(program, "Takeo\r", "Not saved: another program has changed the file")
+    program.type_text("{escape}q")
+    expect program.wait_for_exit(9s) == 1 and read_file("sok.json") == theirs
+    expect program.terminal_output().contains(`"village": "Takeo"`)
+  })
+}
+
+test "a file that can't be read isn't taken for a new interview" with scenarios {
+  scenarios.run(main, autostart: false, () => {
+    write_file("sok.json/notes", "A folder has this name.")
+    outcome = run_command("sok.json")
+    expect outcome.exit_code == 1 and outcome.stderr.contains("can't read the interview")
+  })
+}
+
 test "two copies on one file don't overwrite each other" with scenarios {
   scenarios.run(main, autostart: false, () => {
     (first, second) = (start("Who is the head"), start("Who is the head"))

@@ -2,6 +2,7 @@
 //
 // Keep this to starting, a key or two and quitting. Test whole screens with a ui.Session.
 import exec
+import file_details
 import net
 import settings
 import tasks
@@ -36,4 +37,7 @@ fn main() {
   // Read to the end, since it can't end while the terminal's buffer is full.
   while tasks.limit_waits(10s, () => terminal.next()) is not none {}
   if not exec.wait_for_end(child) is :exited(0) { panic("it didn't end cleanly") }
+
+  saved = file_details.metadata("sok.json", follow: true) else panic("it saved nothing")
+  if (saved.mode & 0o077) != 0 { panic("others can read the interview") }
 }
