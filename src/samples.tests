@@ -1,10 +1,10 @@
 // Activities for the tests, written as the officer would type them.
 import ./activity { Activity, Cost, Payment, Portion }
-import ./calendar { Rhythm, Timing }
+import ./calendar { Rhythm, Season, Timing }
 import ./harvest { Harvest }
-import ./household { Household }
+import ./household { Household, Milling }
 import ./measure { Measure, Price, Quantity }
-import ./money { Money }
+import ./money { Money, Rate }
 import ./typed
 
 pub fn amount(entry: Str) -> Money {
@@ -89,4 +89,40 @@ pub fn farming_family() -> Household {
     eating(11),
     spending("Food", "7000r", timing(:day, "all")),
   ])
+}
+
+type Sacks = Int where 0 <= it <= 60
+type Cans = Int where 0 <= it <= 20
+
+// A generated Household seldom has both good and lean months, so these vary the farming family.
+pub data Variation {
+  rate: Rate,
+  milling: Milling,
+  in_poor_year: Sacks,
+  stored: Sacks,
+  sold: Sacks,
+  sale_season: Season,
+  cans_a_day: Cans,
+  school: Timing,
+}
+
+pub fn Variation.family(self) -> Household {
+  crop = Harvest {
+    ..paddy(),
+    in_poor_year: :instead(units(@in_poor_year)),
+    stored: units(@stored),
+    sold: units(@sold),
+    price: Price { amount: amount("$13.75") },
+    sale_season: @sale_season,
+  }
+
+  activities: List<Activity> = [
+    growing(crop),
+    noodle_stall(),
+    eating(@cans_a_day),
+    buying(1, "oct"),
+    spending("School", "$1.25 + 500r", @school),
+  ]
+
+  Household { ..household_of(activities), rate: @rate, milling: @milling }
 }

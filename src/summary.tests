@@ -1,4 +1,4 @@
-import ./samples { farming_family, household_of }
+import ./samples { Variation, farming_family, household_of }
 
 fn closed_summary(family: Household) -> Text {
   var finished = Interview(family)
@@ -61,4 +61,92 @@ test "an open interview's summary is a draft, and questions come with their answ
 
 test "any household has a summary that's safe to print" (family: Household) {
   expect closed_summary(family).bytes.all(byte => byte >= ' ' or byte == '\n')
+}
+
+// The proofs stop at an Outlook and at each activity's cash. These tests go from there to paper.
+fn printed(family: Household) -> List<Text> {
+  of(Interview(family)).text().lines().map(line => line.words().list().join(" "))
+}
+
+// The lines from this one on.
+fn from(lines: [Text], start: Str) -> List<Text> {
+  at = lines.find_where(line => line.starts_with(start)) else panic("no line begins with {start}")
+  copy lines[at..]
+}
+
+fn row(name: Str, figures: [i128]) -> Text { "{name} {figures.map(figure).join(" ")}" }
+
+test "the printed months are the household's, and each lean one says why" (variation: Variation) {
+  lines = printed(variation.family())
+  for year in Year.all {
+    (outlook, rows) = (Outlook(variation.family(), year), from(lines, "{year.title}, in riel"))
+    for at, month in Month.all {
+      (income, outgoings) = (outlook.income.months[at], outlook.outgoings.months[at])
+      line = rows[at + 2]
+      expect line.starts_with(row(month.label(), [income, outgoings, income - outgoings]) + " ")
+      expect line.contains("cash") == (outgoings > income)
+      expect line.contains("▒") == (outgoings > income)
+        and line.contains("█") == (income > outgoings)
+      expect line.contains("rice") == (outlook.rice_short[at] > 0)
+    }
+
+    (income, outgoings) = (outlook.income.yearly, outlook.outgoings.yearly)
+    expect rows[14] == row("Year", [income, outgoings, income - outgoings])
+  }
+}
+
+test "the findings are each year's own, in dollars at the household's rate" (variation: Variation) {
+  (family, rate) = (variation.family(), variation.rate)
+  var expected = List<Text>()
+  for year in Year.all {
+    outlook = Outlook(family, year)
+    expected.push("{year.title}: {months_text(outlook.lean_months())}")
+    if outlook.hardest_stretch() is some(stretch) {
+      months = months_text(calendar.months_between(stretch.first, stretch.last))
+      expected.push("To save or borrow: {total_text(stretch.shortfall, rate)}, to cover {months}")
+    }
+
+    short = outlook.rice_short
+    if short.sum() > 0 {
+      months = months_text(Month.all.filter(month => short[Int(month)] > 0))
+      expected.push("Rice is short by {weight_text(short.sum())}, in {months}")
+    }
+
+    left = outlook.income.yearly - outlook.outgoings.yearly
+    expected.push(
+      "The year ends {total_text(left.abs(), rate)} {if left < 0 { "behind" } else { "ahead" }}"
+    )
+  }
+
+  expect from(printed(family), "Lean months")[1..expected.size + 2] == expected + [""]
+}
+
+fn read_figure(word: Str) -> Int {
+  if word == "-" {
+    0
+  } else {
+    word.replace(",", "").to_int() else panic("{word} isn't a figure")
+  }
+}
+
+test "each activity's printed cash is its own, and the columns add up" (variation: Variation) {
+  family = variation.family()
+  lines = from(printed(family), "Cash for the year")
+  rows = lines[2..lines.find("") else panic("a blank line ends the table")]
+  for activity in family.activities {
+    figures = Year.all.flat_map(year => {
+      both: List<i128> = [
+        cash.income(activity, year, family.rate).yearly,
+        cash.outgoings(activity, year, family.rate).yearly,
+      ]
+      both
+    })
+
+    expect rows.has(row(activity.name, figures)) == figures.any(riel => riel > 0)
+  }
+
+  cells = rows.map(line => line.words().list().last_items(4).map(read_figure))
+  for column in 0..4 {
+    expect cells[..cells.size - 1].sum(figures => figures[column]) == cells[cells.size - 1][column]
+  }
 }

@@ -1,7 +1,10 @@
 import ./activity
+import ./calendar { Month, Year }
 import ./household { Household }
 import ./interview { Interview }
-import ./samples
+import ./money { figure }
+import ./outlook { Outlook }
+import ./samples { Variation }
 
 const up = "\x1b[A"
 const down = "\x1b[B"
@@ -137,6 +140,26 @@ test "the first screen names the lean months" {
   var desk = Desk(samples.farming_family())
   expect line_with(desk.press(""), "normal")
     == "Lean, normal year · · · · · Jun Jul Aug Sep Oct Nov ·"
+}
+
+test "the first screen names each year's own lean months" (variation: Variation) {
+  var desk = Desk(variation.family())
+  screen = desk.press("")
+  for year in Year.all {
+    lean = Outlook(variation.family(), year).lean_months()
+    marks = Month.all.map(month => if lean.has(month) { month.label() } else { "·" })
+    expect line_with(screen, "Lean, {year.name}") == "Lean, {year.name} year {marks.join(" ")}"
+  }
+}
+
+test "an activity's cash is shown at the household's rate" (rate: money.Rate) {
+  var desk = Desk(Household { ..samples.household_of([samples.noodle_stall()]), rate })
+  year = "{figure(72 * (10 * rate + 5000))} {figure(72 * 20_000 + 25 * rate)}"
+  expect line_with(desk.press(""), "Noodle").ends_with(year)
+  form = desk.press("\r")
+  expect line_with(form, "Year").contains("Year {year}")
+  expect line_with(form, "Jan ").contains("Jan {figure(12 * (10 * rate + 5000))} 240,000")
+  expect line_with(form, "Nov ").contains("Nov - {figure(25 * rate)}")
 }
 
 test "the rice page separates what's sold from what's eaten, in both years" {

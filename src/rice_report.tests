@@ -1,0 +1,28 @@
+import ./harvest { Harvest }
+import ./measure { Quantity }
+import ./samples { Variation, growing, household_of, paddy }
+
+fn cells(line: report.Line) -> List<Text> { line.text.words().map(word => Text(word)) }
+
+test "the page marks just the months that lack rice, in each year" (variation: Variation) {
+  lines = of(variation.family()).lines
+  for year in Year.all {
+    store = rice.store(variation.family(), year)
+    heading = lines.find_where(line => line.text.starts_with(year.title)) else panic("no heading")
+    for step in 0..12 {
+      (month, line) = (store.first_month.plus(step), lines[heading + 2 + step])
+      (left, short) = (store.left[Int(month)], store.short[Int(month)])
+      [label, _, _, _, _, _, in_store, shortage] = cells(line) else panic("a row has eight cells")
+      expect label == month.label() and in_store == figure((left + 500_000) / 1_000_000)
+      expect (shortage != "-") == (short > 0) and (line.tone == :alert) == (short > 0)
+    }
+  }
+}
+
+test "a shortage that rounds to nothing still shows" {
+  crop = Harvest { ..paddy(), sold: Quantity { count: 2800.01, unit: :kg } }
+  january = of(household_of([growing(crop)])).lines
+      .first_where(line => line.text.starts_with("Jan"))
+    else panic("no January")
+  expect cells(january)[7] == "<1" and january.tone == :alert
+}
