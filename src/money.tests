@@ -10,6 +10,21 @@ test "the currency is never guessed" (number: u32) {
   if number > 0 { expect parse("{number}") fails _ } else { expect parse("0") succeeds }
 }
 
+test "each mark gives its own currency, before or after the number" (dollars: u16, riel: u32) {
+  (dollar_mark, riel_mark) = (each("$", "USD"), each("r", "Riel", "KHR", "៛"))
+  (in_dollars, in_riel) = each(
+    ("{dollar_mark}{dollars}", "{riel}{riel_mark}"),
+    ("{dollars} {dollar_mark}", "{riel_mark} {riel}"),
+  )
+
+  both = Money { riel, dollars: Number.units(Int(dollars) * 100) }
+  expect parse(in_dollars) == Money { ..both, riel: 0 } and parse(in_riel) == Money { riel }
+  expect parse("{in_dollars} + {in_riel}") == both and parse("{in_riel}+{in_dollars}") == both
+  expect parse("{dollar_mark}{riel}{riel_mark}") fails _
+  expect parse("{riel_mark}{riel}{dollar_mark}") fails _
+  expect parse("{in_dollars} {in_riel}") fails _
+}
+
 test "money that's unclear or too large is refused" {
   expect parse(each("", "$", "r", "$5r", "20.000r", "1.5r", "-$5", "$2 + 3000", "$2 +")) fails _
   expect parse(each("$1000000.01", "10000000001r", "$1 + $92233720368547758")) fails Refusal {

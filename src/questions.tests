@@ -1,3 +1,4 @@
+import ./activity
 import ./samples {
   amount, buying, eating, farming_family, growing, household_of, paddy, spending, timing, units,
 }
@@ -108,4 +109,68 @@ test "two harvests with one name and the same totals are asked about apart" {
     "Wet rice: for number 2 of these too, 3,050 kg is sold, kept or set aside, but only 3,000 kg was harvested or in store. Where does the rest come from?",
   ]
   expect raised_by(family)[..2].map(question => source_of(question, family) else -1) == [4, 5]
+}
+
+fn paid_once(riel: Int) -> activity.Payment {
+  activity.Payment {
+    amount: amount("{riel}r"),
+    in_poor_year: :same,
+    timing: timing(:occasion(1), "jan"),
+  }
+}
+
+fn cash_of(income: Int, outgoings: Int) -> Household {
+  household_of([
+    Activity { name: "Wages", terms: :takings(paid_once(income)) },
+    Activity { name: "Food", terms: :spending(paid_once(outgoings)) },
+  ])
+}
+
+test "cash is asked about just past its limits" {
+  expect cash_doubt(cash_of(1000, each(500, 1100))) is none
+  expect cash_doubt(cash_of(1000, 1101)) == :overspent(1000, 1101)
+  expect cash_doubt(cash_of(1001, 500)) == :underspent(1001, 500)
+}
+
+test "takings are asked about once they cost more than they bring, or rise in a poor year" {
+  (cost, in_poor_year) = (each("$1", "4001r"), each("$1", "4001r"))
+  payment = activity.Payment { ..paid_once(4000), in_poor_year: :instead(amount(in_poor_year)) }
+  stall = Activity {
+    name: "Stall",
+    terms: :takings(payment),
+    costs: [activity.Cost { name: "Stock", amount: amount(cost) }],
+  }
+
+  found = slips(stall, household_of([stall]))
+  expect found.has(:loses_money(4000, 4001)) == (cost == "4001r")
+  expect found.has(:poor_year_better) == (in_poor_year == "4001r")
+  expect found.size == [cost, in_poor_year].count(entry => entry == "4001r")
+}
+
+test "a rice price is asked about just past five times the market's, or a fifth" {
+  (riel, is_odd) = each((499, true), (500, false), (12_500, false), (12_501, true))
+  price = Price { amount: amount("{riel}r"), per: :kg }
+  expect asks(with_harvest(Harvest { ..paddy(), price }), "Are the currency") == is_odd
+  var bought = buying(1, "oct")
+  if edit bought.terms is :rice_bought(_, paid) { paid = price }
+  expect asks(with_another(bought), "Are the currency") == is_odd
+}
+
+test "meals are asked about just past 200 g and 800 g a day for each person" {
+  (cans, is_odd) = each((3, true), (4, false), (16, false), (17, true))
+  expect asks(household_of([eating(cans)]), "g a day for each person") == is_odd
+}
+
+test "rice that's kept is asked about once it's over a quarter more than the meals" {
+  // They eat 365 kg, and a quarter more is what 912.5 kg of paddy gives at 50%.
+  (kept, is_odd) = each(
+    (measure.Quantity { count: 912.5, unit: :kg }, false),
+    (measure.Quantity { count: 912.51, unit: :kg }, true),
+  )
+  family = Household {
+    ..household_of([growing(Harvest { ..paddy(), kept }), eating(4)]),
+    milling: 50,
+  }
+
+  expect asks(family, "is kept or bought") == is_odd
 }

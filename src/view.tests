@@ -129,6 +129,28 @@ test "a harvest is entered by the sack, and its price is asked for only if some 
   expect desk.state.interview.household.activities == [samples.growing(samples.paddy())]
 }
 
+test "a poor year, a sale's months and a cost's times can be put back to the usual ones" {
+  var desk = desk_with([samples.growing(samples.paddy()), samples.noodle_stall()])
+  _ = desk.press("\r{down.repeat(6)}same\r{down.repeat(5)}same\r{escape}")
+  _ = desk.press("{down}\r{down.repeat(10)}1{escape}")
+  [rice, stall] = desk.state.interview.household.activities else panic("there are two")
+  expect rice.terms is :harvest(crop) and crop.in_poor_year is :same and crop.sale_season is none
+  expect stall.costs[1].own_timing is none
+}
+
+test "each rhythm is chosen by its number, and named on the first screen" {
+  (keys, expected) = each(
+    ("1", "1,000r a day, Jan-Feb - 59,000"),
+    ("24\r", "1,000r on 4 days a month, Jan-Feb - 8,000"),
+    ("3", "1,000r a week, Jan-Feb - 8,000"),
+    ("4", "1,000r a month, Jan-Feb - 2,000"),
+    ("53\r", "1,000r 3 times, Jan-Feb - 3,000"),
+  )
+
+  var desk = desk_with([])
+  expect line_with(desk.press("asFood\r{keys}jan-feb\r1000r\r\r"), "Food") == "Food {expected}"
+}
+
 test "rice is eaten by the can and bought by the sack" {
   var desk = desk_with([])
   _ = desk.press("ae\r\r\r\r\r11\rab\r\r\r\rsep-oct\r2\r$30/sack\r")
