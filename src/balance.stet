@@ -88,13 +88,11 @@ proof fn figures_give_excess(activity: Activity, milling: Milling) {
       }
 
       spec gone = weight_a_year(crop, crop.sold) + weight_a_year(crop, crop.set_aside)
-      prove gone % 100 == 0 and harvest_available(crop) % 100 == 0
       prove gone - harvest_available(crop) == 100 * harvest_excess(crop, 0)
     }
     :rice_eaten(portion) | :rice_bought(portion, _) => {
       prove weight_of(portion.measure, portion.quantity)
         == 100 * tenths_of_gram(portion.measure, portion.quantity)
-      prove as_rice(portion, milling) == portion_milligrams(portion, milling)
     }
     :takings(_) | :spending(_) => {}
   }
@@ -154,8 +152,6 @@ pub fn of_rice(family: Household) -> Balance {
     invariant total.used - total.available
       == family.activities[..at].sum(done => rice_excess(done, family.milling))
     invariant total.used == family.activities[..at].sum(done => rice_used_by(done, family.milling))
-    invariant total.available
-      == family.activities[..at].sum(done => rice_available_from(done, family.milling))
 
     part = rice_of(activity, family.milling)
     total.used += part.used

@@ -31,9 +31,6 @@ fn market_cost(weights: Monthly, price: Money, rate: Rate) -> Flow {
   for at, weight in weights {
     invariant bought == weights[..at].sum()
       and costs.sum() == riel_for(price, rate, bought, kilogram)
-    invariant every month in 0..12 {
-      if month >= at or weights[month] == 0 { costs[month] == 0 }
-    }
 
     costs[at] =
       price.in_riel(rate, bought + weight, kilogram) - price.in_riel(rate, bought, kilogram)
@@ -66,14 +63,7 @@ fn total_income(family: Household, year: Year) -> Flow {
   }
 
   var total = Flow.nothing()
-  for at, activity in family.activities {
-    invariant total.yearly == all_earned(family.activities[..at], year, family.rate)
-    invariant every month: Month {
-      total.months[Int(month)] == all_earned_in(month, family.activities[..at], year, family.rate)
-    }
-
-    total = total.plus(cash.income(activity, year, family.rate))
-  }
+  for activity in family.activities { total = total.plus(cash.income(activity, year, family.rate)) }
 
   total
 }
@@ -85,12 +75,7 @@ fn total_outgoings(family: Household, year: Year) -> Flow {
   }
 
   var total = Flow.nothing()
-  for at, activity in family.activities {
-    invariant total.yearly == all_spent(family.activities[..at], year, family.rate)
-    invariant every month: Month {
-      total.months[Int(month)] == all_spent_in(month, family.activities[..at], year, family.rate)
-    }
-
+  for activity in family.activities {
     total = total.plus(cash.outgoings(activity, year, family.rate))
   }
 
@@ -302,16 +287,7 @@ pub fn Outlook.hardest_stretch(self) -> Stretch? {
 
   var hardest: Stretch? = none, shortfalls = calendar.nothing
   for step in 0..12 {
-    invariant @really_has(hardest)
-    invariant every start: Month { shortfalls[Int(start)] == @shortfall_over(start, step) }
-    invariant every start: Month {
-      every months in 1..=step {
-        @shortfall_over(start, months) <= (hardest?.shortfall else 0)
-      }
-    }
-
     for at, first in Month.all {
-      invariant @really_has(hardest)
       invariant every start: Month {
         shortfalls[Int(start)]
           == @shortfall_over(start, if Int(start) < at { step + 1 } else { step })

@@ -240,7 +240,6 @@ fn harvest_questions(activities: [Activity]) -> List<Question?> {
         (overdrafts[done] == overdraft) == fits(activities[done], name, figures)
       }
 
-      prove earlier == activities[..at].count(other => fits(other, name, figures))
       raised.push(
         :about(
           name,

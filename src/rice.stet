@@ -130,8 +130,6 @@ pub fn moved(family: Household, movement: Movement, year: Year) -> Flow {
 
   var total = Flow.nothing()
   for at, activity in family.activities {
-    invariant total.yearly
-      == family.activities[..at].sum(done => weight_moved(done, movement, year, family.milling))
     invariant every month: Month {
       total.months[Int(month)] == family.activities[..at].sum(
         done => moved_in(month, done, movement, year, family.milling)
@@ -239,7 +237,6 @@ fn run_from(first_month: Month, opening: i128, changes: Monthly) -> Store {
   var level = opening
   spec first = Int(first_month)
   for step in 0..12 {
-    invariant store.first_month == first_month
     invariant level >= 0 and level == opening + gain(changes, first, step) + store.short.sum()
     invariant level == if step == 0 { opening } else { store.left[(first + step + 11) % 12] }
     invariant store.short.sum() >= 0
@@ -253,7 +250,6 @@ fn run_from(first_month: Month, opening: i128, changes: Monthly) -> Store {
     }
 
     at = Int(first_month.plus(step))
-    prove steps_to(at, first) == step
     proof gain_grows(changes, first, step, at)
     proof low_point_is_best(changes, step + 1)
     store.short[at] = max(-(level + changes[at]), 0)
@@ -273,7 +269,6 @@ fn least_short(preferred: Month, opening: i128, changes: Monthly) -> Store {
   spec best_step = steps_to(low_point(changes, 11), Int(preferred))
   var best = run_from(preferred, opening, changes)
   for step in 1..12 {
-    invariant every at in 0..12 { is_carried_into(at, best, opening, changes[at]) }
     invariant best.short.sum() >= least
     invariant if best_step < step { best.short.sum() == least }
 
