@@ -3,6 +3,7 @@
 ## Open questions about the spec
 - **What is a lean month?** The spec doesn't say. Here it's a month in which more cash goes out than comes in, or the rice runs out. Savings don't stop a month from being lean.
 - **May an interview close while the stories still disagree?** Here it may, once the officer has written down the family's answer to each question.
+- **Must every month of a poor year look no better than in a normal one?** Here rule 5 is about the year's totals. A month that lacks rice only because the family sells more than it has can stop being lean in a poor year, when that sale is lost. Such a story always raises a question.
 - **Should the form be in Khmer?** It's in English, since few terminals can draw Khmer. It accepts Khmer names and digits.
 
 ## Rules that must always hold

@@ -67,6 +67,13 @@ test "losing a second harvest doesn't leave the family better off" {
   expect ends[1] <= ends[0]
 }
 
+test "a month that's short only for a sale isn't once the sale is lost, but the year is no better" {
+  family = living_on([field(16, 10, "may-jun", 10, :may)])
+  (normal, poor) = (Outlook(family, :normal), Outlook(family, :poor))
+  expect normal.is_lean(:may) and not poor.is_lean(:may)
+  expect poor.rice_short.sum() == normal.rice_short.sum()
+}
+
 test "a month without rice is lean even if cash is left over" {
   outlook = Outlook(household_of([samples.noodle_stall(), eating(4)]), each(Year.all))
   expect outlook.left_over(:jan) > 0 and outlook.is_lean(:jan) and outlook.extra_rice.yearly == 0
