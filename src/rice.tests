@@ -37,6 +37,13 @@ test "rice that's in store or bought closes the gap" {
     == "none"
 }
 
+test "rice from earlier years is eaten before the store runs out" {
+  // Their 448 kg after seed, 192 kg in store and 14.75 kg left from October last until 26 June.
+  crop = Harvest { ..paddy(), in_poor_year: :instead(units(18)), stored: units(6) }
+  family = household_of([growing(crop), eating(11), buying(2, "oct")])
+  expect short_months(family, :poor) == "Jun-Sep"
+}
+
 test "what's left of one harvest lasts into the next" {
   twice = Harvest {
     ..paddy(),
