@@ -177,7 +177,12 @@ spec fn net_in(month: Month, family: Household, year: Year) -> Int {
     - all_moved_in(month, family, :eaten, year)
 }
 
-// The same over the whole year.
+// The rice from earlier years that the store has from this month on.
+spec fn stored_from(month: Month, family: Household) -> Int {
+  if month == main_harvest_month(family) { all_stored(family) } else { 0 }
+}
+
+// How much more comes in than goes out over the whole year.
 spec fn net_a_year(family: Household, year: Year) -> Int {
   all_moved(family, :harvested, year)
     + all_moved(family, :bought, year)
@@ -294,6 +299,17 @@ fn main_harvest_month(family: Household) -> Month {
 pub fn store(family: Household, year: Year) -> Store {
   claim every month: Month {
     is_carried_into(Int(month), result, all_stored(family), net_in(month, family, year))
+  }
+
+  // When rice is short, it doesn't matter which month is first. Each of the twelve has what the one
+  // before it left, and rice from earlier years is there from the main harvest.
+  claim if missing(family, year) > 0 {
+    every month: Month {
+      result.left[Int(month)] - result.short[Int(month)]
+        == result.left[(Int(month) + 11) % 12]
+          + net_in(month, family, year)
+          + stored_from(month, family)
+    }
   }
 
   // No shortage is hidden by the choice of the first month, and none is made up.
