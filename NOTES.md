@@ -27,6 +27,7 @@
 - Rice is harvested as paddy, and compared as the milled rice that it would give.
 - The household's rice is used up by its meals, and not by what each harvest is said to keep. Only rice can be entered as bought produce. Other food that's bought is spending.
 - The rice year begins with the largest harvest, unless beginning in another month leaves less missing. So rice is short only if the whole year's uses exceed its sources.
+- All rice that's left from earlier years is in the store from the month in which the largest harvest begins, wherever the rice year begins.
 
 **A poor year**
 - Each harvest, taking and spending has its own poor-year amount. Prices, an activity's costs, meals, seed and rice already bought stay the same.

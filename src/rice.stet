@@ -211,15 +211,20 @@ pub spec fn missing(family: Household, year: Year) -> Int {
 }
 
 // A month begins with what the last one left. Whatever it needs beyond that is short, and no more.
-spec fn is_carried_into(at: Int, store: Store, opening: Int, net: Int) -> Bool {
+spec fn is_carried_into(at: Int, store: Store, net: Int) -> Bool {
   if not (0 <= at < 12) { return false }
-  before = if at == Int(store.first_month) { opening } else { store.left[(at + 11) % 12] }
+  before = if at == Int(store.first_month) { 0 } else { store.left[(at + 11) % 12] }
   store.left[at] == max(before + net, 0) and store.short[at] == max(-(before + net), 0)
 }
 
+// Rice from earlier years is what was left when the harvest came in, so it's added with the
+// harvest.
 fn net_changes(family: Household, year: Year) -> Monthly {
-  claim every month: Month { result[Int(month)] == net_in(month, family, year) }
-  claim result.sum() == net_a_year(family, year)
+  claim every month: Month {
+    result[Int(month)] == net_in(month, family, year) + stored_from(month, family)
+  }
+
+  claim result.sum() == all_stored(family) + net_a_year(family, year)
 
   gained = moved(family, :harvested, year).plus(moved(family, :bought, year))
   used = moved(family, :sold, year)
@@ -227,28 +232,29 @@ fn net_changes(family: Household, year: Year) -> Monthly {
     .plus(moved(family, :eaten, year))
   var changes = calendar.nothing
   for at in 0..12 { changes[at] = gained.months[at] - used.months[at] }
+  changes[Int(main_harvest_month(family))] += stored(family)
   changes
 }
 
-fn run_from(first_month: Month, opening: i128, changes: Monthly) -> Store {
-  require opening >= 0
-  claim every at in 0..12 { is_carried_into(at, result, opening, changes[at]) }
+fn run_from(first_month: Month, changes: Monthly) -> Store {
+  claim every at in 0..12 { is_carried_into(at, result, changes[at]) }
+  claim result.left[(Int(result.first_month) + 11) % 12] == changes.sum() + result.short.sum()
 
-  spec least = max(-(opening + changes.sum()), 0)
+  spec least = max(-changes.sum(), 0)
   claim result.short.sum() >= least
   claim if Int(first_month) == low_point(changes, 11) { result.short.sum() == least }
 
   var store = Store { first_month, left: calendar.nothing, short: calendar.nothing }
-  var level = opening
+  var level: i128 = 0
   spec first = Int(first_month)
   for step in 0..12 {
-    invariant level >= 0 and level == opening + gain(changes, first, step) + store.short.sum()
-    invariant level == if step == 0 { opening } else { store.left[(first + step + 11) % 12] }
+    invariant level >= 0 and level == gain(changes, first, step) + store.short.sum()
+    invariant level == if step == 0 { 0 } else { store.left[(first + step + 11) % 12] }
     invariant store.short.sum() >= 0
     invariant if first == low_point(changes, 11) { store.short.sum() <= least }
     invariant every month in 0..12 {
       if steps_to(month, first) < step {
-        is_carried_into(month, store, opening, changes[month])
+        is_carried_into(month, store, changes[month])
       } else {
         store.short[month] == 0
       }
@@ -265,19 +271,19 @@ fn run_from(first_month: Month, opening: i128, changes: Monthly) -> Store {
   store
 }
 
-fn least_short(preferred: Month, opening: i128, changes: Monthly) -> Store {
-  require opening >= 0
-  claim every at in 0..12 { is_carried_into(at, result, opening, changes[at]) }
-  claim result.short.sum() == max(-(opening + changes.sum()), 0)
+fn least_short(preferred: Month, changes: Monthly) -> Store {
+  claim every at in 0..12 { is_carried_into(at, result, changes[at]) }
+  claim result.left[(Int(result.first_month) + 11) % 12] == changes.sum() + result.short.sum()
+  claim result.short.sum() == max(-changes.sum(), 0)
 
-  spec least = max(-(opening + changes.sum()), 0)
+  spec least = max(-changes.sum(), 0)
   spec best_step = steps_to(low_point(changes, 11), Int(preferred))
-  var best = run_from(preferred, opening, changes)
+  var best = run_from(preferred, changes)
   for step in 1..12 {
     invariant best.short.sum() >= least
     invariant if best_step < step { best.short.sum() == least }
 
-    run = run_from(preferred.plus(step), opening, changes)
+    run = run_from(preferred.plus(step), changes)
     if run.short.sum() < best.short.sum() { best = run }
   }
 
@@ -298,7 +304,7 @@ fn main_harvest_month(family: Household) -> Month {
 // with the main harvest, unless another month would show that less rice is really missing.
 pub fn store(family: Household, year: Year) -> Store {
   claim every month: Month {
-    is_carried_into(Int(month), result, all_stored(family), net_in(month, family, year))
+    is_carried_into(Int(month), result, net_in(month, family, year) + stored_from(month, family))
   }
 
   // When rice is short, it doesn't matter which month is first. Each of the twelve has what the one
@@ -316,7 +322,7 @@ pub fn store(family: Household, year: Year) -> Store {
   claim result.short.sum() == missing(family, year)
   claim every at in 0..12 { result.short[at] >= 0 }
 
-  least_short(main_harvest_month(family), stored(family), net_changes(family, year))
+  least_short(main_harvest_month(family), net_changes(family, year))
 }
 
 // What's short beyond the usual year's gap, in the first months that lack more than they usually

@@ -54,7 +54,7 @@ fn add_year(edit page: Report, family: Household, year: Year) {
 pub fn of(family: Household) -> Report {
   var page = Report()
   page.add("100 kg of paddy counts as {family.milling} kg.")
-  page.add("Left in store from earlier years: {weight_text(rice.stored(family))}.")
+  page.add("Left from earlier years at the main harvest: {weight_text(rice.stored(family))}.")
   for year in Year.all { add_year(edit page, family, year) }
   page
 }
