@@ -151,6 +151,18 @@ test "each rhythm is chosen by its number, and named on the first screen" {
   expect line_with(desk.press("asFood\r{keys}jan-feb\r1000r\r\r"), "Food") == "Food {expected}"
 }
 
+test "a rhythm is chosen by its Khmer digit too" {
+  var desk = desk_with([])
+  expect line_with(desk.press("asSchool\r៤\r$20\r{escape}"), "School")
+    == "School $20 a month, all year - 960,000"
+}
+
+test "a word that's typed at a choice is refused, and not passed over" {
+  var desk = desk_with([])
+  expect desk.press("asSchool\rmonth\r").contains("Type a whole number from 1 to 5.")
+  expect desk.press("4").contains("In which months?")
+}
+
 test "rice is eaten by the can and bought by the sack" {
   var desk = desk_with([])
   _ = desk.press("ae\r\r\r\r\r11\rab\r\r\r\rsep-oct\r2\r$30/sack\r")
