@@ -5,6 +5,7 @@ import ./interview { Interview }
 import ./money { figure }
 import ./outlook { Outlook }
 import ./samples { Variation }
+import ./typed
 
 const up = "\x1b[A"
 const down = "\x1b[B"
@@ -161,6 +162,31 @@ test "a word that's typed at a choice is refused, and not passed over" {
   var desk = desk_with([])
   expect desk.press("asSchool\rmonth\r").contains("Type a whole number from 1 to 5.")
   expect desk.press("4").contains("In which months?")
+}
+
+// The farming family, with the form open at one of an activity's rows.
+fn desk_at(activity_at: Size, row: Size) -> Desk {
+  var desk = Desk(samples.farming_family())
+  _ = desk.press("{down.repeat(activity_at)}\r{down.repeat(row)}")
+  desk
+}
+
+type Letter = Int where 33 <= it <= 126
+
+test "whatever is typed at a choice is taken as its number, or else refused" (letter: Letter) {
+  // A harvest's rhythm, when a cost is paid, and whether rice is milled.
+  (activity_at, row) = each((0, 2), (1, 7), (2, 1))
+  key = each("{Char(u8(letter))}", "១", "២", "៩", "ខ")
+  var desk = desk_at(activity_at, row)
+  choices = desk.state.rows(:activity(activity_at))[row].choices
+  _ = desk.press(each(key, "\x1b[200~{key}\x1b[201~"))
+  if typed.whole_number(key) is some(number) and choices.get(number - 1) is some(chosen) {
+    expect desk.state.rows(:activity(activity_at))[row].value == chosen
+    expect desk.state.row == row + 1
+  } else {
+    expect desk.press("\r").contains("Type a whole number") and desk.state.row == row
+    expect desk.state.interview.household == samples.farming_family()
+  }
 }
 
 test "rice is eaten by the can and bought by the sack" {
