@@ -87,14 +87,21 @@ fn ask_text(edit state: App, page: Page, row: Row) {
 
 fn ask_choice(edit state: App, page: Page, row: Row) {
   var labels = List<Text>()
-  for at, choice in row.choices {
-    labels.push("[{at + 1}] {choice}")
-    if ui.is_pressed(:char(Char(u8('1' + at)))) {
-      state.typed = "{at + 1}"
-      state.enter_row(page)
-    }
-  }
-
+  for at, choice in row.choices { labels.push("[{at + 1}] {choice}") }
   ui.text(labels.join("  "))
+
+  // One key is a whole entry, which the form reads or refuses like any other.
+  ui.on_event(event => {
+    entry: Text = match event {
+      :key(:char(char), :plain) if not char.is_space() => "{char}"
+      :paste(pasted) => pasted
+      else => return false
+    }
+
+    state.typed = entry
+    state.enter_row(page)
+    true
+  })
+
   if ui.is_pressed(:enter) { state.enter_row(page) }
 }
