@@ -270,6 +270,14 @@ test "an interview doesn't close until each question is answered" {
   expect desk.state.interview.is_closed and desk.press("").contains("Closed")
 }
 
+test "one answer doesn't settle two sales that have no price" {
+  var desk = desk_with([])
+  _ = desk.press("ar\r\r\r\r\r60\r30\r\r32\r4\r24\r{escape}")
+  _ = desk.press("ar\r\r\r\rapr\r20\r10\r\r\r\r20\r{escape}ae\r\r\r\r\r11\r")
+  expect desk.press("?\rIt paid for the plowing\r{escape}c").contains("can't close until")
+  expect desk.press("e").contains("20 sacks")
+}
+
 test "looking through a closed interview leaves it closed, and a change opens it" {
   var desk = Desk(samples.farming_family())
   expect desk.press("c").contains("Normal year: Jun-Nov")
