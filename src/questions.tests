@@ -111,6 +111,30 @@ test "two harvests with one name and the same totals are asked about apart" {
   expect raised_by(family)[..2].map(question => source_of(question, family) else -1) == [4, 5]
 }
 
+// The activity that each different question leads to, apart from those about repeats.
+fn asked_about(take activities: List<Activity>, name: fn(Size) -> Text) -> List<Size> {
+  for at, edit subject in activities { subject.name = name(at) }
+  family = household_of(activities)
+  var different = List<Question>()
+  for question in raised_by(family) {
+    if not question.text().contains("entered twice") { different.push_unique(question) }
+  }
+
+  different.filter_map(question => source_of(question, family))
+}
+
+test "activities that share a name are asked all that they would be apart" (drawn: List<Activity>) {
+  activities = drawn.first_items(4) + drawn.first_items(2)
+  expect asked_about(activities, _ => "Field") == asked_about(activities, at => "Field {at}")
+}
+
+test "each further copy of an activity is asked about" {
+  copies = each(1..=4)
+  repeats = texts(household_of(List.filled(copies, samples.noodle_stall())))
+    .filter(text => text.contains("entered twice"))
+  expect Set.of(repeats).size == copies - 1
+}
+
 fn paid_once(riel: Int) -> activity.Payment {
   activity.Payment {
     amount: amount("{riel}r"),
