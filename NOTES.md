@@ -44,7 +44,7 @@
   - a sale has no price, or a rice price is over five times or under a fifth of the market's;
   - a harvest or taking has no poor-year amount, or a better one than normal;
   - an amount is still 0, or an activity is entered twice.
-- An answer belongs to its question's wording. If a name or a figure in that changes, it's asked again. Overdrawn harvests with the same name and totals are numbered in their order, and each needs its own answer.
+- An answer belongs to its question's wording. If a name or a figure in that changes, it's asked again. Questions about different activities that would read the same are numbered in their order, and each needs its own answer.
 - Any change opens a closed interview again. An open interview's summary is marked as a draft.
 
 **The file**

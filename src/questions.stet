@@ -11,7 +11,11 @@ import ./outlook { Outlook }
 import ./rice
 
 // A question holds the figures that raised it, so an answer doesn't outlive them.
-pub type Question = about(activity: Text, Doubt) | household(HouseholdDoubt)
+pub type Question =
+  | about(activity: Text, Doubt)
+  | household(HouseholdDoubt)
+  // As `about`, when so many earlier activities have the same name and the same slip.
+  | also_about(activity: Text, Doubt, earlier: Size)
 
 pub type Doubt =
   | overdrawn(Balance)
@@ -109,8 +113,27 @@ fn slips(subject: Activity, family: Household) -> List<Doubt> {
 
   var found = doubts.filter_map(doubt => doubt)
   if lacks_amount(subject) { found.push(:no_amount) }
-  if family.activities.count(other => other == subject) > 1 { found.push(:entered_twice) }
   found
+}
+
+// Returns the questions about each activity's slips. Those that would read the same are numbered,
+// so that each needs its own answer.
+fn slip_questions(family: Household) -> List<List<Question>> {
+  var raised = List<List<Question>>(), seen = List<Question>()
+  for at, subject in family.activities {
+    var doubts = slips(subject, family), own = List<Question>()
+    if family.activities[..at].has(subject) { doubts.push(:entered_twice) }
+    for doubt in doubts {
+      question = Question.about(subject.name, doubt)
+      earlier = seen.count(other => other == question)
+      own.push(if earlier == 0 { question } else { :also_about(subject.name, doubt, earlier) })
+      seen.push(question)
+    }
+
+    raised.push(own)
+  }
+
+  raised
 }
 
 fn meal_doubts(family: Household) -> List<HouseholdDoubt> {
@@ -264,11 +287,7 @@ fn overdrawn_questions(family: Household) -> List<Question> {
 }
 
 fn other_questions(family: Household) -> List<Question> {
-  var raised = List<Question>()
-  for subject in family.activities {
-    for doubt in slips(subject, family) { raised.push_unique(:about(subject.name, doubt)) }
-  }
-
+  var raised = slip_questions(family).flat_map(own => own)
   for doubt in meal_doubts(family) { raised.push(:household(doubt)) }
   if cash_doubt(family) is some(doubt) { raised.push(:household(doubt)) }
   raised
@@ -283,14 +302,8 @@ pub fn raised_by(family: Household) -> List<Question> {
 
 // Returns the position of the activity that raised a question. Several may have its name.
 pub fn source_of(question: Question, family: Household) -> Size? {
-  :about(name, doubt) = question else return none
-  if doubt is :overdrawn(_) | :also_overdrawn(_, _) {
-    return harvest_questions(family.activities).find_where(each => each == question)
-  }
-
-  family.activities.find_where(
-    subject => subject.name == name and slips(subject, family).has(doubt)
-  )
+  harvest_questions(family.activities).find_where(each => each == question)
+    else slip_questions(family).find_where(own => own.has(question))
 }
 
 fn Doubt.text(self) -> Text {
@@ -300,8 +313,7 @@ fn Doubt.text(self) -> Text {
         + "{weight_text(produce.available)} was harvested or in store. Where does the rest come "
         + "from?"
     }
-    :also_overdrawn(produce, earlier) =>
-      "for number {earlier + 1} of these too, {Doubt.overdrawn(produce).text()}"
+    :also_overdrawn(produce, earlier) => Doubt.overdrawn(produce).text_after(earlier)
     :unaccounted(produce) => {
       "{weight_text(produce.available)} is harvested, but only {weight_text(produce.used)} "
         + "is sold, kept or set aside. Where does the rest go?"
@@ -322,6 +334,10 @@ fn Doubt.text(self) -> Text {
     :poor_year_better => "it brings more in a poor year than in a normal one. Is that so?"
     :entered_twice => "it's entered twice with the same figures. Are there really two?"
   }
+}
+
+fn Doubt.text_after(self, earlier: Size) -> Text {
+  "for number {earlier + 1} of these too, {@text()}"
 }
 
 fn HouseholdDoubt.text(self) -> Text {
@@ -354,6 +370,7 @@ fn HouseholdDoubt.text(self) -> Text {
 pub fn Question.text(self) -> Text {
   match self {
     :about(name, doubt) => "{name}: {doubt.text()}"
+    :also_about(name, doubt, earlier) => "{name}: {doubt.text_after(earlier)}"
     :household(doubt) => doubt.text()
   }
 }
