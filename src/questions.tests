@@ -53,6 +53,19 @@ test "a price that's missing, or in the wrong currency or unit, is asked about" 
   expect asks(with_harvest(Harvest { ..paddy(), price }), "Are the currency and the unit right?")
 }
 
+test "a market price of 0 is asked about, since it would make a poor year's rice free" {
+  crop = Harvest {
+    ..paddy(),
+    harvested: units(36),
+    in_poor_year: :instead(units(10)),
+    sold: units(0),
+  }
+
+  family = Household { ..household_of([growing(crop), eating(11)]), rice_price: amount("0") }
+  expect texts(family)
+    == ["Rice: its price at the market is 0. What would a kg cost if they had to buy it?"]
+}
+
 test "a poor year that's missing or better is asked about" {
   expect asks(
     with_harvest(Harvest { ..paddy(), in_poor_year: :unasked }),
