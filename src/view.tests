@@ -1,4 +1,5 @@
 import ./activity
+import ./app
 import ./calendar { Month, Year }
 import ./household { Household }
 import ./interview { Interview }
@@ -276,6 +277,30 @@ test "one answer doesn't settle two sales that have no price" {
   _ = desk.press("ar\r\r\r\rapr\r20\r10\r\r\r\r20\r{escape}ae\r\r\r\r\r11\r")
   expect desk.press("?\rIt paid for the plowing\r{escape}c").contains("can't close until")
   expect desk.press("e").contains("20 sacks")
+}
+
+// A row that isn't listed here needs an amount, as does any that's added later.
+const may_be_0: List<Text> = [
+  "Household", "Village", "Name", "Cost", "+ Add a cost", "In a poor year", "Left in store",
+  "Kept to eat", "Seed, rent, gifts", "Sold",
+]
+
+test "a 0 in any row that needs an amount is refused or asked about" {
+  var family = samples.farming_family()
+  if each(false, true) and edit family.activities[0].terms is :harvest(crop) {
+    (crop.harvested, crop.sold) = (samples.units(36), samples.units(0))
+    family.activities[3] = samples.spending("Food", "4000r", samples.timing(:day, "all"))
+  }
+
+  page: app.Page = each(:household, :activity(0), :activity(1), :activity(2), :activity(3))
+  expect Interview(family).questions().is_empty()
+  for at, row in App.new(Interview(family)).rows(page) {
+    if may_be_0.has(row.label) { continue }
+    var desk = Desk(family)
+    desk.state.go_to(:form(page))
+    _ = desk.press("{down.repeat(at)}0\r")
+    expect not desk.state.warning.is_empty() or not desk.state.interview.questions().is_empty()
+  }
 }
 
 test "looking through a closed interview leaves it closed, and a change opens it" {
