@@ -43,7 +43,7 @@
   - takings, or a harvest of which nothing is kept, cost more than they bring in;
   - a sale has no price, or a rice price is over five times or under a fifth of the market's;
   - a harvest or taking has no poor-year amount, or a better one than normal;
-  - an amount is still 0, or an activity is entered twice.
+  - an amount or the market price of rice is 0, or an activity is entered twice.
 - An answer belongs to its question's wording. If a name or a figure in that changes, it's asked again. Questions about different activities that would read the same are numbered in their order, and each needs its own answer.
 - Any change opens a closed interview again. An open interview's summary is marked as a draft.
 

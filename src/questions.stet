@@ -37,6 +37,7 @@ pub type HouseholdDoubt =
   | odd_meals(grams_a_day: i128)
   | overspent(income: i128, outgoings: i128)
   | underspent(income: i128, outgoings: i128)
+  | no_market_price
 
 // Figures from memory are rough, so small gaps raise no question. Overdrawn produce has no margin.
 const unaccounted_percent = 10
@@ -289,6 +290,7 @@ fn overdrawn_questions(family: Household) -> List<Question> {
 fn other_questions(family: Household) -> List<Question> {
   var raised = slip_questions(family).flat_map(own => own)
   for doubt in meal_doubts(family) { raised.push(:household(doubt)) }
+  if family.rice_price.is_zero() { raised.push(:household(:no_market_price)) }
   if cash_doubt(family) is some(doubt) { raised.push(:household(doubt)) }
   raised
 }
@@ -352,6 +354,8 @@ fn HouseholdDoubt.text(self) -> Text {
         + "{weight_text(eaten)}. Is the rest sold, or fed to animals?"
     }
     :no_meals => "Rice: no meals are entered. How much rice does the family eat?"
+    :no_market_price =>
+      "Rice: its price at the market is 0. What would a kg cost if they had to buy it?"
     :odd_meals(grams) => {
       "Rice: meals come to {money.with_commas(grams)} g a day for each person, where "
         + "{fewest_grams_a_day} to {most_grams_a_day} is usual. Who eats here, and how much?"
