@@ -52,6 +52,18 @@ test "what's kept is listed by weight, apart from the cash" {
     """)
 }
 
+test "a long name leaves each figure under its heading" {
+  var family = farming_family()
+  family.activities[3].name = "Fish, vegetables, salt and cooking oil"
+  expect closed_summary(family).contains("""
+                       Normal in  Normal out    Poor in   Poor out
+    Wet rice           1,320,000           -          -          -
+    Noodle stall       3,240,000   1,540,000  2,520,000  1,540,000
+    Fish, vegetables, salt and cooking oil
+                               -   2,555,000          -  2,555,000
+    """)
+}
+
 test "an open interview's summary is a draft, and questions come with their answers" {
   draft = of(Interview(household_of([]))).text()
   expect draft.contains("Draft: the interview is open, with 1 question to ask.")
