@@ -233,6 +233,21 @@ test "the rice page separates what's sold from what's eaten, in both years" {
   expect desk.press(escape).contains("In their terms")
 }
 
+type NameLength = Int where 1 <= it <= 90
+
+test "no name splits a row of figures, on the screen or on paper" (length: NameLength) {
+  var family = samples.farming_family()
+  family.activities[0].name = each("x", "ស", "米").repeat(length)
+  var desk = Desk(family)
+  shown = desk.press("s") + "\n" + List.filled_by(5, _ => desk.press(" ")).join("\n")
+  for page in [shown, summary.of(desk.state.interview).text()] {
+    expect line_with(page, "Normal in") == "Normal in Normal out Poor in Poor out"
+    expect line_with(page, "All ") == "All 4,560,000 4,095,000 2,520,000 4,524,375"
+    expect line_with(page, "1,320,000").ends_with("1,320,000 - - -")
+    expect line_with(page, " 3,000 ").ends_with("3,000 1,200 1,600 200")
+  }
+}
+
 // The family says it sold 30 sacks, which leaves too few for its meals.
 fn desk_with_questions() -> Desk {
   var family = samples.farming_family()
