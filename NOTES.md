@@ -45,7 +45,7 @@
   - a harvest or taking has no poor-year amount, or a better one than normal;
   - an amount or the market price of rice is 0, or an activity is entered twice.
 - An answer belongs to its question's wording. If a name or a figure in that changes, it's asked again. Questions about different activities that would read the same are numbered in their order, and each needs its own answer.
-- Any change opens a closed interview again. An open interview's summary is marked as a draft.
+- Any change opens a closed interview again. An open interview's summary is marked as a draft. In its tables, a name that leaves no room for the figures has a line of its own.
 
 **The file**
 - It's JSON, readable only by its owner, and saved within a quarter of a second of each entry. Text that hasn't been entered yet isn't saved.

@@ -5,6 +5,9 @@ import extra/tui { Run }
 
 const paper_width = 80
 
+// The smallest screen is as wide as paper, but has margins and a scroll bar.
+const table_width = paper_width - 4
+
 pub type Tone = plain | heading | alert
 pub data Line { text: Text, tone: Tone }
 pub type Report { pub readonly lines: List<Line> = [] }
@@ -23,10 +26,27 @@ pub fn Report.add_heading(edit self, title: Str) {
 // The first cell of a row is its name, and the others are figures. A remark follows them.
 pub data TableRow { cells: List<Text>, remark: Text = "", tone: Tone = :plain }
 
-pub fn Report.add_table(edit self, rows: [TableRow]) {
+fn without_name(row: TableRow) -> List<Text> { [Text("")] + row.cells[1..] }
+
+fn aligned(cells: [List<Text>]) -> Text {
   alignments: List<unicode.Align> =
-    List.filled_by(rows[0].cells.size, at => if at == 0 { :left } else { :right })
-  for at, line in unicode.format_table(rows.map(row => row.cells), alignments).lines() {
+    List.filled_by(cells[0].size, at => if at == 0 { :left } else { :right })
+  unicode.format_table(cells, alignments)
+}
+
+// A name that would leave no room for the figures has a line of its own above them.
+pub fn Report.add_table(edit self, rows: [TableRow]) {
+  figures_width = unicode.display_width(aligned(rows.map(without_name)).lines()[0])
+  room = max(table_width - figures_width, 0)
+  is_long = rows.map(row => unicode.display_width(row.cells[0]) > room)
+  cells = List.filled_by(rows.size, at => if is_long[at] {
+    without_name(rows[at])
+  } else {
+    rows[at].cells
+  })
+
+  for at, line in aligned(cells).lines() {
+    if is_long[at] { @add(rows[at].cells[0], rows[at].tone) }
     @add("{line}  {rows[at].remark}".trim_end(), rows[at].tone)
   }
 }
