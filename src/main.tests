@@ -58,6 +58,16 @@ test "an answer survives however the program is stopped" with scenarios {
   })
 }
 
+test "an activity that's left untouched isn't saved when the program is stopped" with scenarios {
+  scenarios.run(main, autostart: false, () => {
+    program = start("Who is the head")
+    press(program, "Sok\r{escape}at", "What does the family call it?")
+    program.type_text("\x03")
+    expect program.wait_for_exit(5s) == 130 and saved_name() == "Sok"
+    expect not run_command("sok.json --summary").stdout.contains("Takings")
+  })
+}
+
 test "an entry is saved within a quarter of a second, whatever is done next" with scenarios {
   scenarios.run(main, autostart: false, () => {
     program = start("Who is the head")

@@ -325,6 +325,11 @@ test "looking through a closed interview leaves it closed, and a change opens it
   expect desk.press("h\r\r6\r").contains("Open") and not desk.state.interview.is_closed
 }
 
+test "an activity that's added by mistake leaves a closed interview closed" {
+  var desk = Desk(samples.farming_family())
+  expect desk.press("c{escape}at{escape}").contains("Closed")
+}
+
 test "each screen lists its keys on one line" {
   var desk = desk_with_questions()
   expect line_with(desk.press(""), "quit")
