@@ -330,6 +330,21 @@ test "an activity that's added by mistake leaves a closed interview closed" {
   expect desk.press("c{escape}at{escape}").contains("Closed")
 }
 
+const idle_keys = ["\r", up, down, "\x1b[6~", " \r", "x\x1b"]
+
+test "keys that enter nothing never change the interview, even for a moment" (choices: List<u8>) {
+  var desk = Desk(samples.farming_family())
+  _ = desk.press("c{escape}")
+  closed = desk.state.interview
+  _ = desk.press(each("h", "\r", "ar", "ao", "at", "as", "ae", "ab"))
+  for choice in choices.first_items(12) {
+    expect desk.state.interview == closed
+    if desk.state.screen is :form(_) { _ = desk.press(idle_keys[choice % idle_keys.size]) }
+  }
+
+  expect desk.state.interview == closed
+}
+
 test "each screen lists its keys on one line" {
   var desk = desk_with_questions()
   expect line_with(desk.press(""), "quit")
