@@ -51,4 +51,4 @@
 - It's JSON, readable only by its owner, and saved within a quarter of a second of each entry. Text that hasn't been entered yet isn't saved.
 - A file that isn't an interview, or that another program has changed meanwhile, is never overwritten.
 - A save that fails is shown, and tried again. If it still fails at the end, the interview is printed, and the exit code is 1.
-- An activity that's added and left untouched is dropped.
+- A new activity joins the interview at its first entry, so one that's left untouched changes nothing.

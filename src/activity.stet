@@ -93,8 +93,6 @@ pub fn Kind.blank(self) -> Activity {
   Activity { name: @title, terms }
 }
 
-pub fn Activity.is_blank(self) -> Bool { Kind.all.any(kind => kind.blank() == self) }
-
 // The activity in a few of the family's words.
 pub fn Activity.description(self) -> Text {
   each_time = match @terms {

@@ -16,6 +16,8 @@ pub data App {
   screen: Screen = :home,
   dialog: Dialog? = none,
   selected_activity: Size = 0,
+  // The activity that's being added. It joins the interview once something is entered about it.
+  added: Activity? = none,
   // The selected row of a form or of the questions, and what has been typed there but not yet
   // entered.
   row: Size = 0,
@@ -33,7 +35,14 @@ pub fn App.new(take interview: Interview) -> App {
 }
 
 pub fn App.go_to(edit self, screen: Screen) {
-  (@screen, @row, @typed, @warning) = (screen, 0, "", "")
+  (@screen, @added, @row, @typed, @warning) = (screen, none, 0, "", "")
+}
+
+// The household as the forms show it, with any activity that's being added.
+pub fn App.family(self) -> Household {
+  var shown = @interview.household
+  if @added is some(blank) { shown.activities.push(blank) }
+  shown
 }
 
 fn App.change_activities(edit self, change: fn(edit List<Activity>)) {
@@ -49,9 +58,8 @@ pub fn App.edit_activity(edit self, at: Size) {
 
 pub fn App.add_activity(edit self, kind: Kind) {
   @dialog = none
-  at = @interview.household.activities.size
-  @change_activities(activities => activities.push(kind.blank()))
-  @edit_activity(at)
+  @edit_activity(@interview.household.activities.size)
+  @added = kind.blank()
 }
 
 pub fn App.remove_activity(edit self) {
@@ -67,12 +75,6 @@ pub fn App.remove_cost(edit self, activity_at: Size, cost_at: Size) {
   @warning.clear()
 }
 
-// An activity that was added and left untouched was added by mistake.
-fn App.leave_form(edit self) {
-  @change_activities(activities => activities.retain(each => not each.is_blank()))
-  @go_to(:home)
-}
-
 fn fill(page: Page, edit sheet: Form, edit family: Household) {
   match page {
     :household => pages.household_page(edit sheet, edit family)
@@ -81,7 +83,7 @@ fn fill(page: Page, edit sheet: Form, edit family: Household) {
 }
 
 pub fn App.rows(self, page: Page) -> List<Row> {
-  var sheet = Form.new(), family = copy @interview.household
+  var sheet = Form.new(), family = @family()
   fill(page, edit sheet, edit family) catch _ { panic("only an entry can be refused") }
   sheet.rows
 }
@@ -90,13 +92,16 @@ pub fn App.rows(self, page: Page) -> List<Row> {
 fn App.store_typed(edit self, page: Page) -> Bool {
   @warning.clear()
   if not unicode.trim(@typed).is_empty() {
-    var sheet = Form.new(Entry { row: @row, typed: @typed }), family = @interview.household
+    var sheet = Form.new(Entry { row: @row, typed: @typed }), family = @family()
     fill(page, edit sheet, edit family) catch refusal {
       @warning = refusal.message
       return false
     }
 
-    @interview.revise(family)
+    if family != @family() {
+      @interview.revise(family)
+      @added = none
+    }
   }
 
   @typed.clear()
@@ -111,12 +116,12 @@ pub fn App.select_row(edit self, page: Page, row: Size) {
 // Stores the row and goes on to the next, or leaves the form after its last.
 pub fn App.enter_row(edit self, page: Page) {
   if not @store_typed(page) { return }
-  if @row + 1 < @rows(page).size { @row += 1 } else { @leave_form() }
+  if @row + 1 < @rows(page).size { @row += 1 } else { @go_to(:home) }
 }
 
 // Drops what's been typed, or leaves the form if nothing has been.
 pub fn App.escape_form(edit self) {
-  if @typed.is_empty() { @leave_form() } else { (@typed, @warning) = ("", "") }
+  if @typed.is_empty() { @go_to(:home) } else { (@typed, @warning) = ("", "") }
 }
 
 pub fn App.begin_answer(edit self, question: Question) {

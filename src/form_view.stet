@@ -17,7 +17,7 @@ pub fn show(edit state: App, page: Page) {
   ui.row(height: :fill, gap: 1, () => {
     selected = ui.list("rows", rows.size, state.row, takes_focus: false, at => show_row(rows[at]))
     if page is :activity(at) {
-      show_months(state.interview.household.activities[at], state.interview.household.rate)
+      show_months(state.family().activities[at], state.interview.household.rate)
     }
   })
 
