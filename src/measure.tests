@@ -14,6 +14,12 @@ test "a quantity is in the family's unit unless it says otherwise" {
   expect sack.parse_quantity(each("", "sacks", "3 tang", "-3", "1000001", "1.200 kg")) fails _
 }
 
+test "a zero-width space, as Khmer has between words, counts as a space" {
+  tang = parse_measure("ថាំង\u{200b}២៤")
+  expect tang.parse_quantity(each("១២ ថាំង", "១២\u{200b}ថាំង", "១២\u{200b}"))
+    == Quantity { count: 12 }
+}
+
 test "a price says what it's for" {
   price = sack.parse_price(each("1000r/kg", "$12.50 / sack", "$250/t"))
   expect sack.value(1200 * kilogram, price, 4000) == 1_200_000
