@@ -294,6 +294,27 @@ test "one answer doesn't settle two sales that have no price" {
   expect desk.press("e").contains("20 sacks")
 }
 
+test "every row treats a zero-width space as it does a space" {
+  page: app.Page = each(:household, :activity(0), :activity(1), :activity(2))
+  has_value = each(false, true)
+  for at, row in App.new(Interview(samples.farming_family())).rows(page) {
+    entry = if has_value { "{row.value.replace(" ", "")} " } else { " " }
+    [plain, invisible] = [entry, entry.replace(" ", "\u{200b}")].map(keys => {
+      var desk = Desk(samples.farming_family())
+      desk.state.go_to(:form(page))
+      _ = desk.press("{down.repeat(at)}{keys}\r")
+      (desk.state.interview, desk.state.row, desk.state.warning)
+    }) else panic("there are two")
+
+    expect invisible == plain
+  }
+}
+
+test "an answer that's only invisible spaces isn't one" {
+  var desk = desk_with_questions()
+  expect desk.press("?\r{each("\u{200b}", " \u{200b}")}\r{escape}").contains("2 questions to ask")
+}
+
 // A row that isn't listed here needs an amount, as does any that's added later.
 const may_be_0: List<Text> = [
   "Household", "Village", "Name", "Cost", "+ Add a cost", "In a poor year", "Left in store",
