@@ -1,11 +1,11 @@
 // The state of the interface, and what the officer can do to it. Nothing here draws or saves.
-import unicode
 import ./activity { Activity, Kind }
 import ./form { Entry, Form, Row }
 import ./household { Household }
 import ./interview { Interview }
 import ./pages
 import ./questions { Question }
+import ./typed
 
 pub type Page = household | activity(Size)
 pub type Dialog = add_activity | remove_activity | remove_cost(Size) | answer
@@ -91,7 +91,7 @@ pub fn App.rows(self, page: Page) -> List<Row> {
 // Stores what's been typed, if anything has. Returns false if it was refused.
 fn App.store_typed(edit self, page: Page) -> Bool {
   @warning.clear()
-  if not unicode.trim(@typed).is_empty() {
+  if not typed.trim(@typed).is_empty() {
     var sheet = Form.new(Entry { row: @row, typed: @typed }), family = @family()
     fill(page, edit sheet, edit family) catch refusal {
       @warning = refusal.message
@@ -130,7 +130,7 @@ pub fn App.begin_answer(edit self, question: Question) {
 
 // Stores the answer, and goes on to the first question that's still open.
 pub fn App.finish_answer(edit self, question: Question) {
-  @interview.answer(question, unicode.trim(@typed))
+  @interview.answer(question, typed.trim(@typed))
   @dialog = none
   @select_open_question()
 }

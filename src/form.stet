@@ -42,7 +42,7 @@ pub fn Form.ask<T: Owned>(
 }
 
 pub fn Form.ask_name(edit self, label: Str, prompt: Str, edit name: Text) {
-  @ask(label, prompt, edit name, shown => shown, entered => typed.name(entered))
+  @ask(label, prompt, edit name, shown => shown, entered => typed.trim(entered))
 }
 
 pub fn Form.ask_money(edit self, label: Str, prompt: Str, edit amount: Money) {

@@ -8,6 +8,7 @@ import ./cash
 import ./form { Row }
 import ./look
 import ./money { Rate, figure }
+import ./typed
 
 const label_width = 19
 
@@ -93,7 +94,7 @@ fn ask_choice(edit state: App, page: Page, row: Row) {
   // One key is a whole entry, which the form reads or refuses like any other.
   ui.on_event(event => {
     entry: Text = match event {
-      :key(:char(char), :plain) if not char.is_space() => "{char}"
+      :key(:char(char), :plain) if not typed.is_space(char) => "{char}"
       :paste(pasted) => pasted
       else => return false
     }

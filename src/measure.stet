@@ -124,7 +124,9 @@ pub fn parse_measure(entry: Str) -> Measure {
 }
 
 fn Measure.parse_unit(self, word: Str) -> Unit? {
-  if word == @name or word == plural(@name) { :own } else { standard_unit(word) }
+  // A file's name for it may not be as `parse_measure` would give it.
+  name = typed.normalize(@name)
+  if word == name or word == plural(name) { :own } else { standard_unit(word) }
 }
 
 // A number by itself is in the family's own unit.

@@ -29,7 +29,7 @@ pub fn household_page(edit page: Form, edit family: Household) {
     "How many kg of rice does the mill give back for 100 kg of paddy?",
     edit family.milling,
     milling => "{milling}%",
-    entered => typed.whole_number_in(entered.trim().trim_suffix("%"), 40, 80),
+    entered => typed.whole_number_in(typed.trim(entered).trim_suffix("%"), 40, 80),
   )
   page.ask_money(
     "Rice price a kg",

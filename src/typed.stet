@@ -8,12 +8,19 @@ pub type Number = Decimal(2)
 
 const khmer_zero = 0x17e0
 
-// Returns the entry trimmed and in lower case, with Khmer digits replaced by ASCII ones.
+// Khmer is typed with a zero-width space between words, which Unicode doesn't count as a space.
+pub fn is_space(char: Char) -> Bool { char.is_space() or char == '\u{200b}' }
+
+pub fn trim(entry: Str) -> Text { unicode.trim_where(entry, is_space) }
+
+// Returns the entry trimmed and in lower case, with its digits and spaces replaced by ASCII ones.
 pub fn normalize(entry: Str) -> Text {
   var plain = ""
-  for char in unicode.trim(entry).chars {
+  for char in trim(entry).chars {
     if char is '០'..='៩' {
       plain.add_int(Int(char) - khmer_zero)
+    } else if is_space(char) {
+      plain.push(' ')
     } else {
       plain.push_char(char.lower_ascii())
     }
@@ -54,5 +61,3 @@ pub fn whole_number_in(entry: Str, low: Int, high: Int) -> Int {
   if whole_number(entry) is some(value) and low <= value <= high { return value }
   fail Refusal { message: "Type a whole number from {low.with_commas()} to {high.with_commas()}." }
 }
-
-pub fn name(entry: Str) -> Text { unicode.trim(entry) }
