@@ -20,7 +20,7 @@ Each household has a file of its own, which is saved as she goes. The screen nee
 | `c` | Closes the interview, once no question is open |
 | Esc, `q` | Goes back, or quits |
 
-In a form, type to replace a row, and press Enter to go on. A numbered choice takes just its digit. Name a cost in the last row to add it, and press Delete on one to remove it.
+In a form, type to replace a row, and press Enter to go on. A numbered choice takes just its digit, with no Enter. Name a cost in the last row to add it, and press Delete on one to remove it.
 
 | To enter | Type |
 |-|-|
@@ -33,23 +33,24 @@ In a form, type to replace a row, and press Enter to go on. A numbered choice ta
 NOTES.md says what makes a month lean, how a poor year is worked out and which questions are asked.
 
 ## What's proved
-Each of these holds for any household, in calculations that finish. The claims work the figures out afresh from what the family said, and share only the table of the months' lengths with the code.
+Each of these holds for any household, in calculations that finish. The claims work the figures out afresh from what the family said, and share with the code only the months' lengths and the choice of the main harvest's month, which are tested.
 
 - **Produce kept for the family is never cash income.** The household's income is its takings and the price of what it sold, and nothing else. Changing what's kept, stored or set aside changes no month's income in either year.
 - **The months add up.** An activity's year is the amount that the family gave, times how often it happens, to the nearest riel. Its twelve months come to exactly that, and each is within a riel of its fair share. The same goes for each cost. The household's months are the totals of these, with the extra rice of a poor year.
 - **Nothing falls outside its season.** A sale falls in the months that it's sold, and a cost in the months that it's paid.
-- **Using more than there was is always asked about.** If a harvest's sales and what's kept or set aside exceed what was harvested or in store, or the household's rice sales, seed and meals exceed all that was harvested, bought or in store, a question is raised that holds those two totals. No interview is closed without an answer to it, even one that's read from an edited file. An answer to other totals doesn't count, and one answer never covers two harvests. Putting the question into words is only tested.
+- **Using more than there was is always asked about.** If a harvest's sales and what's kept or set aside exceed what was harvested or in store, or the household's rice sales, seed and meals exceed all that was harvested, bought or in store, a question is raised that holds those two totals. No interview is closed without an answer to it, even one that's read from an edited file. An answer to other totals doesn't count, and one answer never covers two harvests at once. But if two have the same name and totals, and the first is corrected or deleted, its answer passes to the second.
 - **Dollars are changed at the household's rate,** to the nearest riel. Telling them from riel as they're typed is only tested, and so are the dollar totals in the summary.
-- **The rice store is right.** Each month begins with what the last one left, and is short by just what it needs beyond that. Over the year, exactly as much is short as the uses exceed the sources. Several first months may give that total, and choosing the main harvest's among them is only tested.
+- **The rice store is right.** Over the year, exactly as much is short as the uses exceed the sources. In a year that lacks rice, each of the twelve months begins with what the one before it left, and is short by just what it needs beyond that. Rice from earlier years is there from the main harvest. Which month the rice page begins with is only tested.
 - **The lean months** are exactly those in which more cash goes out than comes in, or that store is short. The sum to save or borrow is the largest shortfall over any run of up to twelve months.
 - **A failed harvest never makes the year look richer.** Making a poor harvest smaller never raises the household's income for the year, and never lowers its outgoings or the rice that's short. Nor is a poor year better than a normal one in any of the three, unless the family says that it gets more or spends less then. This is about the year's totals, and not each month.
 - **Extra rice** costs the market price of what a poor year lacks beyond a normal one, and is only charged to months that lack rice. How it's shared among them is only tested.
-- **Answers aren't lost** when the figures are changed, or when another question is answered.
+- **Answers aren't lost** when the figures are changed, or when another question is answered. They stay in the file, but are only shown while their question is raised.
 
 ## What's only tested
 The proofs begin at the figures that have been entered, and stop at the figures that are to be shown. These are tested:
 - reading what's typed, the forms and the keys;
 - that the screens and the summary show the proved figures, for generated households and exchange rates;
+- the wording of every question;
 - the other questions and their limits, and that they too need an answer before the interview closes;
 - saving, including crashes, power cuts, a full disk, two copies on one file and a file that another program changes;
 - the summary of 1,000 activities at the largest figures.
