@@ -1,7 +1,10 @@
 # Notes
 
 ## Open questions about the spec
-- **What is a lean month?** The spec doesn't say. Here it's a month in which more cash goes out than comes in, or the rice runs out. Savings don't stop a month from being lean.
+- **Should two activities be allowed the same name?** Here they are, and questions that read the same are told apart only by their order. If the first is answered and then corrected or deleted, the second takes over its answer, and isn't asked again. That weakens rule 3. Requiring different names would stop it.
+- **What is a lean month?** The spec doesn't say. Here it's a month in which more cash goes out than comes in, by even one riel, or the rice runs out. Savings don't stop a month from being lean.
+- **May rice from late in the year feed its earlier months?** Here it may, since each year is taken to follow one like it. That holds even if the family says that nothing is left at the harvest, and no question is raised.
+- **Should a poor year count the loss of food other than rice?** Here fish or vegetables that were kept to eat, and fail, cost nothing unless the officer raises that year's spending.
 - **May an interview close while the stories still disagree?** Here it may, once the officer has written down the family's answer to each question.
 - **Must every month of a poor year look no better than in a normal one?** Here rule 5 is about the year's totals. A month that lacks rice only because the family sells more than it has can stop being lean in a poor year, when that sale is lost. Such a story always raises a question.
 - **Should the form be in Khmer?** It's in English, since few terminals can draw Khmer. It accepts Khmer names and digits.
