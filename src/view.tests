@@ -294,6 +294,46 @@ test "one answer doesn't settle two sales that have no price" {
   expect desk.press("e").contains("20 sacks")
 }
 
+const add_cassava = "aoCassava\r\r\r\r\r10\rsame\r\r\r\r12\r$5/sack\r\r\r"
+
+fn desk_with_two_cassavas() -> Desk {
+  var desk = desk_with([])
+  _ = desk.press("{add_cassava}{add_cassava}{up}")
+  desk
+}
+
+// The answer to each question about selling 600 kg of 500 kg.
+fn Desk.cassava_answers(self) -> List<Text> {
+  @state.interview.questions()
+    .filter(question => question.text().contains("600 kg is sold"))
+    .map(question => @state.interview.note_for(question) else "open")
+}
+
+test "an answer doesn't pass to a namesake when its harvest is deleted or corrected" {
+  var desk = desk_with_two_cassavas()
+  _ = desk.press("?\rFrom a brother\r{escape}")
+  expect desk.cassava_answers() == ["From a brother", "open"]
+  _ = desk.press(each("dy", "\r{down.repeat(10)}10\r{escape}"))
+  expect desk.cassava_answers() == ["open"]
+  expect desk.press("c").contains("[ ] Cassava: 600 kg is sold")
+}
+
+test "undoing a slip brings an answer back to its own harvest" {
+  var desk = desk_with_two_cassavas()
+  _ = desk.press("?\rFrom a brother\r{escape}")
+  for sold in [10, 12] { _ = desk.press("\r{down.repeat(10)}{sold}\r{escape}") }
+  expect desk.cassava_answers() == ["From a brother", "open"]
+}
+
+test "a harvest keeps its answer when a namesake is deleted, and a new one has none" {
+  var desk = desk_with_two_cassavas()
+  _ = desk.press("?\rFrom a brother\r\rBought to resell\r{escape}dy")
+  expect desk.cassava_answers() == ["Bought to resell"]
+  _ = desk.press(add_cassava)
+  expect desk.cassava_answers() == ["Bought to resell", "open"]
+  expect desk.press("?").contains("[ ] Cassava: for number 2 of these too, 600 kg is sold")
+}
+
 test "every row treats a zero-width space as it does a space" {
   page: app.Page = each(:household, :activity(0), :activity(1), :activity(2))
   has_value = each(false, true)
