@@ -1,7 +1,7 @@
 # Notes
 
 ## Open questions about the spec
-- **Should two activities be allowed the same name?** Here they are, and questions that read the same are told apart only by their order. If the first is answered and then corrected or deleted, the second takes over its answer, and isn't asked again. That weakens rule 3. Requiring different names would stop it.
+- **Whose is an older file's answer if it isn't shown under any question?** Those files give only the activity's name. Here it goes to the one activity that could have been asked, so that undoing a slip brings it back, though it may have been given for a namesake that an older build deleted. If several could have been asked, or none, it stays in the file and settles nothing.
 - **What is a lean month?** The spec doesn't say. Here it's a month in which more cash goes out than comes in, by even one riel, or the rice runs out. Savings don't stop a month from being lean.
 - **May rice from late in the year feed its earlier months?** Here it may, since each year is taken to follow one like it. That holds even if the family says that nothing is left at the harvest, and no question is raised.
 - **Should a poor year count the loss of food other than rice?** Here fish or vegetables that were kept to eat, and fail, cost nothing unless the officer raises that year's spending.
@@ -16,6 +16,7 @@
 4. Riel are never taken for dollars, or dollars for riel.
 5. A month in which we run short is never shown as a good one, and a failed harvest never makes us look richer.
 6. What the officer has entered isn't lost, and nobody else's work is overwritten.
+7. An answer about one activity never settles a question about another.
 
 ## Other rules
 **Amounts**
@@ -47,7 +48,8 @@
   - a sale has no price, or a rice price is over five times or under a fifth of the market's;
   - a harvest or taking has no poor-year amount, or a better one than normal;
   - an amount or the market price of rice is 0, or an activity is entered twice.
-- An answer belongs to its question's wording. If a name or a figure in that changes, it's asked again. Questions about different activities that would read the same are numbered in their order, and each needs its own answer.
+- An answer belongs to its activity, and to the name and figures in its question. If one of those changes, it's asked again, and changing it back brings the answer back. A deleted activity's answers stay in the file, and count for no other.
+- Activities may share a name. Their questions are numbered in their order if they would read the same, and each needs its own answer. An older file's answers go to the activities that older builds show them for.
 - Any change opens a closed interview again. An open interview's summary is marked as a draft. In its tables, a name that leaves no room for the figures has a line of its own.
 
 **The file**

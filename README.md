@@ -38,7 +38,7 @@ Each of these holds for any household, in calculations that finish. The claims w
 - **Produce kept for the family is never cash income.** The household's income is its takings and the price of what it sold, and nothing else. Changing what's kept, stored or set aside changes no month's income in either year.
 - **The months add up.** An activity's year is the amount that the family gave, times how often it happens, to the nearest riel. Its twelve months come to exactly that, and each is within a riel of its fair share. The same goes for each cost. The household's months are the totals of these, with the extra rice of a poor year.
 - **Nothing falls outside its season.** A sale falls in the months that it's sold, and a cost in the months that it's paid.
-- **Using more than there was is always asked about.** If a harvest's sales and what's kept or set aside exceed what was harvested or in store, or the household's rice sales, seed and meals exceed all that was harvested, bought or in store, a question is raised that holds those two totals. No interview is closed without an answer to it, even one that's read from an edited file. An answer to other totals doesn't count, and one answer never covers two harvests at once. But if two have the same name and totals, and the first is corrected or deleted, its answer passes to the second.
+- **Using more than there was is always asked about.** If a harvest's sales and what's kept or set aside exceed what was harvested or in store, or the household's rice sales, seed and meals exceed all that was harvested, bought or in store, a question is raised that holds those two totals. No interview is closed without an answer to it, even one that's read from an edited file. An answer to other totals doesn't count, and nor does one about another harvest: each activity has an id of its own, which the answer has to hold. That the ids differ is checked at every change. That an activity keeps its id is only tested.
 - **Dollars are changed at the household's rate,** to the nearest riel. Telling them from riel as they're typed is only tested, and so are the dollar totals in the summary.
 - **The rice store is right.** Over the year, exactly as much is short as the uses exceed the sources. In a year that lacks rice, each of the twelve months begins with what the one before it left, and is short by just what it needs beyond that. Rice from earlier years is there from the main harvest. Which month the rice page begins with is only tested.
 - **The lean months** are exactly those in which more cash goes out than comes in, or that store is short. The sum to save or borrow is the largest shortfall over any run of up to twelve months.
@@ -51,6 +51,7 @@ The proofs begin at the figures that have been entered, and stop at the figures 
 - reading what's typed, the forms and the keys;
 - that the screens and the summary show the proved figures, for generated households and exchange rates;
 - the wording of every question;
+- that each activity shows just its own answers, whatever is added, corrected, renamed, deleted or reopened, and where an older file's answers go;
 - the other questions and their limits, and that they too need an answer before the interview closes;
 - saving, including crashes, power cuts, a full disk, two copies on one file and a file that another program changes;
 - the summary of 1,000 activities at the largest figures.

@@ -43,7 +43,17 @@ pub type Terms =
   | rice_eaten(Portion)
   | rice_bought(Portion, Price)
 
-pub data Activity { name: Text, terms: Terms, costs: List<Cost> = [] }
+// Tells an activity from the others of its interview, whatever their names and their order.
+pub type Id = Int
+
+// An activity has this until an interview gives it an id.
+pub const no_id: Id = 0
+
+pub data Activity { id: Id = no_id, name: Text, terms: Terms, costs: List<Cost> = [] }
+
+pub fn Activity.repeats(self, other: Activity) -> Bool {
+  @name == other.name and @terms == other.terms and @costs == other.costs
+}
 
 // For claims. It mustn't call `timing`, or a slip there would be in them too.
 pub spec fn when_done(subject: Activity) -> Timing {

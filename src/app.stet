@@ -59,7 +59,7 @@ pub fn App.edit_activity(edit self, at: Size) {
 pub fn App.add_activity(edit self, kind: Kind) {
   @dialog = none
   @edit_activity(@interview.household.activities.size)
-  @added = kind.blank()
+  @added = Activity { ..kind.blank(), id: @interview.unused_id() }
 }
 
 pub fn App.remove_activity(edit self) {

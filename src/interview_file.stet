@@ -1,8 +1,10 @@
 // The file that holds one household's interview.
 import io
 import json { Json }
+import ./activity { no_id }
 import ./household { Household }
 import ./interview { Answer, Interview }
+import ./older_answers
 
 data Saved { household: Household, answers: List<Answer> = [], is_closed: Bool = false }
 Saved is Json { is_saved = true }
@@ -33,8 +35,11 @@ fn decode(contents: [u8]) -> Interview {
     fail FileError { message: "that file doesn't hold an interview: {e}" }
   }
 
-  // A file that was edited by hand may raise new questions, and then it stays open.
   var loaded = Interview(saved.household, saved.answers)
+  is_older = saved.household.activities.all(subject => subject.id == no_id)
+  if is_older { loaded = older_answers.placed(loaded) }
+
+  // A file that was edited by hand may raise new questions, and then it stays open.
   if saved.is_closed { _ = loaded.close() }
   loaded
 }

@@ -28,6 +28,85 @@ test "a file's one answer doesn't close an interview with two overdrawn harvests
   expect original.close() and decode(encode(original).bytes) == original
 }
 
+// Returns a file as older builds wrote it, with a harvest of 10 sacks for each number that's sold.
+fn older_file(sold: [Int], answers: [Str]) -> Text {
+  harvest = `
+    {"name":"Cassava","terms":{"harvest":{"is_rice":false,"harvested":{"count":10},
+    "measure":{"name":"sack","kilograms":50},"timing":{"rhythm":{"occasion":1},"season":["nov"]},
+    "in_poor_year":"same","sold":{"count":SOLD},"price":{"amount":{"dollars":5}}}}}
+    `
+
+  `{"household":{"activities":[HARVESTS]},"answers":[ANSWERS]}`
+    .replace("HARVESTS", sold.map(sacks => harvest.replace("SOLD", "{sacks}")).join(","))
+    .replace("ANSWERS", answers.join(","))
+}
+
+const first_overdrawn = `
+  {"note":"A gift","question":{"about":["Cassava",
+  {"overdrawn":{"used":"600000000","available":"500000000"}}]}}
+  `
+
+const second_overdrawn = `
+  {"note":"A loan","question":{"about":["Cassava",
+  {"also_overdrawn":[{"used":"600000000","available":"500000000"},1]}]}}
+  `
+
+const first_repeat = `{"note":"Two fields","question":{"about":["Cassava","entered_twice"]}}`
+const second_repeat = `{"note":"Three","question":{"also_about":["Cassava","entered_twice",1]}}`
+
+// The answers that each activity shows.
+fn App.notes(self) -> List<Text> {
+  var shown = @interview.household.activities.map(_ => List<Text>())
+  for question in @interview.questions() {
+    at = questions.source_of(question, @interview.household) else continue
+    shown[at].push(@interview.note_for(question) else "open")
+  }
+
+  shown.map(notes => notes.join(", "))
+}
+
+fn App.reopen(edit self) { self = App.new(decode(encode(@interview).bytes)) }
+
+test "an older file's answers stay with the activities that showed them" {
+  answers = [second_repeat, second_overdrawn, first_overdrawn, first_repeat]
+  var state = App.new(decode(older_file([10, 12, 12, 12], answers).bytes))
+  expect state.notes() == ["", "A gift", "A loan, Two fields", "open, Three"]
+  state.selected_activity = 1
+  state.remove_activity()
+  if each(false, true) { state.reopen() }
+  expect state.notes() == ["", "A loan", "open, Three"]
+}
+
+test "undoing a slip brings back an older file's answer, if it's plain whose it is" {
+  cases: List<(List<Int>, List<Str>, List<Text>)> = [
+    ([10], [first_overdrawn], ["A gift"]),
+    ([12, 10], [first_overdrawn, second_overdrawn, first_repeat], ["A gift", "A loan, Two fields"]),
+    ([10, 12], [second_overdrawn], ["open", "open, open"]),
+    ([10, 10], [first_overdrawn], ["open", "open, open"]),
+  ]
+
+  (sold, answers, expected) = each(cases)
+  var state = App.new(decode(older_file(sold, answers).bytes))
+  if each(false, true) { state.reopen() }
+  for at in 0..sold.size { state.enter(at, "Sold", "12") }
+  expect state.notes() == expected and state.interview.answers.size == answers.size
+}
+
+test "a new activity never takes an older file's answer" {
+  var state = App.new(decode(older_file([], [first_overdrawn]).bytes))
+  state.add_cassava()
+  state.reopen()
+  expect not state.notes()[0].contains("A gift") and encode(state.interview).contains("A gift")
+}
+
+test "an activity that's copied in the file doesn't share the original's answers" {
+  var original = Interview(samples.household_of([samples.cassava(12), samples.cassava(12)]))
+  original.answer(original.questions()[0], "A gift")
+  edited = encode(original).replace(`"id": 2`, `"id": 1`)
+  expect edited != encode(original)
+  expect App.new(decode(edited.bytes)).notes() == ["A gift", "open, open"]
+}
+
 type Place = Int where 0 <= it <= 3
 
 table Change | label: Str       | typed: Str {
@@ -57,13 +136,6 @@ fn App.add_cassava(edit self) {
   }
 }
 
-// A question's words, without the number that it has among others like it.
-fn wording(question: questions.Question) -> Text {
-  (name, words) = question.text().cut(':')
-  (first, rest) = (words else "").cut_text("of these too,")
-  "{name}:{rest else first}"
-}
-
 test "each activity shows just the answers that were given for it" (steps: List<Step>) {
   // What was said about each activity is kept beside it, and goes when it does.
   var state = App.new(Interview()), said = List<Map<Text, Text>>()
@@ -86,16 +158,16 @@ test "each activity shows just the answers that were given for it" (steps: List<
       :answer(at) => for question in state.interview.questions() {
         if questions.source_of(question, state.interview.household) == at {
           state.interview.answer(question, "Said at {turn}")
-          said[at][wording(question)] = "Said at {turn}"
+          said[at][question.text()] = "Said at {turn}"
         }
       }
-      :reopen => state = App.new(decode(encode(state.interview).bytes))
+      :reopen => state.reopen()
     }
 
     for question in state.interview.questions() {
       at = questions.source_of(question, state.interview.household) else continue
-      expect state.interview.note_for(question) == said[at].get(wording(question))
-      expect state.interview.open_questions().has(question) != said[at].has(wording(question))
+      expect state.interview.note_for(question) == said[at].get(question.text())
+      expect state.interview.open_questions().has(question) != said[at].has(question.text())
     }
   }
 }

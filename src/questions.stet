@@ -1,5 +1,5 @@
 // What the officer should ask when the family's stories don't agree.
-import ./activity { Activity }
+import ./activity { Activity, Id }
 import ./balance { Balance }
 import ./calendar { InPoorYear, Year }
 import ./cash
@@ -12,10 +12,19 @@ import ./rice
 
 // A question holds the figures that raised it, so an answer doesn't outlive them.
 pub type Question =
-  | about(activity: Text, Doubt)
+  | activity(Id, name: Text, Doubt)
   | household(HouseholdDoubt)
-  // As `about`, when so many earlier activities have the same name and the same slip.
+  // These two are never raised. Only the answers of older files have them.
+  | about(activity: Text, Doubt)
   | also_about(activity: Text, Doubt, earlier: Size)
+
+pub fn Question.activity_id(self) -> Id? {
+  if self is :activity(id, _, _) { id } else { none }
+}
+
+pub fn Question.reads_as(self, name: Str, doubt: Doubt) -> Bool {
+  self is :activity(_, own_name, own_doubt) and own_name == name and own_doubt == doubt
+}
 
 pub type Doubt =
   | overdrawn(Balance)
@@ -27,7 +36,7 @@ pub type Doubt =
   | poor_year_unasked
   | poor_year_better
   | entered_twice
-  // As `overdrawn`, when so many earlier harvests have the same name and figures.
+  // This is never raised. Only the answers of older files have it.
   | also_overdrawn(Balance, earlier: Size)
 
 pub type HouseholdDoubt =
@@ -117,21 +126,12 @@ fn slips(subject: Activity, family: Household) -> List<Doubt> {
   found
 }
 
-// Returns the questions about each activity's slips. Those that would read the same are numbered,
-// so that each needs its own answer.
-fn slip_questions(family: Household) -> List<List<Question>> {
-  var raised = List<List<Question>>(), seen = List<Question>()
+fn slip_questions(family: Household) -> List<Question> {
+  var raised = List<Question>()
   for at, subject in family.activities {
-    var doubts = slips(subject, family), own = List<Question>()
-    if family.activities[..at].has(subject) { doubts.push(:entered_twice) }
-    for doubt in doubts {
-      question = Question.about(subject.name, doubt)
-      earlier = seen.count(other => other == question)
-      own.push(if earlier == 0 { question } else { :also_about(subject.name, doubt, earlier) })
-      seen.push(question)
-    }
-
-    raised.push(own)
+    var doubts = slips(subject, family)
+    if family.activities[..at].any(other => subject.repeats(other)) { doubts.push(:entered_twice) }
+    for doubt in doubts { raised.push(:activity(subject.id, subject.name, doubt)) }
   }
 
   raised
@@ -174,34 +174,13 @@ spec fn is_overdrawn(subject: Activity) -> Bool {
   subject.terms is :harvest(crop) and balance.uses_too_much(crop)
 }
 
-// Whether this is an overdrawn harvest with this name and these figures.
-spec fn fits(subject: Activity, name: Text, figures: Balance) -> Bool {
+// Whether the question is about this very harvest, with the name and the figures that it has now.
+pub spec fn is_about_harvest(question: Question, subject: Activity) -> Bool {
   subject.terms is :harvest(crop)
-    and is_overdrawn(subject)
-    and subject.name == name
+    and question is :activity(id, name, :overdrawn(figures))
+    and id == subject.id
+    and name == subject.name
     and gives(figures, balance.harvest_used(crop), balance.harvest_available(crop))
-}
-
-// Whether the question is about this very harvest, with the figures that it has now.
-spec fn is_about_harvest(question: Question, activities: [Activity], at: Int) -> Bool {
-  if not (0 <= at < activities.size) { return false }
-  match question {
-    :about(name, :overdrawn(figures)) => fits(activities[at], name, figures)
-      and activities[..at].count(other => fits(other, name, figures)) == 0
-    :about(name, :also_overdrawn(figures, earlier)) => fits(activities[at], name, figures)
-      and activities[..at].count(other => fits(other, name, figures)) == earlier
-    else => false
-  }
-}
-
-pub proof fn no_question_covers_two_harvests(
-  question: Question,
-  activities: [Activity],
-  first: Int,
-  second: Int,
-) {
-  require first < second and is_about_harvest(question, activities, first)
-  claim not is_about_harvest(question, activities, second)
 }
 
 spec fn is_about_rice(question: Question, family: Household) -> Bool {
@@ -216,79 +195,37 @@ pub spec fn covers_overdrawn(asked: [Question], family: Household) -> Bool {
   } else {
     true
   })
-    and every at, subject in family.activities {
+    and every subject in family.activities {
       if is_overdrawn(subject) {
-        any question in asked { is_about_harvest(question, family.activities, at) }
+        any question in asked { is_about_harvest(question, subject) }
       }
     }
 }
 
-data Overdraft { name: Text, figures: Balance }
-
-fn overdraft_of(subject: Activity) -> Overdraft? {
+fn overdraft_question(subject: Activity) -> Question? {
   claim (result is not none) == is_overdrawn(subject)
-  claim if result is some(found) { fits(subject, found.name, found.figures) }
+  claim if result is some(question) { is_about_harvest(question, subject) }
 
   :harvest(crop) = subject.terms else return none
   figures = balance.of_harvest(crop)
-  if figures.is_overdrawn() { Overdraft { name: subject.name, figures } } else { none }
-}
-
-// Returns a question for each activity that's an overdrawn harvest. Those that would read the same
-// are numbered, so that each needs its own answer.
-fn harvest_questions(activities: [Activity]) -> List<Question?> {
-  claim result.size == activities.size
-  claim every at, subject in activities {
-    if result[at] is some(question) {
-      is_about_harvest(question, activities, at)
-    } else {
-      not is_overdrawn(subject)
-    }
+  if figures.is_overdrawn() {
+    :activity(subject.id, subject.name, :overdrawn(figures))
+  } else {
+    none
   }
-
-  overdrafts = activities.map(overdraft_of)
-  var raised = List<Question?>()
-  for at, overdraft in overdrafts {
-    invariant raised.size == at
-    invariant every done in 0..at {
-      if raised[done] is some(question) {
-        is_about_harvest(question, activities, done)
-      } else {
-        not is_overdrawn(activities[done])
-      }
-    }
-
-    if overdraft is some(Overdraft { name, figures }) {
-      earlier = overdrafts[..at].count(other => other == overdraft)
-      prove every done in 0..at {
-        (overdrafts[done] == overdraft) == fits(activities[done], name, figures)
-      }
-
-      raised.push(
-        :about(
-          name,
-          if earlier == 0 { :overdrawn(figures) } else { :also_overdrawn(figures, earlier) },
-        )
-      )
-    } else {
-      raised.push(none)
-    }
-  }
-
-  raised
 }
 
 fn overdrawn_questions(family: Household) -> List<Question> {
   claim covers_overdrawn(result, family)
 
-  var raised = harvest_questions(family.activities).filter_map(question => question)
+  var raised = family.activities.filter_map(overdraft_question)
   all_rice = balance.of_rice(family)
   if all_rice.is_overdrawn() { raised.push(:household(:rice_overdrawn(all_rice))) }
   raised
 }
 
 fn other_questions(family: Household) -> List<Question> {
-  var raised = slip_questions(family).flat_map(own => own)
+  var raised = slip_questions(family)
   for doubt in meal_doubts(family) { raised.push(:household(doubt)) }
   if family.rice_price.is_zero() { raised.push(:household(:no_market_price)) }
   if cash_doubt(family) is some(doubt) { raised.push(:household(doubt)) }
@@ -304,18 +241,17 @@ pub fn raised_by(family: Household) -> List<Question> {
 
 // Returns the position of the activity that raised a question. Several may have its name.
 pub fn source_of(question: Question, family: Household) -> Size? {
-  harvest_questions(family.activities).find_where(each => each == question)
-    else slip_questions(family).find_where(own => own.has(question))
+  id = try question.activity_id()
+  family.activities.find_where(subject => subject.id == id)
 }
 
 fn Doubt.text(self) -> Text {
   match self {
-    :overdrawn(produce) => {
+    :overdrawn(produce) | :also_overdrawn(produce, _) => {
       "{weight_text(produce.used)} is sold, kept or set aside, but only "
         + "{weight_text(produce.available)} was harvested or in store. Where does the rest come "
         + "from?"
     }
-    :also_overdrawn(produce, earlier) => Doubt.overdrawn(produce).text_after(earlier)
     :unaccounted(produce) => {
       "{weight_text(produce.available)} is harvested, but only {weight_text(produce.used)} "
         + "is sold, kept or set aside. Where does the rest go?"
@@ -336,10 +272,6 @@ fn Doubt.text(self) -> Text {
     :poor_year_better => "it brings more in a poor year than in a normal one. Is that so?"
     :entered_twice => "it's entered twice with the same figures. Are there really two?"
   }
-}
-
-fn Doubt.text_after(self, earlier: Size) -> Text {
-  "for number {earlier + 1} of these too, {@text()}"
 }
 
 fn HouseholdDoubt.text(self) -> Text {
@@ -373,8 +305,16 @@ fn HouseholdDoubt.text(self) -> Text {
 
 pub fn Question.text(self) -> Text {
   match self {
-    :about(name, doubt) => "{name}: {doubt.text()}"
-    :also_about(name, doubt, earlier) => "{name}: {doubt.text_after(earlier)}"
+    :activity(_, name, doubt) | :about(name, doubt) | :also_about(name, doubt, _) =>
+      "{name}: {doubt.text()}"
     :household(doubt) => doubt.text()
   }
+}
+
+// The words for one of these questions. Those that would read the same are numbered.
+pub fn text_at(raised: [Question], at: Size) -> Text {
+  :activity(_, name, doubt) = raised[at] else return raised[at].text()
+  earlier = raised[..at].count(other => other.reads_as(name, doubt))
+  if earlier == 0 { return raised[at].text() }
+  "{name}: for number {earlier + 1} of these too, {doubt.text()}"
 }

@@ -3,19 +3,20 @@ import ./samples {
   amount, buying, eating, farming_family, growing, household_of, paddy, spending, timing, units,
 }
 
-fn texts(family: Household) -> List<Text> { raised_by(family).map(question => question.text()) }
+fn texts(family: Household) -> List<Text> {
+  raised = raised_by(family)
+  List.filled_by(raised.size, at => text_at(raised, at))
+}
 
 // The farming family, with another story about its rice harvest.
 fn with_harvest(take crop: Harvest) -> Household {
   var family = farming_family()
-  family.activities[0] = growing(crop)
+  family.activities[0].terms = :harvest(crop)
   family
 }
 
 fn with_another(take extra: Activity) -> Household {
-  var family = farming_family()
-  family.activities.push(extra)
-  family
+  household_of(farming_family().activities + [extra])
 }
 
 fn asks(family: Household, words: Str) -> Bool { texts(family).any(text => text.contains(words)) }
@@ -31,7 +32,7 @@ test "selling and eating more than there was is asked about first" {
 
 test "produce other than rice can be overdrawn too" {
   cassava = Harvest { ..paddy(), is_rice: false, kept: units(33) }
-  expect raised_by(with_another(growing(cassava))) is [:about(_, :overdrawn(_)), ..]
+  expect raised_by(with_another(growing(cassava))) is [:activity(_, _, :overdrawn(_)), ..]
 }
 
 test "meals that the harvest can't cover are asked about until the rice is bought" {
@@ -115,8 +116,8 @@ test "a question leads to its own activity, among several of one name" {
 
 test "two harvests with one name and the same totals are asked about apart" {
   cassava = Harvest { ..paddy(), is_rice: false, kept: units(33) }
-  var family = with_another(growing(cassava))
-  family.activities.push(growing(Harvest { ..cassava, kept: units(32), sold: units(25) }))
+  second = growing(Harvest { ..cassava, kept: units(32), sold: units(25) })
+  family = household_of(with_another(growing(cassava)).activities + [second])
   expect texts(family)[..2] == [
     "Wet rice: 3,050 kg is sold, kept or set aside, but only 3,000 kg was harvested or in store. Where does the rest come from?",
     "Wet rice: for number 2 of these too, 3,050 kg is sold, kept or set aside, but only 3,000 kg was harvested or in store. Where does the rest come from?",

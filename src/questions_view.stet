@@ -16,7 +16,7 @@ pub fn show(edit state: App) {
       "questions",
       raised.size,
       state.row,
-      at => show_question(raised[at], state.interview.note_for(raised[at])),
+      at => show_question(questions.text_at(raised, at), state.interview.note_for(raised[at])),
     )
     selected = raised[state.row]
     if ui.is_pressed(:enter, help: "write the answer") { state.begin_answer(selected) }
@@ -25,13 +25,15 @@ pub fn show(edit state: App) {
       state.edit_activity(at)
     }
 
-    if state.dialog is :answer { answer_dialog(edit state, selected) }
+    if state.dialog is :answer {
+      answer_dialog(edit state, selected, questions.text_at(raised, state.row))
+    }
   }
 
   if ui.is_pressed(:escape, help: "back") { state.go_to(:home) }
 }
 
-fn show_question(question: Question, note: Text?) {
+fn show_question(wording: Str, note: Text?) {
   ui.row(() => {
     ui.label(
       if note is none { "[ ]" } else { "[x]" },
@@ -39,15 +41,15 @@ fn show_question(question: Question, note: Text?) {
       width: :fixed(4),
     )
     ui.column(width: :fill, () => {
-      ui.text(question.text())
+      ui.text(wording)
       if note is some(written) { ui.text("Answer: {written}", style: Style { color: :green }) }
     })
   })
 }
 
-fn answer_dialog(edit state: App, question: Question) {
+fn answer_dialog(edit state: App, question: Question, wording: Str) {
   ui.dialog("answer", "What does the family say?", width: :percent(90), gap: 1, () => {
-    ui.text(question.text())
+    ui.text(wording)
     if ui.text_input("note", edit state.typed, max_rows: 4) { state.finish_answer(question) }
     if ui.is_pressed(:escape) { state.dialog = none }
     ui.label("enter save  escape cancel", style: look.muted)

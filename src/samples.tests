@@ -60,6 +60,21 @@ pub fn growing(take crop: Harvest) -> Activity {
   Activity { name: "Wet rice", terms: :harvest(crop) }
 }
 
+// A harvest of 10 sacks, of which so many are sold.
+pub fn cassava(sold: Int) -> Activity {
+  crop = Harvest {
+    is_rice: false,
+    measure: paddy().measure,
+    timing: paddy().timing,
+    harvested: units(10),
+    in_poor_year: :same,
+    sold: units(sold),
+    price: Price { amount: amount("$5") },
+  }
+
+  Activity { name: "Cassava", terms: :harvest(crop) }
+}
+
 pub fn eating(cans_a_day: Int) -> Activity {
   can = Measure { name: "can", kilograms: 0.25 }
   portion = Portion { measure: can, quantity: units(cans_a_day), timing: timing(:day, "all") }
@@ -77,7 +92,9 @@ pub fn buying(sacks_a_month: Int, months: Str) -> Activity {
   Activity { name: "Rice bought", terms: :rice_bought(portion, Price { amount: amount("$30") }) }
 }
 
+// The activities get the ids that they would if they were entered in this order.
 pub fn household_of(take activities: List<Activity>) -> Household {
+  for at, edit subject in activities { subject.id = at + 1 }
   Household { name: "Sok", activities }
 }
 

@@ -6,6 +6,7 @@ import ./interview { Interview }
 import ./measure { weight_text }
 import ./money { Rate, figure, total_text }
 import ./outlook { Outlook }
+import ./questions
 import ./report { Report, TableRow }
 import ./rice { Movement }
 import ./rice_report { nearest_kg }
@@ -138,9 +139,10 @@ fn add_rice(edit page: Report, family: Household) {
 }
 
 fn add_questions(edit page: Report, interview: Interview) {
-  for at, question in interview.questions() {
+  raised = interview.questions()
+  for at, question in raised {
     if at == 0 { page.add_heading("Questions") } else { page.add("") }
-    page.add(question.text())
+    page.add(questions.text_at(raised, at))
     if interview.note_for(question) is some(note) {
       page.add("  Answer: {note}")
     } else {

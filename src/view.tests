@@ -88,7 +88,7 @@ test "an amount with no currency isn't accepted" {
 test "choosing the same rhythm again keeps its days" {
   var desk = desk_with([samples.noodle_stall()])
   _ = desk.press("\r\r2")
-  expect desk.state.interview.household.activities == [samples.noodle_stall()]
+  expect desk.state.interview.household == samples.household_of([samples.noodle_stall()])
 }
 
 test "an activity that's left untouched isn't kept" {
@@ -110,7 +110,7 @@ test "costs are added by naming them, with the activity's times or their own" {
   expect desk.press("Ingredients\r\r").contains("How much is paid each market or work day?")
   expect desk.press("20000r\rPitch\r2\r\rnov\r").contains("How much is paid in all?")
   expect line_with(desk.press("$25\r\r"), "Noodle").ends_with("3,240,000 1,540,000")
-  expect desk.state.interview.household.activities == [samples.noodle_stall()]
+  expect desk.state.interview.household == samples.household_of([samples.noodle_stall()])
 }
 
 test "a cost is deleted from any of its rows, after a yes" {
@@ -128,7 +128,7 @@ test "a harvest is entered by the sack, and its price is asked for only if some 
   expect desk.press("24\r1100r\r").contains("Say what the price is for")
   expect line_with(desk.press("/kg\rjan\r\r"), "Wet rice")
     == "Wet rice 60 sacks once, Nov-Dec 1,320,000 -"
-  expect desk.state.interview.household.activities == [samples.growing(samples.paddy())]
+  expect desk.state.interview.household == samples.household_of([samples.growing(samples.paddy())])
 }
 
 test "a poor year, a sale's months and a cost's times can be put back to the usual ones" {
@@ -193,8 +193,8 @@ test "whatever is typed at a choice is taken as its number, or else refused" (le
 test "rice is eaten by the can and bought by the sack" {
   var desk = desk_with([])
   _ = desk.press("ae\r\r\r\r\r11\rab\r\r\r\rsep-oct\r2\r$30/sack\r")
-  expect desk.state.interview.household.activities
-    == [samples.eating(11), samples.buying(2, "sep-oct")]
+  expect desk.state.interview.household
+    == samples.household_of([samples.eating(11), samples.buying(2, "sep-oct")])
 }
 
 test "the first screen names the lean months" {
