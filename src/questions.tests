@@ -212,3 +212,51 @@ test "rice that's kept is asked about once it's over a quarter more than the mea
 
   expect asks(family, "is kept or bought") == is_odd
 }
+
+// A rice harvest of so many sacks each time, which are all kept.
+fn kept_rice(sacks: Int, when: calendar.Timing) -> Harvest {
+  Harvest {
+    ..paddy(),
+    timing: when,
+    harvested: units(sacks),
+    in_poor_year: :same,
+    kept: units(sacks),
+    set_aside: units(0),
+    sold: units(0),
+    sale_season: none,
+  }
+}
+
+fn in_november(sacks: Int) -> Harvest { kept_rice(sacks, timing(:occasion(1), "nov")) }
+
+fn hunger_questions(take activities: List<Activity>) -> List<Text> {
+  texts(household_of(activities)).filter(text => text.contains("eat then?"))
+}
+
+fn hunger_text(weight: Str, months: Str) -> Text {
+  "Rice: once milled, {weight} is lacking in {months}, counting from the main harvest with only "
+    + "what's left in store. What does the family eat then?"
+}
+
+test "rice that runs out before more is bought is asked about" {
+  (stored, lacking, months) = each((0, "278.5 kg", "Jun-Sep"), (8, "22.5 kg", "Sep"))
+  crop = Harvest { ..in_november(20), stored: units(stored) }
+  expect hunger_questions([growing(crop), eating(11), buying(8, "oct")])
+    == [hunger_text(lacking, months)]
+}
+
+test "rice that's in store, or bought in time, raises no question" {
+  crop = Harvest { ..in_november(20), stored: units(9) }
+  expect hunger_questions([growing(crop), eating(11), buying(8, "oct")]) == []
+  expect hunger_questions([growing(in_november(20)), eating(11), buying(2, "jun-sep")]) == []
+}
+
+test "rice that lasts twelve months from a smaller harvest raises no question" {
+  dry = Harvest { ..kept_rice(60, timing(:occasion(1), "mar")), kept: units(0), sold: units(60) }
+  expect hunger_questions([growing(dry), growing(in_november(32)), eating(11)]) == []
+}
+
+test "a family with no rice harvest isn't asked when its rice runs out" {
+  expect hunger_questions([eating(11), buying(21, "oct")]) == []
+  expect hunger_questions([growing(in_november(0)), eating(11), buying(21, "oct")]) == []
+}
