@@ -1,4 +1,5 @@
 import ./activity
+import ./calendar { Month }
 import ./samples {
   amount, buying, eating, farming_family, growing, household_of, paddy, spending, timing, units,
 }
@@ -259,4 +260,76 @@ test "rice that lasts twelve months from a smaller harvest raises no question" {
 test "a family with no rice harvest isn't asked when its rice runs out" {
   expect hunger_questions([eating(11), buying(21, "oct")]) == []
   expect hunger_questions([growing(in_november(0)), eating(11), buying(21, "oct")]) == []
+}
+
+type Sacks = Int where 0 <= it <= 40
+type FewSacks = Int where 0 <= it <= 8
+
+// When a field is harvested, in months after its first, and which of those begin a harvest.
+table Pattern | months: Str | starts: Str {
+  once        | "0"         | "0"
+  slow        | "01"        | "0"
+  twice       | "05"        | "05"
+}
+
+fn months_after(first: Month, steps: Str) -> List<Month> {
+  steps.bytes.map(digit => first.plus(Int(digit) - '0'))
+}
+
+// It gives `sacks` in each month of its harvest.
+data Field { first: Month, pattern: Pattern, sacks: Sacks, stored: FewSacks }
+
+// The grams that each month lacks, when the store has `stored` at the start of `first`.
+fn walk_year(first: Month, stored: Int, gains: [Int]) -> List<Int> {
+  var store = stored, lacking = List.filled(12, 0)
+  for step in 0..12 {
+    month = Int(first.plus(step))
+    store += gains[month]
+    if store < 0 { (lacking[month], store) = (-store, 0) }
+  }
+
+  lacking
+}
+
+test "a family is asked just when it can't get through a year from any harvest" (
+  main: Field,
+  others: List<Field>,
+  bought_in: Month,
+  bought: Sacks,
+  sold_in: Month,
+  sold: FewSacks,
+) {
+  fields = [main] + others.first_items(2)
+  var activities: List<Activity> = [eating(11), buying(bought, bought_in.name)]
+  var gains = Month.all.map(month => -2750 * month.days), stored = 0
+  gains[Int(bought_in)] += 50_000 * bought
+  for at, field in fields {
+    season = months_after(field.first, field.pattern.months)
+    sold_each_time = if at == 0 { sold } else { 0 }
+    activities.push(growing(Harvest {
+      ..kept_rice(field.sacks, calendar.Timing { rhythm: :occasion(season.size), season }),
+      stored: units(field.stored),
+      sold: units(sold_each_time),
+      sale_season: [sold_in],
+    }))
+
+    // A sack of paddy gives 32 kg.
+    for month in season { gains[Int(month)] += 32_000 * field.sacks }
+    gains[Int(sold_in)] -= 32_000 * sold_each_time * season.size
+    stored += 32_000 * field.stored
+  }
+
+  grown = fields.filter(field => field.sacks > 0)
+  starts = grown.flat_map(field => months_after(field.first, field.pattern.starts))
+  gets_through = starts.any(first => walk_year(first, stored, gains).sum() == 0)
+  if grown.is_empty() or gets_through or stored + gains.sum() < 0 {
+    expect hunger_questions(activities) == []
+    return
+  }
+
+  largest = grown.max_by(field => field.sacks * field.pattern.months.size) else panic("one's grown")
+  first = months_after(largest.first, largest.pattern.starts).min_by(month => Int(month))
+  lacking = walk_year(first else panic("it has a start"), stored, gains)
+  months = calendar.months_text(Month.all.filter(month => lacking[Int(month)] > 0))
+  expect hunger_questions(activities) == [hunger_text(weight_text(1000 * lacking.sum()), months)]
 }
