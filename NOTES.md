@@ -42,6 +42,7 @@
 - Produce is overdrawn by any excess at all. Seed, rent and gifts count as used.
 - A question is also raised when:
   - over 10% of a harvest is unexplained, or the rice kept and bought exceeds the meals by over 25%;
+  - a normal year has enough rice, but runs short within twelve months of the start of each rice harvest, beginning with only what's left in store. The question gives the months and the milled weight that are lacking after the main harvest. A family with no rice harvest isn't asked. Each separate season of one activity counts as a harvest, and a month that lacks under half a gram isn't short;
   - no meals are entered, or they come to under 200 g or over 800 g a day for each person;
   - a normal year's outgoings exceed its income by over 10%, or its income is over twice its outgoings;
   - takings, or a harvest of which nothing is kept, cost more than they bring in;

@@ -52,6 +52,7 @@ The proofs begin at the figures that have been entered, and stop at the figures 
 - that the screens and the summary show the proved figures, for generated households and exchange rates;
 - the wording of every question;
 - that each activity shows just its own answers, whatever is added, corrected, renamed, deleted or reopened, and where an older file's answers go;
+- the question about rice that runs out in a year that has enough, against a plain walk through the months;
 - the other questions and their limits, and that they too need an answer before the interview closes;
 - saving, including crashes, power cuts, a full disk, two copies on one file and a file that another program changes;
 - the summary of 1,000 activities at the largest figures.

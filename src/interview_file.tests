@@ -171,3 +171,17 @@ test "each activity shows just the answers that were given for it" (steps: List<
     }
   }
 }
+
+test "a closed file opens again until it says what's eaten when the rice runs out" {
+  crop = Harvest { ..samples.paddy(), sold: samples.units(36), kept: samples.units(20) }
+  late = samples.household_of([samples.growing(crop), samples.eating(11), samples.buying(8, "oct")])
+  var original = Interview(late)
+  for question in original.questions() {
+    if question is not :household(:rice_runs_out(_)) { original.answer(question, "They're sure") }
+  }
+
+  var loaded = decode(encode(original).replace(`"is_closed": false`, `"is_closed": true`).bytes)
+  expect not loaded.is_closed and not loaded.close()
+  loaded.answer(loaded.open_questions()[0], "Borrowed rice")
+  expect loaded.close() and decode(encode(loaded).bytes) == loaded
+}

@@ -1,7 +1,7 @@
 // What the officer should ask when the family's stories don't agree.
 import ./activity { Activity, Id }
 import ./balance { Balance }
-import ./calendar { InPoorYear, Year }
+import ./calendar { InPoorYear, Year, months_text }
 import ./cash
 import ./harvest { Harvest }
 import ./household { Household }
@@ -47,6 +47,7 @@ pub type HouseholdDoubt =
   | overspent(income: i128, outgoings: i128)
   | underspent(income: i128, outgoings: i128)
   | no_market_price
+  | rice_runs_out(rice.Gap)
 
 // Figures from memory are rough, so small gaps raise no question. Overdrawn produce has no margin.
 const unaccounted_percent = 10
@@ -226,6 +227,7 @@ fn overdrawn_questions(family: Household) -> List<Question> {
 
 fn other_questions(family: Household) -> List<Question> {
   var raised = slip_questions(family)
+  if rice.hidden_gap(family) is some(gap) { raised.push(:household(:rice_runs_out(gap))) }
   for doubt in meal_doubts(family) { raised.push(:household(doubt)) }
   if family.rice_price.is_zero() { raised.push(:household(:no_market_price)) }
   if cash_doubt(family) is some(doubt) { raised.push(:household(doubt)) }
@@ -284,6 +286,11 @@ fn HouseholdDoubt.text(self) -> Text {
     :rice_left_over(to_eat, eaten) => {
       "Rice: once milled, {weight_text(to_eat)} is kept or bought, but meals come to "
         + "{weight_text(eaten)}. Is the rest sold, or fed to animals?"
+    }
+    :rice_runs_out(gap) => {
+      "Rice: once milled, {weight_text(gap.lacking)} is lacking in {months_text(gap.months)}, "
+        + "counting from the main harvest with only what's left in store. What does the family eat "
+        + "then?"
     }
     :no_meals => "Rice: no meals are entered. How much rice does the family eat?"
     :no_market_price =>

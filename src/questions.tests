@@ -262,6 +262,17 @@ test "a family with no rice harvest isn't asked when its rice runs out" {
   expect hunger_questions([growing(in_november(0)), eating(11), buying(21, "oct")]) == []
 }
 
+test "a harvest that's used up as it comes in isn't short by its rounding" {
+  crop = Harvest {
+    ..kept_rice(12, timing(:occasion(1), "nov-jan")),
+    kept: units(0),
+    sold: units(10),
+    set_aside: units(2),
+  }
+
+  expect hunger_questions([growing(crop)]) == []
+}
+
 type Sacks = Int where 0 <= it <= 40
 type FewSacks = Int where 0 <= it <= 8
 

@@ -217,14 +217,9 @@ spec fn is_carried_into(at: Int, store: Store, net: Int) -> Bool {
   store.left[at] == max(before + net, 0) and store.short[at] == max(-(before + net), 0)
 }
 
-// Rice from earlier years is what was left when the harvest came in, so it's added with the
-// harvest.
 fn net_changes(family: Household, year: Year) -> Monthly {
-  claim every month: Month {
-    result[Int(month)] == net_in(month, family, year) + stored_from(month, family)
-  }
-
-  claim result.sum() == all_stored(family) + net_a_year(family, year)
+  claim every month: Month { result[Int(month)] == net_in(month, family, year) }
+  claim result.sum() == net_a_year(family, year)
 
   gained = moved(family, :harvested, year).plus(moved(family, :bought, year))
   used = moved(family, :sold, year)
@@ -232,8 +227,21 @@ fn net_changes(family: Household, year: Year) -> Monthly {
     .plus(moved(family, :eaten, year))
   var changes = calendar.nothing
   for at in 0..12 { changes[at] = gained.months[at] - used.months[at] }
-  changes[Int(main_harvest_month(family))] += stored(family)
   changes
+}
+
+// Rice from earlier years is what was left when the harvest came in, so it's added with the
+// harvest.
+fn with_stored(changes: Monthly, in_store: i128, harvest_month: Month) -> Monthly {
+  claim every month: Month {
+    result[Int(month)] == changes[Int(month)] + if month == harvest_month { in_store } else { 0 }
+  }
+
+  claim result.sum() == changes.sum() + in_store
+
+  var total = changes
+  total[Int(harvest_month)] += in_store
+  total
 }
 
 fn run_from(first_month: Month, changes: Monthly) -> Store {
@@ -290,14 +298,23 @@ fn least_short(preferred: Month, changes: Monthly) -> Store {
   best
 }
 
+fn harvests(family: Household) -> List<Flow> {
+  family.activities.map(activity => moved_by(activity, :harvested, :normal, family.milling))
+}
+
+// The first month of each of a harvest's seasons. One that goes on all year begins in January.
+fn first_months(harvest: Flow) -> List<Month> {
+  if harvest.months.all(amount => amount > 0) { return [:jan] }
+  Month.all.filter(
+    month => harvest.months[Int(month)] > 0 and harvest.months[Int(month.plus(-1))] == 0
+  )
+}
+
 // The month in which the largest rice harvest begins, or January if there's none.
 fn main_harvest_month(family: Household) -> Month {
-  harvests =
-    family.activities.map(activity => moved_by(activity, :harvested, :normal, family.milling))
-  largest = harvests.max_by(harvest => harvest.yearly) else return :jan
-  Month.all.first_where(
-    month => largest.months[Int(month)] > 0 and largest.months[Int(month.plus(-1))] == 0
-  ) else :jan
+  all = harvests(family)
+  largest = all.max_by(harvest => harvest.yearly) else return :jan
+  first_months(largest).first() else :jan
 }
 
 // December's harvest feeds the next spring, so the store's year doesn't begin in January. It begins
@@ -322,7 +339,38 @@ pub fn store(family: Household, year: Year) -> Store {
   claim result.short.sum() == missing(family, year)
   claim every at in 0..12 { result.short[at] >= 0 }
 
-  least_short(main_harvest_month(family), net_changes(family, year))
+  main = main_harvest_month(family)
+  least_short(main, with_stored(net_changes(family, year), stored(family), main))
+}
+
+// Sharing weights among months can leave one a few milligrams short, which would read as 0 kg.
+const half_a_gram = 500
+
+fn Store.short_months(self) -> List<Month> {
+  Month.all.filter(month => @short[Int(month)] >= half_a_gram)
+}
+
+// The months in which there's no rice to eat, and how much they lack.
+pub data Gap { months: List<Month>, lacking: i128 }
+
+// In `store`, rice from late in the year feeds its earlier months. This begins a normal year at a
+// harvest, with only what's left in store. If the year has enough and yet no harvest gets the
+// family through it, it returns the gap that follows the main harvest.
+pub fn hidden_gap(family: Household) -> Gap? {
+  claim if result is not none { missing(family, :normal) == 0 }
+
+  (changes, in_store) = (net_changes(family, :normal), stored(family))
+  starts = harvests(family).flat_map(first_months)
+  if starts.is_empty() or changes.sum() + in_store < 0 { return none }
+  for start in starts {
+    if run_from(start, with_stored(changes, in_store, start)).short_months().is_empty() {
+      return none
+    }
+  }
+
+  main = main_harvest_month(family)
+  run = run_from(main, with_stored(changes, in_store, main))
+  Gap { months: run.short_months(), lacking: run.short.sum() }
 }
 
 // What's short beyond the usual year's gap, in the first months that lack more than they usually
