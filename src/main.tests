@@ -26,10 +26,12 @@ fn start(expected: Str) -> HostProcess {
   program
 }
 
-fn saved_name() -> Text? {
-  saved = json.parse(try read_file("sok.json")) catch _ { panic("the file is damaged") }
-  saved.at("household").at("name").as_text()
+fn saved_text(path: Str, field: Str) -> Text? {
+  saved = json.parse(try read_file(path)) catch _ { panic("the file is damaged") }
+  saved.at("household").at(field).as_text()
 }
+
+fn saved_name() -> Text? { saved_text("sok.json", "name") }
 
 test "an interview is saved at the end, and carries on from there" with scenarios {
   scenarios.run(main, autostart: false, () => {
@@ -94,6 +96,27 @@ test "a file that another program changes is kept, and the interview is printed"
     program.type_text("{escape}q")
     expect program.wait_for_exit(9s) == 1 and read_file("sok.json") == theirs
     expect program.terminal_output().contains(`"village": "Takeo"`)
+  })
+}
+
+test "work that goes on after another program changes the file outlives the terminal"
+    with scenarios {
+  scenarios.run(main, autostart: false, () => {
+    for (name, copy_name) in [("Medicine", "sok.copy1.json"), ("Clothes", "sok.copy2.json")] {
+      write_file("sok.json", `{"household":{"name":"Sok"}}`)
+      program = start("Sok · 5 people")
+      theirs = `{"household":{"name":"Sok","village":"Takeo"}}`
+      write_file("sok.json", theirs)
+      program.type_text("as{name}\r4\r20,000r\r")
+      _ = tasks.sleep(1s)
+      shown = screen(program)
+      program.signal(:hup)
+      expect program.wait_for_exit(9s) is not none and read_file("sok.json") == theirs
+      expect run_command("{copy_name} --summary").stdout.contains(name)
+      expect shown.contains(copy_name)
+    }
+
+    expect read_file("sok.copy1.json") is some(first) and not first.contains("Clothes")
   })
 }
 
