@@ -120,6 +120,50 @@ test "work that goes on after another program changes the file outlives the term
   })
 }
 
+fn files_with(words: Str) -> List<Text> {
+  var found = List<Text>()
+  main_host().edit_disk(
+    disk => for path, contents in disk.files {
+      if contents.contains(words) { found.push(path) }
+    }
+  )
+
+  found
+}
+
+table Place | path: Str {
+  original  | "sok.json"
+  first     | "sok.copy1.json"
+  second    | "sok.copy2.json"
+}
+
+// The officer enters something, or another program writes a file.
+type Step = enter | write(Place)
+
+test "whatever others write, the last entry is in a file, and theirs are untouched" (
+  steps: List<Step>,
+) with scenarios {
+  scenarios.run(main, autostart: false, () => {
+    program = start("Who is the head")
+    var theirs = Map<Text, Text>(), entered = ""
+    for turn, step in [Step.enter] + steps.first_items(6) {
+      if step is :write(place) {
+        theirs[place.path] = "Their work {turn}"
+        write_file(place.path, "Their work {turn}")
+      } else {
+        entered = "Sok {turn}"
+        program.type_text("{escape}h{entered}\r")
+      }
+
+      _ = tasks.sleep(300ms)
+      expect theirs.all((path, contents) => read_file(path) == contents)
+      expect files_with(entered) is [path]
+        and saved_text(path, "name") == entered
+        and (path == "sok.json" or screen(program).contains(path))
+    }
+  })
+}
+
 test "a file that can't be read isn't taken for a new interview" with scenarios {
   scenarios.run(main, autostart: false, () => {
     write_file("sok.json/notes", "A folder has this name.")
