@@ -6,7 +6,7 @@ A full-screen form for a field officer in Cambodia. She enters a family's harves
     out/budget sok.json               # starts an interview, or carries on with it
     out/budget sok.json --summary     # prints the household summary
 
-Each household has a file of its own, which is saved as she goes. The screen needs 80 columns by 24 rows.
+Each household has a file of its own, which is saved as she goes. If another program changes that file meanwhile, her work goes into a new one beside it, such as sok.copy1.json, and the screen says so. The screen needs 80 columns by 24 rows.
 
 ## Keys
 | Key | What it does |
@@ -54,7 +54,7 @@ The proofs begin at the figures that have been entered, and stop at the figures 
 - that each activity shows just its own answers, whatever is added, corrected, renamed, deleted or reopened, and where an older file's answers go;
 - the question about rice that runs out in a year that has enough, against a plain walk through the months;
 - the other questions and their limits, and that they too need an answer before the interview closes;
-- saving, including crashes, power cuts, a full disk, two copies on one file and a file that another program changes;
+- saving, including crashes, power cuts, a full disk, two runs on one file, and the copy that's made when another program changes it;
 - the summary of 1,000 activities at the largest figures.
 
 Overflow and the ranges of entries are checked as the program runs. It isn't proved that it never stops on such a check.

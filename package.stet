@@ -2,4 +2,7 @@ stet 55 sha384:26ddffcae810c9e652173bd82c143449b901fbec22662ef3d37be99e9c436ea6b
 
 // All that this program may access. If its code needs more, stet check says what to add.
 limits src/main.stet
-  may edit args
+  // A copy goes beside the interview, in any folder, and no narrower entry covers that.
+  may edit anything
+  only src/interview_file may use files except files.read
+  only src/interview_file, test/run may use files.read

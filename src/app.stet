@@ -24,8 +24,8 @@ pub data App {
   typed: Text = "",
   // Says why the last key did nothing.
   warning: Text = "",
-  // Says why the latest changes aren't in the file yet.
-  save_failure: Text = "",
+  // Says why the latest changes aren't in the file that was opened.
+  save_warning: Text = "",
 }
 
 // An interview that has only just begun starts by asking who the family is.

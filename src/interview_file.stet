@@ -1,6 +1,8 @@
-// The file that holds one household's interview.
+// The file that holds one household's interview. If another program changes it, the interview goes
+// on in a new file beside it.
 import io
 import json { Json }
+import system { Setting }
 import ./activity { no_id }
 import ./household { Household }
 import ./interview { Answer, Interview }
@@ -12,13 +14,28 @@ Saved is Json { is_saved = true }
 pub data FileError { message: Text }
 
 pub type InterviewFile {
-  path: Path,
+  // The name that the officer gave. The file has that name until there's a copy.
+  given: Setting,
+  copy_number: Int? = none,
   pub readonly interview: Interview,
   // What this run last read from the file or wrote to it, or none if there was no file.
   contents: List<u8>?,
   // What it has failed to write since. A save can fail after its bytes have reached the file.
   attempts: List<List<u8>> = [],
+  has_saved: Bool = false,
 }
+
+// The first copy of sok.json is sok.copy1.json.
+fn copy_path(given: Setting, number: Int) -> Path {
+  stem = given.with_extension("") else given
+  "{stem}.copy{number}.json"
+}
+
+pub fn InterviewFile.path(self) -> Path {
+  if @copy_number is some(number) { copy_path(@given, number) } else { "{@given}" }
+}
+
+pub fn InterviewFile.is_copy(self) -> Bool { @copy_number is not none }
 
 pub fn encode(interview: Interview) -> Text {
   saved = Saved {
@@ -45,31 +62,71 @@ fn decode(contents: [u8]) -> Interview {
 }
 
 // A file that isn't there yet is a new interview.
-pub fn InterviewFile.open(take path: Path) -> InterviewFile {
-  contents = io.read(path) catch e {
+pub fn InterviewFile.open(take given: Setting) -> InterviewFile {
+  contents = io.read("{given}") catch e {
     if e.reason is not :missing { fail FileError { message: "can't read the interview: {e}" } }
-    return InterviewFile { path, contents: none, interview: Interview() }
+    return InterviewFile { given, contents: none, interview: Interview() }
   }
 
-  InterviewFile { path, contents, interview: decode(contents) }
+  InterviewFile { given, contents, interview: decode(contents) }
 }
 
 pub fn InterviewFile.exists(self) -> Bool { @contents is not none }
 
-// Saves the interview if it has changed, unless another program has written the file meanwhile.
+// Whether another program has written over what this run saved, or removed the copy that the
+// officer is told to look for.
+fn InterviewFile.has_lost_work(self) -> Bool {
+  if not @has_saved { return false }
+  found = io.read(@path()) catch _ { return @is_copy() }
+  @contents != found
+}
+
+type ChangedMeanwhile {}
+
+fn InterviewFile.check_unchanged(self, found: [u8]?) {
+  if found is some(bytes) and @contents != bytes and not @attempts.any(own => own == bytes) {
+    fail ChangedMeanwhile {}
+  }
+}
+
+fn InterviewFile.replace(self, contents: List<u8>) {
+  // If the other program left the file read-only, `update` would fail without looking at it.
+  before: List<u8>? = io.read(@path()) catch io.Error { reason: :missing, .. } { none }
+  @check_unchanged(before)
+  io.update(@path(), wait: 2s, f: found => {
+    @check_unchanged(found)
+    copy contents
+  })
+}
+
+// Moves to the next name that's free. If that can't be written, later saves try it again.
+fn InterviewFile.start_copy(edit self, contents: List<u8>) {
+  var number = @copy_number else 0
+  loop {
+    number += 1
+    if io.exists(copy_path(@given, number)) { continue }
+    (@copy_number, @contents, @attempts) = (number, none, [contents])
+    io.save_new(@path(), contents, wait: 2s) catch io.Error { reason: :exists, .. } { continue }
+    return
+  }
+}
+
+fn copy_failure(cause: io.Error) -> FileError {
+  FileError { message: "another program has changed the file, and a copy failed too: {cause}" }
+}
+
+// Saves the interview if it has changed, or if what was saved is gone. It never replaces what
+// another program has written meanwhile.
 pub fn InterviewFile.save(edit self, interview: Interview) {
-  if interview == @interview and @attempts.is_empty() { return }
+  if interview == @interview and @attempts.is_empty() and not @has_lost_work() { return }
   contents = encode(interview).into_bytes()
   @attempts.push_unique(contents)
-  io.update(@path, wait: 2s, f: found => {
-    if found is some(bytes) and @contents != bytes and not @attempts.any(own => own == bytes) {
-      fail FileError { message: "another program has changed the file" }
+  @replace(contents) catch failure {
+    match failure {
+      ChangedMeanwhile(_) => @start_copy(contents) catch e { fail copy_failure(e) }
+      io.Error(e) => fail if @is_copy() { copy_failure(e) } else { FileError { message: "{e}" } }
     }
-
-    copy contents
-  }) catch io.Error(e) {
-    fail FileError { message: "{e}" }
   }
 
-  (@interview, @contents, @attempts) = (interview, contents, [])
+  (@interview, @contents, @attempts, @has_saved) = (interview, contents, [], true)
 }

@@ -1,3 +1,5 @@
+import file_details
+import system { FakeDisk }
 import ./app { App }
 import ./harvest { Harvest }
 import ./questions
@@ -184,4 +186,15 @@ test "a closed file opens again until it says what's eaten when the rice runs ou
   expect not loaded.is_closed and not loaded.close()
   loaded.answer(loaded.open_questions()[0], "Borrowed rice")
   expect loaded.close() and decode(encode(loaded).bytes) == loaded
+}
+
+test "a file that's changed and left read-only gets a copy too"
+    with Fs, Disk, FileInfo, FileControl = FakeDisk.new() {
+  var file = InterviewFile.open("sok.json")
+  io.save("sok.json", "Their work")
+  file_details.chmod("sok.json", 0o444)
+  entered = Interview(samples.farming_family())
+  file.save(entered)
+  expect InterviewFile.open("sok.copy1.json").interview == entered
+  expect io.read_text("sok.json") == "Their work"
 }

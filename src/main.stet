@@ -32,9 +32,16 @@ type State { app: App, file: InterviewFile }
 
 // The family is waiting, so the interview goes on after a failure, and the save is tried again.
 fn autosave(edit state: State) {
-  if ui.every("save", save_interval) {
-    state.app.save_failure.clear()
-    state.file.save(state.app.interview) catch e { state.app.save_failure = e.message }
+  if not ui.every("save", save_interval) { return }
+  state.file.save(state.app.interview) catch e {
+    state.app.save_warning = "Not saved: {e.message}"
+    return
+  }
+
+  state.app.save_warning.clear()
+  if state.file.is_copy() {
+    name = (state.file.path().name() else panic("a copy has a name")).bytes.utf8_lossy()
+    state.app.save_warning = "Another program has changed the file, so this is saved in {name}"
   }
 }
 
@@ -62,6 +69,11 @@ fn run_interview(take file: InterviewFile) -> u8 {
     return complain("can't save the interview, so it's printed above: {e.message}")
   }
 
+  if state.file.is_copy() {
+    path = state.file.path().display()
+    return complain("another program has changed the file, so the interview is saved in {path}")
+  }
+
   match ending {
     :quit => 0
     :interrupted => 130  // as a shell reports Ctrl-C
@@ -82,6 +94,6 @@ fn main() -> u8 {
 
   // A family's finances are nobody else's business.
   system.private_file_modes()
-  file = InterviewFile.open(options.file.path()) catch e { return complain(e.message) }
+  file = InterviewFile.open(options.file.setting()) catch e { return complain(e.message) }
   if options.summary { print_summary(file) } else { run_interview(file) }
 }

@@ -85,17 +85,98 @@ test "an entry is saved within a quarter of a second, whatever is done next" wit
   })
 }
 
-test "a file that another program changes is kept, and the interview is printed" with scenarios {
+test "a file that another program changes is kept, and the interview is copied" with scenarios {
   scenarios.run(main, autostart: false, () => {
     program = start("Who is the head")
     program.type_text("Sok\r")
     expect becomes_true(5s, () => saved_name() == "Sok")
     theirs = each(`{"household":{"name":"Dara"}}`, "shopping list", "")
     write_file("sok.json", theirs)
-    press(program, "Takeo\r", "Not saved: another program has changed the file")
-    program.type_text("{escape}q")
+    press(program, "Takeo\r", "Another program has changed the file, so this is saved in sok.copy1")
+    program.type_text(each("{escape}q", "\x03"))
     expect program.wait_for_exit(9s) == 1 and read_file("sok.json") == theirs
-    expect program.terminal_output().contains(`"village": "Takeo"`)
+    expect saved_text("sok.copy1.json", "village") == "Takeo"
+    expect program.stderr().contains("the interview is saved in ./sok.copy1.json")
+    expect not program.terminal_output().contains(`"village"`)
+  })
+}
+
+// Starts on a saved interview, which another program then changes.
+fn start_and_interfere() -> HostProcess {
+  write_file("sok.json", `{"household":{"name":"Sok"}}`)
+  program = start("Sok · 5 people")
+  write_file("sok.json", "Their work")
+  program
+}
+
+test "there's no copy of an interview that's only looked at" with scenarios {
+  scenarios.run(main, autostart: false, () => {
+    program = start_and_interfere()
+    _ = tasks.sleep(1s)
+    program.type_text("q")
+    expect program.wait_for_exit(9s) == 0 and read_file("sok.copy1.json") is none
+  })
+}
+
+test "an earlier run's copy is left alone, even if it's just the same" with scenarios {
+  scenarios.run(main, autostart: false, () => {
+    (first, second) = (start_and_interfere(), start_and_interfere())
+    for program in [first, second] { program.type_text("hDara\r") }
+    _ = tasks.sleep(1s)
+    second.type_text("Takeo\r")
+    _ = tasks.sleep(1s)
+    expect files_with("Dara").size == 2 and files_with("Takeo").size == 1
+  })
+}
+
+test "a copy that's removed is saved again" with scenarios {
+  scenarios.run(main, autostart: false, () => {
+    program = start_and_interfere()
+    press(program, "hDara\r", "sok.copy1.json")
+    scenarios.remove_file("sok.copy1.json")
+    program.type_text("{escape}q")
+    expect program.wait_for_exit(9s) == 1 and saved_text("sok.copy1.json", "name") == "Dara"
+  })
+}
+
+test "a copy that can't be saved is tried again, and printed at the end" with scenarios {
+  scenarios.run(main, autostart: false, () => {
+    program = start_and_interfere()
+    main_host().edit_disk(disk => disk.free_bytes = 0)
+    press(program, "hDara\r", "Not saved: another program has changed the file")
+    _ = tasks.sleep(1s)
+    expect screen(program).contains("Not saved: another program has changed the file")
+    has_room = each(false, true)
+    if has_room { main_host().edit_disk(disk => disk.free_bytes = 1 << 20) }
+    program.type_text("{escape}q")
+    expect program.wait_for_exit(9s) == 1 and read_file("sok.json") == "Their work"
+    expect program.terminal_output().contains(`"name": "Dara"`) != has_room
+    expect files_with("Dara") == if has_room { ["sok.copy1.json"] } else { [] }
+  })
+}
+
+test "a crash, a power cut or a failing disk never damages a copy, or others' files"
+    with scenarios {
+  scenarios.run(main, autostart: false, () => {
+    write_file("sok.copy1.json", "An earlier copy")
+    program = start_and_interfere()
+    simulate(() => {
+      program.type_text("hDara\r")
+      _ = tasks.sleep(1s)
+      program.type_text("{escape}q")
+      expect program.wait_for_exit(1m) is some(code) and code != 0
+    })
+
+    expect read_file("sok.json") == "Their work"
+    expect read_file("sok.copy1.json") == "An earlier copy"
+
+    // A panic just after a copy is made undoes the knowledge of it, so there can be more than one.
+    for number in 2..9 {
+      path = "sok.copy{number}.json"
+      saved = saved_text(path, "name")
+      expect saved == "Dara"
+        or (saved is none and not program.stderr().contains("saved in ./{path}"))
+    }
   })
 }
 
@@ -178,14 +259,15 @@ test "two copies on one file don't overwrite each other" with scenarios {
     first.type_text("Sok\r{escape}q")
     second.type_text("Dara\r{escape}q")
     codes = (first.wait_for_exit(9s), second.wait_for_exit(9s))
-    (winner, loser, unsaved) = if codes.0 == 0 {
+    (winner, loser, copied) = if codes.0 == 0 {
       ("Sok", second, "Dara")
     } else {
       ("Dara", first, "Sok")
     }
 
     expect codes == (0, 1) or codes == (1, 0)
-    expect saved_name() == winner and loser.terminal_output().contains("\"name\": \"{unsaved}\"")
+    expect saved_name() == winner and saved_text("sok.copy1.json", "name") == copied
+    expect loser.stderr().contains("saved in ./sok.copy1.json")
   })
 }
 

@@ -27,7 +27,7 @@ pub fn show(edit state: App) {
     }
 
     look.warning_line(state.warning)
-    if not state.save_failure.is_empty() { look.warning_line("Not saved: {state.save_failure}") }
+    look.warning_line(state.save_warning)
     if state.screen is :form(page) { form_view.key_help(state, page) } else { ui.key_help() }
   })
 }
