@@ -198,3 +198,17 @@ test "a file that's changed and left read-only gets a copy too"
   expect InterviewFile.open("sok.copy1.json").interview == entered
   expect io.read_text("sok.json") == "Their work"
 }
+
+test "an older file's answer about overdrawn rice still closes it" {
+  older = `
+    {"household":{"activities":[{"name":"Rice eaten","terms":{"rice_eaten":{
+      "measure":{"name":"can","kilograms":0.25},"quantity":{"count":11},
+      "timing":{"rhythm":"day","season":["jan","feb","mar","apr","may","jun","jul","aug","sep",
+      "oct","nov","dec"]}}}}]},
+    "answers":[{"question":{"household":{"rice_overdrawn":{"used":"1003750000","available":"0"}}},
+      "note":"From the food money"}],
+    "is_closed":true}
+    `
+
+  expect decode(older.bytes).is_closed
+}

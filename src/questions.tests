@@ -344,3 +344,9 @@ test "a family is asked just when it can't get through a year from any harvest" 
   months = calendar.months_text(Month.all.filter(month => lacking[Int(month)] > 0))
   expect hunger_questions(activities) == [hunger_text(weight_text(1000 * lacking.sum()), months)]
 }
+
+test "a family with no rice for its meals is told how to enter what it buys" {
+  [question, ..] = texts(household_of([eating(11)])) else panic("it's asked")
+  expect question.contains("1,003.75 kg")
+  expect question.contains(`must be entered as "Rice bought", and taken out of other spending`)
+}
