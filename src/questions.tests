@@ -350,3 +350,13 @@ test "a family with no rice for its meals is told how to enter what it buys" {
   expect question.contains("1,003.75 kg")
   expect question.contains(`must be entered as "Rice bought", and taken out of other spending`)
 }
+
+test "whenever a normal year lacks rice, a question says how to enter rice that's bought" (
+  variation: samples.Variation,
+  grows_rice: Bool,
+) {
+  var family = variation.family()
+  if not grows_rice { _ = family.activities.remove(0) }
+  lacks_rice = Month.all.any(month => Outlook(family, :normal).lacks_rice(month))
+  expect asks(family, "entered as \"{activity.Kind.rice_bought.title}\"") == lacks_rice
+}
