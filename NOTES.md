@@ -29,7 +29,7 @@
 
 **Rice**
 - Rice is harvested as paddy, and compared as the milled rice that it would give.
-- The household's rice is used up by its meals, and not by what each harvest is said to keep. Only rice can be entered as bought produce. Other food that's bought is spending.
+- The household's rice is used up by its meals, and not by what each harvest is said to keep. Only rice can be entered as bought produce. Other food that's bought is spending. The question about the household's overdrawn rice says to enter bought rice as "Rice bought", and to take it out of other spending.
 - The rice year begins with the largest harvest, unless beginning in another month leaves less missing. So rice is short only if the whole year's uses exceed its sources.
 - All rice that's left from earlier years is in the store from the month in which the largest harvest begins, wherever the rice year begins.
 

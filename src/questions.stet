@@ -281,7 +281,8 @@ fn HouseholdDoubt.text(self) -> Text {
     :rice_overdrawn(total) => {
       "Rice: once milled, {weight_text(total.used)} is sold, eaten or set aside, but only "
         + "{weight_text(total.available)} was harvested, bought or in store. Where does the rest "
-        + "come from?"
+        + `come from? Bought rice must be entered as "Rice bought", and taken out of other `
+        + "spending."
     }
     :rice_left_over(to_eat, eaten) => {
       "Rice: once milled, {weight_text(to_eat)} is kept or bought, but meals come to "

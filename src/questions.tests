@@ -27,7 +27,7 @@ test "stories that agree raise no question" { expect texts(farming_family()) == 
 test "selling and eating more than there was is asked about first" {
   expect texts(with_harvest(Harvest { ..paddy(), sold: units(30) })) == [
     "Wet rice: 3,300 kg is sold, kept or set aside, but only 3,000 kg was harvested or in store. Where does the rest come from?",
-    "Rice: once milled, 2,091.75 kg is sold, eaten or set aside, but only 1,920 kg was harvested, bought or in store. Where does the rest come from?",
+    "Rice: once milled, 2,091.75 kg is sold, eaten or set aside, but only 1,920 kg was harvested, bought or in store. Where does the rest come from? Bought rice must be entered as \"Rice bought\", and taken out of other spending.",
   ]
 }
 
