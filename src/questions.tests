@@ -360,3 +360,43 @@ test "whenever a normal year lacks rice, a question says how to enter rice that'
   lacks_rice = Month.all.any(month => Outlook(family, :normal).lacks_rice(month))
   expect asks(family, "entered as \"{activity.Kind.rice_bought.title}\"") == lacks_rice
 }
+
+fn food_questions(take crop: Harvest) -> List<Text> {
+  texts(household_of([Activity { name: "Food", terms: :harvest(crop) }]))
+    .filter(text => text.contains("replace"))
+}
+
+fn food_text(weight: Str) -> Text {
+  "Food: a poor year loses {weight} of what's kept to eat. How does the family replace it? Food "
+    + "that's bought instead belongs in a poor year's spending."
+}
+
+test "fish that's all kept to eat, and fails in a poor year, is asked about" {
+  a_kg = measure.Quantity { count: 1, unit: :kg }
+  fish = Harvest {
+    is_rice: false,
+    measure: paddy().measure,
+    timing: timing(:day, "all"),
+    harvested: a_kg,
+    in_poor_year: :instead(measure.Quantity { count: 0.25, unit: :kg }),
+    kept: a_kg,
+  }
+
+  expect food_questions(fish) == [food_text("273.75 kg")]
+}
+
+test "a poor year's loss is asked about beyond the sales, and up to what's kept" {
+  cases: List<(Int, Str?)> = [(4, none), (3, "50 kg"), (0, "150 kg")]
+  (in_poor_year, lost) = each(cases)
+  maize = Harvest {
+    ..paddy(),
+    is_rice: false,
+    harvested: units(10),
+    in_poor_year: :instead(units(in_poor_year)),
+    sold: units(6),
+    kept: units(3),
+    set_aside: units(1),
+  }
+
+  expect food_questions(maize) == if lost is some(weight) { [food_text(weight)] } else { [] }
+}
