@@ -400,3 +400,31 @@ test "a poor year's loss is asked about beyond the sales, and up to what's kept"
 
   expect food_questions(maize) == if lost is some(weight) { [food_text(weight)] } else { [] }
 }
+
+test "food other than rice never leaves the family's meals without a question" (
+  is_rice: Bool,
+  when: calendar.Timing,
+  harvested: FewSacks,
+  in_poor_year: FewSacks,
+  sold: FewSacks,
+  kept: FewSacks,
+  set_aside: FewSacks,
+) {
+  // Each sack that's lost comes out of the sales, or else out of the family's meals.
+  var to_sell: Int = sold, to_eat: Int = kept
+  for _ in in_poor_year..max(harvested, in_poor_year) {
+    if to_sell > 0 { to_sell -= 1 } else if to_eat > 0 { to_eat -= 1 }
+  }
+
+  asked = food_questions(Harvest {
+    ..kept_rice(harvested, when),
+    is_rice,
+    in_poor_year: :instead(units(in_poor_year)),
+    sold: units(sold),
+    kept: units(kept),
+    set_aside: units(set_aside),
+  })
+
+  lost = (kept - to_eat) * 50 * when.times()
+  expect asked == if is_rice or lost == 0 { [] } else { [food_text("{lost.with_commas()} kg")] }
+}
