@@ -4,7 +4,6 @@
 - **Whose is an older file's answer if it isn't shown under any question?** Those files give only the activity's name. Here it goes to the one activity that could have been asked, so that undoing a slip brings it back, though it may have been given for a namesake that an older build deleted. If several could have been asked, or none, it stays in the file and settles nothing.
 - **What is a lean month?** The spec doesn't say. Here it's a month in which more cash goes out than comes in, by even one riel, or the rice runs out. Savings don't stop a month from being lean.
 - **May rice from late in the year feed its earlier months?** Here it may, since each year is taken to follow one like it. That holds even if the family says that nothing is left at the harvest, and no question is raised.
-- **Should a poor year count the loss of food other than rice?** Here fish or vegetables that were kept to eat, and fail, cost nothing unless the officer raises that year's spending.
 - **May an interview close while the stories still disagree?** Here it may, once the officer has written down the family's answer to each question.
 - **Must every month of a poor year look no better than in a normal one?** Here rule 5 is about the year's totals. A month that lacks rice only because the family sells more than it has can stop being lean in a poor year, when that sale is lost. Such a story always raises a question.
 - **Should the form be in Khmer?** It's in English, since few terminals can draw Khmer. It accepts Khmer names and digits.
@@ -48,6 +47,7 @@
   - takings, or a harvest of which nothing is kept, cost more than they bring in;
   - a sale has no price, or a rice price is over five times or under a fifth of the market's;
   - a harvest or taking has no poor-year amount, or a better one than normal;
+  - a poor year loses more of a harvest other than rice than its normal sales, and some is kept to eat. The question gives the weight lost beyond the sales, up to the weight kept. The loss changes no figure until the officer raises that year's spending;
   - an amount or the market price of rice is 0, or an activity is entered twice.
 - An answer belongs to its activity, and to the name and figures in its question. If one of those changes, it's asked again, and changing it back brings the answer back. A deleted activity's answers stay in the file, and count for no other.
 - Activities may share a name. Their questions are numbered in their order if they would read the same, and each needs its own answer. An older file's answers go to the activities that older builds show them for.

@@ -78,6 +78,11 @@ pub fn Harvest.sold_in(self, year: Year) -> i128 {
   max(@yearly(@sold) - @lost_in(year), 0)
 }
 
+// What the sales can't cover comes out of what's kept to eat.
+pub fn Harvest.kept_lost_in(self, year: Year) -> i128 {
+  min(max(@lost_in(year) - @yearly(@sold), 0), @yearly(@kept))
+}
+
 pub fn Harvest.sale_timing(self) -> Timing {
   claim result == when_sold(self)
 

@@ -174,17 +174,25 @@ test "each activity shows just the answers that were given for it" (steps: List<
   }
 }
 
-test "a closed file opens again until it says what's eaten when the rice runs out" {
-  crop = Harvest { ..samples.paddy(), sold: samples.units(36), kept: samples.units(20) }
+test "a closed file opens again until it says what's eaten when rice or other food runs out" {
+  crop = Harvest {
+    ..samples.paddy(),
+    is_rice: each(true, false),
+    sold: samples.units(36),
+    kept: samples.units(20),
+    in_poor_year: :instead(samples.units(10)),
+  }
+
   late = samples.household_of([samples.growing(crop), samples.eating(11), samples.buying(8, "oct")])
   var original = Interview(late)
   for question in original.questions() {
-    if question is not :household(:rice_runs_out(_)) { original.answer(question, "They're sure") }
+    is_new = question is :household(:rice_runs_out(_)) | :activity(_, _, :kept_food_lost(_))
+    if not is_new { original.answer(question, "They're sure") }
   }
 
   var loaded = decode(encode(original).replace(`"is_closed": false`, `"is_closed": true`).bytes)
   expect not loaded.is_closed and not loaded.close()
-  loaded.answer(loaded.open_questions()[0], "Borrowed rice")
+  loaded.answer(loaded.open_questions()[0], "They borrow")
   expect loaded.close() and decode(encode(loaded).bytes) == loaded
 }
 

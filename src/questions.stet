@@ -36,6 +36,7 @@ pub type Doubt =
   | poor_year_unasked
   | poor_year_better
   | entered_twice
+  | kept_food_lost(weight: i128)
   // This is never raised. Only the answers of older files have it.
   | also_overdrawn(Balance, earlier: Size)
 
@@ -86,6 +87,12 @@ fn unaccounted_doubt(crop: Harvest) -> Doubt? {
   :unaccounted(Balance { used, available: harvested })
 }
 
+// Rice that's lost needs no question, since the rice store shows it and it's costed.
+fn kept_food_doubt(crop: Harvest) -> Doubt? {
+  lost = crop.kept_lost_in(:poor)
+  if lost > 0 and not crop.is_rice { :kept_food_lost(lost) } else { none }
+}
+
 fn loss_doubt(subject: Activity, rate: Rate) -> Doubt? {
   (income, costs) =
     (cash.income(subject, :normal, rate).yearly, cash.outgoings(subject, :normal, rate).yearly)
@@ -110,6 +117,7 @@ fn slips(subject: Activity, family: Household) -> List<Doubt> {
       // A crop that feeds the family is worth growing at a loss of cash.
       if crop.kept.count == 0 { loss_doubt(subject, family.rate) } else { none },
       poor_year_doubt(crop.in_poor_year, crop.harvested_in(:poor) > crop.harvested_in(:normal)),
+      kept_food_doubt(crop),
     ]
     :takings(payment) => [
       loss_doubt(subject, family.rate),
@@ -273,6 +281,10 @@ fn Doubt.text(self) -> Text {
     }
     :poor_year_better => "it brings more in a poor year than in a normal one. Is that so?"
     :entered_twice => "it's entered twice with the same figures. Are there really two?"
+    :kept_food_lost(weight) => {
+      "a poor year loses {weight_text(weight)} of what's kept to eat. How does the family replace "
+        + "it? Food that's bought instead belongs in a poor year's spending."
+    }
   }
 }
 
