@@ -2,18 +2,13 @@
 
 ## Open questions about the spec
 - **Whose is an older file's answer if it isn't shown under any question?** Those files give only the activity's name. Here it goes to the one activity that could have been asked, so that undoing a slip brings it back, though it may have been given for a namesake that an older build deleted. If several could have been asked, or none, it stays in the file and settles nothing.
-- **What is a lean month?** The spec doesn't say. Here it's a month in which more cash goes out than comes in, by even one riel, or the rice runs out. Savings don't stop a month from being lean.
-- **May rice from late in the year feed its earlier months?** Here it may, since each year is taken to follow one like it. That holds even if the family says that nothing is left at the harvest, and no question is raised.
-- **May an interview close while the stories still disagree?** Here it may, once the officer has written down the family's answer to each question.
-- **Must every month of a poor year look no better than in a normal one?** Here rule 5 is about the year's totals. A month that lacks rice only because the family sells more than it has can stop being lean in a poor year, when that sale is lost. Such a story always raises a question.
-- **Should the form be in Khmer?** It's in English, since few terminals can draw Khmer. It accepts Khmer names and digits.
 
 ## Rules that must always hold
 1. Produce that we keep for the family is never counted as cash income.
 2. An activity's twelve months add up exactly to its year, and nothing falls outside its season.
 3. If we sold and ate more than we harvested, bought or had in store, we're asked about it before the interview closes.
 4. Riel are never taken for dollars, or dollars for riel.
-5. A month in which we run short is never shown as a good one, and a failed harvest never makes us look richer.
+5. A month in which we run short is never shown as a good one, and a failed harvest never makes us look richer. That last is about the year's totals, and not each month.
 6. What the officer has entered isn't lost, and nobody else's work is overwritten.
 7. An answer about one activity never settles a question about another.
 
@@ -26,10 +21,14 @@
 - An entry goes up to $1,000,000, 10,000,000,000r or 1,000,000 of any unit. A measure weighs 0.01 to 1,000 kg. A dollar is 1,000 to 10,000 riel, the mill gives 40 to 80%, and a household has 1 to 99 people.
 - A new household starts with 5 people, 4,000r to the dollar, a yield of 64% and rice at 2,500r a kg.
 
+**Lean months**
+- A lean month is one in which more cash goes out than comes in, by even one riel, or the rice runs out. Savings don't stop a month from being lean.
+- A month that lacks rice only because the family sells more than it has can stop being lean in a poor year, when that sale is lost.
+
 **Rice**
 - Rice is harvested as paddy, and compared as the milled rice that it would give.
 - The household's rice is used up by its meals, and not by what each harvest is said to keep. Only rice can be entered as bought produce. Other food that's bought is spending. The question about the household's overdrawn rice says to enter bought rice as "Rice bought", and to take it out of other spending.
-- The rice year begins with the largest harvest, unless beginning in another month leaves less missing. So rice is short only if the whole year's uses exceed its sources.
+- The rice year begins with the largest harvest, unless beginning in another month leaves less missing. So in the tables, rice from late in the year feeds its earlier months, and rice is short only if the whole year's uses exceed its sources.
 - All rice that's left from earlier years is in the store from the month in which the largest harvest begins, wherever the rice year begins.
 
 **A poor year**
@@ -51,6 +50,7 @@
   - an amount or the market price of rice is 0, or an activity is entered twice.
 - An answer belongs to its activity, and to the name and figures in its question. If one of those changes, it's asked again, and changing it back brings the answer back. A deleted activity's answers stay in the file, and count for no other.
 - Activities may share a name. Their questions are numbered in their order if they would read the same, and each needs its own answer. An older file's answers go to the activities that older builds show them for.
+- An interview may close while the stories still disagree, once the family's answer to each question is written down.
 - Any change opens a closed interview again. An open interview's summary is marked as a draft. In its tables, a name that leaves no room for the figures has a line of its own.
 
 **The file**
@@ -60,3 +60,6 @@
 - A copy is made at the next entry, or at once if what this run saved has been written over. An interview that's only looked at gets none.
 - A save that fails, even of a copy, is shown and tried again. If it still fails at the end, the interview is printed, and the exit code is 1.
 - A new activity joins the interview at its first entry, so one that's left untouched changes nothing.
+
+**The form**
+- It's in English, and accepts Khmer names and digits.

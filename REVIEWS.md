@@ -14,7 +14,7 @@ All are fixed, and the commits tell how.
 7. **A zero-width space wasn't a space.** It had good Khmer entries refused, and could replace a name with nothing visible.
 
 ### For the owner to decide
-These are left as they were. The last is from reading the code and its tests, and the rest were tried. All but the last two are among the open questions in NOTES.md.
+The review left these as they were. The last is from reading the code and its tests, and the rest were tried. The owner has since decided them all, and NOTES.md has the rules.
 - **An answer can pass to a namesake.** Enter two "Cassava" harvests that each use 600 kg of 500. Answer the first, and then correct it. The second now shows that answer.
 - **One riel makes a month lean.** $100 of wages and two outlays of $50, all over Jan-Mar, make February lean by rounding.
 - **Late rice feeds earlier months.** A family with 20 sacks in November and nothing in store, which eats 11 cans a day and buys 8 sacks in October, is never short. Its own harvest lasts until June.
