@@ -298,10 +298,6 @@ fn least_short(preferred: Month, changes: Monthly) -> Store {
   best
 }
 
-fn harvests(family: Household) -> List<Flow> {
-  family.activities.map(activity => moved_by(activity, :harvested, :normal, family.milling))
-}
-
 // The first month of each of a harvest's seasons. One that goes on all year begins in January.
 fn first_months(harvest: Flow) -> List<Month> {
   if harvest.months.all(amount => amount > 0) { return [:jan] }
@@ -312,8 +308,9 @@ fn first_months(harvest: Flow) -> List<Month> {
 
 // The month in which the largest rice harvest begins, or January if there's none.
 fn main_harvest_month(family: Household) -> Month {
-  all = harvests(family)
-  largest = all.max_by(harvest => harvest.yearly) else return :jan
+  harvests =
+    family.activities.map(activity => moved_by(activity, :harvested, :normal, family.milling))
+  largest = harvests.max_by(harvest => harvest.yearly) else return :jan
   first_months(largest).first() else :jan
 }
 
@@ -360,7 +357,9 @@ pub fn hidden_gap(family: Household) -> Gap? {
   claim if result is not none { missing(family, :normal) == 0 }
 
   (changes, in_store) = (net_changes(family, :normal), stored(family))
-  starts = harvests(family).flat_map(first_months)
+  starts = family.activities.flat_map(
+    activity => first_months(moved_by(activity, :harvested, :normal, family.milling))
+  )
   if starts.is_empty() or changes.sum() + in_store < 0 { return none }
   for start in starts {
     if run_from(start, with_stored(changes, in_store, start)).short_months().is_empty() {
