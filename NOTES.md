@@ -1,7 +1,7 @@
 # Notes
 
 ## Open questions about the spec
-- **Whose is an older file's answer if it isn't shown under any question?** Those files give only the activity's name. Here it goes to the one activity that could have been asked, so that undoing a slip brings it back, though it may have been given for a namesake that an older build deleted. If several could have been asked, or none, it stays in the file and settles nothing.
+None.
 
 ## Rules that must always hold
 1. Produce that we keep for the family is never counted as cash income.
@@ -11,6 +11,10 @@
 5. A month in which we run short is never shown as a good one, and a failed harvest never makes us look richer. That last is about the year's totals, and not each month.
 6. What the officer has entered isn't lost, and nobody else's work is overwritten.
 7. An answer about one activity never settles a question about another.
+8. Borrowed money is never income, and a loan never makes our year end further ahead.
+9. The principal that we repay, plus what we still owe, is exactly the loan's amount.
+10. With no loans, and savings not asked, the summary and the questions have nothing about either.
+11. The program's access to files is for the interview and its copies alone.
 
 ## Other rules
 **Amounts**
@@ -19,10 +23,28 @@
 - Daily and weekly amounts follow the length of each month. Market days are limited to the days that a month has. Harvests and occasions are shared evenly among their months.
 - A number has at most two decimals, and commas only between thousands. Riel are whole. A zero-width space counts as a space.
 - An entry goes up to $1,000,000, 10,000,000,000r or 1,000,000 of any unit. A measure weighs 0.01 to 1,000 kg. A dollar is 1,000 to 10,000 riel, the mill gives 40 to 80%, and a household has 1 to 99 people.
-- A new household starts with 5 people, 4,000r to the dollar, a yield of 64% and rice at 2,500r a kg.
+- A new household starts with 5 people, 4,000r to the dollar, a yield of 64% and rice at 2,500r a kg. Its first month is January, and its savings at the start of that month are "not asked", which counts as 0. Typing `not asked` puts them back.
+
+**Loans**
+- A loan has an amount, interest of 0 to 20% a month, a term and a way of repaying. It's the same in a poor year.
+- One that's taken every year comes in one month, and runs for 1 to 12 months. Payments begin the month after. Each year is like the last, so those that fall before it's taken are for last year's loan, and count.
+- An older debt's amount is what's still owed, with 1 to 240 months to go. Nothing is received. Payments begin in the household's first month, and only twelve months count. It can't become a yearly loan while its term is over 12.
+- The amount is changed to riel once. A month's interest is on the principal owed before that month's payment, to the nearest riel, with halves up.
+- It's repaid in one of three ways, and repayments always include interest:
+  - equal parts, rounded down, with each month's interest. The last part takes the remainder;
+  - interest each month, and the principal in the last;
+  - the principal and all that interest in the last month, with no interest on interest.
+- A new loan starts as one that's taken every January, at 0% for 12 months, in equal parts.
+- The activity list shows a loan's terms and repayments, and nothing coming in. Its form shows what's borrowed and repaid in each month.
+- "Cash in", "Cash out" and "Left over" are without loans. So is "To save or borrow", which says "before loans" if there are any. "The year ends" counts what's borrowed and repaid, but not savings.
+- The summary gives each loan's borrowing, repayments and interest paid in the twelve months, and the principal that an older debt owes afterwards.
+
+**Cash in hand**
+- Once there's a loan, or savings are entered, even of 0, each year has a table from the first month: what's left over, borrowed, repaid, and in hand at each month's end. A month that ends below 0 is marked there, whether or not it's lean.
+- A finding beside the lean months says that the cash lasts, or the first month that ends below 0. Either way it gives the lowest month's end, the earliest from the first month if tied.
 
 **Lean months**
-- A lean month is one in which more cash goes out than comes in, by even one riel, or the rice runs out. Savings don't stop a month from being lean.
+- A lean month is one in which more cash goes out than comes in, by even one riel, or the rice runs out, or the repayments exceed what's left over. The reason given for that last is "loan", unless cash was short anyway. Neither borrowed money nor savings stop a month from being lean.
 - A month that lacks rice only because the family sells more than it has can stop being lean in a poor year, when that sale is lost.
 
 **Rice**
@@ -42,7 +64,9 @@
   - over 10% of a harvest is unexplained, or the rice kept and bought exceeds the meals by over 25%;
   - a normal year has enough rice, but runs short within twelve months of the start of each rice harvest, beginning with only what's left in store. The question gives the months and the milled weight that are lacking after the main harvest. A family with no rice harvest isn't asked. Each separate season of one activity counts as a harvest, and a month that lacks under half a gram isn't short;
   - no meals are entered, or they come to under 200 g or over 800 g a day for each person;
-  - a normal year's outgoings exceed its income by over 10%, or its income is over twice its outgoings;
+  - a normal year's outgoings exceed its income by over 10%, or its income is over twice its outgoings. Here the outgoings include repayments, less what's borrowed;
+  - the finding says that a normal year's cash runs out. The question gives the month and the largest shortfall, and asks how the family gets through, and whether it has other savings or loans;
+  - a loan's interest is over 5%, which may not really be by the month;
   - takings, or a harvest of which nothing is kept, cost more than they bring in;
   - a sale has no price, or a rice price is over five times or under a fifth of the market's;
   - a harvest or taking has no poor-year amount, or a better one than normal;
@@ -50,6 +74,7 @@
   - an amount or the market price of rice is 0, or an activity is entered twice.
 - An answer belongs to its activity, and to the name and figures in its question. If one of those changes, it's asked again, and changing it back brings the answer back. A deleted activity's answers stay in the file, and count for no other.
 - Activities may share a name. Their questions are numbered in their order if they would read the same, and each needs its own answer. An older file's answers go to the activities that older builds show them for.
+- An older file's answer that isn't shown gives only a name. It goes to the one activity that could have been asked, so that undoing a slip brings it back. If several could have been asked, or none, it stays in the file and settles nothing.
 - An interview may close while the stories still disagree, once the family's answer to each question is written down.
 - Any change opens a closed interview again. An open interview's summary is marked as a draft. In its tables, a name that leaves no room for the figures has a line of its own.
 
