@@ -62,16 +62,21 @@ pub fn months_text(months: [Month]) -> Text {
   runs.join(", ")
 }
 
-fn parse_month(word: Str) -> Month? {
+fn month_named(word: Str) -> Month? {
   if typed.whole_number(word) is some(number) { return Month.all.get(number - 1) }
   if word.size < 3 { return none }
   Month.all.first_where(month => month.full_name.lower_ascii().starts_with(word))
 }
 
+pub fn parse_month(entry: Str) -> Month {
+  month_named(typed.normalize(entry))
+    else fail Refusal { message: "Type one month, as in: mar, or 3." }
+}
+
 // Returns the months of a run such as "nov-jan", or of a single month.
 fn parse_run(run: Str) -> List<Month>? {
   (from, to) = run.cut('-')
-  (first, last) = (try parse_month(from.trim()), try parse_month((to else from).trim()))
+  (first, last) = (try month_named(from.trim()), try month_named((to else from).trim()))
   months_between(first, last)
 }
 

@@ -1,7 +1,7 @@
 // A form is described once, by a function that calls `ask` for each field in turn. Running that
 // function lists the rows to draw, and if the form holds an entry, it also stores that in its
 // field.
-import ./calendar { Season }
+import ./calendar { Month, Season }
 import ./measure { Measure, Price, Quantity }
 import ./money { Money }
 import ./typed { Refusal }
@@ -53,6 +53,10 @@ pub fn Form.ask_money(edit self, label: Str, prompt: Str, edit amount: Money) {
     shown => shown.text(),
     money.parse,
   )
+}
+
+pub fn Form.ask_month(edit self, label: Str, prompt: Str, edit month: Month) {
+  @ask(label, "{prompt} (mar or 3)", edit month, shown => shown.full_name, calendar.parse_month)
 }
 
 pub fn Form.ask_season(edit self, label: Str, prompt: Str, edit season: Season) {

@@ -1,5 +1,6 @@
 // What the family has told the officer, in their own terms.
 import ./activity { Activity }
+import ./calendar { Month }
 import ./money { Money, Rate }
 
 pub type People = Int where 1 <= it <= 99
@@ -15,6 +16,9 @@ pub data Household {
   milling: Milling = 64,
   // What a kilogram of milled rice costs at the market.
   rice_price: Money = Money { riel: 2500 },
+  first_month: Month = :jan,
+  // What they have at the start of the first month, or none if they haven't been asked.
+  savings: Money? = none,
   activities: List<Activity> = [],
 }
 

@@ -36,6 +36,18 @@ pub fn household_page(edit page: Form, edit family: Household) {
     "What does a kg of milled rice cost when they have to buy it?",
     edit family.rice_price,
   )
+  page.ask_month(
+    "First month",
+    "From which month should their cash be followed?",
+    edit family.first_month,
+  )
+  page.ask(
+    "Savings",
+    "What have they saved at the start of {family.first_month.full_name}? (20000r, $5, 0 or not asked)",
+    edit family.savings,
+    shown => if shown is some(amount) { amount.text() } else { "not asked" },
+    entered => if typed.normalize(entered) == "not asked" { none } else { money.parse(entered) },
+  )
 }
 
 const rhythm_names = ["day", "market or work day", "week", "month", "harvest or occasion"]

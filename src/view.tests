@@ -30,9 +30,34 @@ fn Desk.press(edit self, keys: Str) -> Text {
 test "a new interview asks who the family is, and Enter keeps what a row has" {
   var desk = Desk()
   expect desk.press("").contains("Who is the head of the household?")
-  expect desk.press("Sok\rពោធិ៍\r\r4,100\r60%\r\r").contains("quit")
+  expect desk.press("Sok\rពោធិ៍\r\r4,100\r60%\r\r\r\r").contains("quit")
   expect desk.state.interview.household
     == Household { name: "Sok", village: "ពោធិ៍", people: 5, rate: 4100, milling: 60 }
+}
+
+test "the household has a first month, and savings that begin as not asked" {
+  var desk = Desk()
+  expect line_with(desk.press(down.repeat(6)), "First month") == "First month January"
+  expect line_with(desk.press(""), "Savings") == "Savings not asked"
+  expect desk.press("{each("mar", "March", "3", "៣")}\r").contains("saved at the start of March?")
+  _ = desk.press("$2 + 3000r\r")
+  expect desk.state.interview.household
+    == Household { first_month: :mar, savings: samples.amount("$2 + 3000r") }
+}
+
+test "the first month is one month" {
+  var desk = Desk()
+  entry = each("0", "13", "ma", "mar-may", "3, 4", "all")
+  expect desk.press("{down.repeat(6)}{entry}\r").contains("Type one month")
+}
+
+test "savings need a currency, may be 0, and can be put back to not asked" {
+  var desk = Desk()
+  expect desk.press("{down.repeat(7)}300\r").contains("Say riel or dollars")
+  _ = desk.press("{escape}0\r")
+  expect desk.state.interview.household.savings == money.Money {}
+  _ = desk.press("h{down.repeat(7)}Not asked\r")
+  expect desk.state.interview.household.savings is none
 }
 
 test "an entry that's refused stays to be mended, and Esc drops it" {
@@ -358,7 +383,7 @@ test "an answer that's only invisible spaces isn't one" {
 // A row that isn't listed here needs an amount, as does any that's added later.
 const may_be_0: List<Text> = [
   "Household", "Village", "Name", "Cost", "+ Add a cost", "In a poor year", "Left in store",
-  "Kept to eat", "Seed, rent, gifts", "Sold",
+  "Kept to eat", "Seed, rent, gifts", "Sold", "Savings",
 ]
 
 test "a 0 in any row that needs an amount is refused or asked about" {

@@ -30,7 +30,7 @@ fn main() {
   terminal = Exec.stream(child, :input) else panic("it has no terminal")
   var screen = tui.Pane.new(80, 24, 0)
   wait_for(terminal, edit screen, "Who is the head")
-  terminal.add("Sok\r\r\r\r\r\r".bytes)
+  terminal.add("Sok\r\r\r\r\r\r\r\r".bytes)
   wait_for(terminal, edit screen, "Sok · 5 people")
   terminal.add("q".bytes)
 
