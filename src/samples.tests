@@ -3,6 +3,7 @@ import ./activity { Activity, Cost, Payment, Portion }
 import ./calendar { Rhythm, Season, Timing }
 import ./harvest { Harvest }
 import ./household { Household, Milling }
+import ./loan { Loan, Repaying }
 import ./measure { Measure, Price, Quantity }
 import ./money { Money, Rate }
 import ./typed
@@ -90,6 +91,14 @@ pub fn buying(sacks_a_month: Int, months: Str) -> Activity {
   }
 
   Activity { name: "Rice bought", terms: :rice_bought(portion, Price { amount: amount("$30") }) }
+}
+
+pub fn june_loan(repaying: Repaying) -> Loan {
+  Loan { taken: :yearly(:jun), amount: amount("$300"), interest: 1.5, term: 6, repaying }
+}
+
+pub fn older_debt(repaying: Repaying) -> Loan {
+  Loan { taken: :earlier, amount: amount("$2,400"), interest: 1.2, term: 24, repaying }
 }
 
 // The activities get the ids that they would if they were entered in this order.
