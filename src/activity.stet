@@ -1,6 +1,7 @@
 // One thing that brings the family money or costs them money, in their own terms.
 import ./calendar { InPoorYear, Timing, Year, all_year }
 import ./harvest { Harvest }
+import ./loan { Loan }
 import ./measure { Measure, Price, Quantity }
 import ./money { Money }
 
@@ -42,6 +43,7 @@ pub type Terms =
   | spending(Payment)
   | rice_eaten(Portion)
   | rice_bought(Portion, Price)
+  | loan(Loan)
 
 // Tells an activity from the others of its interview, whatever their names and their order.
 pub type Id = Int
@@ -55,20 +57,25 @@ pub fn Activity.repeats(self, other: Activity) -> Bool {
   @name == other.name and @terms == other.terms and @costs == other.costs
 }
 
+const monthly = Timing { rhythm: :month, season: all_year() }
+
 // For claims. It mustn't call `timing`, or a slip there would be in them too.
 pub spec fn when_done(subject: Activity) -> Timing {
   match subject.terms {
     :harvest(crop) => crop.timing
     :takings(payment) | :spending(payment) => payment.timing
     :rice_eaten(portion) | :rice_bought(portion, _) => portion.timing
+    :loan(_) => monthly
   }
 }
 
+// A loan's repayments have a schedule of their own, and don't go by this.
 pub fn Activity.timing(self) -> Timing {
   match @terms {
     :harvest(crop) => crop.timing
     :takings(payment) | :spending(payment) => payment.timing
     :rice_eaten(portion) | :rice_bought(portion, _) => portion.timing
+    :loan(_) => monthly
   }
 }
 
@@ -82,13 +89,13 @@ pub table Kind  | key: Char | title: Str      | examples: Str {
   spending      | 's'       | "Spending"      | "food, school, weddings, illness"
   rice_eaten    | 'e'       | "Rice eaten"    | "at the family's meals, grown or bought"
   rice_bought   | 'b'       | "Rice bought"   | "or borrowed, or received as pay or a gift"
+  loan          | 'l'       | "Loan"          | "money borrowed every year, or an older debt"
 }
 
 // An activity of this kind, before anything has been asked about it.
 pub fn Kind.blank(self) -> Activity {
   daily = Timing { rhythm: :day, season: all_year() }
   after_rains = Timing { rhythm: :occasion(1), season: [:nov, :dec] }
-  monthly = Timing { rhythm: :month, season: all_year() }
   can = Measure { name: "can", kilograms: 0.25 }
   sack = Measure { name: "sack", kilograms: 50 }
   terms: Terms = match self {
@@ -98,6 +105,7 @@ pub fn Kind.blank(self) -> Activity {
     :spending => :spending(Payment { amount: Money {}, in_poor_year: :same, timing: daily })
     :rice_eaten => :rice_eaten(Portion { measure: can, timing: daily })
     :rice_bought => :rice_bought(Portion { measure: sack, timing: monthly }, Price {})
+    :loan => :loan(Loan { taken: :yearly(:jan) })
   }
 
   Activity { name: @title, terms }
@@ -110,6 +118,7 @@ pub fn Activity.description(self) -> Text {
     :takings(payment) | :spending(payment) => payment.amount.text()
     :rice_eaten(portion) | :rice_bought(portion, _) =>
       portion.measure.quantity_text(portion.quantity)
+    :loan(terms) => return terms.text()
   }
 
   "{each_time} {@timing().text()}"

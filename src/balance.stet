@@ -37,7 +37,7 @@ spec fn rice_excess(activity: Activity, milling: Int) -> Int {
     :harvest(crop) => if crop.is_rice { harvest_excess(crop, 0) * milling } else { 0 }
     :rice_eaten(portion) => portion_milligrams(portion, milling)
     :rice_bought(portion, _) => -portion_milligrams(portion, milling)
-    :takings(_) | :spending(_) => 0
+    :takings(_) | :spending(_) | :loan(_) => 0
   }
 }
 
@@ -94,7 +94,7 @@ proof fn figures_give_excess(activity: Activity, milling: Milling) {
       prove weight_of(portion.measure, portion.quantity)
         == 100 * tenths_of_gram(portion.measure, portion.quantity)
     }
-    :takings(_) | :spending(_) => {}
+    :takings(_) | :spending(_) | :loan(_) => {}
   }
 }
 
@@ -137,7 +137,7 @@ fn rice_of(activity: Activity, milling: Milling) -> Balance {
     }
     :rice_eaten(portion) => Balance { used: rice.milled_portion(portion, milling) }
     :rice_bought(portion, _) => Balance { available: rice.milled_portion(portion, milling) }
-    :harvest(_) | :takings(_) | :spending(_) => Balance {}
+    :harvest(_) | :takings(_) | :spending(_) | :loan(_) => Balance {}
   }
 }
 

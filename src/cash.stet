@@ -1,4 +1,5 @@
-// Turns an activity into cash coming in and going out, month by month.
+// Turns an activity into cash coming in and going out, month by month. What's borrowed and repaid
+// is neither, and is in loan.stet.
 import ./activity { Activity, Cost, Payment, portion_weight, when_done }
 import ./calendar { Month, Timing, Year, share_of, times_a_year }
 import ./flow { Flow }
@@ -23,7 +24,7 @@ pub spec fn earned(subject: Activity, year: Year, rate: Rate) -> Int {
   match subject.terms {
     :harvest(crop) => price_of(crop.measure, weight_sold(crop, year), crop.price, rate)
     :takings(payment) => payment_total(payment, year, rate)
-    :spending(_) | :rice_eaten(_) | :rice_bought(_, _) => 0
+    :spending(_) | :rice_eaten(_) | :rice_bought(_, _) | :loan(_) => 0
   }
 }
 
@@ -42,7 +43,7 @@ spec fn own_spending(subject: Activity, year: Year, rate: Rate) -> Int {
   match subject.terms {
     :spending(payment) => payment_total(payment, year, rate)
     :rice_bought(portion, price) => price_of(portion.measure, portion_weight(portion), price, rate)
-    :harvest(_) | :takings(_) | :rice_eaten(_) => 0
+    :harvest(_) | :takings(_) | :rice_eaten(_) | :loan(_) => 0
   }
 }
 
@@ -106,7 +107,7 @@ pub fn income(activity: Activity, year: Year, rate: Rate) -> Flow {
   match activity.terms {
     :harvest(crop) => sales(crop, year, rate)
     :takings(payment) => repeated(payment.amount_in(year), payment.timing, rate)
-    :spending(_) | :rice_eaten(_) | :rice_bought(_, _) => Flow.nothing()
+    :spending(_) | :rice_eaten(_) | :rice_bought(_, _) | :loan(_) => Flow.nothing()
   }
 }
 
@@ -153,7 +154,7 @@ pub fn outgoings(activity: Activity, year: Year, rate: Rate) -> Flow {
   }
 
   var total = match activity.terms {
-    :harvest(_) | :takings(_) | :rice_eaten(_) => Flow.nothing()
+    :harvest(_) | :takings(_) | :rice_eaten(_) | :loan(_) => Flow.nothing()
     :rice_bought(portion, price) =>
       Flow.spread(portion.measure.value(portion.yearly(), price, rate), portion.timing)
     :spending(payment) => repeated(payment.amount_in(year), payment.timing, rate)

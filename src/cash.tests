@@ -1,3 +1,4 @@
+import ./loan
 import ./samples { growing, noodle_stall, paddy, spending, timing, units }
 
 fn in_thousands(flow: Flow) -> List<i128> { flow.months.map(riel => riel / 1000) }
@@ -59,4 +60,9 @@ test "rice that's bought costs cash, and rice that's eaten is neither income nor
     == [0, 240, 240, 0]
   meals = samples.eating(11)
   expect income(meals, :normal, 4000).yearly == 0 and outgoings(meals, :normal, 4000).yearly == 0
+}
+
+test "a loan is neither income nor spending" (terms: loan.Loan, year: Year, rate: Rate) {
+  expect income(samples.borrowing(terms), year, rate) == Flow.nothing()
+  expect outgoings(samples.borrowing(terms), year, rate) == Flow.nothing()
 }

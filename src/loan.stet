@@ -2,13 +2,20 @@
 import ./calendar { Month }
 import ./flow { Flow }
 import ./money { Money, Rate }
-import ./typed { Number }
+import ./typed { Number, Refusal }
 
 pub const longest_yearly_term = 12
 pub const longest_term = 240
 
 // In percent a month.
 pub type Interest = Number where 0 <= it <= 20
+
+pub fn interest_text(interest: Interest) -> Text { "{interest.text().without_trailing_zeros()}%" }
+
+pub fn parse_interest(entry: Str) -> Interest {
+  refusal = Refusal { message: "Type a percentage from 0 to 20, as in: 1.5" }
+  Interest.of(typed.number(typed.trim(entry).trim_suffix("%")) else fail refusal) else fail refusal
+}
 
 // In months.
 pub type Term = Int where 1 <= it <= longest_term
@@ -30,6 +37,12 @@ pub data Loan {
   term: Term = longest_yearly_term,
   repaying: Repaying = :equal_parts,
 } where taken is :earlier or term <= longest_yearly_term
+
+pub fn Loan.text(self) -> Text {
+  when: Text = if @taken is :yearly(month) { "every {month.label()}" } else { "owed" }
+  "{@amount.text()} {when} at {interest_text(@interest)} "
+    + "for {@term.with_noun("month", "months")}, {@repaying.title}"
+}
 
 // A loan's twelve months, in riel. `interest` is part of `repaid`, and `still_owed` is principal.
 pub data Schedule { borrowed: Flow, repaid: Flow, interest: i128, still_owed: i128 }

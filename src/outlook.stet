@@ -202,7 +202,7 @@ spec fn gains_in_poor_year(subject: Activity, rate: Rate) -> Bool {
     :takings(payment) => payment_total(payment, :poor, rate) > payment_total(payment, :normal, rate)
     :spending(payment) =>
       payment_total(payment, :poor, rate) < payment_total(payment, :normal, rate)
-    :rice_eaten(_) | :rice_bought(_, _) => false
+    :rice_eaten(_) | :rice_bought(_, _) | :loan(_) => false
   }
 }
 

@@ -4,6 +4,7 @@ import ./calendar { InPoorYear, Rhythm, Timing }
 import ./form { Form }
 import ./harvest { Harvest }
 import ./household { Household }
+import ./loan { Loan, Repaying, longest_term, longest_yearly_term }
 import ./money
 import ./typed { Refusal }
 
@@ -188,6 +189,55 @@ fn ask_portion(edit page: Form, verb: Str, edit portion: Portion) {
   page.ask_quantity("Quantity", prompt, portion.measure, edit portion.quantity)
 }
 
+fn ask_taken(edit page: Form, edit terms: Loan) {
+  current = if terms.taken is :earlier { 1 } else { 0 }
+  choices = ["taken every year", "an older debt"]
+  if page.choose("Kind", "What kind of loan is it?", choices, current) is some(at) {
+    if at == 0 and terms.term > longest_yearly_term {
+      fail Refusal {
+        message: "A yearly loan runs for 1 to 12 months. Press Esc, and shorten the term.",
+      }
+    }
+
+    terms.taken = if at == 0 { :yearly(:jan) } else { :earlier }
+  }
+
+  if terms.taken is :yearly(current_month) {
+    var month = current_month
+    page.ask_month("Taken in", "In which month do they get the money?", edit month)
+    terms.taken = :yearly(month)
+  }
+}
+
+fn ask_loan(edit page: Form, edit terms: Loan) {
+  ask_taken(edit page, edit terms)
+  (how_much, how_long, longest) = if terms.taken is :earlier {
+    ("How much is still owed?", "How many months are left to go?", longest_term)
+  } else {
+    ("How much do they borrow?", "For how many months?", longest_yearly_term)
+  }
+
+  page.ask_money("Amount", how_much, edit terms.amount)
+  page.ask(
+    "Interest a month",
+    "What is the interest, in percent a month?",
+    edit terms.interest,
+    loan.interest_text,
+    loan.parse_interest,
+  )
+  page.ask(
+    "Term in months",
+    how_long,
+    edit terms.term,
+    shown => "{shown}",
+    entered => typed.whole_number_in(entered, 1, longest),
+  )
+  ways = Repaying.all.map(way => way.title)
+  if page.choose("Repaid", "How is it repaid?", ways, Int(terms.repaying)) is some(at) {
+    terms.repaying = Repaying.all[at]
+  }
+}
+
 fn ask_cost(edit page: Form, edit cost: Cost, activity_timing: Timing) {
   page.ask_name("Cost", "What is the cost for?", edit cost.name)
   current = if cost.own_timing is none { 0 } else { 1 }
@@ -234,6 +284,7 @@ pub fn activity_page(edit page: Form, edit subject: Activity) {
       ask_portion(edit page, "get", edit portion)
       page.ask_price("What do they pay, or 0 if it's free?", portion.measure, edit price)
     }
+    :loan(terms) => ask_loan(edit page, edit terms)
   }
 
   if subject.terms is :harvest(_) | :takings(_) { ask_costs(edit page, edit subject) }

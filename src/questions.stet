@@ -105,6 +105,7 @@ fn lacks_amount(subject: Activity) -> Bool {
     :takings(payment) | :spending(payment) =>
       Year.all.all(year => payment.amount_in(year).is_zero())
     :rice_eaten(portion) | :rice_bought(portion, _) => portion.quantity.count == 0
+    :loan(terms) => terms.amount.is_zero()
   }
 }
 
@@ -127,7 +128,7 @@ fn slips(subject: Activity, family: Household) -> List<Doubt> {
       ),
     ]
     :rice_bought(portion, price) => [rice_price_doubt(portion.measure, price, family)]
-    :spending(_) | :rice_eaten(_) => []
+    :spending(_) | :rice_eaten(_) | :loan(_) => []
   }
 
   var found = doubts.filter_map(doubt => doubt)

@@ -1,7 +1,9 @@
 import ./activity
 import ./calendar { Month }
+import ./loan { Loan }
 import ./samples {
-  amount, buying, eating, farming_family, growing, household_of, paddy, spending, timing, units,
+  amount, borrowing, june_loan, buying, eating, farming_family, growing, household_of, paddy,
+  spending, timing, units,
 }
 
 fn texts(family: Household) -> List<Text> {
@@ -427,4 +429,12 @@ test "food other than rice never leaves the family's meals without a question" (
 
   lost = (kept - to_eat) * 50 * when.times()
   expect asked == if is_rice or lost == 0 { [] } else { [food_text("{lost.with_commas()} kg")] }
+}
+
+test "a loan of 0, or one that's entered twice, is asked about" {
+  expect texts(with_another(borrowing(Loan { taken: each(:earlier, :yearly(:may)) })))
+    .has("Bank: an amount is still 0. What should it be?")
+  once = borrowing(june_loan(:equal_parts))
+  expect asks(household_of([once, once]), "Bank: it's entered twice")
+  expect not asks(household_of([once, borrowing(june_loan(:all_at_end))]), "Bank:")
 }

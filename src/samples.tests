@@ -101,6 +101,10 @@ pub fn older_debt(repaying: Repaying) -> Loan {
   Loan { taken: :earlier, amount: amount("$2,400"), interest: 1.2, term: 24, repaying }
 }
 
+pub fn borrowing(take terms: Loan, name: Str = "Bank") -> Activity {
+  Activity { name, terms: :loan(terms) }
+}
+
 // The activities get the ids that they would if they were entered in this order.
 pub fn household_of(take activities: List<Activity>) -> Household {
   for at, edit subject in activities { subject.id = at + 1 }

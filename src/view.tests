@@ -3,6 +3,7 @@ import ./app
 import ./calendar { Month, Year }
 import ./household { Household }
 import ./interview { Interview }
+import ./loan { Repaying }
 import ./money { figure }
 import ./outlook { Outlook }
 import ./samples { Variation }
@@ -222,6 +223,56 @@ test "rice is eaten by the can and bought by the sack" {
     == samples.household_of([samples.eating(11), samples.buying(2, "sep-oct")])
 }
 
+const add_june_loan = "alBank\r\rjun\r$300\r1.5\r6\r1"
+const add_older_debt = "alBank\r2$2,400\r1.2%\r24\r1"
+
+test "a loan is taken every year, or is an older debt" {
+  (key, repaying) =
+    each<(Int, Repaying)>((1, :equal_parts), (2, :interest_monthly), (3, :all_at_end))
+  var desk = desk_with([])
+  _ = desk.press("{add_june_loan.trim_suffix("1")}{key}{add_older_debt}")
+  expect desk.state.interview.household == samples.household_of([
+    samples.borrowing(samples.june_loan(repaying)),
+    samples.borrowing(samples.older_debt(:equal_parts)),
+  ])
+}
+
+// Types into the row with this label, in the form of the only activity.
+fn Desk.enter(edit self, label: Str, entry: Str) -> Text {
+  at = @state.rows(:activity(0)).find_where(row => row.label == label) else panic("no such row")
+  @state.edit_activity(0)
+  @press("{down.repeat(at)}{entry}")
+}
+
+test "a loan's entries are refused just past their limits" {
+  (keys, label, refused, warning, accepted) = each(
+    (add_june_loan, "Amount", "300", "Say riel or dollars", "300r"),
+    (add_june_loan, "Interest a month", "20.01", "from 0 to 20", "20"),
+    (add_june_loan, "Interest a month", "-1", "from 0 to 20", "0"),
+    (add_june_loan, "Interest a month", "1,5", "from 0 to 20", "២.៥ %"),
+    (add_june_loan, "Term in months", "0", "from 1 to 12.", "1"),
+    (add_june_loan, "Term in months", "13", "from 1 to 12.", "12"),
+    (add_older_debt, "Term in months", "0", "from 1 to 240.", "1"),
+    (add_older_debt, "Term in months", "241", "from 1 to 240.", "240"),
+  )
+
+  var desk = desk_with([])
+  _ = desk.press(keys)
+  before = desk.state.interview
+  expect desk.enter(label, "{refused}\r").contains(warning) and desk.state.interview == before
+  _ = desk.enter(label, "{accepted}\r")
+  expect desk.state.warning.is_empty() and desk.state.interview != before
+}
+
+test "an older debt can't become a yearly loan until its term is short enough" {
+  var desk = desk_with([samples.borrowing(samples.older_debt(:equal_parts))])
+  before = desk.state.interview
+  expect desk.enter("Kind", "1").contains("Press Esc, and shorten the term.")
+  expect desk.state.interview == before
+  _ = desk.press("{escape}{down.repeat(3)}12\r")
+  expect desk.enter("Kind", "1").contains("In which month do they get the money?")
+}
+
 test "the first screen names the lean months" {
   var desk = Desk(samples.farming_family())
   expect line_with(desk.press(""), "normal")
@@ -422,7 +473,7 @@ test "keys that enter nothing never change the interview, even for a moment" (ch
   var desk = Desk(samples.farming_family())
   _ = desk.press("c{escape}")
   closed = desk.state.interview
-  _ = desk.press(each("h", "\r", "ar", "ao", "at", "as", "ae", "ab"))
+  _ = desk.press(each("h", "\r", "ar", "ao", "at", "as", "ae", "ab", "al"))
   for choice in choices.first_items(12) {
     expect desk.state.interview == closed
     if desk.state.screen is :form(_) { _ = desk.press(idle_keys[choice % idle_keys.size]) }
@@ -440,9 +491,9 @@ test "each screen lists its keys on one line" {
 }
 
 const entries = [
-  "ar", "ao", "at", "as", "ae", "ab", "h", "r", "?", "s", "c", "dy", "e", "y", " ", "1", "2", "5",
-  "\r", "\r\r\r", "\x1b[A", "\x1b[B", "\x1b[F", "\x1b[6~", "\x1b[3~", "\x1b", "\t", "0\r", "12\r",
-  "$5\r", "900r/kg\r", "same\r", "nov-feb\r", "tang 24\r", "1000000 t\r",
+  "ar", "ao", "at", "as", "ae", "ab", "al", "h", "r", "?", "s", "c", "dy", "e", "y", " ", "1", "2",
+  "5", "\r", "\r\r\r", "\x1b[A", "\x1b[B", "\x1b[F", "\x1b[6~", "\x1b[3~", "\x1b", "\t", "0\r",
+  "12\r", "$5\r", "900r/kg\r", "same\r", "nov-feb\r", "tang 24\r", "1000000 t\r",
 ]
 
 test "no keys break the form, or close it with a question open" (
