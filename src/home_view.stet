@@ -5,8 +5,9 @@ import ./activity { Activity, Kind }
 import ./app { App }
 import ./calendar { Month, Year }
 import ./cash
+import ./household { Household }
 import ./look
-import ./money { Rate, figure }
+import ./money { figure }
 import ./outlook { Outlook }
 
 const columns = [
@@ -46,22 +47,35 @@ fn activity_list(edit state: App) {
     columns,
     state.interview.household.activities.size,
     state.selected_activity,
-    (row, column) => {
-      content =
-        cell_text(state.interview.household.activities[row], column, state.interview.household.rate)
-      ui.label(content, align: columns[column].align)
-    },
+    (row, column) => show_cell(
+      state.interview.household.activities[row],
+      column,
+      state.interview.household,
+    ),
   )
   if ui.is_pressed(:enter, help: "edit") { state.edit_activity(state.selected_activity) }
   if ui.is_pressed(:char('d'), help: "delete") { state.dialog = :remove_activity }
 }
 
-fn cell_text(subject: Activity, column: Size, rate: Rate) -> Text {
+// A loan's terms take more than one line if they have to, since its way of repaying comes last.
+fn show_cell(subject: Activity, column: Size, family: Household) {
+  content = cell_text(subject, column, family)
+  if column == 1 and subject.terms is :loan(_) { return ui.text(content) }
+  ui.label(content, align: columns[column].align)
+}
+
+fn riel_out(subject: Activity, family: Household) -> i128 {
+  spent = cash.outgoings(subject, :normal, family.rate).yearly
+  :loan(terms) = subject.terms else return spent
+  spent + terms.schedule(family.rate, family.first_month).repaid.yearly
+}
+
+fn cell_text(subject: Activity, column: Size, family: Household) -> Text {
   match column {
     0 => subject.name
     1 => subject.description()
-    2 => figure(cash.income(subject, :normal, rate).yearly)
-    else => figure(cash.outgoings(subject, :normal, rate).yearly)
+    2 => figure(cash.income(subject, :normal, family.rate).yearly)
+    else => figure(riel_out(subject, family))
   }
 }
 

@@ -237,6 +237,35 @@ test "a loan is taken every year, or is an older debt" {
   ])
 }
 
+test "the first screen shows all of a loan's terms, its repayments and nothing coming in" {
+  var desk = desk_with([])
+  screen = desk.press(add_june_loan + add_older_debt)
+  expect line_with(screen, "$300")
+    == "Bank $300 every Jun at 1.5% for 6 months, equal parts - 1,263,000"
+  expect line_with(screen, "$2,400")
+    == "Bank $2,400 owed at 1.2% for 24 months, equal parts - 5,865,600"
+}
+
+test "a loan's terms aren't cut short in a crowded list" {
+  last = samples.borrowing(samples.older_debt(:interest_monthly), "The village savings group")
+  var desk = desk_with(List.filled(20, samples.noodle_stall()) + [last])
+  screen = desk.press(down.repeat(20))
+  expect line_with(screen, "owed")
+    == "The village savin… $2,400 owed at 1.2% for 24 months, - 1,382,400"
+  expect line_with(screen, "interest") == "interest each month"
+}
+
+test "a loan's form shows what's borrowed and repaid, from the first month at the household's rate" {
+  var desk = Desk(Household { name: "Sok", rate: 4100, first_month: :mar })
+  yearly = desk.press(add_june_loan.trim_suffix("1"))
+  expect yearly.contains("Borrowed") and not yearly.contains("Cash in")
+  expect line_with(yearly, "Jun ").contains("Jun 1,230,000 -")
+  expect line_with(yearly, "Jul ").contains("Jul - 223,450")
+  older = desk.press("1" + add_older_debt.trim_suffix("1"))
+  expect line_with(older, "Mar ").contains("Mar - 528,080")
+  expect line_with(older, "Year").contains("Year - 6,012,240")
+}
+
 // Types into the row with this label, in the form of the only activity.
 fn Desk.enter(edit self, label: Str, entry: Str) -> Text {
   at = @state.rows(:activity(0)).find_where(row => row.label == label) else panic("no such row")
