@@ -22,6 +22,8 @@ pub data Household {
   activities: List<Activity> = [],
 }
 
+pub fn Household.has_loans(self) -> Bool { @activities.any(subject => subject.terms is :loan(_)) }
+
 pub fn Household.title(self) -> Text {
   name = if @name.is_empty() { "New household" } else { @name }
   place = if @village.is_empty() { "" } else { ", {@village}" }

@@ -26,7 +26,7 @@ test "the principal may wait for the last month, and so may the interest" {
 }
 
 test "December runs on into January, and the last part takes the remainder" {
-  november = Loan { taken: :yearly(:nov), amount: amount("1,000,000r"), interest: 1.25, term: 3 }
+  november = samples.november_loan()
   expect listed(november.from_march().repaid) == "Jan 341666, Feb 337501, Dec 345833"
   expect listed(Loan { ..november, term: 12, repaying: :all_at_end }.from_march().repaid)
     == "Nov 1150000"

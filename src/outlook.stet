@@ -11,8 +11,16 @@ import ./measure { Quantity, kilogram }
 import ./money { Money, Rate, riel_for }
 import ./rice { missing }
 
-// `outgoings` includes `extra_rice`, which is what it costs to make up for a poor harvest.
-pub data Outlook { income: Flow, outgoings: Flow, extra_rice: Flow, rice_short: Monthly }
+// `outgoings` includes `extra_rice`, which is what it costs to make up for a poor harvest. Neither
+// it nor `income` includes loans.
+pub data Outlook {
+  income: Flow,
+  outgoings: Flow,
+  extra_rice: Flow,
+  rice_short: Monthly,
+  borrowed: Flow,
+  repaid: Flow,
+}
 
 // The rice that a year lacks beyond what a normal one does. The normal year's gap isn't costed,
 // since the family didn't say they buy it.
@@ -82,6 +90,17 @@ fn total_outgoings(family: Household, year: Year) -> Flow {
   total
 }
 
+fn borrowed_and_repaid(family: Household) -> (Flow, Flow) {
+  var borrowed = Flow.nothing(), repaid = Flow.nothing()
+  for activity in family.activities {
+    :loan(terms) = activity.terms else continue
+    plan = terms.schedule(family.rate, family.first_month)
+    (borrowed, repaid) = (borrowed.plus(plan.borrowed), repaid.plus(plan.repaid))
+  }
+
+  (borrowed, repaid)
+}
+
 pub fn Outlook.new(family: Household, year: Year) -> Outlook {
   // The household's cash is that of its activities, and nothing else but the extra rice.
   claim result.income.yearly == all_earned(family.activities, year, family.rate)
@@ -110,7 +129,8 @@ pub fn Outlook.new(family: Household, year: Year) -> Outlook {
   to_buy = store.short_beyond(rice.store(family, :normal))
   extra_rice = market_cost(to_buy, family.rice_price, family.rate)
   outgoings = total_outgoings(family, year).plus(extra_rice)
-  Outlook { income: total_income(family, year), outgoings, extra_rice, rice_short: store.short }
+  (income, (borrowed, repaid)) = (total_income(family, year), borrowed_and_repaid(family))
+  Outlook { income, outgoings, extra_rice, rice_short: store.short, borrowed, repaid }
 }
 
 // The household, if one of its harvests were told in another way.
@@ -236,12 +256,21 @@ pub fn Outlook.left_over(self, month: Month) -> i128 {
 
 pub fn Outlook.lacks_rice(self, month: Month) -> Bool { @rice_short[Int(month)] > 0 }
 
-pub fn Outlook.is_lean(self, month: Month) -> Bool { @left_over(month) < 0 or @lacks_rice(month) }
+// How far ahead the year ends, counting loans but not savings.
+pub fn Outlook.year_end(self) -> i128 {
+  @income.yearly - @outgoings.yearly + @borrowed.yearly - @repaid.yearly
+}
+
+// What's borrowed isn't counted here, since it doesn't stop a month from being lean.
+pub fn Outlook.is_lean(self, month: Month) -> Bool {
+  @left_over(month) < @repaid.months[Int(month)] or @lacks_rice(month)
+}
 
 pub fn Outlook.lean_months(self) -> List<Month> {
   claim every month: Month {
     result.has(month)
-      == (@outgoings.months[Int(month)] > @income.months[Int(month)] or @rice_short[Int(month)] > 0)
+      == (@outgoings.months[Int(month)] + @repaid.months[Int(month)] > @income.months[Int(month)]
+        or @rice_short[Int(month)] > 0)
   }
 
   Month.all.filter(month => @is_lean(month))
@@ -256,7 +285,9 @@ pub proof fn lean_just_when_short(family: Household, year: Year, month: Month) {
 
   claim if Outlook(family, year) returns outlook {
     if outlook.is_lean(month) returns is_lean {
-      is_lean == (outgoings > income or outlook.rice_short[Int(month)] > 0)
+      is_lean
+        == (outgoings + outlook.repaid.months[Int(month)] > income
+          or outlook.rice_short[Int(month)] > 0)
     }
   }
 }

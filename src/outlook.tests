@@ -1,5 +1,6 @@
 import ./activity
 import ./calendar { months_text }
+import ./loan
 import ./samples { eating, farming_family, growing, household_of, paddy, spending, timing, units }
 
 test "the lean months are those after the stall closes" {
@@ -99,4 +100,16 @@ test "each month is the total of the activities" (family: Household, year: Year,
 
   expect outlook.left_over(month) == left
   expect (outlook.hardest_stretch()?.shortfall else 0) >= -left
+}
+
+test "a loan adds no income, ends no lean month and never puts the year further ahead" (
+  family: Household,
+  terms: loan.Loan,
+  year: Year,
+) {
+  indebted = Household { ..family, activities: family.activities + [samples.borrowing(terms)] }
+  (before, after) = (Outlook(family, year), Outlook(indebted, year))
+  expect after.income == before.income and after.hardest_stretch() == before.hardest_stretch()
+  expect before.lean_months().all(month => after.is_lean(month))
+  expect after.year_end() <= before.year_end()
 }

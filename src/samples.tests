@@ -101,6 +101,10 @@ pub fn older_debt(repaying: Repaying) -> Loan {
   Loan { taken: :earlier, amount: amount("$2,400"), interest: 1.2, term: 24, repaying }
 }
 
+pub fn november_loan() -> Loan {
+  Loan { taken: :yearly(:nov), amount: amount("1,000,000r"), interest: 1.25, term: 3 }
+}
+
 pub fn borrowing(take terms: Loan, name: Str = "Bank") -> Activity {
   Activity { name, terms: :loan(terms) }
 }
@@ -119,6 +123,32 @@ pub fn farming_family() -> Household {
     eating(11),
     spending("Food", "7000r", timing(:day, "all")),
   ])
+}
+
+fn wages(normal: Str, poor: Str, months: Str) -> Activity {
+  payment = Payment {
+    amount: amount(normal),
+    in_poor_year: :instead(amount(poor)),
+    timing: timing(:month, months),
+  }
+
+  Activity { name: "Wages", terms: :takings(payment) }
+}
+
+// Each month leaves 100,000r over, but Jun-Aug cost 600,000r more and December brings 2,000,000r.
+pub fn working_family(savings: Str?, loans: [Loan] = []) -> Household {
+  activities: List<Activity> = [
+    wages("600,000r", "500,000r", "all"),
+    wages("2,000,000r", "1,000,000r", "dec"),
+    spending("Food", "500,000r", timing(:month, "all")),
+    spending("Planting", "600,000r", timing(:month, "jun-aug")),
+  ]
+
+  Household {
+    ..household_of(activities + loans.map(terms => borrowing(terms))),
+    first_month: :mar,
+    savings: savings.map(entry => amount(entry)),
+  }
 }
 
 type Sacks = Int where 0 <= it <= 60

@@ -4,7 +4,7 @@ import ./cash
 import ./household { Household }
 import ./interview { Interview }
 import ./measure { weight_text }
-import ./money { Rate, figure, total_text }
+import ./money { figure, total_text }
 import ./outlook { Outlook }
 import ./questions
 import ./report { Report, TableRow }
@@ -14,12 +14,15 @@ import ./rice_report { nearest_kg }
 // The columns on each side of a chart's axis.
 const bar_width = 8
 
-fn add_findings(edit page: Report, outlook: Outlook, year: Year, rate: Rate) {
-  lean = outlook.lean_months()
+fn add_findings(edit page: Report, outlook: Outlook, year: Year, family: Household) {
+  (rate, lean) = (family.rate, outlook.lean_months())
   page.add("{year.title}: {months_text(lean)}", if lean.is_empty() { :plain } else { :alert })
   if outlook.hardest_stretch() is some(stretch) {
     months = months_text(calendar.months_between(stretch.first, stretch.last))
-    page.add("  To save or borrow: {total_text(stretch.shortfall, rate)}, to cover {months}")
+    caveat = if family.has_loans() { " before loans" } else { "" }
+    page.add(
+      "  To save or borrow: {total_text(stretch.shortfall, rate)}{caveat}, to cover {months}"
+    )
   }
 
   without_rice = Month.all.filter(month => outlook.lacks_rice(month))
@@ -29,7 +32,7 @@ fn add_findings(edit page: Report, outlook: Outlook, year: Year, rate: Rate) {
     )
   }
 
-  left = outlook.income.yearly - outlook.outgoings.yearly
+  left = outlook.year_end()
   page.add(
     "  The year ends {total_text(left.abs(), rate)} {if left < 0 { "behind" } else { "ahead" }}"
   )
@@ -51,11 +54,13 @@ fn bar(left_over: i128, largest: i128) -> Text {
     + " ".repeat(bar_width - above)
 }
 
-table lean_reason(lacks_cash: Bool, lacks_rice: Bool) -> Str {
-  true  | true  => "lean: cash, rice"
-  true  | false => "lean: cash"
-  false | true  => "lean: rice"
-  false | false => ""
+table lean_reason(lacks_cash: Bool, cannot_repay: Bool, lacks_rice: Bool) -> Str {
+  true  | _     | true  => "lean: cash, rice"
+  true  | _     | false => "lean: cash"
+  false | true  | true  => "lean: loan, rice"
+  false | true  | false => "lean: loan"
+  false | false | true  => "lean: rice"
+  false | false | false => ""
 }
 
 fn add_months(edit page: Report, outlook: Outlook, year: Year, largest: i128) {
@@ -63,9 +68,10 @@ fn add_months(edit page: Report, outlook: Outlook, year: Year, largest: i128) {
   var rows: List<TableRow> = [TableRow { cells: ["", "Cash in", "Cash out", "Left over"] }]
   for at, month in Month.all {
     left = outlook.left_over(month)
+    reason = lean_reason(left < 0, left < outlook.repaid.months[at], outlook.lacks_rice(month))
     rows.push(TableRow {
       cells: [month.label(), figure(income.months[at]), figure(outgoings.months[at]), figure(left)],
-      remark: "{bar(left, largest)} {lean_reason(left < 0, outlook.lacks_rice(month))}",
+      remark: "{bar(left, largest)} {reason}",
       tone: if outlook.is_lean(month) { :alert } else { :plain },
     })
   }
@@ -107,6 +113,23 @@ fn add_activities(edit page: Report, family: Household, normal: Outlook, poor: O
   rows.push(figures_row("All", totals))
   page.add_heading("Cash for the year, in riel")
   page.add_table(rows)
+}
+
+fn add_loans(edit page: Report, family: Household) {
+  if not family.has_loans() { return }
+  var rows: List<TableRow> = [
+    TableRow { cells: ["", "Borrowed", "Repaid", "Interest", "Still owed"] },
+  ]
+  for activity in family.activities {
+    :loan(terms) = activity.terms else continue
+    plan = terms.schedule(family.rate, family.first_month)
+    figures = [plan.borrowed.yearly, plan.repaid.yearly, plan.interest, plan.still_owed]
+    rows.push(figures_row(activity.name, figures))
+  }
+
+  page.add_heading("Loans over the twelve months, in riel")
+  page.add_table(rows)
+  page.add("What's repaid includes the interest. What's still owed is principal alone.")
 }
 
 fn add_produce(edit page: Report, family: Household) {
@@ -165,8 +188,8 @@ pub fn of(interview: Interview) -> Report {
 
   (normal, poor) = (Outlook(family, :normal), Outlook(family, :poor))
   page.add_heading("Lean months")
-  add_findings(edit page, normal, :normal, family.rate)
-  add_findings(edit page, poor, :poor, family.rate)
+  add_findings(edit page, normal, :normal, family)
+  add_findings(edit page, poor, :poor, family)
 
   // The two charts share a scale, so that they can be compared.
   var largest: i128 = 0
@@ -177,6 +200,7 @@ pub fn of(interview: Interview) -> Report {
   add_months(edit page, normal, :normal, largest)
   add_months(edit page, poor, :poor, largest)
   add_activities(edit page, family, normal, poor)
+  add_loans(edit page, family)
   add_produce(edit page, family)
   add_rice(edit page, family)
   add_questions(edit page, interview)

@@ -1,4 +1,7 @@
-import ./samples { Variation, farming_family, household_of }
+import ./loan { Loan }
+import ./samples {
+  Variation, amount, farming_family, household_of, june_loan, older_debt, working_family,
+}
 
 fn closed_summary(family: Household) -> Text {
   var finished = Interview(family)
@@ -161,4 +164,69 @@ test "each activity's printed cash is its own, and the columns add up" (variatio
   for column in 0..4 {
     expect cells[..cells.size - 1].sum(figures => figures[column]) == cells[cells.size - 1][column]
   }
+}
+
+// The working family's summary, with savings of 200,000r and this loan.
+fn with_loan(terms: Loan) -> List<Text> { printed(working_family("200,000r", [terms])) }
+
+// A year's line of lean months, and the findings below it.
+fn findings(lines: [Text], year: Year) -> List<Text> {
+  rest = from(lines, "{year.title}:")
+  end = rest.find_where(line => line.starts_with("The year ends")) else panic("it has an end")
+  copy rest[..end + 1]
+}
+
+// The months of a normal year that give this reason.
+fn lean_for(lines: [Text], reason: Str) -> Text {
+  rows = from(lines, "Normal year, in riel")[2..]
+  months_text(Month.all.filter(month => rows[Int(month)].ends_with("lean: {reason}")))
+}
+
+test "repayments make months lean and lower the year's end, and the rest is before loans" {
+  lines = with_loan(june_loan(:equal_parts))
+  expect findings(lines, :normal) == [
+    "Normal year: Jun-Nov",
+    "To save or borrow: 1,500,000r ($375) before loans, to cover Jun-Aug",
+    "The year ends 1,337,000r ($334) ahead",
+  ]
+  expect lean_for(lines, "cash") == "Jun-Aug" and lean_for(lines, "loan") == "Sep-Nov"
+  expect from(lines, "Normal year, in riel")[14] == "Year 9,200,000 7,800,000 1,400,000"
+  expect from(lines, "Loans over")[1..3]
+    == ["Borrowed Repaid Interest Still owed", "Bank 1,200,000 1,263,000 63,000 -"]
+}
+
+test "a loan that's repaid in December makes only a poor year leaner" {
+  (terms, in_poor_year) =
+    each((june_loan(:interest_monthly), "Jun-Dec"), (june_loan(:all_at_end), "Jun-Aug, Dec"))
+  lines = with_loan(terms)
+  expect lines.has("Normal year: Jun-Aug") and lines.has("Poor year: {in_poor_year}")
+  expect findings(lines, :normal).has("The year ends 1,292,000r ($323) ahead")
+}
+
+test "a month is lean for a loan even if it's taken again in that month" {
+  lines = with_loan(Loan { ..samples.november_loan(), term: 12, repaying: :all_at_end })
+  expect lean_for(lines, "loan") == "Nov"
+  expect findings(lines, :normal).has("The year ends 1,250,000r ($313) ahead")
+}
+
+test "an older debt is only repaid, and may still be owed afterwards" {
+  lines = with_loan(older_debt(:equal_parts))
+  expect lines.has("Normal year: Jan-Nov")
+  expect findings(lines, :normal).has("The year ends 4,465,600r ($1,116) behind")
+  expect lines.has("Bank - 5,865,600 1,065,600 4,800,000")
+  expect with_loan(older_debt(:all_at_end)).has("Bank - - - 9,600,000")
+}
+
+test "a repayment that's just met doesn't make a month lean, and one riel more does" {
+  (owed, lean) = each(("100,000r", "none"), ("100,001r", "Mar"))
+  expect lean_for(with_loan(Loan { taken: :earlier, amount: amount(owed), term: 1 }), "loan")
+    == lean
+}
+
+test "a month may be lean for both a loan and rice" {
+  var family = working_family(none, [june_loan(:equal_parts)])
+  family.activities.push(samples.eating(11))
+  lines = printed(family)
+  expect lean_for(lines, "loan, rice") == "Sep-Nov" and lean_for(lines, "cash, rice") == "Jun-Aug"
+  expect lean_for(lines, "rice") == "Dec-May"
 }

@@ -308,6 +308,13 @@ test "the first screen names the lean months" {
     == "Lean, normal year · · · · · Jun Jul Aug Sep Oct Nov ·"
 }
 
+test "the first screen names the months that a loan makes lean" {
+  var desk = Desk(samples.working_family(none, [samples.june_loan(:interest_monthly)]))
+  screen = desk.press("")
+  expect line_with(screen, "normal") == "Lean, normal year · · · · · Jun Jul Aug · · · ·"
+  expect line_with(screen, "poor") == "Lean, poor year · · · · · Jun Jul Aug Sep Oct Nov Dec"
+}
+
 test "the first screen names each year's own lean months" (variation: Variation) {
   var desk = Desk(variation.family())
   screen = desk.press("")
