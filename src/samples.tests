@@ -151,6 +151,12 @@ pub fn working_family(savings: Str?, loans: [Loan] = []) -> Household {
   }
 }
 
+// The working family, which also owes a brother 400,000r.
+pub fn twice_indebted_family() -> Household {
+  brother = Loan { taken: :earlier, amount: amount("400,000r"), term: 2 }
+  working_family("400,000r", [june_loan(:all_at_end), brother])
+}
+
 type Sacks = Int where 0 <= it <= 60
 type Cans = Int where 0 <= it <= 20
 

@@ -2,9 +2,10 @@
 import ./calendar { Month, Year, months_text }
 import ./cash
 import ./household { Household }
+import ./in_hand
 import ./interview { Interview }
 import ./measure { weight_text }
-import ./money { figure, total_text }
+import ./money { figure, total_text, with_commas }
 import ./outlook { Outlook }
 import ./questions
 import ./report { Report, TableRow }
@@ -29,6 +30,18 @@ fn add_findings(edit page: Report, outlook: Outlook, year: Year, family: Househo
   if not without_rice.is_empty() {
     page.add(
       "  Rice is short by {weight_text(outlook.rice_short.sum())}, in {months_text(without_rice)}"
+    )
+  }
+
+  if in_hand.of(family, outlook) is some(held) {
+    verdict: Text = if held.runs_out is some(month) {
+      "runs out in {month.full_name}"
+    } else {
+      "lasts"
+    }
+
+    page.add(
+      "  Cash {verdict}; lowest in {held.lowest_in.full_name}, at {total_text(held.lowest, rate)}"
     )
   }
 
@@ -79,6 +92,30 @@ fn add_months(edit page: Report, outlook: Outlook, year: Year, largest: i128) {
   totals = [income.yearly, outgoings.yearly, income.yearly - outgoings.yearly]
   rows.push(figures_row("Year", totals))
   page.add_heading("{year.title}, in riel")
+  page.add_table(rows)
+}
+
+fn add_in_hand(edit page: Report, outlook: Outlook, year: Year, family: Household) {
+  held = in_hand.of(family, outlook) else return
+  (borrowed, repaid) = (outlook.borrowed, outlook.repaid)
+  var rows: List<TableRow> = [
+    TableRow { cells: ["", "Left over", "Borrowed", "Repaid", "In hand"] },
+    TableRow {
+      cells: ["Savings", "", "", "", with_commas(held.savings)],
+      remark: if family.savings is none { "not asked" } else { "" },
+    },
+  ]
+  for step, riel in held.month_ends {
+    month = family.first_month.plus(step)
+    at = Int(month)
+    var row =
+      figures_row(month.label(), [outlook.left_over(month), borrowed.months[at], repaid.months[at]])
+    row.cells.push(with_commas(riel))
+    if riel < 0 { (row.remark, row.tone) = ("below 0", :alert) }
+    rows.push(row)
+  }
+
+  page.add_heading("Cash in hand at each month's end in a {year.name} year, in riel")
   page.add_table(rows)
 }
 
@@ -199,6 +236,8 @@ pub fn of(interview: Interview) -> Report {
 
   add_months(edit page, normal, :normal, largest)
   add_months(edit page, poor, :poor, largest)
+  add_in_hand(edit page, normal, :normal, family)
+  add_in_hand(edit page, poor, :poor, family)
   add_activities(edit page, family, normal, poor)
   add_loans(edit page, family)
   add_produce(edit page, family)

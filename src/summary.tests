@@ -187,6 +187,7 @@ test "repayments make months lean and lower the year's end, and the rest is befo
   expect findings(lines, :normal) == [
     "Normal year: Jun-Nov",
     "To save or borrow: 1,500,000r ($375) before loans, to cover Jun-Aug",
+    "Cash runs out in August; lowest in November, at -560,000r (-$140)",
     "The year ends 1,337,000r ($334) ahead",
   ]
   expect lean_for(lines, "cash") == "Jun-Aug" and lean_for(lines, "loan") == "Sep-Nov"
@@ -229,4 +230,80 @@ test "a month may be lean for both a loan and rice" {
   lines = printed(family)
   expect lean_for(lines, "loan, rice") == "Sep-Nov" and lean_for(lines, "cash, rice") == "Jun-Aug"
   expect lean_for(lines, "rice") == "Dec-May"
+}
+
+test "the cash in hand has a table from the first month" {
+  expect closed_summary(working_family("200,000r", [june_loan(:equal_parts)])).contains("""
+    Cash in hand at each month's end in a normal year, in riel
+             Left over   Borrowed   Repaid    In hand
+    Savings                                   200,000
+    Mar        100,000          -        -    300,000
+    Apr        100,000          -        -    400,000
+    May        100,000          -        -    500,000
+    Jun       -500,000  1,200,000        -  1,200,000
+    Jul       -500,000          -  218,000    482,000
+    Aug       -500,000          -  215,000   -233,000  below 0
+    Sep        100,000          -  212,000   -345,000  below 0
+    Oct        100,000          -  209,000   -454,000  below 0
+    Nov        100,000          -  206,000   -560,000  below 0
+    Dec      2,100,000          -  203,000  1,337,000
+    Jan        100,000          -        -  1,437,000
+    Feb        100,000          -        -  1,537,000
+    """)
+}
+
+test "savings carry a family through months that are still lean" {
+  lines = printed(working_family("$300"))
+  expect findings(lines, :normal) == [
+    "Normal year: Jun-Aug",
+    "To save or borrow: 1,500,000r ($375), to cover Jun-Aug",
+    "Cash lasts; lowest in August, at 0r ($0)",
+    "The year ends 1,400,000r ($350) ahead",
+  ]
+  expect findings(lines, :poor)
+    .has("Cash runs out in August; lowest in August, at -600,000r (-$150)")
+  expect from(lines, "Cash in hand at each month's end in a normal")[8] == "Aug -500,000 - - 0"
+  expect from(lines, "Cash in hand at each month's end in a poor")[8]
+    == "Aug -600,000 - - -600,000 below 0"
+  expect not lines.any(line => line.contains("Loans"))
+}
+
+test "two loans are counted together" {
+  lines = printed(samples.twice_indebted_family())
+  expect lean_for(lines, "loan") == "Mar-Apr" and lean_for(lines, "cash") == "Jun-Aug"
+  expect findings(lines, :normal)[2..]
+    == ["Cash lasts; lowest in August, at 0r ($0)", "The year ends 892,000r ($223) ahead"]
+}
+
+test "savings that weren't asked are marked, once a loan brings the tables" {
+  expect printed(working_family(none, [june_loan(:all_at_end)]))
+      .count(line => line == "Savings 0 not asked")
+    == 2
+  expect printed(working_family("0")).count(line => line == "Savings 0") == 2
+}
+
+test "the printed cash in hand adds up from row to row" (
+  variation: Variation,
+  loans: List<Loan>,
+  first_month: Month,
+  savings: money.Money,
+) {
+  var family = Household { ..variation.family(), first_month, savings }
+  for terms in loans.first_items(3) { family.activities.push(samples.borrowing(terms)) }
+  lines = printed(family)
+  for year in Year.all {
+    outlook = Outlook(family, year)
+    rows = from(lines, "Cash in hand at each month's end in a {year.name}")
+    var riel = savings.in_riel(family.rate)
+    expect rows[2] == "Savings {with_commas(riel)}"
+    for step in 0..12 {
+      month = first_month.plus(step)
+      (left, at) = (outlook.left_over(month), Int(month))
+      (borrowed, repaid) = (outlook.borrowed.months[at], outlook.repaid.months[at])
+      riel += left + borrowed - repaid
+      expect rows[step + 3].trim_suffix(" below 0")
+        == "{row(month.label(), [left, borrowed, repaid])} {with_commas(riel)}"
+      expect rows[step + 3].ends_with("below 0") == (riel < 0)
+    }
+  }
 }
