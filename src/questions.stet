@@ -1,10 +1,12 @@
 // What the officer should ask when the family's stories don't agree.
 import ./activity { Activity, Id }
 import ./balance { Balance }
-import ./calendar { InPoorYear, Year, months_text }
+import ./calendar { InPoorYear, Month, Year, months_text }
 import ./cash
 import ./harvest { Harvest }
 import ./household { Household }
+import ./in_hand
+import ./loan { Interest, Loan, interest_text }
 import ./measure { Measure, Price, kilogram, weight_text }
 import ./money { Rate, riel_text }
 import ./outlook { Outlook }
@@ -37,6 +39,7 @@ pub type Doubt =
   | poor_year_better
   | entered_twice
   | kept_food_lost(weight: i128)
+  | high_interest(Interest)
   // This is never raised. Only the answers of older files have it.
   | also_overdrawn(Balance, earlier: Size)
 
@@ -49,6 +52,7 @@ pub type HouseholdDoubt =
   | underspent(income: i128, outgoings: i128)
   | no_market_price
   | rice_runs_out(rice.Gap)
+  | cash_runs_out(Month, shortfall: i128)
 
 // Figures from memory are rough, so small gaps raise no question. Overdrawn produce has no margin.
 const unaccounted_percent = 10
@@ -58,6 +62,7 @@ const underspent_percent = 100
 const odd_price_factor = 5
 const fewest_grams_a_day = 200
 const most_grams_a_day = 800
+const most_interest: Interest = 5
 
 fn exceeds_by(amount: i128, other: i128, percent: Int) -> Bool {
   amount * 100 > other * (100 + percent)
@@ -99,6 +104,11 @@ fn loss_doubt(subject: Activity, rate: Rate) -> Doubt? {
   if costs > income { :loses_money(income, costs) } else { none }
 }
 
+// A rate that's this high is often one for the year, or for the whole term.
+fn interest_doubt(terms: Loan) -> Doubt? {
+  if terms.interest > most_interest { :high_interest(terms.interest) } else { none }
+}
+
 fn lacks_amount(subject: Activity) -> Bool {
   subject.costs.any(cost => cost.amount.is_zero()) or match subject.terms {
     :harvest(crop) => crop.harvested.count == 0
@@ -128,7 +138,8 @@ fn slips(subject: Activity, family: Household) -> List<Doubt> {
       ),
     ]
     :rice_bought(portion, price) => [rice_price_doubt(portion.measure, price, family)]
-    :spending(_) | :rice_eaten(_) | :loan(_) => []
+    :loan(terms) => [interest_doubt(terms)]
+    :spending(_) | :rice_eaten(_) => []
   }
 
   var found = doubts.filter_map(doubt => doubt)
@@ -165,15 +176,20 @@ fn meal_doubts(family: Household) -> List<HouseholdDoubt> {
   doubts
 }
 
-fn cash_doubt(family: Household) -> HouseholdDoubt? {
-  normal = Outlook(family, :normal)
-  (income, outgoings) = (normal.income.yearly, normal.outgoings.yearly)
+fn cash_doubt(normal: Outlook) -> HouseholdDoubt? {
+  income = normal.income.yearly
+  outgoings = normal.outgoings.yearly + normal.repaid.yearly - normal.borrowed.yearly
   if exceeds_by(outgoings, income, overspent_percent) { return :overspent(income, outgoings) }
   if exceeds_by(income, outgoings, underspent_percent) {
     :underspent(income, outgoings)
   } else {
     none
   }
+}
+
+fn shortfall_doubt(family: Household, normal: Outlook) -> HouseholdDoubt? {
+  held = try in_hand.of(family, normal)
+  :cash_runs_out(try held.runs_out, -held.lowest)
 }
 
 spec fn gives(figures: Balance, used: Int, available: Int) -> Bool {
@@ -239,7 +255,9 @@ fn other_questions(family: Household) -> List<Question> {
   if rice.hidden_gap(family) is some(gap) { raised.push(:household(:rice_runs_out(gap))) }
   for doubt in meal_doubts(family) { raised.push(:household(doubt)) }
   if family.rice_price.is_zero() { raised.push(:household(:no_market_price)) }
-  if cash_doubt(family) is some(doubt) { raised.push(:household(doubt)) }
+  normal = Outlook(family, :normal)
+  if cash_doubt(normal) is some(doubt) { raised.push(:household(doubt)) }
+  if shortfall_doubt(family, normal) is some(doubt) { raised.push(:household(doubt)) }
   raised
 }
 
@@ -286,6 +304,8 @@ fn Doubt.text(self) -> Text {
       "a poor year loses {weight_text(weight)} of what's kept to eat. How does the family replace "
         + "it? Food that's bought instead belongs in a poor year's spending."
     }
+    :high_interest(interest) =>
+      "the interest is {interest_text(interest)} a month. Is that really by the month?"
   }
 }
 
@@ -320,6 +340,11 @@ fn HouseholdDoubt.text(self) -> Text {
     :underspent(income, outgoings) => {
       "Cash: {riel_text(income)} comes in over a normal year, but only "
         + "{riel_text(outgoings)} goes out. Is the rest saved, or is some spending missing?"
+    }
+    :cash_runs_out(month, shortfall) => {
+      "Cash: in a normal year it runs out in {month.full_name}, and is up to "
+        + "{riel_text(shortfall)} short. How does the family get through? Does it have other "
+        + "savings or loans?"
     }
   }
 }

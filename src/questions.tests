@@ -3,7 +3,7 @@ import ./calendar { Month }
 import ./loan { Loan }
 import ./samples {
   amount, borrowing, june_loan, buying, eating, farming_family, growing, household_of, paddy,
-  spending, timing, units,
+  spending, timing, units, working_family,
 }
 
 fn texts(family: Household) -> List<Text> {
@@ -160,11 +160,12 @@ fn paid_once(riel: Int) -> activity.Payment {
   }
 }
 
-fn cash_of(income: Int, outgoings: Int) -> Household {
-  household_of([
+fn cash_of(income: Int, outgoings: Int) -> Outlook {
+  family = household_of([
     Activity { name: "Wages", terms: :takings(paid_once(income)) },
     Activity { name: "Food", terms: :spending(paid_once(outgoings)) },
   ])
+  Outlook(family, :normal)
 }
 
 test "cash is asked about just past its limits" {
@@ -437,4 +438,45 @@ test "a loan of 0, or one that's entered twice, is asked about" {
   once = borrowing(june_loan(:equal_parts))
   expect asks(household_of([once, once]), "Bank: it's entered twice")
   expect not asks(household_of([once, borrowing(june_loan(:all_at_end))]), "Bank:")
+}
+
+fn cash_questions(family: Household) -> List<Text> {
+  texts(family).filter(text => text.starts_with("Cash"))
+}
+
+fn shortfall_text(month: Str, shortfall: Str) -> Text {
+  "Cash: in a normal year it runs out in {month}, and is up to {shortfall} short. How does the "
+    + "family get through? Does it have other savings or loans?"
+}
+
+test "cash that runs out in a normal year is asked about, once there are savings or a loan" {
+  expect cash_questions(working_family("200,000r")) == [shortfall_text("July", "1,000,000r")]
+  expect cash_questions(working_family("0r")) == [shortfall_text("June", "1,200,000r")]
+  expect cash_questions(working_family(none, [june_loan(:equal_parts)]))
+    == [shortfall_text("August", "760,000r")]
+  expect cash_questions(working_family(none)) == []
+}
+
+test "cash that runs out only in a poor year isn't asked about" {
+  expect cash_questions(working_family("$300")) == []
+  expect cash_questions(working_family("1,199,999r")) == [shortfall_text("August", "1r")]
+}
+
+test "the outgoings that are set against income have repayments, less what's borrowed" {
+  expect asks(
+    working_family("200,000r", [samples.older_debt(:equal_parts)]),
+    "13,665,600r goes out in a normal year, but only 9,200,000r comes in.",
+  )
+
+  // Without its food, the family spends 1,800,000r, and the loan adds only its interest.
+  var frugal = working_family("200,000r", [june_loan(:equal_parts)])
+  _ = frugal.activities.remove(2)
+  expect asks(frugal, "9,200,000r comes in over a normal year, but only 1,863,000r goes out.")
+}
+
+test "interest is asked about just past 5%" {
+  at_most = Loan { ..june_loan(:equal_parts), interest: 5 }
+  expect not asks(with_another(borrowing(at_most)), "Bank:")
+  expect texts(with_another(borrowing(Loan { ..at_most, interest: 5.01 })))[0]
+    == "Bank: the interest is 5.01% a month. Is that really by the month?"
 }

@@ -406,6 +406,22 @@ test "one answer doesn't settle two sales that have no price" {
   expect desk.press("e").contains("20 sacks")
 }
 
+test "each loan's high interest needs its own answer before the interview closes" {
+  var desk = Desk(Household { ..samples.farming_family(), savings: samples.amount("$500") })
+  _ = desk.press("alBank\r\rjun\r$10\r5.01\r6\r1alBank\r\rjul\r$20\r5.01\r6\r1")
+  expect desk.press("c").contains("[ ] Bank: the interest is 5.01% a month.")
+  expect desk.press("\rYes\r{escape}c").contains("[ ] Bank: for number 2 of these too")
+  expect not desk.state.interview.is_closed
+  expect desk.press("\rYes\r{escape}c").contains("Closed")
+}
+
+test "cash that runs out needs an answer, and another if the shortfall changes" {
+  var desk = Desk(samples.working_family("200,000r"))
+  expect desk.press("?\rNo rice\r{escape}c").contains("[ ] Cash: in a normal year it runs out")
+  expect desk.press("\rHer mother helps\r{escape}c").contains("Closed")
+  expect desk.press("{escape}h{down.repeat(7)}250,000r\rc").contains("can't close until")
+}
+
 const add_cassava = "aoCassava\r\r\r\r\r10\rsame\r\r\r\r12\r$5/sack\r\r\r"
 
 fn desk_with_two_cassavas() -> Desk {
