@@ -2,7 +2,8 @@ stet 55 sha384:26ddffcae810c9e652173bd82c143449b901fbec22662ef3d37be99e9c436ea6b
 
 // All that this program may access. If its code needs more, stet check says what to add.
 limits src/main.stet
-  // A copy goes beside the interview, in any folder, and no narrower entry covers that.
+  // A copy goes beside the interview, in any folder, and no narrower entry covers that. The owner
+  // has accepted this for the interview and its copies alone.
   may edit anything
   only src/interview_file may use files except files.read
   only src/interview_file, test/run may use files.read

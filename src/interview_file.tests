@@ -4,6 +4,7 @@ import ./app { App }
 import ./harvest { Harvest }
 import ./questions
 import ./samples
+import ./summary
 
 test "any interview reads back as it was saved" (family: Household, note: interview.Note) {
   var original = Interview(family)
@@ -219,4 +220,100 @@ test "an older file's answer about overdrawn rice still closes it" {
     `
 
   expect decode(older.bytes).is_closed
+}
+
+const closed_before_loans = `
+  {"household":{"name":"Sok","village":"","people":5,"rate":4000,"milling":64,
+  "rice_price":{"riel":2500,"dollars":0.00},"activities":[
+    {"id":1,"name":"Wages","terms":{"takings":{"amount":{"riel":600000,"dollars":0.00},
+      "in_poor_year":{"instead":{"riel":500000,"dollars":0.00}},"timing":{"rhythm":"month",
+      "season":["jan","feb","mar","apr","may","jun","jul","aug","sep","oct","nov","dec"]}}},
+      "costs":[]},
+    {"id":2,"name":"Wages","terms":{"takings":{"amount":{"riel":2000000,"dollars":0.00},
+      "in_poor_year":{"instead":{"riel":1000000,"dollars":0.00}},
+      "timing":{"rhythm":"month","season":["dec"]}}},"costs":[]},
+    {"id":3,"name":"Food","terms":{"spending":{"amount":{"riel":500000,"dollars":0.00},
+      "in_poor_year":"same","timing":{"rhythm":"month",
+      "season":["jan","feb","mar","apr","may","jun","jul","aug","sep","oct","nov","dec"]}}},
+      "costs":[]},
+    {"id":4,"name":"Planting","terms":{"spending":{"amount":{"riel":600000,"dollars":0.00},
+      "in_poor_year":"same","timing":{"rhythm":"month","season":["jun","jul","aug"]}}},"costs":[]}
+  ]},"answers":[{"question":{"household":"no_meals"},"note":"Bought daily"}],"is_closed":true}
+  `
+
+// What the build that wrote that file printed for it.
+const summary_before_loans = """
+  Sok · 5 people · $1 = 4,000r
+
+  Lean months
+  Normal year: Jun-Aug
+    To save or borrow: 1,500,000r ($375), to cover Jun-Aug
+    The year ends 1,400,000r ($350) ahead
+  Poor year: Jun-Aug
+    To save or borrow: 1,800,000r ($450), to cover Jun-Aug
+    The year ends 800,000r ($200) behind
+
+  Normal year, in riel
+          Cash in   Cash out  Left over
+  Jan     600,000    500,000    100,000          │█
+  Feb     600,000    500,000    100,000          │█
+  Mar     600,000    500,000    100,000          │█
+  Apr     600,000    500,000    100,000          │█
+  May     600,000    500,000    100,000          │█
+  Jun     600,000  1,100,000   -500,000        ▒▒│         lean: cash
+  Jul     600,000  1,100,000   -500,000        ▒▒│         lean: cash
+  Aug     600,000  1,100,000   -500,000        ▒▒│         lean: cash
+  Sep     600,000    500,000    100,000          │█
+  Oct     600,000    500,000    100,000          │█
+  Nov     600,000    500,000    100,000          │█
+  Dec   2,600,000    500,000  2,100,000          │████████
+  Year  9,200,000  7,800,000  1,400,000
+
+  Poor year, in riel
+          Cash in   Cash out  Left over
+  Jan     500,000    500,000          -          │
+  Feb     500,000    500,000          -          │
+  Mar     500,000    500,000          -          │
+  Apr     500,000    500,000          -          │
+  May     500,000    500,000          -          │
+  Jun     500,000  1,100,000   -600,000       ▒▒▒│         lean: cash
+  Jul     500,000  1,100,000   -600,000       ▒▒▒│         lean: cash
+  Aug     500,000  1,100,000   -600,000       ▒▒▒│         lean: cash
+  Sep     500,000    500,000          -          │
+  Oct     500,000    500,000          -          │
+  Nov     500,000    500,000          -          │
+  Dec   1,500,000    500,000  1,000,000          │████
+  Year  7,000,000  7,800,000   -800,000
+
+  Cash for the year, in riel
+            Normal in  Normal out    Poor in   Poor out
+  Wages     7,200,000           -  6,000,000          -
+  Wages     2,000,000           -  1,000,000          -
+  Food              -   6,000,000          -  6,000,000
+  Planting          -   1,800,000          -  1,800,000
+  All       9,200,000   7,800,000  7,000,000  7,800,000
+
+  Rice, in kg once milled
+               Harvested  Bought  Sold  Seed etc.  Eaten
+  Normal year          -       -     -          -      -
+  Poor year            -       -     -          -      -
+
+  Questions
+  Rice: no meals are entered. How much rice does the family eat?
+    Answer: Bought daily
+
+  """
+
+test "a closed file from before loans opens closed, and prints the same summary" {
+  loaded = decode(closed_before_loans.bytes)
+  expect loaded.is_closed
+  expect loaded.household == Household { ..samples.working_family(none), first_month: :jan }
+  expect summary.of(loaded).text() == summary_before_loans
+}
+
+test "a file can't hold a loan that the form would refuse" {
+  saved = encode(Interview(samples.working_family(none, [samples.june_loan(:equal_parts)])))
+  (was, edited) =
+    each((`"term": 6`, `"term": 13`), (`"term": 6`, `"term": 0`), (`: 1.50`, `: 20.01`))
+  expect decode(saved.replace(was, edited).bytes) fails FileError { .. }
 }

@@ -5,6 +5,8 @@ import extra/tui
 import server/scenarios {
   HostProcess, becomes_true, main_host, read_file, run_command, start_command, write_file,
 }
+import ./interview { Interview }
+import ./samples
 
 const escape = "\x1b"
 
@@ -39,6 +41,24 @@ test "an interview is saved at the end, and carries on from there" with scenario
     first.type_text("Sok\r{escape}q")
     expect first.wait_for_exit(5s) == 0 and saved_name() == "Sok"
     _ = start("Sok · 5 people")
+  })
+}
+
+test "loans and savings are the same after quitting and reopening" with scenarios {
+  scenarios.run(main, autostart: false, () => {
+    write_file("sok.json", interview_file.encode(Interview(samples.working_family(none))))
+    first = start("Sok · 5 people")
+    press(first, "h\r\r\r\r\r\rmar\r400,000r\ralBank\r\rjun\r$300\r1.5\r6\r3", "1,308,000")
+    press(first, "alBank\r2400,000r\r0\r2\r1?\rThey buy it\r{escape}c", "Closed")
+    before = screen(first)
+    expect before.contains("The year ends 892,000r ($223) ahead")
+    first.type_text("{escape}q")
+    expect first.wait_for_exit(5s) == 0
+
+    second = start("Closed")
+    press(second, "s", "Cash lasts; lowest in August, at 0r")
+    expect screen(second) == before
+    expect run_command("sok.json --summary").stdout.contains("Normal year: Mar-Apr, Jun-Aug")
   })
 }
 
@@ -126,6 +146,17 @@ test "an earlier run's copy is left alone, even if it's just the same" with scen
     second.type_text("Takeo\r")
     _ = tasks.sleep(1s)
     expect files_with("Dara").size == 2 and files_with("Takeo").size == 1
+  })
+}
+
+test "nothing is left on the disk but the interview and its copies" with scenarios {
+  scenarios.run(main, autostart: false, () => {
+    write_file("dara.json", "Another family")
+    program = start_and_interfere()
+    press(program, "hDara\r", "sok.copy1.json")
+    program.type_text("{escape}q")
+    expect program.wait_for_exit(9s) == 1 and read_file("dara.json") == "Another family"
+    expect files_with("").sorted() == ["dara.json", "sok.copy1.json", "sok.json"]
   })
 }
 
