@@ -7,6 +7,7 @@ import ./cash { earned, earned_in, payment_total, spent, spent_in }
 import ./flow { Flow }
 import ./harvest { Harvest, weight_a_year, weight_harvested }
 import ./household { Household, Milling }
+import ./loan { borrowed_in, repaid_in, yearly_burden }
 import ./measure { Quantity, kilogram }
 import ./money { Money, Rate, riel_for }
 import ./rice { missing }
@@ -90,7 +91,39 @@ fn total_outgoings(family: Household, year: Year) -> Flow {
   total
 }
 
+spec fn all_borrowed_in(month: Month, activities: [Activity], rate: Rate) -> Int {
+  activities.sum(each => if each.terms is :loan(terms) {
+    borrowed_in(month, terms, rate)
+  } else {
+    0
+  })
+}
+
+spec fn all_repaid_in(month: Month, activities: [Activity], rate: Rate, first: Month) -> Int {
+  activities.sum(each => if each.terms is :loan(terms) {
+    repaid_in(month, terms, rate, first)
+  } else {
+    0
+  })
+}
+
+spec fn all_burdens(activities: [Activity], rate: Rate) -> Int {
+  activities.sum(each => if each.terms is :loan(terms) { yearly_burden(terms, rate) } else { 0 })
+}
+
+// Whether these are the totals of the household's loans, which don't depend on the kind of year.
+spec fn are_loans_of(family: Household, borrowed: Flow, repaid: Flow) -> Bool {
+  repaid.yearly - borrowed.yearly == all_burdens(family.activities, family.rate)
+    and every month: Month {
+      borrowed.months[Int(month)] == all_borrowed_in(month, family.activities, family.rate)
+        and repaid.months[Int(month)]
+          == all_repaid_in(month, family.activities, family.rate, family.first_month)
+    }
+}
+
 fn borrowed_and_repaid(family: Household) -> (Flow, Flow) {
+  claim are_loans_of(family, result.0, result.1)
+
   var borrowed = Flow.nothing(), repaid = Flow.nothing()
   for activity in family.activities {
     :loan(terms) = activity.terms else continue
@@ -124,6 +157,7 @@ pub fn Outlook.new(family: Household, year: Year) -> Outlook {
 
   claim result.rice_short == rice.store(family, year).short
   claim result.rice_short.sum() == missing(family, year)
+  claim are_loans_of(family, result.borrowed, result.repaid)
 
   store = rice.store(family, year)
   to_buy = store.short_beyond(rice.store(family, :normal))
@@ -172,10 +206,12 @@ pub proof fn kept_produce_is_not_household_income(
     == earned_in(month, second.activities[at], year, first.rate)
 }
 
-// Whether a year has no more income than another, no less to pay and no less rice missing.
+// Whether a year has no more income than another, no less to pay, even on its loans, and no less
+// rice missing.
 spec fn Outlook.is_no_richer_than(self, other: Outlook) -> Bool {
   @income.yearly <= other.income.yearly
     and @outgoings.yearly >= other.outgoings.yearly
+    and @repaid.yearly - @borrowed.yearly >= other.repaid.yearly - other.borrowed.yearly
     and @rice_short.sum() >= other.rice_short.sum()
 }
 
@@ -261,6 +297,40 @@ pub fn Outlook.year_end(self) -> i128 {
   @income.yearly - @outgoings.yearly + @borrowed.yearly - @repaid.yearly
 }
 
+// One more loan adds not a riel to any month's income, and never makes the year end further ahead.
+pub proof fn a_loan_is_never_a_gain(
+  first: Household,
+  second: Household,
+  added: Activity,
+  at: Size,
+  year: Year,
+  month: Month,
+) {
+  require added.terms is :loan(_) and at <= first.activities.size
+  require identical(second, Household { ..first, activities: second.activities })
+  require identical(second.activities, first.activities[..at] + [added] + first.activities[at..])
+
+  claim if Outlook(first, year) returns before {
+    if Outlook(second, year) returns after {
+      after.income.months[Int(month)] == before.income.months[Int(month)]
+        and after.year_end() <= before.year_end()
+    }
+  }
+
+  a_loan_alone(added, year, month, first.rate, first.milling)
+  prove first.activities == first.activities[..at] + first.activities[at..]
+  prove all_earned_in(month, second.activities, year, second.rate)
+    == all_earned_in(month, first.activities, year, first.rate)
+  prove all_earned(second.activities, year, second.rate)
+    == all_earned(first.activities, year, first.rate)
+  prove all_spent(second.activities, year, second.rate)
+    >= all_spent(first.activities, year, first.rate)
+  prove all_burdens(second.activities, second.rate) >= all_burdens(first.activities, first.rate)
+  prove rice.all_stored(second) == rice.all_stored(first)
+  prove missing(second, :normal) == missing(first, :normal)
+  prove missing(second, year) == missing(first, year)
+}
+
 // What's borrowed isn't counted here, since it doesn't stop a month from being lean.
 pub fn Outlook.is_lean(self, month: Month) -> Bool {
   @left_over(month) < @repaid.months[Int(month)] or @lacks_rice(month)
@@ -282,12 +352,11 @@ pub proof fn lean_just_when_short(family: Household, year: Year, month: Month) {
     all_earned_in(month, family.activities, year, family.rate),
     all_spent_in(month, family.activities, year, family.rate),
   )
+  spec repaid = all_repaid_in(month, family.activities, family.rate, family.first_month)
 
   claim if Outlook(family, year) returns outlook {
     if outlook.is_lean(month) returns is_lean {
-      is_lean
-        == (outgoings + outlook.repaid.months[Int(month)] > income
-          or outlook.rice_short[Int(month)] > 0)
+      is_lean == (outgoings + repaid > income or outlook.rice_short[Int(month)] > 0)
     }
   }
 }

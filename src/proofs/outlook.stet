@@ -1,4 +1,5 @@
-// What a poor year does to one activity. The claims about the whole household add these up.
+// What a poor year does to one activity, and what a loan adds. The claims about the whole household
+// add these up.
 part of outlook
 
 proof fn smaller_harvest(
@@ -72,4 +73,11 @@ proof fn no_gain(subject: Activity, rate: Rate, milling: Milling) {
   if subject.terms is :harvest(crop) {
     smaller_harvest(subject, crop, :poor, subject, crop, :normal, rate, milling)
   }
+}
+
+proof fn a_loan_alone(subject: Activity, year: Year, month: Month, rate: Rate, milling: Milling) {
+  require subject.terms is :loan(_)
+  claim earned(subject, year, rate) == 0 and earned_in(month, subject, year, rate) == 0
+  claim spent(subject, year, rate) >= 0
+  claim rice.net_of(subject, year, milling) == 0 and rice.net_of(subject, :normal, milling) == 0
 }
