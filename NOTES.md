@@ -40,7 +40,7 @@ None.
 - The summary gives each loan's borrowing, repayments and interest paid in the twelve months, and the principal that an older debt owes afterwards.
 
 **Cash in hand**
-- Once there's a loan, or savings are entered, even of 0, each year has a table from the first month: what's left over, borrowed, repaid, and in hand at each month's end. A month that ends below 0 is marked there, whether or not it's lean.
+- Once there's a loan, or savings are entered, even of 0, each year has a table from the first month: what's left over, borrowed, repaid, and in hand at each month's end. A month that ends below 0 is red on the screen, whether or not it's lean.
 - A finding beside the lean months says that the cash lasts, or the first month that ends below 0. Either way it gives the lowest month's end, the earliest from the first month if tied.
 
 **Lean months**

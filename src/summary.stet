@@ -98,12 +98,10 @@ fn add_months(edit page: Report, outlook: Outlook, year: Year, largest: i128) {
 fn add_in_hand(edit page: Report, outlook: Outlook, year: Year, family: Household) {
   held = in_hand.of(family, outlook) else return
   (borrowed, repaid) = (outlook.borrowed, outlook.repaid)
+  savings: Text = if family.savings is none { "not asked" } else { with_commas(held.savings) }
   var rows: List<TableRow> = [
     TableRow { cells: ["", "Left over", "Borrowed", "Repaid", "In hand"] },
-    TableRow {
-      cells: ["Savings", "", "", "", with_commas(held.savings)],
-      remark: if family.savings is none { "not asked" } else { "" },
-    },
+    TableRow { cells: ["Savings", "", "", "", savings] },
   ]
   for step, riel in held.month_ends {
     month = family.first_month.plus(step)
@@ -111,7 +109,7 @@ fn add_in_hand(edit page: Report, outlook: Outlook, year: Year, family: Househol
     var row =
       figures_row(month.label(), [outlook.left_over(month), borrowed.months[at], repaid.months[at]])
     row.cells.push(with_commas(riel))
-    if riel < 0 { (row.remark, row.tone) = ("below 0", :alert) }
+    if riel < 0 { row.tone = :alert }
     rows.push(row)
   }
 

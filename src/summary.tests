@@ -242,10 +242,10 @@ test "the cash in hand has a table from the first month" {
     May        100,000          -        -    500,000
     Jun       -500,000  1,200,000        -  1,200,000
     Jul       -500,000          -  218,000    482,000
-    Aug       -500,000          -  215,000   -233,000  below 0
-    Sep        100,000          -  212,000   -345,000  below 0
-    Oct        100,000          -  209,000   -454,000  below 0
-    Nov        100,000          -  206,000   -560,000  below 0
+    Aug       -500,000          -  215,000   -233,000
+    Sep        100,000          -  212,000   -345,000
+    Oct        100,000          -  209,000   -454,000
+    Nov        100,000          -  206,000   -560,000
     Dec      2,100,000          -  203,000  1,337,000
     Jan        100,000          -        -  1,437,000
     Feb        100,000          -        -  1,537,000
@@ -263,9 +263,15 @@ test "savings carry a family through months that are still lean" {
   expect findings(lines, :poor)
     .has("Cash runs out in August; lowest in August, at -600,000r (-$150)")
   expect from(lines, "Cash in hand at each month's end in a normal")[8] == "Aug -500,000 - - 0"
-  expect from(lines, "Cash in hand at each month's end in a poor")[8]
-    == "Aug -600,000 - - -600,000 below 0"
+  expect from(lines, "Cash in hand at each month's end in a poor")[8] == "Aug -600,000 - - -600,000"
   expect not lines.any(line => line.contains("Loans"))
+}
+
+test "the months that end below 0 stand out, even if they aren't lean" {
+  lines = of(Interview(working_family("200,000r"))).lines
+  start = lines.find_where(line => line.text.starts_with("Savings")) else panic("it has a table")
+  marked = lines[start + 1..start + 13].filter(line => line.tone is :alert)
+  expect marked.map(line => Text(line.text[..3])) == ["Jul", "Aug", "Sep", "Oct", "Nov"]
 }
 
 test "two loans are counted together" {
@@ -277,7 +283,7 @@ test "two loans are counted together" {
 
 test "savings that weren't asked are marked, once a loan brings the tables" {
   expect printed(working_family(none, [june_loan(:all_at_end)]))
-      .count(line => line == "Savings 0 not asked")
+      .count(line => line == "Savings not asked")
     == 2
   expect printed(working_family("0")).count(line => line == "Savings 0") == 2
 }
@@ -301,9 +307,7 @@ test "the printed cash in hand adds up from row to row" (
       (left, at) = (outlook.left_over(month), Int(month))
       (borrowed, repaid) = (outlook.borrowed.months[at], outlook.repaid.months[at])
       riel += left + borrowed - repaid
-      expect rows[step + 3].trim_suffix(" below 0")
-        == "{row(month.label(), [left, borrowed, repaid])} {with_commas(riel)}"
-      expect rows[step + 3].ends_with("below 0") == (riel < 0)
+      expect rows[step + 3] == "{row(month.label(), [left, borrowed, repaid])} {with_commas(riel)}"
     }
   }
 }

@@ -1,5 +1,5 @@
 #!/usr/bin/env python3
-"""Prints the summary of 1,000 activities with the largest figures that the form accepts."""
+"""Prints the summary of 1,000 harvests, and of 1,000 loans, with the form's largest figures."""
 import json
 import os
 import subprocess
@@ -25,12 +25,15 @@ activities = [
     {"name": f"Field {n}", "terms": {"harvest": harvest}, "costs": [{"name": "Seed", "amount": dearest}]}
     for n in range(COUNT)
 ]
-with open("largest.json", "w") as file:
-    json.dump({"household": {"rate": 10_000, "rice_price": dearest, "activities": activities}}, file)
 
-printed = subprocess.run(
-    [os.environ["PROGRAM"], "largest.json", "--summary"], check=True, capture_output=True, text=True
-).stdout
+
+def summary(**household):
+    with open("largest.json", "w") as file:
+        json.dump({"household": {"rate": 10_000, "rice_price": dearest, **household}}, file)
+    return subprocess.check_output([os.environ["PROGRAM"], "largest.json", "--summary"], text=True)
+
+
+printed = summary(activities=activities)
 
 # A tonne is 100,000 pinches, and each fetches 20,000,000,000 riel.
 daily_sales = COUNT * 1_000_000 * 100_000 * 20_000_000_000
@@ -38,3 +41,23 @@ figures = printed.split()
 assert figures[figures.index("Jan") + 1] == f"{31 * daily_sales:,}", printed[:2000]
 assert figures[figures.index("Year") + 1] == f"{365 * daily_sales:,}", printed[:2000]
 assert f"with {2 * COUNT + 3:,} questions to ask" in printed, printed[:200]
+
+yearly = {"taken": {"yearly": "jan"}, "term": 12, "repaying": "all_at_end"}
+older = {"taken": "earlier", "term": 240, "repaying": "interest_monthly"}
+loans = [
+    {"name": f"Lender {n}", "terms": {"loan": {"amount": dearest, "interest": 20, **terms}}}
+    for n, terms in enumerate([yearly, older] * (COUNT // 2))
+]
+printed = summary(activities=loans, savings=dearest)
+assert all(len(line) <= 80 for line in printed.splitlines())
+
+# Each row of figures is still on one line.
+rows = [" ".join(line.split()) for line in printed.splitlines()]
+amount = 20_000_000_000
+interest = amount // 5
+borrowed = COUNT // 2 * amount
+repaid = COUNT // 2 * (amount + 13 * interest)
+assert f"Jan - {borrowed:,} {repaid:,} {amount + borrowed - repaid:,}" in rows, rows[:70]
+assert f"Lender 0 {amount:,} {amount + 12 * interest:,} {12 * interest:,} -" in rows
+assert f"Lender 1 - {12 * interest:,} {12 * interest:,} {amount:,}" in rows
+assert f"with {COUNT + 3:,} questions to ask" in printed, printed[:200]
