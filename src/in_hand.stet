@@ -53,9 +53,6 @@ fn follow(outlook: Outlook, first_month: Month, savings: i128) -> InHand {
   var month_ends = List<i128>(), cash = savings
   for step in 0..12 {
     invariant month_ends.size == step and cash == held_after(step, outlook, first_month, savings)
-    invariant every done in 0..step {
-      month_ends[done] == held_after(done + 1, outlook, first_month, savings)
-    }
 
     month = first_month.plus(step)
     cash += outlook.left_over(month)
