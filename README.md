@@ -1,6 +1,6 @@
 # Seasonal household budget interview
 
-A full-screen form for a field officer in Cambodia. She enters a family's harvests, takings and costs as the family tells them, by the sack or the market day and in riel or dollars. The form spreads them over twelve months, keeps rice eaten apart from rice sold, raises questions where the stories don't agree, and shows the lean months of a normal and a poor year.
+A full-screen form for a field officer in Cambodia. She enters a family's harvests, takings and costs as the family tells them, by the sack or the market day and in riel or dollars. The form spreads them over twelve months, keeps rice eaten apart from rice sold, raises questions where the stories don't agree, and shows the lean months of a normal and a poor year. With its loans and savings entered, it also says whether the family's cash lasts.
 
     stet release -o out/budget        # builds it
     out/budget sok.json               # starts an interview, or carries on with it
@@ -11,9 +11,9 @@ Each household has a file of its own, which is saved as she goes. If another pro
 ## Keys
 | Key | What it does |
 |-|-|
-| `a` | Adds a rice harvest, other produce, takings, spending, rice eaten or rice bought |
+| `a` | Adds a rice harvest, other produce, takings, spending, rice eaten, rice bought or a loan |
 | Enter, `d` | Edits or deletes the selected activity |
-| `h` | The household: its size, the exchange rate, the mill's yield and the price of rice |
+| `h` | The household: its size, the exchange rate, the mill's yield, the price of rice, its first month and its savings |
 | `r` | The rice, month by month: harvested, bought, sold, eaten and in store |
 | `?` | The questions. Correct the figures, or write down the family's answer |
 | `s` | The summary |
@@ -29,20 +29,25 @@ In a form, type to replace a row, and press Enter to go on. A numbered choice ta
 | A quantity | `12` of their measure, `600 kg`, `1.5 t` |
 | A price | `1100r/kg`, `$14/sack` |
 | Months | `nov-jan`, `4, 9-10`, `all` |
+| One month | `mar`, `3` |
+| Interest, in percent a month | `1.5`, `1.5%` |
 
-NOTES.md says what makes a month lean, how a poor year is worked out and which questions are asked.
+NOTES.md says what makes a month lean, how a poor year and a loan are worked out, and which questions are asked.
 
 ## What's proved
 Each of these holds for any household, in calculations that finish. The claims work the figures out afresh from what the family said, and share with the code only the months' lengths and the choice of the main harvest's month, which are tested.
 
 - **Produce kept for the family is never cash income.** The household's income is its takings and the price of what it sold, and nothing else. Changing what's kept, stored or set aside changes no month's income in either year.
-- **The months add up.** An activity's year is the amount that the family gave, times how often it happens, to the nearest riel. Its twelve months come to exactly that, and each is within a riel of its fair share. The same goes for each cost. The household's months are the totals of these, with the extra rice of a poor year.
+- **The months add up.** Apart from a loan, an activity's year is the amount that the family gave, times how often it happens, to the nearest riel. Its twelve months come to exactly that, and each is within a riel of its fair share. The same goes for each cost. The household's months are the totals of these, with the extra rice of a poor year.
 - **Nothing falls outside its season.** A sale falls in the months that it's sold, and a cost in the months that it's paid.
 - **Using more than there was is always asked about.** If a harvest's sales and what's kept or set aside exceed what was harvested or in store, or the household's rice sales, seed and meals exceed all that was harvested, bought or in store, a question is raised that holds those two totals. No interview is closed without an answer to it, even one that's read from an edited file. An answer to other totals doesn't count, and nor does one about another harvest: each activity has an id of its own, which the answer has to hold. That the ids differ is checked at every change. That an activity keeps its id is only tested.
 - **Dollars are changed at the household's rate,** to the nearest riel. Telling them from riel as they're typed is only tested, and so are the dollar totals in the summary.
 - **The rice store is right.** Over the year, exactly as much is short as the uses exceed the sources. In a year that lacks rice, each of the twelve months begins with what the one before it left, and is short by just what it needs beyond that. Rice from earlier years is there from the main harvest. Which month the rice page begins with is only tested.
-- **The lean months** are exactly those in which more cash goes out than comes in, or that store is short. The sum to save or borrow is the largest shortfall over any run of up to twelve months.
-- **A failed harvest never makes the year look richer.** Making a poor harvest smaller never raises the household's income for the year, and never lowers its outgoings or the rice that's short. Nor is a poor year better than a normal one in any of the three, unless the family says that it gets more or spends less then. This is about the year's totals, and not each month.
+- **The lean months** are exactly those in which more cash goes out, counting repayments, than comes in, not counting what's borrowed, or that store is short. The sum to save or borrow is the largest shortfall before loans over any run of up to twelve months.
+- **A loan is never a gain.** One more loan adds nothing to any month's income, and never makes either year end further ahead.
+- **A loan is repaid as agreed.** What's borrowed and repaid in each month follows from its terms, with interest to the nearest riel, and is the same in both years. The principal that's repaid, plus what's still owed, is exactly its amount. Nothing is still owed on a term of up to twelve months.
+- **The cash in hand** at each month's end is the savings, plus all that has come in or been borrowed since the first month began, less all that has gone out or been repaid. It's followed just when there's a loan or savings are entered. The finding names the first month below 0, if there is one, and the earliest of the lowest. The month in which the cash runs out is always lean.
+- **A failed harvest never makes the year look richer.** Making a poor harvest smaller never raises the household's income for the year, and never lowers its outgoings, what its loans cost or the rice that's short. Nor is a poor year better than a normal one in any of these, unless the family says that it gets more or spends less then. This is about the year's totals, and not each month.
 - **Extra rice** costs the market price of what a poor year lacks beyond a normal one, and is only charged to months that lack rice. How it's shared among them is only tested.
 - **Answers aren't lost** when the figures are changed, or when another question is answered. They stay in the file, but are only shown while their question is raised.
 
@@ -50,11 +55,12 @@ Each of these holds for any household, in calculations that finish. The claims w
 The proofs begin at the figures that have been entered, and stop at the figures that are to be shown. These are tested:
 - reading what's typed, the forms and the keys;
 - that the screens and the summary show the proved figures, for generated households and exchange rates;
-- the wording of every question;
+- the wording of every question, and the reason that's given for a lean month;
+- that a file from before loans and savings opens as it was, with the same summary;
 - that each activity shows just its own answers, whatever is added, corrected, renamed, deleted or reopened, and where an older file's answers go;
 - the question about rice that runs out in a year that has enough, against a plain walk through the months;
-- the other questions and their limits, and that they too need an answer before the interview closes;
+- the other questions and their limits, including those about cash that runs out and high interest, and that they too need an answer before the interview closes;
 - saving, including crashes, power cuts, a full disk, two runs on one file, and the copy that's made when another program changes it;
-- the summary of 1,000 activities at the largest figures.
+- the summaries of 1,000 harvests and of 1,000 loans at the largest figures.
 
 Overflow and the ranges of entries are checked as the program runs. It isn't proved that it never stops on such a check.
