@@ -1,7 +1,7 @@
 # Notes
 
 ## Open questions about the spec
-None.
+- **May a dollar figure be a cent off, so that its table adds up?** Rounding each figure to the nearest cent can break rules 2 and 9: at 4,100r, twelve months of 10,000r would each be 2.44, and their year 29.27. The rules are kept, so one of those months is 2.43. See "Tables in dollars" below.
 
 ## Rules that must always hold
 1. Produce that we keep for the family is never counted as cash income.
@@ -15,6 +15,8 @@ None.
 9. The principal that we repay, plus what we still owe, is exactly the loan's amount.
 10. With no loans, and savings not asked, the summary and the questions have nothing about either.
 11. The program's access to files is for the interview and its copies alone.
+12. Switching between riel and dollars never changes our file, our lean months or our questions.
+13. Every money table says which currency it's in.
 
 ## Other rules
 **Amounts**
@@ -24,6 +26,15 @@ None.
 - A number has at most two decimals, and commas only between thousands. Riel are whole. A zero-width space counts as a space.
 - An entry goes up to $1,000,000, 10,000,000,000r or 1,000,000 of any unit. A measure weighs 0.01 to 1,000 kg. A dollar is 1,000 to 10,000 riel, the mill gives 40 to 80%, and a household has 1 to 99 people.
 - A new household starts with 5 people, 4,000r to the dollar, a yield of 64% and rice at 2,500r a kg. Its first month is January, and its savings at the start of that month are "not asked", which counts as 0. Typing `not asked` puts them back.
+
+**Tables in dollars**
+- `$` switches the money tables on the first screen and in the summary, and nowhere else. The choice lasts until the officer quits, and isn't saved. The program starts in riel, unless it's given `--dollars`.
+- The activity list's two money columns switch, and so do the months beside a form and the summary's money tables. The family's own words, the findings, the questions, weights and the charts' bars don't.
+- A figure is its riel at the household's rate, to the nearest cent, with halves away from 0. It has two decimals, commas between thousands and no `$`.
+- Only an amount of exactly 0 is a dash. One that's under half a cent is 0.00, or -0.00 if it's a shortfall.
+- A column of twelve months adds up to its year. Where the nearest cents wouldn't, as few months as possible are rounded the other way: those that were closest to it, and the earliest from January if tied. A month has the same figure in each table that repeats it.
+- In the table of loans, what's repaid, less the interest, plus what's still owed, is the loan's amount. Where the nearest cents wouldn't give that, what's still owed moves by a cent, or else the interest does.
+- Other sums, such as cash in less cash out, or "All", may be off by the rounding of their figures.
 
 **Loans**
 - A loan has an amount, interest of 0 to 20% a month, a term and a way of repaying. It's the same in a poor year.
