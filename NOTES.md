@@ -30,6 +30,7 @@
 **Tables in dollars**
 - `$` switches the money tables on the first screen and in the summary, and nowhere else. The choice lasts until the officer quits, and isn't saved. The program starts in riel, unless it's given `--dollars`.
 - The activity list's two money columns switch, and so do the months beside a form and the summary's money tables. The family's own words, the findings, the questions, weights and the charts' bars don't.
+- In dollars, an activity's terms wrap in the list, since the wider headings leave them less room.
 - A figure is its riel at the household's rate, to the nearest cent, with halves away from 0. It has two decimals, commas between thousands and no `$`.
 - Only an amount of exactly 0 is a dash. One that's under half a cent is 0.00, or -0.00 if it's a shortfall.
 - A column of twelve months adds up to its year. Where the nearest cents wouldn't, as few months as possible are rounded the other way: those that were closest to it, and the earliest from January if tied. A month has the same figure in each table that repeats it.

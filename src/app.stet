@@ -1,5 +1,6 @@
 // The state of the interface, and what the officer can do to it. Nothing here draws or saves.
 import ./activity { Activity, Kind }
+import ./currency { Currency, Exchange }
 import ./form { Entry, Form, Row }
 import ./household { Household }
 import ./interview { Interview }
@@ -14,6 +15,8 @@ pub type Screen = home | form(Page) | rice | questions | summary
 pub data App {
   interview: Interview,
   screen: Screen = :home,
+  // What the money tables are shown in. It's no part of the interview, so it isn't saved.
+  currency: Currency = :riel,
   dialog: Dialog? = none,
   selected_activity: Size = 0,
   // The activity that's being added. It joins the interview once something is entered about it.
@@ -36,6 +39,10 @@ pub fn App.new(take interview: Interview) -> App {
 
 pub fn App.go_to(edit self, screen: Screen) {
   (@screen, @added, @row, @typed, @warning) = (screen, none, 0, "", "")
+}
+
+pub fn App.exchange(self) -> Exchange {
+  Exchange { currency: @currency, rate: @interview.household.rate }
 }
 
 // The household as the forms show it, with any activity that's being added.

@@ -5,17 +5,25 @@ import ./activity { Activity, Kind }
 import ./app { App }
 import ./calendar { Month, Year }
 import ./cash
+import ./currency { Currency, Exchange }
 import ./household { Household }
 import ./look
-import ./money { figure }
 import ./outlook { Outlook }
 
-const columns = [
-  ui.TableColumn { title: "Activity", width: :at_most(18) },
-  ui.TableColumn { title: "In their terms", width: :fill },
-  ui.TableColumn { title: "Riel in", width: :fit, align: :right },
-  ui.TableColumn { title: "Riel out", width: :fit, align: :right },
-]
+table money_titles(shown: Currency) -> (Str, Str) {
+  :riel    => ("Riel in", "Riel out")
+  :dollars => ("Dollars in", "Dollars out")
+}
+
+fn columns(shown: Currency) -> [ui.TableColumn; 4] {
+  (in_title, out_title) = money_titles(shown)
+  [
+    ui.TableColumn { title: "Activity", width: :at_most(18) },
+    ui.TableColumn { title: "In their terms", width: :fill },
+    ui.TableColumn { title: in_title, width: :fit, align: :right },
+    ui.TableColumn { title: out_title, width: :fit, align: :right },
+  ]
+}
 
 pub fn show(edit state: App) {
   if ui.is_pressed(:char('a'), help: "add") { state.dialog = :add_activity }
@@ -33,6 +41,7 @@ pub fn show(edit state: App) {
   if ui.is_pressed(:char('h'), help: "household") { state.go_to(:form(:household)) }
   if ui.is_pressed(:char('r'), help: "rice") { state.go_to(:rice) }
   if ui.is_pressed(:char('s'), help: "summary") { state.go_to(:summary) }
+  look.offer_switch(edit state.currency)
   if ui.is_pressed(:char('q'), help: "quit") { ui.quit() }
   if state.dialog is :add_activity { add_dialog(edit state) }
   if state.dialog is :remove_activity {
@@ -41,16 +50,18 @@ pub fn show(edit state: App) {
   }
 }
 
+// A list's columns never narrow again, so each currency has a list of its own.
 fn activity_list(edit state: App) {
   state.selected_activity = ui.table_list(
-    "activities",
-    columns,
+    "activities in {state.currency.name}",
+    columns(state.currency),
     state.interview.household.activities.size,
     state.selected_activity,
     (row, column) => show_cell(
       state.interview.household.activities[row],
       column,
       state.interview.household,
+      state.exchange(),
     ),
   )
   if ui.is_pressed(:enter, help: "edit") { state.edit_activity(state.selected_activity) }
@@ -58,10 +69,14 @@ fn activity_list(edit state: App) {
 }
 
 // A loan's terms take more than one line if they have to, since its way of repaying comes last.
-fn show_cell(subject: Activity, column: Size, family: Household) {
-  content = cell_text(subject, column, family)
-  if column == 1 and subject.terms is :loan(_) { return ui.text(content) }
-  ui.label(content, align: columns[column].align)
+// In dollars any terms do, since the wider headings would cut off words that fit in riel.
+fn show_cell(subject: Activity, column: Size, family: Household, exchange: Exchange) {
+  content = cell_text(subject, column, family, exchange)
+  if column == 1 and (subject.terms is :loan(_) or exchange.currency is :dollars) {
+    return ui.text(content)
+  }
+
+  ui.label(content, align: columns(exchange.currency)[column].align)
 }
 
 fn riel_out(subject: Activity, family: Household) -> i128 {
@@ -70,12 +85,12 @@ fn riel_out(subject: Activity, family: Household) -> i128 {
   spent + terms.schedule(family.rate, family.first_month).repaid.yearly
 }
 
-fn cell_text(subject: Activity, column: Size, family: Household) -> Text {
+fn cell_text(subject: Activity, column: Size, family: Household, exchange: Exchange) -> Text {
   match column {
     0 => subject.name
     1 => subject.description()
-    2 => figure(cash.income(subject, :normal, family.rate).yearly)
-    else => figure(riel_out(subject, family))
+    2 => exchange.figure(cash.income(subject, :normal, family.rate).yearly)
+    else => exchange.figure(riel_out(subject, family))
   }
 }
 

@@ -2,6 +2,7 @@
 import extra/term_ui as ui
 import extra/tui { Style }
 import ./app { Dialog }
+import ./currency { Currency }
 
 pub const heading = Style { color: :cyan, bold: true }
 pub const alert = Style { color: :red, bold: true }
@@ -9,6 +10,11 @@ pub const muted = Style { dim: true }
 
 pub fn warning_line(warning: Str) {
   if not warning.is_empty() { ui.text(warning, style: alert) }
+}
+
+// The line of keys names the currency that `$` would switch to.
+pub fn offer_switch(edit shown: Currency) {
+  if ui.is_pressed(:char('$'), help: shown.other().name) { shown = shown.other() }
 }
 
 // Asks before something is deleted, and closes `dialog` at either answer. Returns true for yes.

@@ -335,6 +335,39 @@ test "an activity's cash is shown at the household's rate" (rate: money.Rate) {
   expect line_with(form, "Nov ").contains("Nov - {figure(25 * rate)}")
 }
 
+test "$ switches the activity list to dollars and back, and leaves the family's words" {
+  var desk = Desk(samples.working_family("200,000r", [samples.june_loan(:equal_parts)]))
+  (in_riel, in_dollars) = (desk.press(""), desk.press("$"))
+  expect line_with(in_riel, "Activity") == "Activity In their terms Riel in Riel out"
+  expect line_with(in_dollars, "Activity") == "Activity In their terms Dollars in Dollars out"
+  expect line_with(in_dollars, "Wages") == "Wages 600,000r a month, all year 1,800.00 -"
+  expect line_with(in_dollars, "Bank").ends_with(" - 315.75")
+  for words in ["Lean, normal", "Lean, poor", "to ask"] {
+    expect line_with(in_dollars, words) == line_with(in_riel, words)
+  }
+
+  expect desk.press("$") == in_riel
+}
+
+test "the selected activity stays in sight after $, and the arrows still move it" {
+  var desk = desk_with(List.filled(30, samples.noodle_stall()) + [samples.eating(11)])
+  expect desk.press("{down.repeat(30)}$").contains("Rice eaten")
+  _ = desk.press(up)
+  expect desk.state.selected_activity == 29
+}
+
+test "terms that fit in riel aren't cut short in dollars" {
+  var desk = desk_with([activity.Activity { ..samples.noodle_stall(), name: "Her noodle stall" }])
+  expect desk.press("").contains("Dec-May")
+  expect desk.press("$").contains("Dec-May")
+}
+
+test "$ doesn't switch in a form, a dialog, the questions or the rice page" {
+  var desk = desk_with_questions()
+  _ = desk.press("{each("h", "\r", "\r\r", "a", "d", "?", "?\r", "r")}$")
+  expect desk.state.currency is :riel
+}
+
 test "the rice page separates what's sold from what's eaten, in both years" {
   var desk = Desk(samples.farming_family())
   normal = desk.press("r")
@@ -537,7 +570,9 @@ test "keys that enter nothing never change the interview, even for a moment" (ch
 test "each screen lists its keys on one line" {
   var desk = desk_with_questions()
   expect line_with(desk.press(""), "quit")
-    == "a add enter edit d delete h household r rice s summary q quit"
+    == "a add enter edit d delete h household r rice s summary $ dollars q quit"
+  expect line_with(desk.press("$"), "quit")
+    == "a add enter edit d delete h household r rice s summary $ riel q quit"
   expect line_with(desk.press("\r"), "back") == "enter next ↑↓ move escape back"
   expect line_with(desk.press("{escape}?\r"), "cancel").contains("enter save escape cancel")
 }
@@ -545,7 +580,7 @@ test "each screen lists its keys on one line" {
 const entries = [
   "ar", "ao", "at", "as", "ae", "ab", "al", "h", "r", "?", "s", "c", "dy", "e", "y", " ", "1", "2",
   "5", "\r", "\r\r\r", "\x1b[A", "\x1b[B", "\x1b[F", "\x1b[6~", "\x1b[3~", "\x1b", "\t", "0\r",
-  "12\r", "$5\r", "900r/kg\r", "same\r", "nov-feb\r", "tang 24\r", "1000000 t\r",
+  "12\r", "$5\r", "900r/kg\r", "same\r", "nov-feb\r", "tang 24\r", "1000000 t\r", "$",
 ]
 
 test "no keys break the form, or close it with a question open" (
