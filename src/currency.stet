@@ -1,5 +1,6 @@
 // Shows the figures of a money table in riel or in dollars. Everything is worked out in riel, and
 // changed only here, as it's shown.
+import ./calendar { Monthly }
 import ./money { Rate, with_commas }
 
 pub type Currency = riel | dollars
@@ -12,6 +13,22 @@ pub fn Currency.other(self) -> Currency {
 fn nearest_cents(riel: i128, rate: Rate) -> i128 {
   cents = (riel.abs() * 200 + rate) / (2 * rate)
   if riel < 0 { -cents } else { cents }
+}
+
+// Each month is rounded to the nearest cent, unless they then wouldn't add up to their year. In
+// that case, those that were closest to rounding the other way do so.
+fn months_in_cents(months: Monthly, rate: Rate) -> Monthly {
+  year = nearest_cents(months.sum(), rate)
+  var cents = calendar.nothing
+  for at, riel in months { cents[at] = nearest_cents(riel, rate) }
+  while cents.sum() != year {
+    step: i128 = if cents.sum() < year { 1 } else { -1 }
+    gaps = List.filled_by(12, at => (months[at] * 100 - cents[at] * rate) * step)
+    widest = gaps.find_max_by(gap => gap) else panic("there are twelve")
+    cents[widest] += step
+  }
+
+  cents
 }
 
 // The sign is the riel's, so that a shortfall of under half a cent still shows as one.
@@ -33,4 +50,11 @@ pub fn Exchange.text(self, riel: i128) -> Text {
 // The same, with a dash for 0.
 pub fn Exchange.figure(self, riel: i128) -> Text {
   if riel == 0 { "-" } else { @text(riel) }
+}
+
+// The figures of twelve months from January, which add up to the figure of their year.
+pub fn Exchange.month_figures(self, months: Monthly) -> List<Text> {
+  if @currency is :riel { return months.map(money.figure) }
+  cents = months_in_cents(months, @rate)
+  List.filled_by(12, at => if months[at] == 0 { "-" } else { cents_text(cents[at], months[at]) })
 }

@@ -1,3 +1,4 @@
+import ./samples
 import ./typed
 
 fn dollars_at(rate: Rate) -> Exchange { Exchange { currency: :dollars, rate } }
@@ -30,4 +31,31 @@ test "dollars that the family gave are shown as it gave them" (cents: u16, rate:
 
 test "a figure in riel doesn't depend on the rate" (riel: Int, rate: Rate) {
   expect Exchange { currency: :riel, rate }.figure(riel) == money.figure(riel)
+}
+
+test "as few months as possible are rounded the other way, so that they add up to the year" {
+  // The year is 29.27, and twelve times 2.44 is 29.28.
+  expect dollars_at(4100).month_figures([10_000; 12]) == ["2.43"] + List.filled(11, Text("2.44"))
+
+  // These are worth 0.3, 0.45 and 0.4 of a cent.
+  expect dollars_at(4000).month_figures([0, 12, 18, 16, 0, 0, 0, 0, 0, 0, 0, 0])[..5]
+    == ["-", "0.00", "0.01", "0.00", "-"]
+}
+
+test "the months shown add up to the year shown, and are the nearest cents if those do" (
+  amounts: [i32; 12],
+  rate: Rate,
+) {
+  var months = calendar.nothing
+  for at, amount in amounts { months[at] = amount }
+  dollars = dollars_at(rate)
+  (shown, nearest) = (dollars.month_figures(months), months.map(riel => dollars.figure(riel)))
+  year = samples.cents_in(dollars.figure(months.sum()))
+  expect shown.sum(figure => samples.cents_in(figure)) == year
+  expect List.filled_by(12, at => shown[at] != nearest[at]).count(is_moved => is_moved)
+    == (year - nearest.sum(figure => samples.cents_in(figure))).abs()
+  for at, riel in months {
+    expect (samples.cents_in(shown[at]) * rate - riel * 100).abs() < rate
+    expect (shown[at] == "-") == (riel == 0) and (riel == 0 or shown[at].has('-') == (riel < 0))
+  }
 }

@@ -5,11 +5,11 @@ import ./activity { Activity }
 import ./app { App, Page }
 import ./calendar { Month }
 import ./cash
+import ./currency { Exchange }
 import ./flow { Flow }
 import ./form { Row }
 import ./household { Household }
 import ./look
-import ./money { figure }
 import ./typed
 
 const label_width = 19
@@ -20,7 +20,7 @@ pub fn show(edit state: App, page: Page) {
   ui.row(height: :fill, gap: 1, () => {
     selected = ui.list("rows", rows.size, state.row, takes_focus: false, at => show_row(rows[at]))
     if page is :activity(at) {
-      show_months(state.family().activities[at], state.interview.household)
+      show_months(state.family().activities[at], state.interview.household, state.exchange())
     }
   })
 
@@ -57,25 +57,24 @@ fn offer_removal(edit state: App, activity_at: Size, selected_cost: Size?) {
 }
 
 // The officer sees the year take shape as she types.
-fn show_months(subject: Activity, family: Household) {
+fn show_months(subject: Activity, family: Household, exchange: Exchange) {
   if subject.terms is :loan(terms) {
     plan = terms.schedule(family.rate, family.first_month)
-    return show_flows("Borrowed", plan.borrowed, "Repaid", plan.repaid)
+    return show_flows("Borrowed", plan.borrowed, "Repaid", plan.repaid, exchange)
   }
 
   (income, outgoings) =
     (cash.income(subject, :normal, family.rate), cash.outgoings(subject, :normal, family.rate))
-  show_flows("Cash in", income, "Cash out", outgoings)
+  show_flows("Cash in", income, "Cash out", outgoings, exchange)
 }
 
-fn show_flows(in_title: Str, coming_in: Flow, out_title: Str, going_out: Flow) {
+fn show_flows(in_title: Str, coming_in: Flow, out_title: Str, going_out: Flow, exchange: Exchange) {
+  (ins, outs) = (exchange.month_figures(coming_in.months), exchange.month_figures(going_out.months))
   var rows: List<List<Text>> = [["", in_title, out_title]]
-  for at, month in Month.all {
-    rows.push([month.label(), figure(coming_in.months[at]), figure(going_out.months[at])])
-  }
-
-  rows.push(["Year", figure(coming_in.yearly), figure(going_out.yearly)])
-  ui.panel("Normal year, riel", width: :fit, height: :fit, padding: (1, 0), () => {
+  for at, month in Month.all { rows.push([month.label(), ins[at], outs[at]]) }
+  rows.push(["Year", exchange.figure(coming_in.yearly), exchange.figure(going_out.yearly)])
+  title = "Normal year, {exchange.currency.name}"
+  ui.panel(title, width: :fit, height: :fit, padding: (1, 0), () => {
     for line in unicode.format_table(rows, [:left, :right, :right]).lines() { ui.label(line) }
   })
 }

@@ -12,6 +12,13 @@ pub fn amount(entry: Str) -> Money {
   money.parse(entry) catch _ { panic("that's money") }
 }
 
+// Reads a figure of a table that's in dollars.
+pub fn cents_in(figure: Str) -> Int {
+  if figure == "-" { return 0 }
+  expect figure.cut('.') is (_, some(decimals)) and decimals.size == 2
+  figure.replace(",", "").replace(".", "").to_int() else panic("{figure} isn't a figure")
+}
+
 pub fn timing(rhythm: Rhythm, months: Str) -> Timing {
   Timing { rhythm, season: calendar.parse_season(months) catch _ { panic("that's a season") } }
 }

@@ -362,6 +362,59 @@ test "terms that fit in riel aren't cut short in dollars" {
   expect desk.press("$").contains("Dec-May")
 }
 
+// The figures beside a form, in the row with this label.
+fn beside_form(screen: Str, label: Str) -> Text {
+  line_with(screen, "│ {label} ").cut_text("│ {label} ").1?.trim_suffix("│").trim() else ""
+}
+
+test "a loan's form shows what's borrowed and repaid in dollars" {
+  var desk = Desk(samples.working_family("200,000r", [samples.june_loan(:equal_parts)]))
+  form = desk.press("${down.repeat(4)}\r")
+  expect form.contains("Normal year, dollars")
+  expect Month.all[5..].map(month => beside_form(form, month.label()))
+    == ["300.00 -", "- 54.50", "- 53.75", "- 53.00", "- 52.25", "- 51.50", "- 50.75"]
+  expect beside_form(form, "Year") == "300.00 315.75"
+}
+
+test "a form's months are rounded to the cent at the household's rate" {
+  (rate, spent, shown) = each<(money.Rate, Str, Str)>(
+    (4100, "10,000r", "- 2.44"),
+    (4100, "$50", "- 50.00"),
+    (4000, "10,020r", "- 2.51"),
+  )
+
+  var desk = Desk(Household { name: "Sok", rate })
+  form = desk.press("$asFood\r4apr\r{spent}\r")
+  expect beside_form(form, "Apr") == shown and beside_form(form, "Year") == shown
+  expect beside_form(form, "May") == "- -"
+}
+
+test "while dollars are shown, amounts are still typed and read in their own currency" {
+  var desk = Desk(samples.working_family("200,000r"))
+  _ = desk.press("$")
+  expect desk.enter("Amount", "300\r").contains("Say riel or dollars")
+  expect line_with(desk.enter("Amount", "$4.50\r"), "Amount").starts_with("Amount $4.50")
+  expect beside_form(desk.enter("Amount", "600,000r\r"), "Jan") == "150.00 -"
+  expect line_with(desk.press("{escape}h\r\r\r5,000\r{escape}"), "Wages")
+    == "Wages 600,000r a month, all year 1,440.00 -"
+  form = desk.press("\r")
+  expect Month.all.all(month => beside_form(form, month.label()) == "120.00 -")
+  expect beside_form(form, "Year") == "1,440.00 -"
+}
+
+test "an activity's months add up to its year in dollars too" (variation: Variation) {
+  var family = variation.family()
+  family.activities.push(samples.borrowing(samples.november_loan()))
+  var desk = Desk(family)
+  form = desk.press("${down.repeat(each(0..6))}\r")
+  for column in 0..2 {
+    cents = (Month.all.map(month => Text(month.label())) + ["Year"]).map(
+      label => samples.cents_in(beside_form(form, label).words().list()[column])
+    )
+    expect cents[..12].sum() == cents[12]
+  }
+}
+
 test "$ doesn't switch in a form, a dialog, the questions or the rice page" {
   var desk = desk_with_questions()
   _ = desk.press("{each("h", "\r", "\r\r", "a", "d", "?", "?\r", "r")}$")
