@@ -1,11 +1,12 @@
 // The household summary: its lean months first, and then the figures behind them.
-import ./calendar { Month, Year, months_text }
+import ./calendar { Month, Monthly, Year, months_text }
 import ./cash
+import ./currency { Currency, Exchange }
 import ./household { Household }
 import ./in_hand
 import ./interview { Interview }
 import ./measure { weight_text }
-import ./money { figure, total_text, with_commas }
+import ./money { figure, total_text }
 import ./outlook { Outlook }
 import ./questions
 import ./report { Report, TableRow }
@@ -76,52 +77,79 @@ table lean_reason(lacks_cash: Bool, cannot_repay: Bool, lacks_rice: Bool) -> Str
   false | false | false => ""
 }
 
-fn add_months(edit page: Report, outlook: Outlook, year: Year, largest: i128) {
+fn left_over_by_month(outlook: Outlook) -> Monthly {
+  var left = calendar.nothing
+  for at, month in Month.all { left[at] = outlook.left_over(month) }
+  left
+}
+
+fn add_months(edit page: Report, outlook: Outlook, year: Year, largest: i128, exchange: Exchange) {
   (income, outgoings) = (outlook.income, outlook.outgoings)
+  columns = [income.months, outgoings.months, left_over_by_month(outlook)].map(
+    months => exchange.month_figures(months)
+  )
   var rows: List<TableRow> = [TableRow { cells: ["", "Cash in", "Cash out", "Left over"] }]
   for at, month in Month.all {
     left = outlook.left_over(month)
     reason = lean_reason(left < 0, left < outlook.repaid.months[at], outlook.lacks_rice(month))
     rows.push(TableRow {
-      cells: [month.label(), figure(income.months[at]), figure(outgoings.months[at]), figure(left)],
+      cells: [Text(month.label())] + columns.map(column => column[at]),
       remark: "{bar(left, largest)} {reason}",
       tone: if outlook.is_lean(month) { :alert } else { :plain },
     })
   }
 
   totals = [income.yearly, outgoings.yearly, income.yearly - outgoings.yearly]
-  rows.push(figures_row("Year", totals))
-  page.add_heading("{year.title}, in riel")
+  rows.push(money_row("Year", totals, exchange))
+  page.add_heading("{year.title}, in {exchange.currency.name}")
   page.add_table(rows)
 }
 
-fn add_in_hand(edit page: Report, outlook: Outlook, year: Year, family: Household) {
+fn add_in_hand(
+  edit page: Report,
+  outlook: Outlook,
+  year: Year,
+  family: Household,
+  exchange: Exchange,
+) {
   held = in_hand.of(family, outlook) else return
-  (borrowed, repaid) = (outlook.borrowed, outlook.repaid)
-  savings: Text = if family.savings is none { "not asked" } else { with_commas(held.savings) }
+  columns = [left_over_by_month(outlook), outlook.borrowed.months, outlook.repaid.months].map(
+    months => exchange.month_figures(months)
+  )
+  savings: Text = if family.savings is none { "not asked" } else { exchange.text(held.savings) }
   var rows: List<TableRow> = [
     TableRow { cells: ["", "Left over", "Borrowed", "Repaid", "In hand"] },
     TableRow { cells: ["Savings", "", "", "", savings] },
   ]
   for step, riel in held.month_ends {
     month = family.first_month.plus(step)
-    at = Int(month)
-    var row =
-      figures_row(month.label(), [outlook.left_over(month), borrowed.months[at], repaid.months[at]])
-    row.cells.push(with_commas(riel))
+    var row = TableRow { cells: [Text(month.label())] + columns.map(column => column[Int(month)]) }
+    row.cells.push(exchange.text(riel))
     if riel < 0 { row.tone = :alert }
     rows.push(row)
   }
 
-  page.add_heading("Cash in hand at each month's end in a {year.name} year, in riel")
+  page.add_heading(
+    "Cash in hand at each month's end in a {year.name} year, in {exchange.currency.name}"
+  )
   page.add_table(rows)
 }
 
-fn figures_row(name: Str, figures: [i128]) -> TableRow {
-  TableRow { cells: [Text(name)] + figures.map(figure) }
+fn weights_row(name: Str, kilograms: [i128]) -> TableRow {
+  TableRow { cells: [Text(name)] + kilograms.map(figure) }
 }
 
-fn add_activities(edit page: Report, family: Household, normal: Outlook, poor: Outlook) {
+fn money_row(name: Str, amounts: [i128], exchange: Exchange) -> TableRow {
+  TableRow { cells: [Text(name)] + amounts.map(riel => exchange.figure(riel)) }
+}
+
+fn add_activities(
+  edit page: Report,
+  family: Household,
+  normal: Outlook,
+  poor: Outlook,
+  exchange: Exchange,
+) {
   var rows: List<TableRow> = [
     TableRow { cells: ["", "Normal in", "Normal out", "Poor in", "Poor out"] },
   ]
@@ -132,11 +160,11 @@ fn add_activities(edit page: Report, family: Household, normal: Outlook, poor: O
       figures.push(cash.outgoings(activity, year, family.rate).yearly)
     }
 
-    if figures.any(riel => riel != 0) { rows.push(figures_row(activity.name, figures)) }
+    if figures.any(riel => riel != 0) { rows.push(money_row(activity.name, figures, exchange)) }
   }
 
   if poor.extra_rice.yearly > 0 {
-    rows.push(figures_row("Extra rice to buy", [0, 0, 0, poor.extra_rice.yearly]))
+    rows.push(money_row("Extra rice to buy", [0, 0, 0, poor.extra_rice.yearly], exchange))
   }
 
   totals = [
@@ -145,12 +173,12 @@ fn add_activities(edit page: Report, family: Household, normal: Outlook, poor: O
     poor.income.yearly,
     poor.outgoings.yearly,
   ]
-  rows.push(figures_row("All", totals))
-  page.add_heading("Cash for the year, in riel")
+  rows.push(money_row("All", totals, exchange))
+  page.add_heading("Cash for the year, in {exchange.currency.name}")
   page.add_table(rows)
 }
 
-fn add_loans(edit page: Report, family: Household) {
+fn add_loans(edit page: Report, family: Household, exchange: Exchange) {
   if not family.has_loans() { return }
   var rows: List<TableRow> = [
     TableRow { cells: ["", "Borrowed", "Repaid", "Interest", "Still owed"] },
@@ -159,10 +187,10 @@ fn add_loans(edit page: Report, family: Household) {
     :loan(terms) = activity.terms else continue
     plan = terms.schedule(family.rate, family.first_month)
     figures = [plan.borrowed.yearly, plan.repaid.yearly, plan.interest, plan.still_owed]
-    rows.push(figures_row(activity.name, figures))
+    rows.push(money_row(activity.name, figures, exchange))
   }
 
-  page.add_heading("Loans over the twelve months, in riel")
+  page.add_heading("Loans over the twelve months, in {exchange.currency.name}")
   page.add_table(rows)
   page.add("What's repaid includes the interest. What's still owed is principal alone.")
 }
@@ -172,7 +200,7 @@ fn add_produce(edit page: Report, family: Household) {
   for activity in family.activities {
     :harvest(crop) = activity.terms else continue
     weights = [crop.harvested, crop.sold, crop.kept, crop.set_aside].map(each => crop.yearly(each))
-    rows.push(figures_row(activity.name, weights.map(nearest_kg)))
+    rows.push(weights_row(activity.name, weights.map(nearest_kg)))
   }
 
   if rows.size == 1 { return }
@@ -185,7 +213,7 @@ fn add_rice(edit page: Report, family: Household) {
   var rows: List<TableRow> = [TableRow { cells: [""] + Movement.all.map(each => Text(each.title)) }]
   for year in Year.all {
     rows.push(
-      figures_row(
+      weights_row(
         year.title,
         Movement.all.map(each => nearest_kg(rice.moved(family, each, year).yearly)),
       )
@@ -209,7 +237,7 @@ fn add_questions(edit page: Report, interview: Interview) {
   }
 }
 
-pub fn of(interview: Interview) -> Report {
+pub fn of(interview: Interview, shown: Currency = :riel) -> Report {
   family = interview.household
   var page = Report()
   page.add_heading(family.title())
@@ -232,12 +260,13 @@ pub fn of(interview: Interview) -> Report {
     largest = max(largest, max(normal.left_over(month).abs(), poor.left_over(month).abs()))
   }
 
-  add_months(edit page, normal, :normal, largest)
-  add_months(edit page, poor, :poor, largest)
-  add_in_hand(edit page, normal, :normal, family)
-  add_in_hand(edit page, poor, :poor, family)
-  add_activities(edit page, family, normal, poor)
-  add_loans(edit page, family)
+  exchange = Exchange { currency: shown, rate: family.rate }
+  add_months(edit page, normal, :normal, largest, exchange)
+  add_months(edit page, poor, :poor, largest, exchange)
+  add_in_hand(edit page, normal, :normal, family, exchange)
+  add_in_hand(edit page, poor, :poor, family, exchange)
+  add_activities(edit page, family, normal, poor, exchange)
+  add_loans(edit page, family, exchange)
   add_produce(edit page, family)
   add_rice(edit page, family)
   add_questions(edit page, interview)

@@ -1,6 +1,7 @@
 import ./loan { Loan }
+import ./money { with_commas }
 import ./samples {
-  Variation, amount, farming_family, household_of, june_loan, older_debt, working_family,
+  Variation, amount, cents_in, farming_family, household_of, june_loan, older_debt, working_family,
 }
 
 fn closed_summary(family: Household) -> Text {
@@ -79,8 +80,8 @@ test "any household has a summary that's safe to print" (family: Household) {
 }
 
 // The proofs stop at an Outlook and at each activity's cash. These tests go from there to paper.
-fn printed(family: Household) -> List<Text> {
-  of(Interview(family)).text().lines().map(line => line.words().list().join(" "))
+fn printed(family: Household, shown: Currency = :riel) -> List<Text> {
+  of(Interview(family), shown).text().lines().map(line => line.words().list().join(" "))
 }
 
 // The lines from this one on.
@@ -309,5 +310,119 @@ test "the printed cash in hand adds up from row to row" (
       riel += left + borrowed - repaid
       expect rows[step + 3] == "{row(month.label(), [left, borrowed, repaid])} {with_commas(riel)}"
     }
+  }
+}
+
+test "the months are shown in dollars, and the findings are as they were" {
+  lines = printed(working_family("200,000r"), :dollars)
+  (normal, poor) = (from(lines, "Normal year, in dollars"), from(lines, "Poor year, in dollars"))
+  expect normal[2] == "Jan 150.00 125.00 25.00 │█"
+  expect normal[8] == "Jul 150.00 275.00 -125.00 ▒▒│ lean: cash"
+  expect normal[13] == "Dec 650.00 125.00 525.00 │████████"
+  expect normal[14] == "Year 2,300.00 1,950.00 350.00"
+  expect poor[2] == "Jan 125.00 125.00 - │" and poor[14] == "Year 1,750.00 1,950.00 -200.00"
+  expect findings(lines, :normal).has("To save or borrow: 1,500,000r ($375), to cover Jun-Aug")
+}
+
+test "the cash in hand is shown in dollars, and its question and answer are as they were" {
+  var answered = Interview(working_family("200,000r"))
+  for question in answered.questions() { answered.answer(question, "Her mother helps") }
+  page = of(answered, :dollars).text()
+  expect page.contains("""
+    Cash in hand at each month's end in a normal year, in dollars
+             Left over  Borrowed  Repaid  In hand
+    Savings                                 50.00
+    Mar          25.00         -       -    75.00
+    Apr          25.00         -       -   100.00
+    May          25.00         -       -   125.00
+    Jun        -125.00         -       -     0.00
+    Jul        -125.00         -       -  -125.00
+    Aug        -125.00         -       -  -250.00
+    """)
+  asked = page.cut_text("Cash: in a normal year").1 else panic("it's asked")
+  expect asked.contains("July") and asked.contains("1,000,000r")
+  expect asked.contains("Answer: Her mother helps") and not page.contains("Not answered")
+}
+
+test "a loan is listed in dollars" {
+  lines = printed(working_family("200,000r", [june_loan(:equal_parts)]), :dollars)
+  expect from(lines, "Loans over the twelve months, in dollars")[2] == "Bank 300.00 315.75 15.75 -"
+}
+
+test "the summary's figures are rounded to the cent at the household's rate" {
+  (rate, spent, shown) = each<(money.Rate, Str, Str)>(
+    (4100, "10,000r", "2.44"),
+    (4100, "$50", "50.00"),
+    (4000, "10,020r", "2.51"),
+  )
+
+  food = samples.spending("Food", spent, samples.timing(:month, "apr"))
+  lines = printed(Household { ..household_of([food]), rate }, :dollars)
+  expect from(lines, "Apr")[0].starts_with("Apr - {shown} -{shown} ")
+  expect lines.has("Year - {shown} -{shown}") and lines.has("Food - {shown} - {shown}")
+}
+
+test "a month that's short by one riel is still shown as short in dollars" {
+  var family = working_family("0")
+  family.activities.push(samples.spending("Fee", "100,001r", samples.timing(:month, "mar")))
+  lines = printed(family, :dollars)
+  expect lines.has("Mar 150.00 150.00 -0.00 ▒│ lean: cash") and lines.has("Mar -0.00 - - -0.00")
+}
+
+fn indebted(variation: Variation, loans: [Loan], first_month: Month) -> Household {
+  var family = Household { ..variation.family(), first_month, savings: amount("$20 + 500r") }
+  for terms in loans.first_items(3) { family.activities.push(samples.borrowing(terms)) }
+  family
+}
+
+test "dollars change each money table's heading and figures, and nothing else" (
+  variation: Variation,
+  loans: List<Loan>,
+  first_month: Month,
+) {
+  asked = Interview(indebted(variation, loans, first_month))
+  (in_riel, in_dollars) = (of(asked, :riel).lines, of(asked, :dollars).lines)
+  expect in_riel.map(line => line.tone) == in_dollars.map(line => line.tone)
+  var is_money = false
+  for at, line in in_riel {
+    if line.tone is :heading { is_money = line.text.ends_with(", in riel") }
+    if not is_money {
+      expect in_dollars[at] == line
+      continue
+    }
+
+    (before, after) = (line.text.words().list(), in_dollars[at].text.words().list())
+    expect before.size == after.size
+    for place, word in before {
+      if word.replace(",", "").to_int() is some(riel) {
+        expect (cents_in(after[place]) * variation.rate - riel * 100).abs() < variation.rate
+        expect after[place].starts_with("-") == (riel < 0)
+      } else {
+        expect after[place] == word.replace("riel", "dollars")
+      }
+    }
+  }
+}
+
+// A column of so many rows below a table's headings, in cents.
+fn cents_below(lines: [Text], title: Str, rows: Int, column: Int) -> List<Int> {
+  from(lines, title)[2..]
+    .filter(line => not line.starts_with("Savings"))
+    .first_items(rows)
+    .map(line => cents_in(line.words().list()[column]))
+}
+
+test "the months in dollars add up to their year, and are the same in both tables" (
+  variation: Variation,
+  first_month: Month,
+) {
+  lines = printed(indebted(variation, [samples.november_loan()], first_month), :dollars)
+  for year in Year.all {
+    columns = [1, 2, 3].map(column => cents_below(lines, "{year.title}, in dollars", 13, column))
+    expect columns.all(cents => cents[..12].sum() == cents[12])
+    title = "Cash in hand at each month's end in a {year.name}"
+    expect cents_below(lines, title, 12, 1)
+      == List.filled_by(12, step => columns[2][Int(first_month.plus(step))])
+    expect [cents_below(lines, title, 12, 3).sum()] == cents_below(lines, "Loans over", 1, 2)
   }
 }

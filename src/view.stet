@@ -22,7 +22,10 @@ pub fn show(edit state: App) {
       :home => home_view.show(edit state)
       :form(page) => form_view.show(edit state, page)
       :questions => questions_view.show(edit state)
-      :summary => show_report(edit state, summary.of(state.interview))
+      :summary => {
+        show_report(edit state, summary.of(state.interview, state.currency))
+        look.offer_switch(edit state.currency)
+      }
       :rice => show_report(edit state, rice_report.of(state.interview.household))
     }
 

@@ -415,6 +415,19 @@ test "an activity's months add up to its year in dollars too" (variation: Variat
   }
 }
 
+test "the summary and the first screen switch together, and a closed interview stays closed" {
+  var desk = Desk(samples.farming_family())
+  (summary_in_riel, list_in_riel) = (desk.press("c"), desk.press(escape))
+  closed = desk.state.interview
+  expect line_with(summary_in_riel, "back") == "space more escape back $ dollars"
+  in_dollars = desk.press("$s")
+  expect in_dollars.contains("Normal year, in dollars")
+  expect line_with(in_dollars, "back") == "space more escape back $ riel"
+  expect desk.press("$") == summary_in_riel
+  expect desk.press(escape) == list_in_riel
+  expect desk.state.interview == closed and closed.is_closed
+}
+
 test "$ doesn't switch in a form, a dialog, the questions or the rice page" {
   var desk = desk_with_questions()
   _ = desk.press("{each("h", "\r", "\r\r", "a", "d", "?", "?\r", "r")}$")
