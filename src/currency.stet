@@ -1,6 +1,7 @@
 // Shows the figures of a money table in riel or in dollars. Everything is worked out in riel, and
 // changed only here, as it's shown.
 import ./calendar { Monthly }
+import ./loan { Schedule }
 import ./money { Rate, with_commas }
 
 pub type Currency = riel | dollars
@@ -31,10 +32,24 @@ fn months_in_cents(months: Monthly, rate: Rate) -> Monthly {
   cents
 }
 
+// A loan's interest, and the principal that's still owed. Rounding each by itself could make what's
+// repaid and owed differ from the loan's amount, so one of them takes up the odd cent.
+fn interest_and_owed_in_cents(plan: Schedule, rate: Rate) -> (i128, i128) {
+  amount = nearest_cents(plan.repaid.yearly - plan.interest + plan.still_owed, rate)
+  repaid = nearest_cents(plan.repaid.yearly, rate)
+  interest = nearest_cents(plan.interest, rate)
+  owed = amount - (repaid - interest)
+  if plan.still_owed == 0 or owed < 0 { (repaid - amount, 0) } else { (interest, owed) }
+}
+
 // The sign is the riel's, so that a shortfall of under half a cent still shows as one.
 fn cents_text(cents: i128, riel: i128) -> Text {
   sign = if riel < 0 { "-" } else { "" }
   "{sign}{with_commas(cents.abs() / 100)}.{Int(cents.abs() % 100).zero_pad(2)}"
+}
+
+fn cents_figure(cents: i128, riel: i128) -> Text {
+  if riel == 0 { "-" } else { cents_text(cents, riel) }
 }
 
 // The currency that a table is in, and the household's rate.
@@ -56,5 +71,16 @@ pub fn Exchange.figure(self, riel: i128) -> Text {
 pub fn Exchange.month_figures(self, months: Monthly) -> List<Text> {
   if @currency is :riel { return months.map(money.figure) }
   cents = months_in_cents(months, @rate)
-  List.filled_by(12, at => if months[at] == 0 { "-" } else { cents_text(cents[at], months[at]) })
+  List.filled_by(12, at => cents_figure(cents[at], months[at]))
+}
+
+// What's borrowed and repaid in the twelve months, the interest, and what's still owed.
+pub fn Exchange.loan_figures(self, plan: Schedule) -> List<Text> {
+  flows: List<Text> = [@figure(plan.borrowed.yearly), @figure(plan.repaid.yearly)]
+  if @currency is :riel {
+    return flows + [@figure(plan.interest), @figure(plan.still_owed)]
+  }
+
+  (interest, owed) = interest_and_owed_in_cents(plan, @rate)
+  flows + [cents_figure(interest, plan.interest), cents_figure(owed, plan.still_owed)]
 }

@@ -1,3 +1,4 @@
+import ./loan { Loan }
 import ./samples
 import ./typed
 
@@ -58,4 +59,29 @@ test "the months shown add up to the year shown, and are the nearest cents if th
     expect (samples.cents_in(shown[at]) * rate - riel * 100).abs() < rate
     expect (shown[at] == "-") == (riel == 0) and (riel == 0 or shown[at].has('-') == (riel < 0))
   }
+}
+
+test "a loan's odd cent goes to what's still owed, or else to its interest" {
+  (taken, riel, interest, term, shown) = each<(loan.Taken, Int, loan.Interest, loan.Term, Str)>(
+    // The nearest cent to the interest is 0.50.
+    (:yearly(:jan), 200_815, 1, 1, "50.20 50.71 0.51 -"),
+    // The nearest cent to what's owed is 30.01.
+    (:earlier, 240_048, 0, 24, "- 30.01 - 30.00"),
+    // What's owed can't be -0.01.
+    (:earlier, 13, 12, 13, "- 0.01 0.01 0.00"),
+  )
+
+  terms = Loan { taken, amount: money.Money { riel }, interest, term }
+  expect dollars_at(4000).loan_figures(terms.schedule(4000, :jan)).join(" ") == shown
+}
+
+test "the principal that's shown as repaid and still owed is the loan's amount" (
+  terms: Loan,
+  rate: Rate,
+) {
+  dollars = dollars_at(rate)
+  [_, repaid, interest, owed] = dollars.loan_figures(terms.schedule(rate, :jan))
+      .map(figure => samples.cents_in(figure))
+    else panic("there are four")
+  expect repaid - interest + owed == samples.cents_in(dollars.figure(terms.amount.in_riel(rate)))
 }

@@ -186,8 +186,7 @@ fn add_loans(edit page: Report, family: Household, exchange: Exchange) {
   for activity in family.activities {
     :loan(terms) = activity.terms else continue
     plan = terms.schedule(family.rate, family.first_month)
-    figures = [plan.borrowed.yearly, plan.repaid.yearly, plan.interest, plan.still_owed]
-    rows.push(money_row(activity.name, figures, exchange))
+    rows.push(TableRow { cells: [activity.name] + exchange.loan_figures(plan) })
   }
 
   page.add_heading("Loans over the twelve months, in {exchange.currency.name}")

@@ -395,7 +395,11 @@ test "dollars change each money table's heading and figures, and nothing else" (
     expect before.size == after.size
     for place, word in before {
       if word.replace(",", "").to_int() is some(riel) {
-        expect (cents_in(after[place]) * variation.rate - riel * 100).abs() < variation.rate
+        error = (cents_in(after[place]) * variation.rate - riel * 100).abs()
+
+        // What an older debt still owes may be a cent from its nearest cent.
+        is_owed = before[0] == "Bank" and place == 4
+        expect if is_owed { 2 * error <= 3 * variation.rate } else { error < variation.rate }
         expect after[place].starts_with("-") == (riel < 0)
       } else {
         expect after[place] == word.replace("riel", "dollars")
