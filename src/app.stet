@@ -16,7 +16,7 @@ pub data App {
   interview: Interview,
   screen: Screen = :home,
   // What the money tables are shown in. It's no part of the interview, so it isn't saved.
-  currency: Currency = :riel,
+  currency: Currency,
   dialog: Dialog? = none,
   selected_activity: Size = 0,
   // The activity that's being added. It joins the interview once something is entered about it.
@@ -32,9 +32,9 @@ pub data App {
 }
 
 // An interview that has only just begun starts by asking who the family is.
-pub fn App.new(take interview: Interview) -> App {
+pub fn App.new(take interview: Interview, shown: Currency = :riel) -> App {
   screen: Screen = if interview.household == Household {} { :form(:household) } else { :home }
-  App { interview, screen }
+  App { interview, screen, currency: shown }
 }
 
 pub fn App.go_to(edit self, screen: Screen) {

@@ -1,4 +1,4 @@
-// budget FILE [--summary]
+// budget FILE [--summary] [--dollars]
 //
 // Interviews a household about its year. The interview is saved in FILE after each answer, and if
 // FILE is already there, it carries on from it.
@@ -9,6 +9,7 @@ import system
 import terminal
 import extra/term_ui as ui
 import ./app { App }
+import ./currency { Currency }
 import ./interview_file { FileError, InterviewFile }
 import ./summary
 import ./view
@@ -17,6 +18,7 @@ import ./view
 data Options {
   file: cli.File,
   summary: Bool,  // print the household summary instead
+  dollars: Bool,  // show the money tables in dollars
 }
 
 Options is cli.Cli { file as "FILE" }
@@ -61,8 +63,8 @@ fn run_on_screen(edit state: State) -> ui.Ending {
 
 fn complain(message: Str) -> u8 { io.report(1, "budget: {system.unquoted_line(message)}") }
 
-fn run_interview(take file: InterviewFile) -> u8 {
-  var state = State { app: App.new(file.interview), file }
+fn run_interview(take file: InterviewFile, shown: Currency) -> u8 {
+  var state = State { app: App.new(file.interview, shown), file }
   ending = run_on_screen(edit state) catch e { return complain("can't use the terminal: {e}") }
   state.file.save(state.app.interview) catch e {
     Console.print(interview_file.encode(state.app.interview))
@@ -80,9 +82,9 @@ fn run_interview(take file: InterviewFile) -> u8 {
   }
 }
 
-fn print_summary(file: InterviewFile) -> u8 {
+fn print_summary(file: InterviewFile, shown: Currency) -> u8 {
   if not file.exists() { return complain("there's no such interview") }
-  io.write_stdout(summary.of(file.interview).text()) catch e {
+  io.write_stdout(summary.of(file.interview, shown).text()) catch e {
     return complain("output was lost: {e}")
   }
 
@@ -95,5 +97,6 @@ fn main() -> u8 {
   // A family's finances are nobody else's business.
   system.private_file_modes()
   file = InterviewFile.open(options.file.setting()) catch e { return complain(e.message) }
-  if options.summary { print_summary(file) } else { run_interview(file) }
+  shown: Currency = if options.dollars { :dollars } else { :riel }
+  if options.summary { print_summary(file, shown) } else { run_interview(file, shown) }
 }

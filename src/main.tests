@@ -62,6 +62,45 @@ test "loans and savings are the same after quitting and reopening" with scenario
   })
 }
 
+test "the choice of dollars lasts until she quits, and leaves the file alone" with scenarios {
+  scenarios.run(main, autostart: false, () => {
+    var closed = Interview(samples.working_family("200,000r"))
+    for question in closed.questions() { closed.answer(question, "They're sure.") }
+    expect closed.close()
+
+    // A save would drop the blank line, so this shows even one that changes nothing else.
+    contents = "\n{interview_file.encode(closed)}"
+    write_file("sok.json", contents)
+    first = start("7,200,000")
+    press(first, "$", "1,800.00")
+    press(first, "s", "Normal year, in dollars")
+    press(first, "$", "Normal year, in riel")
+    press(first, escape, "Riel in")
+    press(first, "$", "Dollars in")
+    _ = tasks.sleep(1s)
+    expect screen(first).contains("Closed")
+    first.type_text("q")
+    expect first.wait_for_exit(5s) == 0
+
+    (options, expected) = each(("", "7,200,000"), (" --dollars", "1,800.00"))
+    second = start_command("sok.json{options}", has_terminal: true)
+    press(second, "", expected)
+    second.type_text("q")
+    expect second.wait_for_exit(5s) == 0
+    expect read_file("sok.json") == contents and files_with("") == ["sok.json"]
+  })
+}
+
+test "the summary is printed in dollars only with --dollars" with scenarios {
+  scenarios.run(main, autostart: false, () => {
+    write_file("sok.json", interview_file.encode(Interview(samples.working_family("200,000r"))))
+    printed = run_command("sok.json --summary --dollars")
+    expect printed.exit_code == 0 and printed.stdout.contains("Normal year, in dollars")
+    expect printed.stdout.contains("Year  2,300.00  1,950.00     350.00")
+    expect not run_command("sok.json --summary").stdout.contains("dollars")
+  })
+}
+
 test "an answer survives however the program is stopped" with scenarios {
   scenarios.run(main, autostart: false, () => {
     program = start("Who is the head")

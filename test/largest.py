@@ -27,10 +27,16 @@ activities = [
 ]
 
 
-def summary(**household):
+def summary(*options, **household):
     with open("largest.json", "w") as file:
         json.dump({"household": {"rate": 10_000, "rice_price": dearest, **household}}, file)
-    return subprocess.check_output([os.environ["PROGRAM"], "largest.json", "--summary"], text=True)
+    command = [os.environ["PROGRAM"], "largest.json", "--summary", *options]
+    return subprocess.check_output(command, text=True)
+
+
+def dollars(riel):
+    assert riel % 10_000 == 0
+    return f"{riel // 10_000:,}.00"
 
 
 printed = summary(activities=activities)
@@ -41,6 +47,10 @@ figures = printed.split()
 assert figures[figures.index("Jan") + 1] == f"{31 * daily_sales:,}", printed[:2000]
 assert figures[figures.index("Year") + 1] == f"{365 * daily_sales:,}", printed[:2000]
 assert f"with {2 * COUNT + 3:,} questions to ask" in printed, printed[:200]
+
+figures = summary("--dollars", activities=activities).split()
+assert figures[figures.index("Jan") + 1] == dollars(31 * daily_sales), figures[:200]
+assert figures[figures.index("Year") + 1] == dollars(365 * daily_sales), figures[:200]
 
 yearly = {"taken": {"yearly": "jan"}, "term": 12, "repaying": "all_at_end"}
 older = {"taken": "earlier", "term": 240, "repaying": "interest_monthly"}
@@ -61,3 +71,10 @@ assert f"Jan - {borrowed:,} {repaid:,} {amount + borrowed - repaid:,}" in rows, 
 assert f"Lender 0 {amount:,} {amount + 12 * interest:,} {12 * interest:,} -" in rows
 assert f"Lender 1 - {12 * interest:,} {12 * interest:,} {amount:,}" in rows
 assert f"with {COUNT + 3:,} questions to ask" in printed, printed[:200]
+
+printed = summary("--dollars", activities=loans, savings=dearest)
+assert all(len(line) <= 80 for line in printed.splitlines())
+rows = [" ".join(line.split()) for line in printed.splitlines()]
+in_hand = amount + borrowed - repaid
+assert f"Jan - {dollars(borrowed)} {dollars(repaid)} {dollars(in_hand)}" in rows, rows[:70]
+assert f"Lender 1 - {dollars(12 * interest)} {dollars(12 * interest)} {dollars(amount)}" in rows
