@@ -36,19 +36,6 @@ proof fn some_month_is_behind(months: Monthly, cents: Monthly, rate: Rate, step:
   claim any at in 0..12 { excess(cents[at], months[at], rate) * step < 0 }
 
   prove excess(cents.sum(), months.sum(), rate) * step < 0
-
-  excess_adds_up(months, cents, rate, step)
-}
-
-proof fn excess_adds_up(months: [i128], cents: [i128], rate: Rate, step: Int) {
-  require months.size == cents.size and (step == 1 or step == -1)
-  claim if every at in 0..months.size { excess(cents[at], months[at], rate) * step >= 0 } {
-    excess(cents.sum(), months.sum(), rate) * step >= 0
-  }
-
-  if months.size > 0 {
-    excess_adds_up(months[..months.size - 1], cents[..cents.size - 1], rate, step)
-  }
 }
 
 // Each month is rounded to the nearest cent, unless they then wouldn't add up to their year. In
@@ -71,6 +58,7 @@ fn months_in_cents(months: Monthly, rate: Rate) -> Monthly {
   var cents = calendar.nothing
   for at, riel in months { cents[at] = nearest_cents(riel, rate) }
   while cents.sum() != year {
+    // A month only moves toward its exact worth, so it stays within a cent of that.
     invariant every at in 0..12 { -rate < excess(cents[at], months[at], rate) < rate }
     invariant if nearest.sum() == year {
       every at in 0..12 { cents[at] == nearest[at] }
