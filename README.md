@@ -5,6 +5,7 @@ A full-screen form for a field officer in Cambodia. She enters a family's harves
     stet release -o out/budget        # builds it
     out/budget sok.json               # starts an interview, or carries on with it
     out/budget sok.json --summary     # prints the household summary
+    out/budget sok.json --dollars     # shows the money tables in dollars; also with --summary
 
 Each household has a file of its own, which is saved as she goes. If another program changes that file meanwhile, her work goes into a new one beside it, such as sok.copy1.json, and the screen says so. The screen needs 80 columns by 24 rows.
 
@@ -17,6 +18,7 @@ Each household has a file of its own, which is saved as she goes. If another pro
 | `r` | The rice, month by month: harvested, bought, sold, eaten and in store |
 | `?` | The questions. Correct the figures, or write down the family's answer |
 | `s` | The summary |
+| `$` | Switches the money tables between riel and dollars, on the first screen or in the summary |
 | `c` | Closes the interview, once no question is open |
 | Esc, `q` | Goes back, or quits |
 
@@ -32,7 +34,7 @@ In a form, type to replace a row, and press Enter to go on. A numbered choice ta
 | One month | `mar`, `3` |
 | Interest, in percent a month | `1.5`, `1.5%` |
 
-NOTES.md says what makes a month lean, how a poor year and a loan are worked out, and which questions are asked.
+NOTES.md says what makes a month lean, how a poor year and a loan are worked out, how dollars are rounded, and which questions are asked.
 
 ## What's proved
 Each of these holds for any household, in calculations that finish. The claims work the figures out afresh from what the family said, and share with the code only the months' lengths and the choice of the main harvest's month, which are tested.
@@ -41,7 +43,8 @@ Each of these holds for any household, in calculations that finish. The claims w
 - **The months add up.** Apart from a loan, an activity's year is the amount that the family gave, times how often it happens, to the nearest riel. Its twelve months come to exactly that, and each is within a riel of its fair share. The same goes for each cost. The household's months are the totals of these, with the extra rice of a poor year.
 - **Nothing falls outside its season.** A sale falls in the months that it's sold, and a cost in the months that it's paid.
 - **Using more than there was is always asked about.** If a harvest's sales and what's kept or set aside exceed what was harvested or in store, or the household's rice sales, seed and meals exceed all that was harvested, bought or in store, a question is raised that holds those two totals. No interview is closed without an answer to it, even one that's read from an edited file. An answer to other totals doesn't count, and nor does one about another harvest: each activity has an id of its own, which the answer has to hold. That the ids differ is checked at every change. That an activity keeps its id is only tested.
-- **Dollars are changed at the household's rate,** to the nearest riel. Telling them from riel as they're typed is only tested, and so are the dollar totals in the summary.
+- **Dollars are changed at the household's rate,** to the nearest riel. Telling them from riel as they're typed is only tested, and so are the dollar totals in the summary's findings.
+- **Cents add up too.** Riel are changed to the nearest cent. A column's twelve months come to exactly its year's cents, each is less than a cent from its worth, and none differs from its nearest cent unless those wouldn't add up. No cent goes to a month that has nothing, and no shortfall becomes a surplus. A loan's repayments, less its interest, plus what's still owed, are exactly its amount in cents, with the interest and what's owed each at most a cent from their nearest. Writing these cents out, and which table gets them, is only tested.
 - **The rice store is right.** Over the year, exactly as much is short as the uses exceed the sources. In a year that lacks rice, each of the twelve months begins with what the one before it left, and is short by just what it needs beyond that. Rice from earlier years is there from the main harvest. Which month the rice page begins with is only tested.
 - **The lean months** are exactly those in which more cash goes out, counting repayments, than comes in, not counting what's borrowed, or that store is short. The sum to save or borrow is the largest shortfall before loans over any run of up to twelve months.
 - **A loan is never a gain.** One more loan adds nothing to any month's income, and never makes either year end further ahead.
@@ -55,12 +58,13 @@ Each of these holds for any household, in calculations that finish. The claims w
 The proofs begin at the figures that have been entered, and stop at the figures that are to be shown. These are tested:
 - reading what's typed, the forms and the keys;
 - that the screens and the summary show the proved figures, for generated households and exchange rates;
+- that switching to dollars changes only the money tables, and leaves the file as it was;
 - the wording of every question, and the reason that's given for a lean month;
 - that a file from before loans and savings opens as it was, with the same summary;
 - that each activity shows just its own answers, whatever is added, corrected, renamed, deleted or reopened, and where an older file's answers go;
 - the question about rice that runs out in a year that has enough, against a plain walk through the months;
 - the other questions and their limits, including those about cash that runs out and high interest, and that they too need an answer before the interview closes;
 - saving, including crashes, power cuts, a full disk, two runs on one file, and the copy that's made when another program changes it;
-- the summaries of 1,000 harvests and of 1,000 loans at the largest figures.
+- the summaries of 1,000 harvests and of 1,000 loans at the largest figures, in both currencies.
 
 Overflow and the ranges of entries are checked as the program runs. It isn't proved that it never stops on such a check.
