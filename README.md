@@ -37,32 +37,34 @@ In a form, type to replace a row, and press Enter to go on. A numbered choice ta
 NOTES.md says what makes a month lean, how a poor year and a loan are worked out, how dollars are rounded, and which questions are asked.
 
 ## What's proved
-Each of these holds for any household, in calculations that finish. The claims work the figures out afresh from what the family said, and share with the code only the months' lengths and the choice of the main harvest's month, which are tested.
+Each of these holds for any household, unless the program stops on one of the checks named at the end of this page. The claims work the figures out afresh from what the family said. They take the months' lengths, the main harvest's month and the sum for the year's end from the code, and those are tested.
 
 - **Produce kept for the family is never cash income.** The household's income is its takings and the price of what it sold, and nothing else. Changing what's kept, stored or set aside changes no month's income in either year.
-- **The months add up.** Apart from a loan, an activity's year is the amount that the family gave, times how often it happens, to the nearest riel. Its twelve months come to exactly that, and each is within a riel of its fair share. The same goes for each cost. The household's months are the totals of these, with the extra rice of a poor year.
+- **The months add up.** Apart from a loan, an activity's year is the amount that the family gave, times how often it happens, to the nearest riel. Weeks are counted whole, so a year has 52. The twelve months come to exactly that year, and each is within a riel of its fair share. The same goes for each cost. The household's months are the totals of these, with the extra rice of a poor year.
 - **Nothing falls outside its season.** A sale falls in the months that it's sold, and a cost in the months that it's paid.
-- **Using more than there was is always asked about.** If a harvest's sales and what's kept or set aside exceed what was harvested or in store, or the household's rice sales, seed and meals exceed all that was harvested, bought or in store, a question is raised that holds those two totals. No interview is closed without an answer to it, even one that's read from an edited file. An answer to other totals doesn't count, and nor does one about another harvest: each activity has an id of its own, which the answer has to hold. That the ids differ is checked at every change. That an activity keeps its id is only tested.
+- **Using more than there was in a normal year is always asked about.** That's when more of a harvest is sold, kept or set aside than was harvested or in store, or when the household's rice sales, seed and meals exceed all that was harvested, bought or in store. The question holds both totals, and no interview is closed without an answer to it, even one that's read from an edited file. An answer to other totals doesn't count, and nor does one about another harvest. Harvests are told apart by ids: that these differ is checked at every change, and that each keeps its own is only tested.
 - **Dollars are changed at the household's rate,** to the nearest riel. Telling them from riel as they're typed is only tested, and so are the dollar totals in the summary's findings.
-- **Cents add up too.** Riel are changed to the nearest cent. A column's twelve months come to exactly its year's cents, each is less than a cent from its worth, and none differs from its nearest cent unless those wouldn't add up. No cent goes to a month that has nothing, and no shortfall becomes a surplus. A loan's repayments, less its interest, plus what's still owed, are exactly its amount in cents, with the interest and what's owed each at most a cent from their nearest. Writing these cents out, and which table gets them, is only tested.
-- **The rice store is right.** Over the year, exactly as much is short as the uses exceed the sources. In a year that lacks rice, each of the twelve months begins with what the one before it left, and is short by just what it needs beyond that. Rice from earlier years is there from the main harvest. Which month the rice page begins with is only tested.
-- **The lean months** are exactly those in which more cash goes out, counting repayments, than comes in, not counting what's borrowed, or that store is short. The sum to save or borrow is the largest shortfall before loans over any run of up to twelve months.
+- **In dollars, twelve months add up to their year.** The year is rounded to the nearest cent, and so are its months if they then add up. Otherwise some are rounded the other way, and are still less than a cent off. A month that has nothing gets no cent, and no shortfall becomes a surplus.
+- **In dollars, a loan adds up too.** What's repaid, less the interest, plus what's still owed, is exactly its amount in cents. The interest and what's owed are each at most a cent from their nearest. Other sums in dollars, such as across a month's row or down to "All", can be off by their rounding.
+- **No rice is lost or made up.** Over the year, exactly as much is short as the uses exceed the sources. In a year that lacks rice, each month begins with what the one before it left, and is short by just what it needs beyond that. Rice from earlier years is there from the main harvest. The year is treated as a circle, so rice that comes late in it feeds its earlier months, even if the family would really go without.
+- **The lean months** are exactly those in which that rice is short, or the outgoings and repayments exceed the income. Borrowed money and savings don't count as income. The sum to save or borrow is the largest shortfall before loans over any run of up to twelve months.
 - **A loan is never a gain.** One more loan adds nothing to any month's income, and never makes either year end further ahead.
 - **A loan is repaid as agreed.** What's borrowed and repaid in each month follows from its terms, with interest to the nearest riel, and is the same in both years. The principal that's repaid, plus what's still owed, is exactly its amount. Nothing is still owed on a term of up to twelve months.
-- **The cash in hand** at each month's end is the savings, plus all that has come in or been borrowed since the first month began, less all that has gone out or been repaid. It's followed just when there's a loan or savings are entered. The finding names the first month below 0, if there is one, and the earliest of the lowest. The month in which the cash runs out is always lean.
-- **A failed harvest never makes the year look richer.** Making a poor harvest smaller never raises the household's income for the year, and never lowers its outgoings, what its loans cost or the rice that's short. Nor is a poor year better than a normal one in any of these, unless the family says that it gets more or spends less then. This is about the year's totals, and not each month.
+- **The cash in hand** at each month's end is the savings, plus all that has come in or been borrowed since the first month began, less all that has gone out or been repaid. It's worked out only if there's a loan or savings are entered. The summary names the first month below 0, if there is one, and the lowest month, or the earliest if several tie. The month in which the cash runs out is always lean.
+- **A failed harvest never makes the year look richer.** Making a poor year's harvest smaller never raises that year's income, and never lowers its outgoings, what its loans cost or the rice that's short. Nor is a poor year better than a normal one in any of these, unless the family says that it gets more or spends less then. This is about the year's totals, and not each month.
 - **Extra rice** costs the market price of what a poor year lacks beyond a normal one, and is only charged to months that lack rice. How it's shared among them is only tested.
-- **Answers aren't lost** when the figures are changed, or when another question is answered. They stay in the file, but are only shown while their question is raised.
+- **Answers stay in the interview** when the figures are changed, or when another question is answered. Each is shown only while its question is raised. Showing and saving them is only tested.
 
 ## What's only tested
 The proofs begin at the figures that have been entered, and stop at the figures that are to be shown. These are tested:
 - reading what's typed, the forms and the keys;
-- that the screens and the summary show the proved figures, for generated households and exchange rates;
+- that the screens and the summary show the proved figures, in either currency and at the household's rate, for generated households;
+- which month the rice page begins with;
 - that switching to dollars changes only the money tables, and leaves the file as it was;
 - the wording of every question, and the reason that's given for a lean month;
 - that a file from before loans and savings opens as it was, with the same summary;
 - that each activity shows just its own answers, whatever is added, corrected, renamed, deleted or reopened, and where an older file's answers go;
-- the question about rice that runs out in a year that has enough, against a plain walk through the months;
+- the question about rice that runs out in a normal year that has enough, against a plain walk through the months;
 - the other questions and their limits, including those about cash that runs out and high interest, and that they too need an answer before the interview closes;
 - saving, including crashes, power cuts, a full disk, two runs on one file, and the copy that's made when another program changes it;
 - the summaries of 1,000 harvests and of 1,000 loans at the largest figures, in both currencies.
