@@ -36,3 +36,28 @@ Each was tried. All but the first follow from rules in NOTES.md.
 - **Weeks and days that agree make all twelve months lean.** A family eats 8 cans (2 kg) a day and buys 14 kg a week. The year has 52 weeks but 365 days, so it's 2 kg short, every month is "lean: rice", and it's asked where the rest comes from. Wages of 70,000r a week against food at 10,000r a day are lean all year too. In a short season the error is larger, and can hide a shortfall: 75,000r a week going out in January counts as 4 weeks, so takings of 10,000r a day seem to leave 10,000r over.
 - **A poor year's hungry months can pass with no question.** A family harvests and keeps 32 sacks in November, or 25 in a poor year. It has nothing in store, eats 11 cans a day, and buys 4.5 milled sacks in October. A poor harvest runs out in August, and the family lacks 118.5 kg until October. August and September look good, no rice is costed, and nothing is asked, since the question about late rice is only for a normal year.
 - **In dollars, a row may not add up.** This belongs with the open question in NOTES.md. At 4,100r, with takings of 10,000r every month and spending of 10,000r in January, January shows 2.43 in, 2.44 out, and a dash left over. In the generated households, cash in less cash out missed "Left over" in about one month in eleven, nearly always by one cent.
+
+## 2027-01-07: third review, of poor years and odd entries
+Read the program and its claims, and typed into the built program at 80 by 24. Ran 4,000 generated households with up to three rice activities, forwards and in reverse order. For the 3,474 that have one largest harvest, checked both years' rice, lean months and year's end against a separate model. Only bug 1 showed. Also tried odd file names, a dangling link, a folder that's moved while in use, JSON that resembles an interview, answers at the largest figures, control characters in names, and 300 activities, and lost nothing.
+
+### Bugs, worst first
+Only the first gives a wrong figure.
+1. **The wrong months lack rice when one activity has two seasons.** Add a rice harvest 3 times a year in `aug, nov-dec`, of 9 sacks each time or 6 in a poor year, with 6 in store and 9 kept. Add 11 cans eaten a day, takings of 10,000r a day in both years, and spending of 9,000r a day.
+   - **Right:** the largest harvest is the 18 sacks of Nov-Dec, so by NOTES.md the stored rice is there from November. A poor year is lean in May-Jul and Oct, with 418,875r to save or borrow. The program says just that if the same rice is entered as two activities, of 9 sacks in August and 18 in Nov-Dec.
+   - **It did:** it put the stored rice in August, and gave May-Jul and 497,375r. October, which lacks 61 kg, shows as a good month, against rule 5. The interview closed with no question.
+   - Two small seasons can also outweigh another activity's larger harvest. With 5 sacks 2 times in `mar, aug`, and 8 sacks in November with 6 in store, the stored rice comes in March, and February is wrongly short.
+   - The wrong months lacked rice in 240 of the 1,557 households that had such an activity, and in none of the other 1,917.
+2. **A measure that's typed in the plural gets a second ending.** Type `sacks 50` as the measure, and `12` as the harvest. It should read "12 sacks". The form and the first screen say "12 sackses", and `12 sack` is refused.
+3. **Space stops paging the summary at a long answer.** Paste 400 words as an answer, press `s`, and keep pressing Space. It should reach the end, since the line of keys says "space more". It stays at the top of that answer, so the questions after it aren't shown. Down and End still work.
+4. **A shop's months wrap on the summary screen.** Enter takings of 300,000r a day, or 250,000r in a poor year, spending of 290,000r a day, and 11 cans eaten. At 80 columns each month should have one line, as it does on paper. Each month of the poor year ends in "lean: cash,", with "rice" on a line of its own under the month's name.
+
+### For the owner to decide
+Each was tried.
+- **A poor year in which the family spends nothing raises no question.** Wages are 10,000r a day, or 5,000r in a poor year. Food is 9,000r a day, and `0` is typed for a poor year, perhaps meaning "nothing more". The interview closes with no lean month, and the poor year ends 1,825,000r ahead, five times a normal one. README.md names this gap. Should lower spending be asked about, as higher takings are?
+- **An answer to a question with no figures covers later slips.** Wages are 10,000r a day, or 12,000r in a poor year, and the family explains why. Change that to `$12,000`, and the old answer still settles it: the interview closes with a poor year $4,379,179 ahead. Likewise, once a rent of 0 is explained, a new cost of that activity that's left at 0 isn't asked about.
+- **Rice that's bought is free if its price is skipped.** The row starts at 0, which also means a gift. A family that buys 1.7 sacks a month pays nothing for them, and no question is raised.
+- **The order of entry decides between equal harvests.** Take the family of bug 1, but with two harvests of 14 sacks, or 9 in a poor year, all kept: one in March, and one in November with 6 in store. If March is entered first, a poor year is lean in Feb and Aug-Oct, with 392,375r to save or borrow. Otherwise it's Aug-Oct and 497,375r. NOTES.md has no rule for a tie.
+- **Occasions are shared by months, even when there's one for each season.** A festival costs 300,000r 2 times a year, in `apr, sep-oct`. April gets only 200,000r, so on wages of 250,000r a month it isn't lean.
+- **The summary never mentions rice in store.** A family harvests 10 sacks, has 22 in store, and eats 11 cans a day. It has no lean month and no question, and the summary shows 320 kg harvested and 1,004 kg eaten with nothing to explain the rest. A reader can't tell that the family is eating up its store.
+- **Enter after a choice skips a row.** README.md warns of this. For market days, `2`, Enter, `12`, Enter leaves 8 days a month, and takes the 12 as December.
+- **A file that others can read stays that way.** NOTES.md says that it's readable only by its owner, and a new one is. One that's copied in with mode 644 still has that after more is entered.
