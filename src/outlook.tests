@@ -1,7 +1,10 @@
 import ./activity
 import ./calendar { months_text }
 import ./loan
-import ./samples { eating, farming_family, growing, household_of, paddy, spending, timing, units }
+import ./samples {
+  buying_at_market, eating, farming_family, growing, household_of, kg, paddy, spending, takings,
+  timing, units,
+}
 
 test "the lean months are those after the stall closes" {
   normal = Outlook(farming_family(), :normal)
@@ -112,4 +115,28 @@ test "a loan adds no income, ends no lean month and never puts the year further 
   expect after.income == before.income and after.hardest_stretch() == before.hardest_stretch()
   expect before.lean_months().all(month => after.is_lean(month))
   expect after.year_end() <= before.year_end()
+}
+
+test "weekly wages that match the daily food leave no month lean" {
+  wages = takings("Wages", "70,000r", timing(:week, "all"))
+  outlook =
+    Outlook(household_of([wages, spending("Food", "10,000r", timing(:day, "all"))]), :normal)
+  expect outlook.income.yearly == 3_650_000 and outlook.income.months[..2] == [310_000, 280_000]
+  expect outlook.lean_months() == []
+}
+
+test "weekly spending counts all the days of a short season" {
+  stall = takings("Stall", "10,000r", timing(:day, "jan"))
+  outlook =
+    Outlook(household_of([stall, spending("Food", "75,000r", timing(:week, "jan"))]), :normal)
+  expect outlook.outgoings.yearly == 332_143 and outlook.left_over(:jan) == -22_143
+  expect outlook.lean_months() == [:jan]
+}
+
+test "rice that's bought by the week covers the same rice eaten by the day" {
+  purchases: List<List<Int>> = [[14], [2, 3, 9]]
+  bought = each(purchases).map(weight => buying_at_market(kg(weight), timing(:week, "all")))
+  family = household_of(bought + [eating(8)])
+  expect rice.moved(family, :bought, :normal).yearly == 730 * kilogram
+  expect Outlook(family, each(Year.all)).rice_short == calendar.nothing
 }

@@ -2,8 +2,8 @@ import ./activity
 import ./calendar { Month }
 import ./loan { Loan }
 import ./samples {
-  amount, borrowing, june_loan, buying, eating, farming_family, growing, household_of, paddy,
-  spending, timing, units, working_family,
+  amount, borrowing, june_loan, buying, buying_at_market, eating, farming_family, growing,
+  household_of, kg, paddy, spending, timing, units, working_family,
 }
 
 fn texts(family: Household) -> List<Text> {
@@ -43,6 +43,29 @@ test "meals that the harvest can't cover are asked about until the rice is bough
   expect raised_by(family) is [:household(:rice_overdrawn(_))]
   family.activities.push(buying(2, "oct"))
   expect texts(family) == []
+}
+
+test "weekly purchases that match the daily meals aren't asked about" {
+  purchases: List<List<Int>> = [[14], [2, 3, 9]]
+  bought = each(purchases).map(weight => buying_at_market(kg(weight), timing(:week, "all")))
+  expect not asks(household_of(bought + [eating(8)]), "Rice")
+}
+
+test "a weekly catch that's half kept and half sold isn't overdrawn" {
+  crop = Harvest {
+    is_rice: false,
+    measure: paddy().measure,
+    timing: timing(:week, "all"),
+    harvested: kg(10),
+    in_poor_year: :same,
+    kept: kg(5),
+    sold: kg(5),
+    price: Price { amount: amount("8,000r"), per: :kg },
+  }
+
+  fish = Activity { name: "Fish", terms: :harvest(crop) }
+  expect cash.income(fish, :normal, 4000).yearly == 2_085_714
+  expect not asks(household_of([fish]), "Fish")
 }
 
 test "a harvest may leave a tenth unexplained" {

@@ -45,6 +45,15 @@ pub fn spending(name: Str, each_time: Str, when: Timing) -> Activity {
   }
 }
 
+pub fn takings(name: Str, each_time: Str, when: Timing) -> Activity {
+  Activity {
+    name,
+    terms: :takings(Payment { amount: amount(each_time), in_poor_year: :same, timing: when }),
+  }
+}
+
+pub fn kg(count: Int) -> Quantity { Quantity { ..units(count), unit: :kg } }
+
 // So many of the family's own measure.
 pub fn units(count: Int) -> Quantity { Quantity { count: typed.Number.units(count * 100) } }
 
@@ -98,6 +107,13 @@ pub fn buying(sacks_a_month: Int, months: Str) -> Activity {
   }
 
   Activity { name: "Rice bought", terms: :rice_bought(portion, Price { amount: amount("$30") }) }
+}
+
+// Buys milled rice at 2,500r a kg.
+pub fn buying_at_market(quantity: Quantity, when: Timing) -> Activity {
+  portion = Portion { measure: paddy().measure, quantity, timing: when }
+  price = Price { amount: amount("2,500r"), per: :kg }
+  Activity { name: "Rice bought", terms: :rice_bought(portion, price) }
 }
 
 pub fn june_loan(repaying: Repaying) -> Loan {
