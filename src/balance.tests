@@ -1,5 +1,5 @@
 import ./measure { kilogram }
-import ./samples { buying, eating, growing, household_of, paddy, units }
+import ./samples { buying, eating, growing, household_of, kg, paddy, units }
 
 test "a harvest is overdrawn by the smallest excess, unless the store covers it" {
   expect of_harvest(paddy()) == Balance { used: 3000 * kilogram, available: 3000 * kilogram }
@@ -20,4 +20,26 @@ test "meals are set against what's left after milling, and against what's bought
 test "rice is overdrawn just when the rice page shows a shortage" (family: Household) {
   total = of_rice(family)
   expect rice.store(family, :normal).short.sum() == max(total.used - total.available, 0)
+}
+
+type Kilograms = Int where 0 <= it <= 100
+
+test "a harvest that's all accounted for balances exactly, whatever its timing" (
+  timing: calendar.Timing,
+  sold: Kilograms,
+  kept: Kilograms,
+  set_aside: Kilograms,
+) {
+  crop = Harvest {
+    ..paddy(),
+    timing,
+    harvested: kg(sold + kept + set_aside),
+    sold: kg(sold),
+    kept: kg(kept),
+    set_aside: kg(set_aside),
+  }
+
+  expect of_harvest(crop).used == of_harvest(crop).available
+  expect of_harvest(Harvest { ..crop, kept: Quantity { ..kg(kept), count: kg(kept).count + 0.01 } })
+    .is_overdrawn()
 }

@@ -66,3 +66,29 @@ test "a loan is neither income nor spending" (terms: loan.Loan, year: Year, rate
   expect income(samples.borrowing(terms), year, rate) == Flow.nothing()
   expect outgoings(samples.borrowing(terms), year, rate) == Flow.nothing()
 }
+
+type Riel = Int where 0 <= it <= 1_000_000
+
+test "seven times as much each week is the same cash as so much each day" (
+  riel: Riel,
+  season: calendar.Season,
+) {
+  told: List<(Int, calendar.Rhythm)> = [(7, :week), (1, :day)]
+  flows = told.map(((days, rhythm)) => {
+    (each_time, when) = ("{days * riel}r", Timing { rhythm, season })
+    var stall = samples.takings("Stall", each_time, when)
+    stall.costs.push(Cost { name: "Stock", amount: samples.amount(each_time) })
+    var food = spending("Food", "0", timing(:month, "all"))
+    food.costs.push(Cost { name: "Fuel", amount: samples.amount(each_time), own_timing: when })
+    activities: List<Activity> = [
+      stall,
+      food,
+      spending("School", each_time, when),
+      growing(Harvest { ..paddy(), timing: when, sold: units(days), sale_season: none }),
+      samples.buying_at_market(units(days), when),
+    ]
+    activities.map(subject => (income(subject, :normal, 4000), outgoings(subject, :normal, 4000)))
+  })
+
+  expect flows[0] == flows[1]
+}

@@ -222,6 +222,33 @@ test "an older file's answer about overdrawn rice still closes it" {
   expect decode(older.bytes).is_closed
 }
 
+test "an older file's answer about late rice counts, though its weight was a milligram out" {
+  crop = Harvest {
+    ..samples.paddy(),
+    timing: samples.timing(:occasion(1), "nov"),
+    harvested: samples.units(20),
+    in_poor_year: :same,
+    kept: samples.units(20),
+    set_aside: samples.units(0),
+    sold: samples.units(0),
+  }
+
+  thirds = samples.buying_at_market(samples.units(2), samples.timing(:occasion(1), "aug-oct"))
+  family = samples.household_of([
+    samples.growing(crop),
+    samples.eating(11),
+    samples.buying(8, "oct"),
+    thirds,
+  ])
+  older = `
+    "answers": [{"note":"They borrow","question":{"household":
+      {"rice_runs_out":{"months":["jun","jul","aug","sep"],"lacking":"211833334"}}}}]
+    `
+
+  loaded = decode(encode(Interview(family)).replace(`"answers": []`, older).bytes)
+  expect loaded.questions().filter_map(question => loaded.note_for(question)) == ["They borrow"]
+}
+
 const closed_before_loans = `
   {"household":{"name":"Sok","village":"","people":5,"rate":4000,"milling":64,
   "rice_price":{"riel":2500,"dollars":0.00},"activities":[

@@ -1,3 +1,4 @@
+import ./balance
 import ./harvest { Harvest }
 import ./measure { kilogram }
 import ./samples { buying, eating, growing, household_of, paddy, timing, units }
@@ -60,4 +61,32 @@ test "just as much is short as the year's uses exceed its sources" (family: Hous
   yearly = Movement.all.map(movement => moved(family, movement, year).yearly)
   deficit = yearly[2] + yearly[3] + yearly[4] - stored(family) - yearly[0] - yearly[1]
   expect store(family, year).short.sum() == max(deficit, 0)
+}
+
+type Part = Int where 0 <= it <= 40
+
+test "rice that's bought to match the meals never leaves a month short, however it's told" (
+  first: Part,
+  second: Part,
+  season: calendar.Season,
+) {
+  // What the meals take in so many days, or months, is bought as three activities.
+  months = Month.all.count(month => season.has(month))
+  cases: List<(calendar.Rhythm, Int, calendar.Rhythm)> = [
+    (:day, 7, :week),
+    (:month, months, :occasion(1)),
+  ]
+  (eaten_each, turns, bought_each) = each(cases)
+  var meals = eating(0)
+  if edit meals.terms is :rice_eaten(portion) {
+    (portion.quantity, portion.timing.rhythm) = (samples.kg(80), eaten_each)
+  }
+
+  bought = [first, second, 80 * turns - first - second].map(
+    weight => samples.buying_at_market(samples.kg(weight), Timing { rhythm: bought_each, season })
+  )
+  family = household_of(bought + [meals])
+  short = store(family, :normal).short
+  for month in Month.all { expect (short[Int(month)] == 0) == season.has(month) }
+  expect balance.of_rice(family).is_overdrawn() == (months < 12)
 }
