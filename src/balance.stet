@@ -3,7 +3,7 @@ import ./activity { Activity, Portion }
 import ./calendar { times_a_year }
 import ./harvest { Harvest, weight_a_year }
 import ./household { Household, Milling }
-import ./measure { Measure, Quantity, weight_of }
+import ./measure { Measure, Quantity, milligram, weight_of }
 import ./rice { as_rice, milled, once_milled }
 
 // The rule is stated here on the family's own words, apart from the code that weighs them.
@@ -45,7 +45,7 @@ pub spec fn uses_too_much_rice(family: Household) -> Bool {
   family.activities.sum(activity => rice_excess(activity, family.milling)) > 0
 }
 
-// The two figures that a question gives, in milligrams.
+// The two weights that a question gives.
 pub spec fn harvest_used(crop: Harvest) -> Int {
   opaque
 
@@ -79,20 +79,20 @@ spec fn rice_available_from(activity: Activity, milling: Milling) -> Int {
 
 proof fn figures_give_excess(activity: Activity, milling: Milling) {
   claim rice_used_by(activity, milling) - rice_available_from(activity, milling)
-    == rice_excess(activity, milling)
+    == milligram * rice_excess(activity, milling)
 
   match activity.terms {
     :harvest(crop) => {
       prove every each: Quantity {
-        weight_of(crop.measure, each) == 100 * tenths_of_gram(crop.measure, each)
+        weight_of(crop.measure, each) == 100 * milligram * tenths_of_gram(crop.measure, each)
       }
 
       spec gone = weight_a_year(crop, crop.sold) + weight_a_year(crop, crop.set_aside)
-      prove gone - harvest_available(crop) == 100 * harvest_excess(crop, 0)
+      prove gone - harvest_available(crop) == 100 * milligram * harvest_excess(crop, 0)
     }
     :rice_eaten(portion) | :rice_bought(portion, _) => {
       prove weight_of(portion.measure, portion.quantity)
-        == 100 * tenths_of_gram(portion.measure, portion.quantity)
+        == 100 * milligram * tenths_of_gram(portion.measure, portion.quantity)
     }
     :takings(_) | :spending(_) | :loan(_) => {}
   }
@@ -106,7 +106,7 @@ pub spec fn rice_available(family: Household) -> Int {
   family.activities.sum(activity => rice_available_from(activity, family.milling))
 }
 
-// In milligrams.
+// In specks.
 pub data Balance { used: i128 = 0, available: i128 = 0 }
 
 pub fn Balance.is_overdrawn(self) -> Bool { @used > @available }
@@ -124,7 +124,7 @@ pub fn of_harvest(crop: Harvest) -> Balance {
 
 // Rice that's kept isn't counted here, since the meals say how much is really eaten.
 fn rice_of(activity: Activity, milling: Milling) -> Balance {
-  claim result.used - result.available == rice_excess(activity, milling)
+  claim result.used - result.available == milligram * rice_excess(activity, milling)
   claim result.used == rice_used_by(activity, milling)
   claim result.available == rice_available_from(activity, milling)
 
@@ -150,7 +150,7 @@ pub fn of_rice(family: Household) -> Balance {
   var total = Balance {}
   for at, activity in family.activities {
     invariant total.used - total.available
-      == family.activities[..at].sum(done => rice_excess(done, family.milling))
+      == milligram * family.activities[..at].sum(done => rice_excess(done, family.milling))
     invariant total.used == family.activities[..at].sum(done => rice_used_by(done, family.milling))
 
     part = rice_of(activity, family.milling)

@@ -115,7 +115,7 @@ pub fn Timing.text(self) -> Text {
   "{how_often}, {months_text(@season)}"
 }
 
-// An amount for each month from January: in riel, or in milligrams.
+// An amount for each month from January: in riel, or in specks of produce.
 pub type Monthly = [i128; 12]
 
 pub const nothing: Monthly = [0; 12]

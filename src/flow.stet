@@ -1,7 +1,7 @@
 // An amount for a year together with its months, which can't disagree.
 import ./calendar { Month, Monthly, Timing }
 
-// Cash is in riel, and produce is in milligrams.
+// Cash is in riel, and produce is in specks.
 pub type Flow { pub readonly yearly: i128, pub readonly months: Monthly }
   // Whatever is shown of an activity, a cost or a whole household is one of these.
   claim @months.sum() == @yearly

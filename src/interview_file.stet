@@ -52,7 +52,13 @@ fn decode(contents: [u8]) -> Interview {
     fail FileError { message: "that file doesn't hold an interview: {e}" }
   }
 
-  var loaded = Interview(saved.household, saved.answers)
+  // Older files have this weight to the milligram.
+  var answers = saved.answers
+  for edit answer in answers {
+    if edit answer.question is :household(:rice_runs_out(gap)) { gap.round_to_gram() }
+  }
+
+  var loaded = Interview(saved.household, answers)
   is_older = saved.household.activities.all(subject => subject.id == no_id)
   if is_older { loaded = older_answers.placed(loaded) }
 

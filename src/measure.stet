@@ -3,8 +3,12 @@ import unicode
 import ./money { Money, Rate }
 import ./typed { Number, Refusal }
 
-// Weights are worked out in milligrams, in which every quantity and its milled share are exact.
-pub const kilogram = 1_000_000
+// Weights are worked out in specks. Every quantity and its milled share are whole milligrams, and a
+// milligram's specks divide by any number up to 12. So a seventh of one is exact too, and so is its
+// share of any number of months.
+pub const milligram = 27_720
+pub const gram = 1000 * milligram
+pub const kilogram = 1000 * gram
 
 type Kilograms = Number where 0.01 <= it <= 1000
 type Count = Number where 0 <= it <= 1_000_000
@@ -33,25 +37,25 @@ pub fn Measure.weigh(self, quantity: Quantity) -> i128 {
   quantity.count.units * @hundredth(quantity.unit)
 }
 
-pub spec fn milligrams_in(measure: Measure, unit: Unit) -> Int {
-  match unit {
+pub spec fn specks_in(measure: Measure, unit: Unit) -> Int {
+  milligram * match unit {
     :own => measure.kilograms.units * 10_000
     :kg => 1_000_000
     :tonne => 1_000_000_000
   }
 }
 
-// In milligrams.
+// In specks.
 pub spec fn weight_of(measure: Measure, quantity: Quantity) -> Int {
   opaque
 
   claim result >= 0 and result % 100 == 0
 
-  quantity.count.units * (milligrams_in(measure, quantity.unit) / 100)
+  quantity.count.units * (specks_in(measure, quantity.unit) / 100)
 }
 
 pub spec fn price_of(measure: Measure, weight: Int, price: Price, rate: Rate) -> Int {
-  money.riel_for(price.amount, rate, weight, milligrams_in(measure, price.per))
+  money.riel_for(price.amount, rate, weight, specks_in(measure, price.per))
 }
 
 // What this weight of produce fetches at this price, in riel.
@@ -59,7 +63,7 @@ pub fn Measure.value(self, weight: i128, price: Price, rate: Rate) -> i128 {
   require weight >= 0
 
   // It's the price times the number of units, to within half a riel.
-  spec unit = milligrams_in(self, price.per)
+  spec unit = specks_in(self, price.per)
   claim (result * 100 * unit - money.worth(price.amount, rate) * weight).abs() <= 50 * unit
   claim result == price_of(self, weight, price, rate)
 
@@ -71,7 +75,7 @@ fn number_text(number: Number) -> Text { number.text().without_trailing_zeros().
 pub fn weight_text(weight: i128) -> Text {
   require weight >= 0
 
-  grams = (weight + 500) / 1000
+  grams = (weight + gram / 2) / gram
   "{money.with_commas(grams / 1000)}.{Int(grams % 1000).zero_pad(3)}".without_trailing_zeros()
     + " kg"
 }

@@ -7,12 +7,13 @@ import ./harvest { Harvest }
 import ./household { Household }
 import ./in_hand
 import ./loan { Interest, Loan, interest_text }
-import ./measure { Measure, Price, kilogram, weight_text }
+import ./measure { Measure, Price, gram, kilogram, milligram, weight_text }
 import ./money { Rate, riel_text }
 import ./outlook { Outlook }
 import ./rice
 
-// A question holds the figures that raised it, so an answer doesn't outlive them.
+// A question holds the figures that raised it, so an answer doesn't outlive them. They're
+// saved with the answer, and their weights are in milligrams.
 pub type Question =
   | activity(Id, name: Text, Doubt)
   | household(HouseholdDoubt)
@@ -28,9 +29,15 @@ pub fn Question.reads_as(self, name: Str, doubt: Doubt) -> Bool {
   self is :activity(_, own_name, own_doubt) and own_name == name and own_doubt == doubt
 }
 
+pub data Totals { used: i128 = 0, available: i128 = 0 }
+
+fn Totals.of(exact: Balance) -> Totals {
+  Totals { used: exact.used / milligram, available: exact.available / milligram }
+}
+
 pub type Doubt =
-  | overdrawn(Balance)
-  | unaccounted(Balance)
+  | overdrawn(Totals)
+  | unaccounted(Totals)
   | no_amount
   | no_price
   | odd_rice_price(riel_a_kg: i128, at_market: i128)
@@ -41,10 +48,10 @@ pub type Doubt =
   | kept_food_lost(weight: i128)
   | high_interest(Interest)
   // This is never raised. Only the answers of older files have it.
-  | also_overdrawn(Balance, earlier: Size)
+  | also_overdrawn(Totals, earlier: Size)
 
 pub type HouseholdDoubt =
-  | rice_overdrawn(Balance)
+  | rice_overdrawn(Totals)
   | rice_left_over(kept_or_bought: i128, eaten: i128)
   | no_meals
   | odd_meals(grams_a_day: i128)
@@ -89,13 +96,13 @@ fn sale_doubt(crop: Harvest, family: Household) -> Doubt? {
 fn unaccounted_doubt(crop: Harvest) -> Doubt? {
   (used, harvested) = (balance.of_harvest(crop).used, crop.harvested_in(:normal))
   if (harvested - used) * 100 <= harvested * unaccounted_percent { return none }
-  :unaccounted(Balance { used, available: harvested })
+  :unaccounted(Totals.of(Balance { used, available: harvested }))
 }
 
 // Rice that's lost needs no question, since the rice store shows it and it's costed.
 fn kept_food_doubt(crop: Harvest) -> Doubt? {
   lost = crop.kept_lost_in(:poor)
-  if lost > 0 and not crop.is_rice { :kept_food_lost(lost) } else { none }
+  if lost > 0 and not crop.is_rice { :kept_food_lost(lost / milligram) } else { none }
 }
 
 fn loss_doubt(subject: Activity, rate: Rate) -> Doubt? {
@@ -163,14 +170,14 @@ fn meal_doubts(family: Household) -> List<HouseholdDoubt> {
   if eaten == 0 { return [:no_meals] }
 
   var doubts = List<HouseholdDoubt>()
-  grams_a_day = eaten / (1000 * 365 * family.people)
+  grams_a_day = eaten / (gram * 365 * family.people)
   if not (fewest_grams_a_day <= grams_a_day <= most_grams_a_day) {
     doubts.push(:odd_meals(grams_a_day))
   }
 
   to_eat = rice.kept(family) + rice.moved(family, :bought, :normal).yearly
   if exceeds_by(to_eat, eaten, rice_left_over_percent) {
-    doubts.push(:rice_left_over(to_eat, eaten))
+    doubts.push(:rice_left_over(to_eat / milligram, eaten / milligram))
   }
 
   doubts
@@ -192,8 +199,8 @@ fn shortfall_doubt(family: Household, normal: Outlook) -> HouseholdDoubt? {
   :cash_runs_out(try held.runs_out, -held.lowest)
 }
 
-spec fn gives(figures: Balance, used: Int, available: Int) -> Bool {
-  figures.used == used and figures.available == available
+spec fn gives(figures: Totals, used: Int, available: Int) -> Bool {
+  figures.used == used / milligram and figures.available == available / milligram
 }
 
 spec fn is_overdrawn(subject: Activity) -> Bool {
@@ -235,7 +242,7 @@ fn overdraft_question(subject: Activity) -> Question? {
   :harvest(crop) = subject.terms else return none
   figures = balance.of_harvest(crop)
   if figures.is_overdrawn() {
-    :activity(subject.id, subject.name, :overdrawn(figures))
+    :activity(subject.id, subject.name, :overdrawn(Totals.of(figures)))
   } else {
     none
   }
@@ -246,7 +253,10 @@ fn overdrawn_questions(family: Household) -> List<Question> {
 
   var raised = family.activities.filter_map(overdraft_question)
   all_rice = balance.of_rice(family)
-  if all_rice.is_overdrawn() { raised.push(:household(:rice_overdrawn(all_rice))) }
+  if all_rice.is_overdrawn() {
+    raised.push(:household(:rice_overdrawn(Totals.of(all_rice))))
+  }
+
   raised
 }
 
@@ -274,15 +284,17 @@ pub fn source_of(question: Question, family: Household) -> Size? {
   family.activities.find_where(subject => subject.id == id)
 }
 
+fn kg_text(milligrams: i128) -> Text { weight_text(milligrams * milligram) }
+
 fn Doubt.text(self) -> Text {
   match self {
     :overdrawn(produce) | :also_overdrawn(produce, _) => {
-      "{weight_text(produce.used)} is sold, kept or set aside, but only "
-        + "{weight_text(produce.available)} was harvested or in store. Where does the rest come "
+      "{kg_text(produce.used)} is sold, kept or set aside, but only "
+        + "{kg_text(produce.available)} was harvested or in store. Where does the rest come "
         + "from?"
     }
     :unaccounted(produce) => {
-      "{weight_text(produce.available)} is harvested, but only {weight_text(produce.used)} "
+      "{kg_text(produce.available)} is harvested, but only {kg_text(produce.used)} "
         + "is sold, kept or set aside. Where does the rest go?"
     }
     :no_amount => "an amount is still 0. What should it be?"
@@ -301,7 +313,7 @@ fn Doubt.text(self) -> Text {
     :poor_year_better => "it brings more in a poor year than in a normal one. Is that so?"
     :entered_twice => "it's entered twice with the same figures. Are there really two?"
     :kept_food_lost(weight) => {
-      "a poor year loses {weight_text(weight)} of what's kept to eat. How does the family replace "
+      "a poor year loses {kg_text(weight)} of what's kept to eat. How does the family replace "
         + "it? Food that's bought instead belongs in a poor year's spending."
     }
     :high_interest(interest) =>
@@ -312,17 +324,17 @@ fn Doubt.text(self) -> Text {
 fn HouseholdDoubt.text(self) -> Text {
   match self {
     :rice_overdrawn(total) => {
-      "Rice: once milled, {weight_text(total.used)} is sold, eaten or set aside, but only "
-        + "{weight_text(total.available)} was harvested, bought or in store. Where does the rest "
+      "Rice: once milled, {kg_text(total.used)} is sold, eaten or set aside, but only "
+        + "{kg_text(total.available)} was harvested, bought or in store. Where does the rest "
         + `come from? Bought rice must be entered as "Rice bought", and taken out of other `
         + "spending."
     }
     :rice_left_over(to_eat, eaten) => {
-      "Rice: once milled, {weight_text(to_eat)} is kept or bought, but meals come to "
-        + "{weight_text(eaten)}. Is the rest sold, or fed to animals?"
+      "Rice: once milled, {kg_text(to_eat)} is kept or bought, but meals come to "
+        + "{kg_text(eaten)}. Is the rest sold, or fed to animals?"
     }
     :rice_runs_out(gap) => {
-      "Rice: once milled, {weight_text(gap.lacking)} is lacking in {months_text(gap.months)}, "
+      "Rice: once milled, {kg_text(gap.lacking)} is lacking in {months_text(gap.months)}, "
         + "counting from the main harvest with only what's left in store. What does the family eat "
         + "then?"
     }

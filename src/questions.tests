@@ -368,7 +368,7 @@ test "a family is asked just when it can't get through a year from any harvest" 
   first = months_after(largest.first, largest.pattern.starts).min_by(month => Int(month))
   lacking = walk_year(first else panic("it has a start"), stored, gains)
   months = calendar.months_text(Month.all.filter(month => lacking[Int(month)] > 0))
-  expect hunger_questions(activities) == [hunger_text(weight_text(1000 * lacking.sum()), months)]
+  expect hunger_questions(activities) == [hunger_text(weight_text(gram * lacking.sum()), months)]
 }
 
 test "a family with no rice for its meals is told how to enter what it buys" {

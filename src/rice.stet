@@ -7,7 +7,7 @@ import ./calendar { Month, Monthly, Timing, Year, share_of }
 import ./flow { Flow }
 import ./harvest { Harvest, weight_a_year, weight_harvested, weight_sold, when_sold }
 import ./household { Household, Milling }
-import ./measure { weight_of }
+import ./measure { gram, milligram, weight_of }
 
 pub table Movement | title: Str {
   harvested        | "Harvested"
@@ -340,15 +340,27 @@ pub fn store(family: Household, year: Year) -> Store {
   least_short(main, with_stored(net_changes(family, year), stored(family), main))
 }
 
-// Sharing weights among months can leave one a few milligrams short, which would read as 0 kg.
-const half_a_gram = 500
+// Anything less would read as 0 kg.
+const half_a_gram = gram / 2
 
 fn Store.short_months(self) -> List<Month> {
   Month.all.filter(month => @short[Int(month)] >= half_a_gram)
 }
 
-// The months in which there's no rice to eat, and how much they lack.
+// The months in which there's no rice to eat, and how much they lack. It's saved with its answer,
+// so `lacking` is in milligrams.
 pub data Gap { months: List<Month>, lacking: i128 }
+
+// As its question reads, so that an answer doesn't depend on how the months were rounded.
+pub fn Gap.round_to_gram(edit self) {
+  if @lacking.checked_add(500) is some(raised) { @lacking = raised / 1000 * 1000 }
+}
+
+fn Store.gap(self) -> Gap {
+  var gap = Gap { months: @short_months(), lacking: @short.sum() / milligram }
+  gap.round_to_gram()
+  gap
+}
 
 // In `store`, rice from late in the year feeds its earlier months. This begins a normal year at a
 // harvest, with only what's left in store. If the year has enough and yet no harvest gets the
@@ -368,8 +380,7 @@ pub fn hidden_gap(family: Household) -> Gap? {
   }
 
   main = main_harvest_month(family)
-  run = run_from(main, with_stored(changes, in_store, main))
-  Gap { months: run.short_months(), lacking: run.short.sum() }
+  run_from(main, with_stored(changes, in_store, main)).gap()
 }
 
 // What's short beyond the usual year's gap, in the first months that lack more than they usually

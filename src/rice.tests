@@ -10,7 +10,7 @@ fn short_months(family: Household, year: Year) -> Text {
 
 test "rice that's sold is kept apart from rice that's eaten" {
   family = household_of([growing(paddy()), eating(11), buying(1, "oct")])
-  grams = Movement.all.map(movement => moved(family, movement, :normal).yearly / 1000)
+  grams = Movement.all.map(movement => moved(family, movement, :normal).yearly / gram)
   expect grams == [3000 * 640, 50_000, 1200 * 640, 200 * 640, 11 * 250 * 365]
 }
 

@@ -13,7 +13,7 @@ test "the page marks just the months that lack rice, in each year" (variation: V
       (month, line) = (store.first_month.plus(step), lines[heading + 2 + step])
       (left, short) = (store.left[Int(month)], store.short[Int(month)])
       [label, _, _, _, _, _, in_store, shortage] = cells(line) else panic("a row has eight cells")
-      expect label == month.label() and in_store == figure((left + 500_000) / 1_000_000)
+      expect label == month.label() and in_store == figure((left + kilogram / 2) / kilogram)
       expect (shortage != "-") == (short > 0) and (line.tone == :alert) == (short > 0)
     }
   }

@@ -28,7 +28,7 @@ proof fn smaller_harvest(
     rate,
     less,
     more,
-    measure.milligrams_in(crop.measure, crop.price.per),
+    measure.specks_in(crop.measure, crop.price.per),
   )
   milling_keeps_order(
     weight_harvested(worse_crop, worse_year),
