@@ -21,7 +21,8 @@
 ## Other rules
 **Amounts**
 - Totals are in whole riel. An activity's amount, and each of its costs, is rounded once for the year.
-- The year has 365 days, and December runs on into January. A weekly amount counts the nearest whole number of weeks in its season.
+- The year has 365 days, and December runs on into January. A weekly amount counts one seventh for each day of its season, whether it's money, produce or a cost.
+- Weights that agree exactly never count as overdrawn or short. No weight is rounded, apart from a month's share of a harvest that's counted in days or weeks and sold in other months, which is within a ten-thousandth of a milligram.
 - Daily and weekly amounts follow the length of each month. Market days are limited to the days that a month has. Harvests and occasions are shared evenly among their months.
 - A number has at most two decimals, and commas only between thousands. Riel are whole. A zero-width space counts as a space.
 - An entry goes up to $1,000,000, 10,000,000,000r or 1,000,000 of any unit. A measure weighs 0.01 to 1,000 kg. A dollar is 1,000 to 10,000 riel, the mill gives 40 to 80%, and a household has 1 to 99 people.

@@ -40,7 +40,7 @@ NOTES.md says what makes a month lean, how a poor year and a loan are worked out
 Each of these holds for any household, unless the program stops on one of the checks named at the end of this page. The claims work the figures out afresh from what the family said. They take the months' lengths, the main harvest's month and the sum for the year's end from the code, and those are tested.
 
 - **Produce kept for the family is never cash income.** The household's income is its takings and the price of what it sold, and nothing else. Changing what's kept, stored or set aside changes no month's income in either year.
-- **The months add up.** Apart from a loan, an activity's year is the amount that the family gave, times how often it happens, to the nearest riel. Weeks are counted whole, so a year has 52. The twelve months come to exactly that year, and each is within a riel of its fair share. The same goes for each cost. The household's months are the totals of these, with the extra rice of a poor year.
+- **The months add up.** Apart from a loan, an activity's year is the amount that the family gave, times how often it happens, to the nearest riel. A weekly amount counts a seventh for each day of its season. The twelve months come to exactly that year, and each is within a riel of its fair share. The same goes for each cost. The household's months are the totals of these, with the extra rice of a poor year.
 - **Nothing falls outside its season.** A sale falls in the months that it's sold, and a cost in the months that it's paid.
 - **Using more than there was in a normal year is always asked about.** That's when more of a harvest is sold, kept or set aside than was harvested or in store, or when the household's rice sales, seed and meals exceed all that was harvested, bought or in store. The question holds both totals, and no interview is closed without an answer to it, even one that's read from an edited file. An answer to other totals doesn't count, and nor does one about another harvest. Harvests are told apart by ids: that these differ is checked at every change, and that each keeps its own is only tested.
 - **Dollars are changed at the household's rate,** to the nearest riel. Telling them from riel as they're typed is only tested, and so are the dollar totals in the summary's findings.

@@ -27,14 +27,15 @@ pub spec fn portion_weight(portion: Portion) -> Int {
 
   claim result >= 0
 
-  measure.weight_of(portion.measure, portion.quantity) * calendar.times_a_year(portion.timing)
+  measure.weight_of(portion.measure, portion.quantity) / 7
+    * calendar.sevenths_a_year(portion.timing)
 }
 
 pub fn Portion.yearly(self) -> i128 {
   claim result >= 0
   claim result == portion_weight(self)
 
-  @measure.weigh(@quantity) * @timing.times()
+  @measure.weigh(@quantity) / 7 * @timing.sevenths()
 }
 
 pub type Terms =

@@ -1,6 +1,6 @@
 // Sets the produce that a family says it used against what it says it had, in a normal year.
 import ./activity { Activity, Portion }
-import ./calendar { times_a_year }
+import ./calendar { sevenths_a_year }
 import ./harvest { Harvest, weight_a_year }
 import ./household { Household, Milling }
 import ./measure { Measure, Quantity, milligram, weight_of }
@@ -15,28 +15,29 @@ spec fn tenths_of_gram(unit: Measure, quantity: Quantity) -> Int {
   }
 }
 
-// How much more went out than came in, if `eaten` was eaten each time.
+// Seven times how much more went out than came in, if `eaten` was eaten each time.
 spec fn harvest_excess(crop: Harvest, eaten: Int) -> Int {
   gone =
     eaten + tenths_of_gram(crop.measure, crop.sold) + tenths_of_gram(crop.measure, crop.set_aside)
-  (gone - tenths_of_gram(crop.measure, crop.harvested)) * times_a_year(crop.timing)
-    - tenths_of_gram(crop.measure, crop.stored)
+  (gone - tenths_of_gram(crop.measure, crop.harvested)) * sevenths_a_year(crop.timing)
+    - 7 * tenths_of_gram(crop.measure, crop.stored)
 }
 
 pub spec fn uses_too_much(crop: Harvest) -> Bool {
   harvest_excess(crop, tenths_of_gram(crop.measure, crop.kept)) > 0
 }
 
-spec fn portion_milligrams(portion: Portion, milling: Int) -> Int {
+// This and `rice_excess` are in sevenths of a milligram.
+spec fn portion_sevenths(portion: Portion, milling: Int) -> Int {
   percent = if portion.is_milled { 100 } else { milling }
-  tenths_of_gram(portion.measure, portion.quantity) * times_a_year(portion.timing) * percent
+  tenths_of_gram(portion.measure, portion.quantity) * sevenths_a_year(portion.timing) * percent
 }
 
 spec fn rice_excess(activity: Activity, milling: Int) -> Int {
   match activity.terms {
     :harvest(crop) => if crop.is_rice { harvest_excess(crop, 0) * milling } else { 0 }
-    :rice_eaten(portion) => portion_milligrams(portion, milling)
-    :rice_bought(portion, _) => -portion_milligrams(portion, milling)
+    :rice_eaten(portion) => portion_sevenths(portion, milling)
+    :rice_bought(portion, _) => -portion_sevenths(portion, milling)
     :takings(_) | :spending(_) | :loan(_) => 0
   }
 }
@@ -79,7 +80,7 @@ spec fn rice_available_from(activity: Activity, milling: Milling) -> Int {
 
 proof fn figures_give_excess(activity: Activity, milling: Milling) {
   claim rice_used_by(activity, milling) - rice_available_from(activity, milling)
-    == milligram * rice_excess(activity, milling)
+    == milligram / 7 * rice_excess(activity, milling)
 
   match activity.terms {
     :harvest(crop) => {
@@ -88,7 +89,7 @@ proof fn figures_give_excess(activity: Activity, milling: Milling) {
       }
 
       spec gone = weight_a_year(crop, crop.sold) + weight_a_year(crop, crop.set_aside)
-      prove gone - harvest_available(crop) == 100 * milligram * harvest_excess(crop, 0)
+      prove gone - harvest_available(crop) == 100 * milligram / 7 * harvest_excess(crop, 0)
     }
     :rice_eaten(portion) | :rice_bought(portion, _) => {
       prove weight_of(portion.measure, portion.quantity)
@@ -124,7 +125,7 @@ pub fn of_harvest(crop: Harvest) -> Balance {
 
 // Rice that's kept isn't counted here, since the meals say how much is really eaten.
 fn rice_of(activity: Activity, milling: Milling) -> Balance {
-  claim result.used - result.available == milligram * rice_excess(activity, milling)
+  claim result.used - result.available == milligram / 7 * rice_excess(activity, milling)
   claim result.used == rice_used_by(activity, milling)
   claim result.available == rice_available_from(activity, milling)
 
@@ -150,7 +151,7 @@ pub fn of_rice(family: Household) -> Balance {
   var total = Balance {}
   for at, activity in family.activities {
     invariant total.used - total.available
-      == milligram * family.activities[..at].sum(done => rice_excess(done, family.milling))
+      == milligram / 7 * family.activities[..at].sum(done => rice_excess(done, family.milling))
     invariant total.used == family.activities[..at].sum(done => rice_used_by(done, family.milling))
 
     part = rice_of(activity, family.milling)

@@ -155,15 +155,16 @@ proof fn has_turns(timing: Timing, month: Month, months: Int) {
   claim turns_by(timing, months) >= turns_in(timing, month)
 }
 
-pub spec fn times_a_year(timing: Timing) -> Int {
+// Seven for each time that it happens, so that a day of a weekly amount counts as one.
+pub spec fn sevenths_a_year(timing: Timing) -> Int {
   opaque
 
   claim result >= 1
 
   match timing.rhythm {
-    :occasion(times) => times
-    :week => (2 * turns_a_year(timing) + 7) / 14
-    :day | :market_day(_) | :month => turns_a_year(timing)
+    :occasion(times) => 7 * times
+    :week => turns_a_year(timing)
+    :day | :market_day(_) | :month => 7 * turns_a_year(timing)
   }
 }
 
@@ -219,16 +220,16 @@ fn Timing.weights(self) -> List<Size> {
   Month.all.map(month => @weight(month))
 }
 
-// How many times it happens in a year.
-pub fn Timing.times(self) -> Int {
+// How many times it happens in a year, in sevenths, since a season needn't be whole weeks.
+pub fn Timing.sevenths(self) -> Int {
   claim result >= 1
-  claim result == times_a_year(self)
+  claim result == sevenths_a_year(self)
 
   total = @weights().sum()
   match @rhythm {
-    :day | :market_day(_) | :month => total
-    :week => (total + 3) / 7  // the nearest whole number of weeks
-    :occasion(times) => times
+    :day | :market_day(_) | :month => 7 * total
+    :week => total
+    :occasion(times) => 7 * times
   }
 }
 

@@ -19,11 +19,12 @@ test "a season reads back as it's shown" (season: Season) {
 }
 
 test "each rhythm has its number of times" {
-  expect timing(:day, "all").times() == 365 and timing(:day, "feb-mar").times() == 59
-  expect timing(:week, "all").times() == 52 and timing(:week, "jun-aug").times() == 13
-  expect timing(:market_day(8), "nov-jan").times() == 24
-  expect timing(:market_day(30), "jan-feb").times() == 58
-  expect timing(:month, "jun-aug").times() == 3 and timing(:occasion(2), "jun-aug").times() == 2
+  expect timing(:day, "all").sevenths() == 7 * 365 and timing(:day, "feb-mar").sevenths() == 7 * 59
+  expect timing(:week, "all").sevenths() == 365 and timing(:week, "jun-aug").sevenths() == 92
+  expect timing(:market_day(8), "nov-jan").sevenths() == 7 * 24
+  expect timing(:market_day(30), "jan-feb").sevenths() == 7 * 58
+  expect timing(:month, "jun-aug").sevenths() == 7 * 3
+  expect timing(:occasion(2), "jun-aug").sevenths() == 7 * 2
 }
 
 test "a daily amount follows the length of each month" {

@@ -1,7 +1,7 @@
 // Turns an activity into cash coming in and going out, month by month. What's borrowed and repaid
 // is neither, and is in loan.stet.
 import ./activity { Activity, Cost, Payment, portion_weight, when_done }
-import ./calendar { Month, Timing, Year, share_of, times_a_year }
+import ./calendar { Month, Timing, Year, sevenths_a_year, share_of }
 import ./flow { Flow }
 import ./harvest { Harvest, weight_sold, when_sold }
 import ./measure { Quantity, price_of }
@@ -15,7 +15,7 @@ pub spec fn payment_total(payment: Payment, year: Year, rate: Rate) -> Int {
     else => payment.amount
   }
 
-  riel_for(each_time, rate, times_a_year(payment.timing), 1)
+  riel_for(each_time, rate, sevenths_a_year(payment.timing), 7)
 }
 
 pub spec fn earned(subject: Activity, year: Year, rate: Rate) -> Int {
@@ -52,7 +52,7 @@ spec fn when_paid(cost: Cost, subject: Activity) -> Timing {
 }
 
 spec fn cost_total(cost: Cost, subject: Activity, rate: Rate) -> Int {
-  riel_for(cost.amount, rate, times_a_year(when_paid(cost, subject)), 1)
+  riel_for(cost.amount, rate, sevenths_a_year(when_paid(cost, subject)), 7)
 }
 
 spec fn cost_in(month: Month, cost: Cost, subject: Activity, rate: Rate) -> Int {
@@ -73,12 +73,12 @@ pub spec fn spent_in(month: Month, subject: Activity, year: Year, rate: Rate) ->
 }
 
 fn repeated(amount: Money, timing: Timing, rate: Rate) -> Flow {
-  claim result.yearly == riel_for(amount, rate, times_a_year(timing), 1)
+  claim result.yearly == riel_for(amount, rate, sevenths_a_year(timing), 7)
   claim every month: Month {
     result.months[Int(month)] == share_of(result.yearly, timing, month)
   }
 
-  Flow.spread(amount.in_riel(rate, timing.times()), timing)
+  Flow.spread(amount.in_riel(rate, timing.sevenths(), 7), timing)
 }
 
 fn sales(crop: Harvest, year: Year, rate: Rate) -> Flow {

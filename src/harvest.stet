@@ -26,7 +26,7 @@ pub spec fn weight_a_year(crop: Harvest, each_time: Quantity) -> Int {
 
   claim result >= 0 and result % 100 == 0
 
-  measure.weight_of(crop.measure, each_time) * calendar.times_a_year(crop.timing)
+  measure.weight_of(crop.measure, each_time) / 7 * calendar.sevenths_a_year(crop.timing)
 }
 
 pub spec fn weight_harvested(crop: Harvest, year: Year) -> Int {
@@ -52,7 +52,7 @@ pub fn Harvest.yearly(self, each_time: Quantity) -> i128 {
   claim result >= 0
   claim result == weight_a_year(self, each_time)
 
-  @measure.weigh(each_time) * @timing.times()
+  @measure.weigh(each_time) / 7 * @timing.sevenths()
 }
 
 pub fn Harvest.harvested_in(self, year: Year) -> i128 {

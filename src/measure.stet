@@ -49,7 +49,7 @@ pub spec fn specks_in(measure: Measure, unit: Unit) -> Int {
 pub spec fn weight_of(measure: Measure, quantity: Quantity) -> Int {
   opaque
 
-  claim result >= 0 and result % 100 == 0
+  claim result >= 0 and result % 700 == 0
 
   quantity.count.units * (specks_in(measure, quantity.unit) / 100)
 }

@@ -451,8 +451,8 @@ test "food other than rice never leaves the family's meals without a question" (
     set_aside: units(set_aside),
   })
 
-  lost = (kept - to_eat) * 50 * when.times()
-  expect asked == if is_rice or lost == 0 { [] } else { [food_text("{lost.with_commas()} kg")] }
+  lost = (kept - to_eat) * 50 * kilogram * when.sevenths() / 7
+  expect asked == if is_rice or lost == 0 { [] } else { [food_text(weight_text(lost))] }
 }
 
 test "a loan of 0, or one that's entered twice, is asked about" {

@@ -170,7 +170,7 @@ test "each rhythm is chosen by its number, and named on the first screen" {
   (keys, expected) = each(
     ("1", "1,000r a day, Jan-Feb - 59,000"),
     ("24\r", "1,000r on 4 days a month, Jan-Feb - 8,000"),
-    ("3", "1,000r a week, Jan-Feb - 8,000"),
+    ("3", "1,000r a week, Jan-Feb - 8,429"),
     ("4", "1,000r a month, Jan-Feb - 2,000"),
     ("53\r", "1,000r 3 times, Jan-Feb - 3,000"),
   )
