@@ -223,16 +223,7 @@ test "an older file's answer about overdrawn rice still closes it" {
 }
 
 test "an older file's answer about late rice counts, though its weight was a milligram out" {
-  crop = Harvest {
-    ..samples.paddy(),
-    timing: samples.timing(:occasion(1), "nov"),
-    harvested: samples.units(20),
-    in_poor_year: :same,
-    kept: samples.units(20),
-    set_aside: samples.units(0),
-    sold: samples.units(0),
-  }
-
+  crop = samples.kept_rice(20, samples.timing(:occasion(1), "nov"))
   thirds = samples.buying_at_market(samples.units(2), samples.timing(:occasion(1), "aug-oct"))
   family = samples.household_of([
     samples.growing(crop),

@@ -2,8 +2,8 @@ import ./activity
 import ./calendar { months_text }
 import ./loan
 import ./samples {
-  buying_at_market, eating, farming_family, growing, household_of, kg, paddy, spending, takings,
-  timing, units,
+  buying_at_market, eating, farming_family, growing, household_of, kg, paddy, rice_family,
+  rice_field, spending, takings, timing, units,
 }
 
 test "the lean months are those after the stall closes" {
@@ -139,4 +139,35 @@ test "rice that's bought by the week covers the same rice eaten by the day" {
   family = household_of(bought + [eating(8)])
   expect rice.moved(family, :bought, :normal).yearly == 730 * kilogram
   expect Outlook(family, each(Year.all)).rice_short == calendar.nothing
+}
+
+test "stored rice comes with the larger of one activity's two seasons" {
+  tellings: List<List<Activity>> = [
+    [rice_field(9, 6, 6, timing(:occasion(3), "aug, nov-dec"))],
+    [
+      rice_field(9, 6, 6, timing(:occasion(1), "aug")),
+      rice_field(9, 6, 0, timing(:occasion(2), "nov-dec")),
+    ],
+  ]
+  family = rice_family(each(tellings))
+  expect Outlook(family, :normal).lean_months() == []
+
+  poor = Outlook(family, :poor)
+  expect poor.rice_short.map(weight => weight / measure.gram)
+    == [0, 0, 0, 0, 7000, 82_500, 85_250, 0, 0, 61_000, 0, 0]
+  expect months_text(poor.lean_months()) == "May-Jul, Oct"
+  expect poor.hardest_stretch()?.shortfall == 418_875
+}
+
+test "of two equal harvests, stored rice comes with the later" {
+  march = rice_field(14, 9, 0, timing(:occasion(1), "mar"))
+  november = rice_field(14, 9, 6, timing(:occasion(1), "nov"))
+  tellings: List<List<Activity>> = [
+    [march, november],
+    [november, march],
+    [rice_field(14, 9, 6, timing(:occasion(2), "mar, nov"))],
+  ]
+  poor = Outlook(rice_family(each(tellings)), :poor)
+  expect months_text(poor.lean_months()) == "Aug-Oct"
+  expect poor.hardest_stretch()?.shortfall == 497_375
 }

@@ -3,7 +3,7 @@ import ./calendar { Month }
 import ./loan { Loan }
 import ./samples {
   amount, borrowing, june_loan, buying, buying_at_market, eating, farming_family, growing,
-  household_of, kg, paddy, spending, timing, units, working_family,
+  household_of, kept_rice, kg, paddy, spending, timing, units, working_family,
 }
 
 fn texts(family: Household) -> List<Text> {
@@ -238,20 +238,6 @@ test "rice that's kept is asked about once it's over a quarter more than the mea
   }
 
   expect asks(family, "is kept or bought") == is_odd
-}
-
-// A rice harvest of so many sacks each time, which are all kept.
-fn kept_rice(sacks: Int, when: calendar.Timing) -> Harvest {
-  Harvest {
-    ..paddy(),
-    timing: when,
-    harvested: units(sacks),
-    in_poor_year: :same,
-    kept: units(sacks),
-    set_aside: units(0),
-    sold: units(0),
-    sale_season: none,
-  }
 }
 
 fn in_november(sacks: Int) -> Harvest { kept_rice(sacks, timing(:occasion(1), "nov")) }

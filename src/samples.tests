@@ -73,8 +73,39 @@ pub fn paddy() -> Harvest {
   }
 }
 
+// A rice harvest of so many sacks each time, which are all kept.
+pub fn kept_rice(sacks: Int, when: Timing) -> Harvest {
+  Harvest {
+    ..paddy(),
+    timing: when,
+    harvested: units(sacks),
+    in_poor_year: :same,
+    kept: units(sacks),
+    set_aside: units(0),
+    sold: units(0),
+    sale_season: none,
+  }
+}
+
 pub fn growing(take crop: Harvest) -> Activity {
   Activity { name: "Wet rice", terms: :harvest(crop) }
+}
+
+// The same, with so many sacks each time in a poor year, and so many left in store.
+pub fn rice_field(sacks: Int, in_poor_year: Int, stored: Int, when: Timing) -> Activity {
+  growing(Harvest {
+    ..kept_rice(sacks, when),
+    in_poor_year: :instead(units(in_poor_year)),
+    stored: units(stored),
+  })
+}
+
+// A family that eats 11 cans a day, and has 1,000r a day left over from its wages.
+pub fn rice_family(rice: [Activity]) -> Household {
+  daily = timing(:day, "all")
+  household_of(
+    rice + [eating(11), takings("Wages", "10,000r", daily), spending("Food", "9,000r", daily)]
+  )
 }
 
 // A harvest of 10 sacks, of which so many are sold.
