@@ -171,3 +171,17 @@ test "of two equal harvests, stored rice comes with the later" {
   expect months_text(poor.lean_months()) == "Aug-Oct"
   expect poor.hardest_stretch()?.shortfall == 497_375
 }
+
+test "the order of the activities changes nothing in either year" (
+  plot: samples.Plot,
+  later_by: Month,
+  others: List<Activity>,
+  year: Year,
+) {
+  // The second plot is like the first, but comes in other months.
+  var twin = plot
+  for edit month in twin.timing.season { month = month.plus(Int(later_by)) }
+  family = rice_family([plot.activity(), twin.activity()] + others.first_items(each(0, 3)))
+  reordered = Household { ..family, activities: family.activities.reversed() }
+  expect Outlook(reordered, year) == Outlook(family, year)
+}

@@ -302,6 +302,16 @@ fn months_after(first: Month, steps: Str) -> List<Month> {
 // It gives `sacks` in each month of its harvest.
 data Field { first: Month, pattern: Pattern, sacks: Sacks, stored: FewSacks }
 
+// The first month of the largest single season, or of the latest if several are equal.
+fn main_month(grown: [Field]) -> Month {
+  seasons = grown.flat_map(field => {
+    sacks = field.sacks * field.pattern.months.size / field.pattern.starts.size
+    months_after(field.first, field.pattern.starts).map(first => (sacks, Int(first)))
+  })
+
+  Month.all[(seasons.max() else panic("one's grown")).1]
+}
+
 // The grams that each month lacks, when the store has `stored` at the start of `first`.
 fn walk_year(first: Month, stored: Int, gains: [Int]) -> List<Int> {
   var store = stored, lacking = List.filled(12, 0)
@@ -350,9 +360,7 @@ test "a family is asked just when it can't get through a year from any harvest" 
     return
   }
 
-  largest = grown.max_by(field => field.sacks * field.pattern.months.size) else panic("one's grown")
-  first = months_after(largest.first, largest.pattern.starts).min_by(month => Int(month))
-  lacking = walk_year(first else panic("it has a start"), stored, gains)
+  lacking = walk_year(main_month(grown), stored, gains)
   months = calendar.months_text(Month.all.filter(month => lacking[Int(month)] > 0))
   expect hunger_questions(activities) == [hunger_text(weight_text(gram * lacking.sum()), months)]
 }

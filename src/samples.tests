@@ -214,6 +214,13 @@ pub fn twice_indebted_family() -> Household {
 type Sacks = Int where 0 <= it <= 60
 type Cans = Int where 0 <= it <= 20
 
+type FewSacks = Int where 0 <= it <= 3
+
+// A rice harvest. Its figures are few, so that seasons are often equal.
+pub data Plot { sacks: FewSacks, in_poor_year: FewSacks, stored: FewSacks, timing: Timing }
+
+pub fn Plot.activity(self) -> Activity { rice_field(@sacks, @in_poor_year, @stored, @timing) }
+
 // A generated Household seldom has both good and lean months, so these vary the farming family.
 pub data Variation {
   rate: Rate,
