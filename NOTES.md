@@ -17,6 +17,7 @@
 11. The program's access to files is for the interview and its copies alone.
 12. Switching between riel and dollars never changes our file, our lean months or our questions.
 13. Every money table says which currency it's in.
+14. The order in which we name our activities never changes our lean months.
 
 ## Other rules
 **Amounts**
@@ -63,8 +64,9 @@
 **Rice**
 - Rice is harvested as paddy, and compared as the milled rice that it would give.
 - The household's rice is used up by its meals, and not by what each harvest is said to keep. Only rice can be entered as bought produce. Other food that's bought is spending. The question about the household's overdrawn rice says to enter bought rice as "Rice bought", and to take it out of other spending.
-- The rice year begins with the largest harvest, unless beginning in another month leaves less missing. So in the tables, rice from late in the year feeds its earlier months, and rice is short only if the whole year's uses exceed its sources.
-- All rice that's left from earlier years is in the store from the month in which the largest harvest begins, wherever the rice year begins.
+- The main harvest is the largest single season of any rice activity in a normal year. Of equal ones, it's the one that begins latest in the calendar year. A season is an unbroken run of months, which may cross the new year, and one that lasts all year begins in January.
+- The rice year begins with the main harvest, unless beginning in another month leaves less missing. So in the tables, rice from late in the year feeds its earlier months, and rice is short only if the whole year's uses exceed its sources.
+- All rice that's left from earlier years is in the store from the month in which the main harvest begins, wherever the rice year begins.
 
 **A poor year**
 - Each harvest, taking and spending has its own poor-year amount. Prices, an activity's costs, meals, seed and rice already bought stay the same.

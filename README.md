@@ -59,7 +59,8 @@ Each of these holds for any household, unless the program stops on one of the ch
 The proofs begin at the figures that have been entered, and stop at the figures that are to be shown. These are tested:
 - reading what's typed, the forms and the keys;
 - that the screens and the summary show the proved figures, in either currency and at the household's rate, for generated households;
-- which month the rice page begins with;
+- which harvest is the main one, against a plain model, and which month the rice page begins with;
+- that the order of the activities changes no figure or lean month of the household's;
 - that switching to dollars changes only the money tables, and leaves the file as it was;
 - the wording of every question, and the reason that's given for a lean month;
 - that a file from before loans and savings opens as it was, with the same summary;

@@ -306,12 +306,34 @@ fn first_months(harvest: Flow) -> List<Month> {
   )
 }
 
-// The month in which the largest rice harvest begins, or January if there's none.
+// What's harvested from this month on, until one that has no harvest.
+fn season_weight(harvest: Flow, first_month: Month) -> i128 {
+  var total: i128 = 0
+  for step in 0..12 {
+    amount = harvest.months[Int(first_month.plus(step))]
+    if amount == 0 { break }
+    total += amount
+  }
+
+  total
+}
+
+// One unbroken season of one activity, in a normal year.
+data RiceSeason { first_month: Month, weight: i128 }
+
+fn rice_seasons(family: Household) -> List<RiceSeason> {
+  family.activities.flat_map(activity => {
+    harvest = moved_by(activity, :harvested, :normal, family.milling)
+    first_months(harvest)
+      .map(first_month => RiceSeason { first_month, weight: season_weight(harvest, first_month) })
+  })
+}
+
+// The month in which the largest season begins, or January if there's none. Of equal ones it's the
+// latest, so the order of the activities doesn't matter.
 fn main_harvest_month(family: Household) -> Month {
-  harvests =
-    family.activities.map(activity => moved_by(activity, :harvested, :normal, family.milling))
-  largest = harvests.max_by(harvest => harvest.yearly) else return :jan
-  first_months(largest).first() else :jan
+  largest = rice_seasons(family).max_by(season => (season.weight, Int(season.first_month)))
+  largest?.first_month else :jan
 }
 
 // December's harvest feeds the next spring, so the store's year doesn't begin in January. It begins
@@ -369,9 +391,7 @@ pub fn hidden_gap(family: Household) -> Gap? {
   claim if result is not none { missing(family, :normal) == 0 }
 
   (changes, in_store) = (net_changes(family, :normal), stored(family))
-  starts = family.activities.flat_map(
-    activity => first_months(moved_by(activity, :harvested, :normal, family.milling))
-  )
+  starts = rice_seasons(family).map(season => season.first_month)
   if starts.is_empty() or changes.sum() + in_store < 0 { return none }
   for start in starts {
     if run_from(start, with_stored(changes, in_store, start)).short_months().is_empty() {
