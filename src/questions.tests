@@ -3,7 +3,8 @@ import ./calendar { Month }
 import ./loan { Loan }
 import ./samples {
   amount, borrowing, june_loan, buying, buying_at_market, eating, farming_family, growing,
-  household_of, kept_rice, kg, paddy, spending, timing, units, working_family,
+  household_of, kept_rice, kg, paddy, rice_family, rice_field, spending, timing, units,
+  working_family,
 }
 
 fn texts(family: Household) -> List<Text> {
@@ -283,6 +284,46 @@ test "a harvest that's used up as it comes in isn't short by its rounding" {
   }
 
   expect hunger_questions([growing(crop)]) == []
+}
+
+fn poor_hunger_text(weight: Str, months: Str) -> Text {
+  "Rice: in a poor year, once milled, {weight} is lacking in {months}, counting from the main "
+    + "harvest with only what's left in store. What does the family eat then?"
+}
+
+// A family that harvests 32 sacks in November, and buys 4.5 milled sacks in this month, if any.
+fn buying_late(in_poor_year: Int, month: Str?) -> Household {
+  var rice: List<Activity> = [rice_field(32, in_poor_year, 0, timing(:occasion(1), "nov"))]
+  if month is some(name) {
+    rice.push(buying_at_market(measure.Quantity { count: 4.5 }, timing(:occasion(1), name)))
+  }
+
+  rice_family(rice)
+}
+
+test "a poor harvest that runs out before more is bought is asked about" {
+  (sacks, lacking, months) =
+    each((25, "118.5 kg", "Aug-Sep"), (28, "22.5 kg", "Sep"), (20, "278.5 kg", "Jun-Sep"))
+  expect hunger_questions(buying_late(sacks, "oct").activities)
+    == [poor_hunger_text(lacking, months)]
+}
+
+test "the tables still let a poor year's late rice feed its earlier months" {
+  poor = Outlook(buying_late(20, "oct"), :poor)
+  expect weight_text(poor.rice_short.sum()) == "138.75 kg"
+  expect Month.all.filter(month => poor.lacks_rice(month)) == [:aug, :sep]
+}
+
+test "a poor year isn't asked about if its rice lasts, or its tables show all that it lacks" {
+  family = each(buying_late(29, "oct"), buying_late(25, "jul"), buying_late(25, none))
+  expect hunger_questions(family.activities) == []
+  expect weight_text(Outlook(buying_late(25, none), :poor).rice_short.sum()) == "203.75 kg"
+}
+
+test "a poor year that lacks only what a normal one does gets no question of its own" {
+  crop = rice_field(20, 20, 0, timing(:occasion(1), "nov"))
+  expect hunger_questions(rice_family([crop, buying(8, "oct")]).activities)
+    == [hunger_text("278.5 kg", "Jun-Sep")]
 }
 
 type Sacks = Int where 0 <= it <= 40
