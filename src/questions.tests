@@ -341,7 +341,7 @@ fn months_after(first: Month, steps: Str) -> List<Month> {
 }
 
 // It gives `sacks` in each month of its harvest.
-data Field { first: Month, pattern: Pattern, sacks: Sacks, stored: FewSacks }
+data Field { first: Month, pattern: Pattern, sacks: Sacks, in_poor_year: Sacks, stored: FewSacks }
 
 // The first month of the largest single season, or of the latest if several are equal.
 fn main_month(grown: [Field]) -> Month {
@@ -365,45 +365,98 @@ fn walk_year(first: Month, stored: Int, gains: [Int]) -> List<Int> {
   lacking
 }
 
-test "a family is asked just when it can't get through a year from any harvest" (
-  main: Field,
+// A family that eats 11 cans a day, and sells only from its first field.
+data RiceStory {
+  first: Field,
   others: List<Field>,
   bought_in: Month,
   bought: Sacks,
   sold_in: Month,
   sold: FewSacks,
-) {
-  fields = [main] + others.first_items(2)
-  var activities: List<Activity> = [eating(11), buying(bought, bought_in.name)]
-  var gains = Month.all.map(month => -2750 * month.days), stored = 0
-  gains[Int(bought_in)] += 50_000 * bought
-  for at, field in fields {
+}
+
+fn RiceStory.fields(self) -> List<Field> { [@first] + @others.first_items(2) }
+
+fn RiceStory.activities(self) -> List<Activity> {
+  var activities: List<Activity> = [eating(11), buying(@bought, @bought_in.name)]
+  for at, field in @fields() {
     season = months_after(field.first, field.pattern.months)
-    sold_each_time = if at == 0 { sold } else { 0 }
     activities.push(growing(Harvest {
       ..kept_rice(field.sacks, calendar.Timing { rhythm: :occasion(season.size), season }),
+      in_poor_year: :instead(units(field.in_poor_year)),
       stored: units(field.stored),
-      sold: units(sold_each_time),
-      sale_season: [sold_in],
+      sold: units(if at == 0 { @sold } else { 0 }),
+      sale_season: [@sold_in],
     }))
-
-    // A sack of paddy gives 32 kg.
-    for month in season { gains[Int(month)] += 32_000 * field.sacks }
-    gains[Int(sold_in)] -= 32_000 * sold_each_time * season.size
-    stored += 32_000 * field.stored
   }
 
-  grown = fields.filter(field => field.sacks > 0)
-  starts = grown.flat_map(field => months_after(field.first, field.pattern.starts))
-  gets_through = starts.any(first => walk_year(first, stored, gains).sum() == 0)
-  if grown.is_empty() or gets_through or stored + gains.sum() < 0 {
-    expect hunger_questions(activities) == []
+  activities
+}
+
+// The grams of rice that each month adds to the store. A sack of paddy gives 32 kg.
+fn RiceStory.gains(self, year: Year) -> List<Int> {
+  var gains = Month.all.map(month => -2750 * month.days)
+  gains[Int(@bought_in)] += 50_000 * @bought
+  for at, field in @fields() {
+    sacks = if year is :poor { field.in_poor_year } else { field.sacks }
+    sold = if at == 0 { max(@sold - max(field.sacks - sacks, 0), 0) } else { 0 }
+    for month in months_after(field.first, field.pattern.months) {
+      gains[Int(month)] += 32_000 * sacks
+      gains[Int(@sold_in)] -= 32_000 * sold
+    }
+  }
+
+  gains
+}
+
+test "a family is asked just when every harvest leaves it hungrier than we'd otherwise know" (
+  story: RiceStory,
+) {
+  grown = story.fields().filter(field => field.sacks > 0)
+  if grown.is_empty() {
+    expect hunger_questions(story.activities()) == []
     return
   }
 
-  lacking = walk_year(main_month(grown), stored, gains)
-  months = calendar.months_text(Month.all.filter(month => lacking[Int(month)] > 0))
-  expect hunger_questions(activities) == [hunger_text(weight_text(gram * lacking.sum()), months)]
+  starts = grown.flat_map(field => months_after(field.first, field.pattern.starts))
+  stored = story.fields().sum(field => 32_000 * field.stored)
+  var expected = List<Text>()
+  for year in Year.all {
+    gains = story.gains(year)
+    in_tables = max(-(stored + gains.sum()), 0)
+    is_asked = starts.all(first => {
+      lacks = walk_year(first, stored, gains).sum()
+      match year {
+        :normal => in_tables == 0 and lacks > 0
+        :poor => lacks > in_tables and lacks > walk_year(first, stored, story.gains(:normal)).sum()
+      }
+    })
+
+    if not is_asked { continue }
+    lacking = walk_year(main_month(grown), stored, gains)
+    months = calendar.months_text(Month.all.filter(month => lacking[Int(month)] > 0))
+    weight = weight_text(gram * lacking.sum())
+    expected.push(
+      if year is :poor { poor_hunger_text(weight, months) } else { hunger_text(weight, months) }
+    )
+  }
+
+  expect hunger_questions(story.activities()) == expected
+}
+
+test "a poor year's hungry month is shown to lack rice, or else the family is asked" (
+  in_poor_year: Sacks,
+  stored: FewSacks,
+  harvested_in: Month,
+  bought: FewSacks,
+  bought_in: Month,
+) {
+  first = Field { first: harvested_in, pattern: :once, sacks: 32, in_poor_year, stored }
+  story = RiceStory { first, others: [], bought_in, bought, sold_in: :jan, sold: 0 }
+  lacking = walk_year(harvested_in, 32_000 * stored, story.gains(:poor))
+  poor = Outlook(household_of(story.activities()), :poor)
+  expect not hunger_questions(story.activities()).is_empty()
+    or Month.all.all(month => lacking[Int(month)] == 0 or poor.lacks_rice(month))
 }
 
 test "a family with no rice for its meals is told how to enter what it buys" {
