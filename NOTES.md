@@ -78,6 +78,7 @@
 - A question is also raised when:
   - over 10% of a harvest is unexplained, or the rice kept and bought exceeds the meals by over 25%;
   - a normal year has enough rice, but runs short within twelve months of the start of each rice harvest, beginning with only what's left in store. The question gives the months and the milled weight that are lacking after the main harvest. A family with no rice harvest isn't asked. Each separate season of one activity counts as a harvest, and a month that lacks under half a gram isn't short;
+  - a poor year, followed in that way, lacks more than its tables show and more than a normal year does, whichever rice harvest it begins at. Differences under half a gram don't count. The harvests are those of a normal year, even one that fails altogether. The question says that it's about a poor year, and gives all the months and the milled weight that are lacking after the main harvest. It isn't asked if there's no rice harvest, or if no month then lacks half a gram. It changes no table;
   - no meals are entered, or they come to under 200 g or over 800 g a day for each person;
   - a normal year's outgoings exceed its income by over 10%, or its income is over twice its outgoings. Here the outgoings include repayments, less what's borrowed;
   - the finding says that a normal year's cash runs out. The question gives the month and the largest shortfall, and asks how the family gets through, and whether it has other savings or loans;

@@ -65,7 +65,7 @@ The proofs begin at the figures that have been entered, and stop at the figures 
 - the wording of every question, and the reason that's given for a lean month;
 - that a file from before loans and savings opens as it was, with the same summary;
 - that each activity shows just its own answers, whatever is added, corrected, renamed, deleted or reopened, and where an older file's answers go;
-- the question about rice that runs out in a normal year that has enough, against a plain walk through the months;
+- the questions about rice that runs out sooner than the tables show, in a normal year and in a poor one, against a plain walk through the months;
 - the other questions and their limits, including those about cash that runs out and high interest, and that they too need an answer before the interview closes;
 - saving, including crashes, power cuts, a full disk, two runs on one file, and the copy that's made when another program changes it;
 - the summaries of 1,000 harvests and of 1,000 loans at the largest figures, in both currencies.

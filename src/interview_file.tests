@@ -197,6 +197,19 @@ test "a closed file opens again until it says what's eaten when rice or other fo
   expect loaded.close() and decode(encode(loaded).bytes) == loaded
 }
 
+test "a closed file opens again until it says what's eaten when a poor year's rice runs out" {
+  crop = samples.rice_field(32, 25, 0, samples.timing(:occasion(1), "nov"))
+  var original = Interview(samples.rice_family([crop, samples.buying(4, "oct")]))
+  for question in original.questions() {
+    if question is not :household(:poor_rice_runs_out(_)) { original.answer(question, "It's so") }
+  }
+
+  var loaded = decode(encode(original).replace(`"is_closed": false`, `"is_closed": true`).bytes)
+  expect not loaded.is_closed and not loaded.close()
+  loaded.answer(loaded.open_questions()[0], "They borrow")
+  expect loaded.close() and decode(encode(loaded).bytes) == loaded
+}
+
 test "a file that's changed and left read-only gets a copy too"
     with Fs, Disk, FileInfo, FileControl = FakeDisk.new() {
   var file = InterviewFile.open("sok.json")

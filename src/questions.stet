@@ -60,6 +60,7 @@ pub type HouseholdDoubt =
   | no_market_price
   | rice_runs_out(rice.Gap)
   | cash_runs_out(Month, shortfall: i128)
+  | poor_rice_runs_out(rice.Gap)
 
 // Figures from memory are rough, so small gaps raise no question. Overdrawn produce has no margin.
 const unaccounted_percent = 10
@@ -263,6 +264,7 @@ fn overdrawn_questions(family: Household) -> List<Question> {
 fn other_questions(family: Household) -> List<Question> {
   var raised = slip_questions(family)
   if rice.hidden_gap(family) is some(gap) { raised.push(:household(:rice_runs_out(gap))) }
+  if rice.hidden_poor_gap(family) is some(gap) { raised.push(:household(:poor_rice_runs_out(gap))) }
   for doubt in meal_doubts(family) { raised.push(:household(doubt)) }
   if family.rice_price.is_zero() { raised.push(:household(:no_market_price)) }
   normal = Outlook(family, :normal)
@@ -321,6 +323,11 @@ fn Doubt.text(self) -> Text {
   }
 }
 
+fn gap_text(gap: rice.Gap) -> Text {
+  "once milled, {kg_text(gap.lacking)} is lacking in {months_text(gap.months)}, counting from the "
+    + "main harvest with only what's left in store. What does the family eat then?"
+}
+
 fn HouseholdDoubt.text(self) -> Text {
   match self {
     :rice_overdrawn(total) => {
@@ -333,11 +340,8 @@ fn HouseholdDoubt.text(self) -> Text {
       "Rice: once milled, {kg_text(to_eat)} is kept or bought, but meals come to "
         + "{kg_text(eaten)}. Is the rest sold, or fed to animals?"
     }
-    :rice_runs_out(gap) => {
-      "Rice: once milled, {kg_text(gap.lacking)} is lacking in {months_text(gap.months)}, "
-        + "counting from the main harvest with only what's left in store. What does the family eat "
-        + "then?"
-    }
+    :rice_runs_out(gap) => "Rice: {gap_text(gap)}"
+    :poor_rice_runs_out(gap) => "Rice: in a poor year, {gap_text(gap)}"
     :no_meals => "Rice: no meals are entered. How much rice does the family eat?"
     :no_market_price =>
       "Rice: its price at the market is 0. What would a kg cost if they had to buy it?"

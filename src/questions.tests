@@ -43,7 +43,9 @@ test "meals that the harvest can't cover are asked about until the rice is bough
   var family = with_another(eating(1))
   expect raised_by(family) is [:household(:rice_overdrawn(_))]
   family.activities.push(buying(2, "oct"))
-  expect texts(family) == []
+
+  // A poor year's tables show 163 kg, since 7 kg of October's rice comes too late.
+  expect texts(family) == [poor_hunger_text("170 kg", "Aug-Sep")]
 }
 
 test "weekly purchases that match the daily meals aren't asked about" {
@@ -324,6 +326,27 @@ test "a poor year that lacks only what a normal one does gets no question of its
   crop = rice_field(20, 20, 0, timing(:occasion(1), "nov"))
   expect hunger_questions(rice_family([crop, buying(8, "oct")]).activities)
     == [hunger_text("278.5 kg", "Jun-Sep")]
+}
+
+test "a poor harvest that fails altogether is still one to count from" {
+  expect hunger_questions(buying_late(0, "oct").activities)
+    == [poor_hunger_text("918.5 kg", "Nov-Sep")]
+}
+
+test "a poor year is asked about from half a gram" {
+  // Nov-Sep need 918.5 kg, which is 1,435.15625 kg of paddy.
+  cases: List<(measure.Quantity, List<Text>)> = [
+    (measure.Quantity { count: 143_515.55 }, []),
+    (measure.Quantity { count: 143_515.54 }, [poor_hunger_text("0.001 kg", "Sep")]),
+  ]
+  (in_poor_year, expected) = each(cases)
+  crop = Harvest {
+    ..in_november(160_000),
+    measure: Measure { name: "pinch", kilograms: 0.01 },
+    in_poor_year: :instead(in_poor_year),
+  }
+
+  expect hunger_questions([growing(crop), eating(11), buying(4, "oct")]) == expected
 }
 
 type Sacks = Int where 0 <= it <= 40

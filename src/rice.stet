@@ -384,23 +384,46 @@ fn Store.gap(self) -> Gap {
   gap
 }
 
-// In `store`, rice from late in the year feeds its earlier months. This begins a normal year at a
-// harvest, with only what's left in store. If the year has enough and yet no harvest gets the
-// family through it, it returns the gap that follows the main harvest.
+// In `store`, rice from late in the year feeds its earlier months. This begins the year at a
+// harvest, with only what's left in store.
+fn run_from_harvest(start: Month, changes: Monthly, in_store: i128) -> Store {
+  run_from(start, with_stored(changes, in_store, start))
+}
+
+// If a normal year has enough and yet no harvest gets the family through it, this returns the gap
+// that follows the main harvest.
 pub fn hidden_gap(family: Household) -> Gap? {
   claim if result is not none { missing(family, :normal) == 0 }
 
   (changes, in_store) = (net_changes(family, :normal), stored(family))
-  starts = rice_seasons(family).map(season => season.first_month)
-  if starts.is_empty() or changes.sum() + in_store < 0 { return none }
-  for start in starts {
-    if run_from(start, with_stored(changes, in_store, start)).short_months().is_empty() {
+  seasons = rice_seasons(family)
+  if seasons.is_empty() or changes.sum() + in_store < 0 { return none }
+  for season in seasons {
+    if run_from_harvest(season.first_month, changes, in_store).short_months().is_empty() {
       return none
     }
   }
 
-  main = main_harvest_month(family)
-  run_from(main, with_stored(changes, in_store, main)).gap()
+  run_from_harvest(main_harvest_month(family), changes, in_store).gap()
+}
+
+// The same for a poor year, if from every harvest it lacks more than its tables show, and more than
+// a normal year does.
+pub fn hidden_poor_gap(family: Household) -> Gap? {
+  seasons = rice_seasons(family)
+  if seasons.is_empty() { return none }
+
+  (poor, normal, in_store) =
+    (net_changes(family, :poor), net_changes(family, :normal), stored(family))
+  in_tables = max(-(poor.sum() + in_store), 0)
+  for season in seasons {
+    lacking = run_from_harvest(season.first_month, poor, in_store).short.sum()
+    usual = run_from_harvest(season.first_month, normal, in_store).short.sum()
+    if lacking - max(in_tables, usual) < half_a_gram { return none }
+  }
+
+  gap = run_from_harvest(main_harvest_month(family), poor, in_store).gap()
+  if gap.months.is_empty() { none } else { gap }
 }
 
 // What's short beyond the usual year's gap, in the first months that lack more than they usually
