@@ -1,5 +1,6 @@
 import ./activity
 import ./calendar { Month }
+import ./interview { Interview }
 import ./loan { Loan }
 import ./samples {
   amount, borrowing, june_loan, buying, buying_at_market, eating, farming_family, growing,
@@ -94,6 +95,36 @@ test "a market price of 0 is asked about, since it would make a poor year's rice
   family = Household { ..household_of([growing(crop), eating(11)]), rice_price: amount("0") }
   expect texts(family)
     == ["Rice: its price at the market is 0. What would a kg cost if they had to buy it?"]
+}
+
+// Milled sacks each month, with the price left at 0.
+fn unpriced(sacks: Str) -> Activity {
+  sack = paddy().measure
+  quantity = sack.parse_quantity(sacks) catch _ { panic("that's a quantity") }
+  portion = activity.Portion { measure: sack, quantity, timing: timing(:month, "all") }
+  Activity { name: "Rice bought", terms: :rice_bought(portion, Price {}) }
+}
+
+fn free_rice_text(weight: Str) -> Text {
+  "Rice bought: {weight} a year is bought at a price of 0. Is it a gift or pay, or is the price "
+    + "missing?"
+}
+
+test "rice that's bought with no price has to be explained, and again if its weight changes" {
+  var asked = Interview(household_of([unpriced("1.7"), eating(11)]))
+  expect texts(asked.household) == [free_rice_text("1,020 kg")] and not asked.close()
+  asked.answer(asked.questions()[0], "A gift from a daughter")
+  expect asked.close()
+
+  asked.revise(household_of([unpriced("2"), eating(11)]))
+  expect asked.open_questions().map(question => question.text()) == [free_rice_text("1,200 kg")]
+  expect not asked.close()
+}
+
+test "rice that has a price, or of which none is bought, isn't asked about as free" {
+  priced = buying_at_market(measure.Quantity { count: 1.7 }, timing(:month, "all"))
+  expect not asks(household_of([priced, eating(11)]), "Rice bought:")
+  expect slips(unpriced("0"), household_of([])) == [:no_amount]
 }
 
 test "a poor year that's missing or better is asked about" {
