@@ -127,6 +127,18 @@ test "rice that has a price, or of which none is bought, isn't asked about as fr
   expect slips(unpriced("0"), household_of([])) == [:no_amount]
 }
 
+test "bought rice is asked about, by its weight as bought, just when it has no price" (
+  portion: activity.Portion,
+  price: Price,
+) {
+  paid = Price { ..price, amount: each(price.amount, amount("0")) }
+  family = household_of([Activity { name: "Rice bought", terms: :rice_bought(portion, paid) }])
+  weight = portion.measure.weigh(portion.quantity) * portion.timing.sevenths() / 7
+  is_free = weight > 0 and paid.amount.in_riel(family.rate) == 0
+  expect texts(family).filter(text => text.contains("gift"))
+    == if is_free { [free_rice_text(weight_text(weight))] } else { [] }
+}
+
 test "a poor year that's missing or better is asked about" {
   expect asks(
     with_harvest(Harvest { ..paddy(), in_poor_year: :unasked }),

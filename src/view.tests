@@ -585,7 +585,7 @@ test "an answer that's only invisible spaces isn't one" {
 // A row that isn't listed here needs an amount, as does any that's added later.
 const may_be_0: List<Text> = [
   "Household", "Village", "Name", "Cost", "+ Add a cost", "In a poor year", "Left in store",
-  "Kept to eat", "Seed, rent, gifts", "Sold", "Savings",
+  "Kept to eat", "Seed, rent, gifts", "Sold", "Savings", "Interest a month",
 ]
 
 test "a 0 in any row that needs an amount is refused or asked about" {
@@ -595,7 +595,20 @@ test "a 0 in any row that needs an amount is refused or asked about" {
     family.activities[3] = samples.spending("Food", "4000r", samples.timing(:day, "all"))
   }
 
-  page: app.Page = each(:household, :activity(0), :activity(1), :activity(2), :activity(3))
+  // With these, it has an activity of every kind.
+  others: List<activity.Activity> = [
+    samples.buying(1, "mar"),
+    samples.borrowing(samples.june_loan(:equal_parts)),
+    samples.cassava(10),
+  ]
+  family = Household {
+    ..samples.household_of(family.activities + others),
+    savings: samples.amount("$1,000"),
+  }
+
+  var pages: List<app.Page> = [:household]
+  for at in 0..family.activities.size { pages.push(:activity(at)) }
+  page = each(pages)
   expect Interview(family).questions().is_empty()
   for at, row in App.new(Interview(family)).rows(page) {
     if may_be_0.has(row.label) { continue }
