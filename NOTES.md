@@ -85,6 +85,7 @@
   - a loan's interest is over 5%, which may not really be by the month;
   - takings, or a harvest of which nothing is kept, cost more than they bring in;
   - a sale has no price, or a rice price is over five times or under a fifth of the market's;
+  - some rice is bought at a price of 0, which is allowed. The question gives its weight for the year as it's bought, whether milled or paddy, and asks if it's a gift or pay, or the price is missing;
   - a harvest or taking has no poor-year amount, or a better one than normal;
   - a poor year loses more of a harvest other than rice than its normal sales, and some is kept to eat. The question gives the weight lost beyond the sales, up to the weight kept. The loss changes no figure until the officer raises that year's spending;
   - an amount or the market price of rice is 0, or an activity is entered twice.

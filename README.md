@@ -66,7 +66,7 @@ The proofs begin at the figures that have been entered, and stop at the figures 
 - that a file from before loans and savings opens as it was, with the same summary;
 - that each activity shows just its own answers, whatever is added, corrected, renamed, deleted or reopened, and where an older file's answers go;
 - the questions about rice that runs out sooner than the tables show, in a normal year and in a poor one, against a plain walk through the months;
-- the other questions and their limits, including those about cash that runs out and high interest, and that they too need an answer before the interview closes;
+- the other questions and their limits, including those about cash that runs out, high interest and rice that's bought at a price of 0, and that they too need an answer before the interview closes;
 - saving, including crashes, power cuts, a full disk, two runs on one file, and the copy that's made when another program changes it;
 - the summaries of 1,000 harvests and of 1,000 loans at the largest figures, in both currencies.
 

@@ -210,6 +210,18 @@ test "a closed file opens again until it says what's eaten when a poor year's ri
   expect loaded.close() and decode(encode(loaded).bytes) == loaded
 }
 
+test "a closed file opens again until its free rice is explained, and keeps its other answers" {
+  var gift = samples.buying(1, "all")
+  if edit gift.terms is :rice_bought(_, price) { price.amount = samples.amount("0") }
+  var original = Interview(samples.household_of([gift]))
+  original.answer(:household(:no_meals), "They eat with a son")
+
+  var loaded = decode(encode(original).replace(`"is_closed": false`, `"is_closed": true`).bytes)
+  expect not loaded.is_closed and loaded.open_questions() is [:activity(_, _, :free_rice(_))]
+  loaded.answer(loaded.open_questions()[0], "A gift")
+  expect loaded.close() and decode(encode(loaded).bytes) == loaded
+}
+
 test "a file that's changed and left read-only gets a copy too"
     with Fs, Disk, FileInfo, FileControl = FakeDisk.new() {
   var file = InterviewFile.open("sok.json")

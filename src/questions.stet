@@ -1,5 +1,5 @@
 // What the officer should ask when the family's stories don't agree.
-import ./activity { Activity, Id }
+import ./activity { Activity, Id, Portion }
 import ./balance { Balance }
 import ./calendar { InPoorYear, Month, Year, months_text }
 import ./cash
@@ -49,6 +49,7 @@ pub type Doubt =
   | high_interest(Interest)
   // This is never raised. Only the answers of older files have it.
   | also_overdrawn(Totals, earlier: Size)
+  | free_rice(weight: i128)
 
 pub type HouseholdDoubt =
   | rice_overdrawn(Totals)
@@ -85,13 +86,18 @@ fn rice_price_doubt(unit: Measure, price: Price, family: Household) -> Doubt? {
   (paid, at_market) =
     (unit.value(kilogram, price, family.rate), family.rice_price.in_riel(family.rate))
   is_odd = paid > at_market * odd_price_factor or paid * odd_price_factor < at_market
-  if is_odd and not price.amount.is_zero() { :odd_rice_price(paid, at_market) } else { none }
+  if is_odd { :odd_rice_price(paid, at_market) } else { none }
 }
 
 fn sale_doubt(crop: Harvest, family: Household) -> Doubt? {
   if crop.sold.count == 0 { return none }
   if crop.price.amount.is_zero() { return :no_price }
   if crop.is_rice { rice_price_doubt(crop.measure, crop.price, family) } else { none }
+}
+
+fn purchase_doubt(portion: Portion, price: Price, family: Household) -> Doubt? {
+  if not price.amount.is_zero() { return rice_price_doubt(portion.measure, price, family) }
+  if portion.quantity.count == 0 { none } else { :free_rice(portion.yearly() / milligram) }
 }
 
 fn unaccounted_doubt(crop: Harvest) -> Doubt? {
@@ -145,7 +151,7 @@ fn slips(subject: Activity, family: Household) -> List<Doubt> {
         payment.amount_in(:poor).in_riel(family.rate) > payment.amount.in_riel(family.rate),
       ),
     ]
-    :rice_bought(portion, price) => [rice_price_doubt(portion.measure, price, family)]
+    :rice_bought(portion, price) => [purchase_doubt(portion, price, family)]
     :loan(terms) => [interest_doubt(terms)]
     :spending(_) | :rice_eaten(_) => []
   }
@@ -301,6 +307,10 @@ fn Doubt.text(self) -> Text {
     }
     :no_amount => "an amount is still 0. What should it be?"
     :no_price => "some is sold, but it has no price. What does it fetch?"
+    :free_rice(weight) => {
+      "{kg_text(weight)} a year is bought at a price of 0. Is it a gift or pay, or is the price "
+        + "missing?"
+    }
     :odd_rice_price(paid, at_market) => {
       "the price comes to {riel_text(paid)} a kg, and rice is {riel_text(at_market)} at the "
         + "market. Are the currency and the unit right?"
