@@ -209,6 +209,60 @@ test "a copy that's removed is saved again" with scenarios {
   })
 }
 
+fn start_with_medicine() -> HostProcess {
+  write_file("sok.json", `{"household":{"name":"Sok"}}`)
+  program = start("Sok · 5 people")
+  press(program, "asMedicine\r4\r20,000r\r{escape}", "quit")
+  _ = tasks.sleep(1s)
+  program
+}
+
+test "a file that's removed after it was saved is saved again" with scenarios {
+  scenarios.run(main, autostart: false, () => {
+    program = start_with_medicine()
+    saved = read_file("sok.json")
+    scenarios.remove_file("sok.json")
+    if each("quit", "wait") == "quit" {
+      program.type_text("q")
+      expect program.wait_for_exit(9s) == 0
+    } else {
+      _ = tasks.sleep(2s)
+      program.signal(each(:hup, :kill))
+      expect program.wait_for_exit(9s) is not none
+    }
+
+    expect read_file("sok.json") == saved and files_with("Medicine") == ["sok.json"]
+  })
+}
+
+test "a removed file that can't be saved again is shown, and printed at the end" with scenarios {
+  scenarios.run(main, autostart: false, () => {
+    program = start_with_medicine()
+    scenarios.remove_file("sok.json")
+    if each("full disk", "folder") == "folder" {
+      write_file("sok.json/notes", "A folder has taken its name.")
+    } else {
+      main_host().edit_disk(disk => disk.free_bytes = 0)
+    }
+
+    press(program, "", "Not saved")
+    program.type_text("q")
+    expect program.wait_for_exit(9s) == 1
+    expect program.terminal_output().contains(`"name": "Medicine"`)
+  })
+}
+
+test "an interview that's only looked at stays removed" with scenarios {
+  scenarios.run(main, autostart: false, () => {
+    write_file("sok.json", `{"household":{"name":"Sok"}}`)
+    program = start("Sok · 5 people")
+    scenarios.remove_file("sok.json")
+    _ = tasks.sleep(each(0s, 2s))
+    program.type_text("q")
+    expect program.wait_for_exit(9s) == 0 and files_with("") == []
+  })
+}
+
 test "a copy that can't be saved is tried again, and printed at the end" with scenarios {
   scenarios.run(main, autostart: false, () => {
     program = start_and_interfere()
