@@ -342,22 +342,29 @@ table Place | path: Str {
   second    | "sok.copy2.json"
 }
 
-// The officer enters something, or another program writes a file.
-type Step = enter | write(Place)
+// The officer enters something, or another program writes or removes a file.
+type Step = enter | write(Place) | remove(Place)
 
-test "whatever others write, the last entry is in a file, and theirs are untouched" (
+test "whatever others write or remove, the last entry is in a file, and theirs are untouched" (
   steps: List<Step>,
 ) with scenarios {
   scenarios.run(main, autostart: false, () => {
     program = start("Who is the head")
     var theirs = Map<Text, Text>(), entered = ""
     for turn, step in [Step.enter] + steps.first_items(6) {
-      if step is :write(place) {
-        theirs[place.path] = "Their work {turn}"
-        write_file(place.path, "Their work {turn}")
-      } else {
-        entered = "Sok {turn}"
-        program.type_text("{escape}h{entered}\r")
+      match step {
+        :enter => {
+          entered = "Sok {turn}"
+          program.type_text("{escape}h{entered}\r")
+        }
+        :write(place) => {
+          theirs[place.path] = "Their work {turn}"
+          write_file(place.path, "Their work {turn}")
+        }
+        :remove(place) => {
+          _ = theirs.swap_remove(place.path)
+          scenarios.remove_file(place.path)
+        }
       }
 
       _ = tasks.sleep(300ms)
