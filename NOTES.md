@@ -97,8 +97,9 @@
 
 **The file**
 - It's JSON, readable only by its owner, and saved within a quarter of a second of each entry. Text that hasn't been entered yet isn't saved.
+- If a file that this run has saved disappears, or can no longer be read, it's saved again under its name, without waiting for another entry. A folder that has gone isn't made again, so that save fails. An interview that's only looked at isn't saved again.
 - A file that isn't an interview, or that another program has changed meanwhile, is never overwritten.
-- Once another program has changed the file, the interview is saved in a new one beside it: sok.copy1.json, or the next number that's free. The warning names it, and so does a message at the end, where the exit code is 1. If that copy is changed too, another is made, and if it's removed, it's saved again.
+- Once another program has changed the file, the interview is saved in a new one beside it: sok.copy1.json, or the next number that's free. The warning names it, and so does a message at the end, where the exit code is 1. If that copy is changed too, another is made.
 - A copy is made at the next entry, or at once if what this run saved has been written over. An interview that's only looked at gets none.
 - A save that fails, even of a copy, is shown and tried again. If it still fails at the end, the interview is printed, and the exit code is 1.
 - A new activity joins the interview at its first entry, so one that's left untouched changes nothing.

@@ -7,7 +7,7 @@ A full-screen form for a field officer in Cambodia. She enters a family's harves
     out/budget sok.json --summary     # prints the household summary
     out/budget sok.json --dollars     # shows the money tables in dollars; also with --summary
 
-Each household has a file of its own, which is saved as she goes. If another program changes that file meanwhile, her work goes into a new one beside it, such as sok.copy1.json, and the screen says so. The screen needs 80 columns by 24 rows.
+Each household has a file of its own, which is saved as she goes. If another program changes that file meanwhile, her work goes into a new one beside it, such as sok.copy1.json, and the screen says so. If the file is removed after she has entered something, it's saved again. The screen needs 80 columns by 24 rows.
 
 ## Keys
 | Key | What it does |
@@ -67,7 +67,7 @@ The proofs begin at the figures that have been entered, and stop at the figures 
 - that each activity shows just its own answers, whatever is added, corrected, renamed, deleted or reopened, and where an older file's answers go;
 - the questions about rice that runs out sooner than the tables show, in a normal year and in a poor one, against a plain walk through the months;
 - the other questions and their limits, including those about cash that runs out, high interest and rice that's bought at a price of 0, and that they too need an answer before the interview closes;
-- saving, including crashes, power cuts, a full disk, two runs on one file, and the copy that's made when another program changes it;
+- saving, including crashes, power cuts, a full disk, two runs on one file, a file that's removed, and the copy that's made when another program changes it;
 - the summaries of 1,000 harvests and of 1,000 loans at the largest figures, in both currencies.
 
 Overflow and the ranges of entries are checked as the program runs. It isn't proved that it never stops on such a check.

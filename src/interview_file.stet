@@ -79,11 +79,10 @@ pub fn InterviewFile.open(take given: Setting) -> InterviewFile {
 
 pub fn InterviewFile.exists(self) -> Bool { @contents is not none }
 
-// Whether another program has written over what this run saved, or removed the copy that the
-// officer is told to look for.
+// Whether what this run saved has been written over, or can no longer be found.
 fn InterviewFile.has_lost_work(self) -> Bool {
   if not @has_saved { return false }
-  found = io.read(@path()) catch _ { return @is_copy() }
+  found = io.read(@path()) catch _ { return true }
   @contents != found
 }
 
