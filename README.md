@@ -68,6 +68,6 @@ The proofs begin at the figures that have been entered, and stop at the figures 
 - the questions about rice that runs out sooner than the tables show, in a normal year and in a poor one, against a plain walk through the months;
 - the other questions and their limits, including those about cash that runs out, high interest and rice that's bought at a price of 0, and that they too need an answer before the interview closes;
 - saving, including crashes, power cuts, a full disk, two runs on one file, a file that's removed, and the copy that's made when another program changes it;
-- the summaries of 1,000 harvests and of 1,000 loans at the largest figures, in both currencies.
+- the summaries of 1,000 harvests and of 1,000 loans at the largest figures, in both currencies, and the cost of 15,000 such harvests that fail.
 
 Overflow and the ranges of entries are checked as the program runs. It isn't proved that it never stops on such a check.

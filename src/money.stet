@@ -39,7 +39,15 @@ pub fn Money.in_riel(self, rate: Rate, parts: i128 = 1, whole: i128 = 1) -> i128
   claim result == riel_for(self, rate, parts, whole)
 
   hundredths: i128 = @riel * 100 + @dollars.units * rate
-  (hundredths * parts + 50 * whole) / (100 * whole)
+
+  // A weight is a great many parts, so dividing it first keeps the product in range.
+  share = hundredths * (parts / whole) + hundredths * (parts % whole) / whole
+  prove hundredths * parts == hundredths * (parts / whole) * whole + hundredths * (parts % whole)
+  prove share * whole <= hundredths * parts < (share + 1) * whole
+  riel = (share + 50) / 100
+  prove (riel * 100 - 50) * whole <= share * whole
+  prove (share + 1) * whole <= (riel * 100 + 50) * whole
+  riel
 }
 
 pub fn Money.is_zero(self) -> Bool { self == Money {} }

@@ -1,5 +1,5 @@
 #!/usr/bin/env python3
-"""Prints the summary of 1,000 harvests, and of 1,000 loans, with the form's largest figures."""
+"""Prints the summary of thousands of harvests, and of 1,000 loans, with the form's largest figures."""
 import json
 import os
 import subprocess
@@ -51,6 +51,13 @@ assert f"with {2 * COUNT + 3:,} questions to ask" in printed, printed[:200]
 figures = summary("--dollars", activities=activities).split()
 assert figures[figures.index("Jan") + 1] == dollars(31 * daily_sales), figures[:200]
 assert figures[figures.index("Year") + 1] == dollars(365 * daily_sales), figures[:200]
+
+# A poor year loses all of these, and buys what they would have given: 640 kg from each tonne.
+LOST = 15_000
+failing = {**harvest, "stored": {"count": 0}, "sold": {"count": 0}}
+printed = summary(activities=[{"name": f"{n}", "terms": {"harvest": failing}} for n in range(LOST)])
+extra_rice = LOST * 365 * 1_000_000 * 640 * 20_000_000_000
+assert f"Extra rice to buy - - - {extra_rice:,}" in " ".join(printed.split()), printed[:2000]
 
 yearly = {"taken": {"yearly": "jan"}, "term": 12, "repaying": "all_at_end"}
 older = {"taken": "earlier", "term": 240, "repaying": "interest_monthly"}
