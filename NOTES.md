@@ -1,7 +1,7 @@
 # Notes
 
 ## Open questions about the spec
-- **May a dollar figure be a cent off, so that its table adds up?** Rounding each figure to the nearest cent can break rules 2 and 9: at 4,100r, twelve months of 10,000r would each be 2.44, and their year 29.27. The rules are kept, so one of those months is 2.43. See "Tables in dollars" below.
+None.
 
 ## Rules that must always hold
 1. Produce that we keep for the family is never counted as cash income.
@@ -23,7 +23,7 @@
 **Amounts**
 - Totals are in whole riel. An activity's amount, and each of its costs, is rounded once for the year.
 - The year has 365 days, and December runs on into January. A weekly amount counts one seventh for each day of its season, whether it's money, produce or a cost.
-- Weights that agree exactly never count as overdrawn or short. No weight is rounded, apart from a month's share of a harvest that's counted in days or weeks and sold in other months, which is within a ten-thousandth of a milligram.
+- Weights that agree exactly never count as overdrawn or short. Weights aren't rounded until they're shown, with one exception: when a harvest comes by the day, market day or week and is sold in other months, each month's sales are right to a ten-thousandth of a milligram.
 - Daily and weekly amounts follow the length of each month. Market days are limited to the days that a month has. Harvests and occasions are shared evenly among their months.
 - A number has at most two decimals, and commas only between thousands. Riel are whole. A zero-width space counts as a space.
 - An entry goes up to $1,000,000, 10,000,000,000r or 1,000,000 of any unit. A measure weighs 0.01 to 1,000 kg. A dollar is 1,000 to 10,000 riel, the mill gives 40 to 80%, and a household has 1 to 99 people.
@@ -35,6 +35,7 @@
 - In dollars, an activity's terms wrap in the list, since the wider headings leave them less room.
 - A figure is its riel at the household's rate, to the nearest cent, with halves away from 0. It has two decimals, commas between thousands and no `$`.
 - Only an amount of exactly 0 is a dash. One that's under half a cent is 0.00, or -0.00 if it's a shortfall.
+- A dollar figure may be a cent off so that its table adds up.
 - A column of twelve months adds up to its year. Where the nearest cents wouldn't, as few months as possible are rounded the other way: those that were closest to it, and the earliest from January if tied. A month has the same figure in each table that repeats it.
 - In the table of loans, what's repaid, less the interest, plus what's still owed, is the loan's amount. Where the nearest cents wouldn't give that, what's still owed moves by a cent, or else the interest does.
 - Other sums, such as cash in less cash out, or "All", may be off by the rounding of their figures.
@@ -89,7 +90,7 @@
   - a harvest or taking has no poor-year amount, or a better one than normal;
   - a poor year loses more of a harvest other than rice than its normal sales, and some is kept to eat. The question gives the weight lost beyond the sales, up to the weight kept. The loss changes no figure until the officer raises that year's spending;
   - an amount or the market price of rice is 0, or an activity is entered twice.
-- An answer belongs to its activity, and to the name and figures in its question. If one of those changes, it's asked again, and changing it back brings the answer back. A deleted activity's answers stay in the file, and count for no other.
+- An answer belongs to its activity, and to the name and figures in its question. If one of those changes, it's asked again, and changing it back brings the answer back. Its weights count to the milligram, or to the gram for rice that runs out. A deleted activity's answers stay in the file, and count for no other.
 - Activities may share a name. Their questions are numbered in their order if they would read the same, and each needs its own answer. An older file's answers go to the activities that older builds show them for.
 - An older file's answer that isn't shown gives only a name. It goes to the one activity that could have been asked, so that undoing a slip brings it back. If several could have been asked, or none, it stays in the file and settles nothing.
 - An interview may close while the stories still disagree, once the family's answer to each question is written down.

@@ -42,7 +42,7 @@ Each of these holds for any household, unless the program stops on one of the ch
 - **Produce kept for the family is never cash income.** The household's income is its takings and the price of what it sold, and nothing else. Changing what's kept, stored or set aside changes no month's income in either year.
 - **The months add up.** Apart from a loan, an activity's year is the amount that the family gave, times how often it happens, to the nearest riel. A weekly amount counts a seventh for each day of its season. The twelve months come to exactly that year, and each is within a riel of its fair share. The same goes for each cost. The household's months are the totals of these, with the extra rice of a poor year.
 - **Nothing falls outside its season.** A sale falls in the months that it's sold, and a cost in the months that it's paid.
-- **Using more than there was in a normal year is always asked about.** That's when more of a harvest is sold, kept or set aside than was harvested or in store, or when the household's rice sales, seed and meals exceed all that was harvested, bought or in store. The question holds both totals, and no interview is closed without an answer to it, even one that's read from an edited file. An answer to other totals doesn't count, and nor does one about another harvest. Harvests are told apart by ids: that these differ is checked at every change, and that each keeps its own is only tested.
+- **Using more than there was in a normal year is always asked about.** That's when more of a harvest is sold, kept or set aside than was harvested or in store, or when the household's rice sales, seed and meals exceed all that was harvested, bought or in store. The question holds both totals, to the milligram, and no interview is closed without an answer to it, even one that's read from an edited file. An answer to other totals doesn't count, and nor does one about another harvest. Harvests are told apart by ids: that these differ is checked at every change, and that each keeps its own is only tested.
 - **Dollars are changed at the household's rate,** to the nearest riel. Telling them from riel as they're typed is only tested, and so are the dollar totals in the summary's findings.
 - **In dollars, twelve months add up to their year.** The year is rounded to the nearest cent, and so are its months if they then add up. Otherwise some are rounded the other way, and are still less than a cent off. A month that has nothing gets no cent, and no shortfall becomes a surplus.
 - **In dollars, a loan adds up too.** What's repaid, less the interest, plus what's still owed, is exactly its amount in cents. The interest and what's owed are each at most a cent from their nearest. Other sums in dollars, such as across a month's row or down to "All", can be off by their rounding.
@@ -59,6 +59,7 @@ Each of these holds for any household, unless the program stops on one of the ch
 The proofs begin at the figures that have been entered, and stop at the figures that are to be shown. These are tested:
 - reading what's typed, the forms and the keys;
 - that the screens and the summary show the proved figures, in either currency and at the household's rate, for generated households;
+- that rice that's bought to match the meals, by the week or in parts, leaves none of its months short;
 - which harvest is the main one, against a plain model, and which month the rice page begins with;
 - that the order of the activities changes no figure or lean month of the household's;
 - that switching to dollars changes only the money tables, and leaves the file as it was;

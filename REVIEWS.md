@@ -31,7 +31,7 @@ One, and it's small.
 1. **A line break in an answer is printed as `�`.** In a new interview, press `?` and Enter, and paste `From a brother` and `every month` as two lines. Ctrl-J makes a line break too. Press Enter, quit, and run `--summary`. The answer should be on two lines, or have a space there, since the form takes line breaks and the summary on the screen shows them. It printed `Answer: From a brother�every month`. A tab that's pasted into a name also shows as `�` in the summary.
 
 ### For the owner to decide
-Each was tried. All but the first follow from rules in NOTES.md.
+Each was tried. All but the first followed from rules in NOTES.md. The owner has since had the first three fixed, and allowed the last.
 - **A file that's removed while it's open isn't saved again.** Make an entry, wait a second, delete the file from outside, and quit. There's no warning, the exit code is 0, and the whole interview is gone, though it was still on the screen. A file that's written over gets a copy, and a copy that's removed is saved again. Should rule 6 cover this too, or is removing the file taken as meant?
 - **Weeks and days that agree make all twelve months lean.** A family eats 8 cans (2 kg) a day and buys 14 kg a week. The year has 52 weeks but 365 days, so it's 2 kg short, every month is "lean: rice", and it's asked where the rest comes from. Wages of 70,000r a week against food at 10,000r a day are lean all year too. In a short season the error is larger, and can hide a shortfall: 75,000r a week going out in January counts as 4 weeks, so takings of 10,000r a day seem to leave 10,000r over.
 - **A poor year's hungry months can pass with no question.** A family harvests and keeps 32 sacks in November, or 25 in a poor year. It has nothing in store, eats 11 cans a day, and buys 4.5 milled sacks in October. A poor harvest runs out in August, and the family lacks 118.5 kg until October. August and September look good, no rice is costed, and nothing is asked, since the question about late rice is only for a normal year.
@@ -41,7 +41,7 @@ Each was tried. All but the first follow from rules in NOTES.md.
 Read the program and its claims, and typed into the built program at 80 by 24. Ran 4,000 generated households with up to three rice activities, forwards and in reverse order. For the 3,474 that have one largest harvest, checked both years' rice, lean months and year's end against a separate model. Only bug 1 showed. Also tried odd file names, a dangling link, a folder that's moved while in use, JSON that resembles an interview, answers at the largest figures, control characters in names, and 300 activities, and lost nothing.
 
 ### Bugs, worst first
-Only the first gives a wrong figure.
+Only the first gave a wrong figure. It's fixed, and the others are open.
 1. **The wrong months lack rice when one activity has two seasons.** Add a rice harvest 3 times a year in `aug, nov-dec`, of 9 sacks each time or 6 in a poor year, with 6 in store and 9 kept. Add 11 cans eaten a day, takings of 10,000r a day in both years, and spending of 9,000r a day.
    - **Right:** the largest harvest is the 18 sacks of Nov-Dec, so by NOTES.md the stored rice is there from November. A poor year is lean in May-Jul and Oct, with 418,875r to save or borrow. The program says just that if the same rice is entered as two activities, of 9 sacks in August and 18 in Nov-Dec.
    - **It did:** it put the stored rice in August, and gave May-Jul and 497,375r. October, which lacks 61 kg, shows as a good month, against rule 5. The interview closed with no question.
@@ -52,7 +52,7 @@ Only the first gives a wrong figure.
 4. **A shop's months wrap on the summary screen.** Enter takings of 300,000r a day, or 250,000r in a poor year, spending of 290,000r a day, and 11 cans eaten. At 80 columns each month should have one line, as it does on paper. Each month of the poor year ends in "lean: cash,", with "rice" on a line of its own under the month's name.
 
 ### For the owner to decide
-Each was tried.
+Each was tried. The owner has since had free rice and equal harvests fixed, and left the rest.
 - **A poor year in which the family spends nothing raises no question.** Wages are 10,000r a day, or 5,000r in a poor year. Food is 9,000r a day, and `0` is typed for a poor year, perhaps meaning "nothing more". The interview closes with no lean month, and the poor year ends 1,825,000r ahead, five times a normal one. README.md names this gap. Should lower spending be asked about, as higher takings are?
 - **An answer to a question with no figures covers later slips.** Wages are 10,000r a day, or 12,000r in a poor year, and the family explains why. Change that to `$12,000`, and the old answer still settles it: the interview closes with a poor year $4,379,179 ahead. Likewise, once a rent of 0 is explained, a new cost of that activity that's left at 0 isn't asked about.
 - **Rice that's bought is free if its price is skipped.** The row starts at 0, which also means a gift. A family that buys 1.7 sacks a month pays nothing for them, and no question is raised.
