@@ -239,7 +239,7 @@ pub proof fn a_worse_harvest_is_never_richer(
     <= all_earned(first.activities, :poor, first.rate)
   prove all_spent(second.activities, :poor, second.rate)
     == all_spent(first.activities, :poor, first.rate)
-  prove rice.all_stored(second) == rice.all_stored(first)  // The store is as it was.
+  prove rice.all_stored(second) == rice.all_stored(first)    // The store is as it was.
   prove missing(second, :normal) == missing(first, :normal)  // So is the gap that isn't costed.
   prove missing(second, :poor) >= missing(first, :poor)
   money.less_is_worth_no_more(
