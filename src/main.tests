@@ -1,5 +1,6 @@
 // These tests run the real main on a simulated machine, where waiting takes no time.
 import json
+import sim
 import tasks
 import extra/tui
 import server/scenarios {
@@ -249,6 +250,27 @@ test "a removed file that can't be saved again is shown, and printed at the end"
     program.type_text("q")
     expect program.wait_for_exit(9s) == 1
     expect program.terminal_output().contains(`"name": "Medicine"`)
+  })
+}
+
+test "a file that another program puts in place of a removed one is never overwritten"
+    with scenarios {
+  scenarios.run(main, autostart: false, () => {
+    program = start_with_medicine()
+    scenarios.remove_file("sok.json")
+    operation = each(1..=40)
+    (_, interruption) = sim.pause_at_file_operation(
+      operation,
+      1m,
+      () => {
+        program.type_text("q")
+        program.wait_for_exit(2m)
+      },
+      _ => write_file("sok.json", "Their work"),
+    )
+
+    if operation == 40 { expect interruption is none }  // So no operation was left out.
+    if interruption is not none { expect read_file("sok.json") == "Their work" }
   })
 }
 
