@@ -94,10 +94,19 @@ fn InterviewFile.check_unchanged(self, found: [u8]?) {
   }
 }
 
+// Returns false if something has the name, even a link that leads nowhere.
+fn InterviewFile.save_if_free(self, contents: [u8]) -> Bool {
+  io.save_new(@path(), contents, wait: 2s) catch io.Error { reason: :exists, .. } { return false }
+  true
+}
+
 fn InterviewFile.replace(self, contents: List<u8>) {
   // If the other program left the file read-only, `update` would fail without looking at it.
   before: List<u8>? = io.read(@path()) catch io.Error { reason: :missing, .. } { none }
   @check_unchanged(before)
+
+  // Whoever removed the file may be about to write its own, and `update` could replace that.
+  if before is none and @save_if_free(contents) { return }
   io.update(@path(), wait: 2s, f: found => {
     @check_unchanged(found)
     copy contents
@@ -111,8 +120,7 @@ fn InterviewFile.start_copy(edit self, contents: List<u8>) {
     number += 1
     if io.exists(copy_path(@given, number)) { continue }
     (@copy_number, @contents, @attempts) = (number, none, [contents])
-    io.save_new(@path(), contents, wait: 2s) catch io.Error { reason: :exists, .. } { continue }
-    return
+    if @save_if_free(contents) { return }
   }
 }
 
