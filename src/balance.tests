@@ -1,5 +1,5 @@
 import ./measure { kilogram }
-import ./samples { buying, eating, growing, household_of, kg, paddy, units }
+import ./samples { buying, eating, growing, household_of, kg, monthly, paddy, units }
 
 test "a harvest is overdrawn by the smallest excess, unless the store covers it" {
   expect of_harvest(paddy()) == Balance { used: 3000 * kilogram, available: 3000 * kilogram }
@@ -11,8 +11,8 @@ test "a harvest is overdrawn by the smallest excess, unless the store covers it"
 test "meals are set against what's left after milling, and against what's bought" {
   expect not of_rice(household_of([growing(paddy()), eating(11)])).is_overdrawn()
   expect of_rice(household_of([growing(paddy()), eating(12)])).is_overdrawn()
-  expect not of_rice(household_of([growing(paddy()), eating(12), buying(1, "sep-oct")]))
-    .is_overdrawn()
+  bought = buying(units(1), monthly("sep-oct"))
+  expect not of_rice(household_of([growing(paddy()), eating(12), bought])).is_overdrawn()
   expect of_rice(household_of([eating(1)])).is_overdrawn()
   expect not of_rice(household_of([])).is_overdrawn()
 }

@@ -1,6 +1,4 @@
-fn timing(rhythm: Rhythm, months: Str) -> Timing {
-  Timing { rhythm, season: parse_season(months) catch _ { panic("that's a season") } }
-}
+import ./samples { timing }
 
 test "a season is typed by names or numbers, and may cross the new year" {
   expect parse_season(each("nov-jan", "11 - 1", "January, Nov-Dec", "១១-១")) == [:jan, :nov, :dec]

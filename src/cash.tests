@@ -1,5 +1,5 @@
 import ./loan
-import ./samples { growing, noodle_stall, paddy, spending, timing, units }
+import ./samples { growing, monthly, noodle_stall, paddy, spending, timing, units }
 
 fn in_thousands(flow: Flow) -> List<i128> { flow.months.map(riel => riel / 1000) }
 
@@ -56,8 +56,8 @@ test "a daily catch is sold on each day of its season" {
 }
 
 test "rice that's bought costs cash, and rice that's eaten is neither income nor a cost" {
-  expect in_thousands(outgoings(samples.buying(2, "sep-oct"), :normal, 4000))[7..11]
-    == [0, 240, 240, 0]
+  bought = samples.buying(units(2), monthly("sep-oct"))
+  expect in_thousands(outgoings(bought, :normal, 4000))[7..11] == [0, 240, 240, 0]
   meals = samples.eating(11)
   expect income(meals, :normal, 4000).yearly == 0 and outgoings(meals, :normal, 4000).yearly == 0
 }
@@ -78,14 +78,14 @@ test "seven times as much each week is the same cash as so much each day" (
     (each_time, when) = ("{days * riel}r", Timing { rhythm, season })
     var stall = samples.takings("Stall", each_time, when)
     stall.costs.push(Cost { name: "Stock", amount: samples.amount(each_time) })
-    var food = spending("Food", "0", timing(:month, "all"))
+    var food = spending("Food", "0", monthly("all"))
     food.costs.push(Cost { name: "Fuel", amount: samples.amount(each_time), own_timing: when })
     activities: List<Activity> = [
       stall,
       food,
       spending("School", each_time, when),
       growing(Harvest { ..paddy(), timing: when, sold: units(days), sale_season: none }),
-      samples.buying_at_market(units(days), when),
+      samples.buying(units(days), when, price: "2,500r/kg"),
     ]
     activities.map(subject => (income(subject, :normal, 4000), outgoings(subject, :normal, 4000)))
   })

@@ -184,7 +184,11 @@ test "a closed file opens again until it says what's eaten when rice or other fo
     in_poor_year: :instead(samples.units(10)),
   }
 
-  late = samples.household_of([samples.growing(crop), samples.eating(11), samples.buying(8, "oct")])
+  late = samples.household_of([
+    samples.growing(crop),
+    samples.eating(11),
+    samples.buying(samples.units(8), samples.monthly("oct")),
+  ])
   var original = Interview(late)
   for question in original.questions() {
     is_new = question is :household(:rice_runs_out(_)) | :activity(_, _, :kept_food_lost(_))
@@ -198,8 +202,9 @@ test "a closed file opens again until it says what's eaten when rice or other fo
 }
 
 test "a closed file opens again until it says what's eaten when a poor year's rice runs out" {
-  crop = samples.rice_field(32, 25, 0, samples.timing(:occasion(1), "nov"))
-  var original = Interview(samples.rice_family([crop, samples.buying(4, "oct")]))
+  crop = samples.growing(samples.rice_harvest(32, samples.once("nov"), in_poor_year: 25))
+  var original =
+    Interview(samples.rice_family([crop, samples.buying(samples.units(4), samples.monthly("oct"))]))
   for question in original.questions() {
     if question is not :household(:poor_rice_runs_out(_)) { original.answer(question, "It's so") }
   }
@@ -211,8 +216,7 @@ test "a closed file opens again until it says what's eaten when a poor year's ri
 }
 
 test "a closed file opens again until its free rice is explained, and keeps its other answers" {
-  var gift = samples.buying(1, "all")
-  if edit gift.terms is :rice_bought(_, price) { price.amount = samples.amount("0") }
+  gift = samples.buying(samples.units(1), samples.monthly("all"), price: "0")
   var original = Interview(samples.household_of([gift]))
   original.answer(:household(:no_meals), "They eat with a son")
 
@@ -248,12 +252,12 @@ test "an older file's answer about overdrawn rice still closes it" {
 }
 
 test "an older file's answer about late rice counts, though its weight was a milligram out" {
-  crop = samples.kept_rice(20, samples.timing(:occasion(1), "nov"))
-  thirds = samples.buying_at_market(samples.units(2), samples.timing(:occasion(1), "aug-oct"))
+  crop = samples.rice_harvest(20, samples.once("nov"))
+  thirds = samples.buying(samples.units(2), samples.once("aug-oct"), price: "2,500r/kg")
   family = samples.household_of([
     samples.growing(crop),
     samples.eating(11),
-    samples.buying(8, "oct"),
+    samples.buying(samples.units(8), samples.monthly("oct")),
     thirds,
   ])
   older = `

@@ -2,8 +2,8 @@ import ./activity
 import ./calendar { months_text }
 import ./loan
 import ./samples {
-  buying_at_market, eating, farming_family, growing, household_of, kg, paddy, rice_family,
-  rice_field, spending, takings, timing, units,
+  buying, eating, farming_family, growing, household_of, kg, monthly, once, paddy, rice_family,
+  rice_harvest, spending, takings, timing, units,
 }
 
 test "the lean months are those after the stall closes" {
@@ -24,18 +24,10 @@ test "a poor year has no rice to sell, and rice to buy" {
   expect poor.outgoings.yearly == 1_540_000 + 365 * 7000 + poor.extra_rice.yearly
 }
 
-// Harvests so many sacks in one month, and sells so many in another at 100r a kg.
-fn field(harvested: Int, in_poor_year: Int, month: Str, sold: Int, sale: Month) -> Activity {
-  growing(Harvest {
-    is_rice: true,
-    measure: paddy().measure,
-    timing: timing(:occasion(1), month),
-    harvested: units(harvested),
-    in_poor_year: :instead(units(in_poor_year)),
-    sold: units(sold),
-    price: measure.Price { amount: samples.amount("100r"), per: :kg },
-    sale_season: [sale],
-  })
+// Sells so many sacks of a harvest in one month, at only 100r a kg, and keeps none.
+fn selling(sacks: Int, month: Month, crop: Harvest) -> Activity {
+  price = measure.Price { amount: samples.amount("100r"), per: :kg }
+  growing(Harvest { ..crop, kept: units(0), sold: units(sacks), price, sale_season: [month] })
 }
 
 // A family that eats a sack of paddy a month.
@@ -44,27 +36,30 @@ fn living_on(take fields: List<Activity>) -> Household {
     is_milled: false,
     measure: paddy().measure,
     quantity: units(1),
-    timing: timing(:month, "all"),
+    timing: monthly("all"),
   }
 
   household_of(fields + [Activity { name: "Meals", terms: :rice_eaten(meals) }])
 }
 
 test "a normal year's gap isn't costed when a poor year moves it to other months" {
-  family = living_on([field(18, 2, "sep", 16, :feb)])
+  family = living_on([selling(16, :feb, rice_harvest(18, once("sep"), in_poor_year: 2))])
   (normal, poor) = (Outlook(family, :normal), Outlook(family, :poor))
   expect poor.rice_short.sum() == normal.rice_short.sum() and poor.rice_short != normal.rice_short
   expect poor.extra_rice.yearly == 0
 }
 
 test "what's short beyond a normal year's gap is bought in the first months that are newly short" {
-  poor = Outlook(living_on([field(18, 0, "sep", 16, :feb)]), :poor)
+  family = living_on([selling(16, :feb, rice_harvest(18, once("sep"), in_poor_year: 0))])
+  poor = Outlook(family, :poor)
   expect poor.extra_rice.months == [0, 0, 0, 0, 0, 0, 0, 0, 80_000, 80_000, 0, 0]
 }
 
 test "losing a second harvest doesn't leave the family better off" {
   ends = [4, 0].map(sacks => {
-    poor = Outlook(living_on([field(8, 2, "nov", 6, :sep), field(4, sacks, "jun", 4, :dec)]), :poor)
+    main = selling(6, :sep, rice_harvest(8, once("nov"), in_poor_year: 2))
+    second = selling(4, :dec, rice_harvest(4, once("jun"), in_poor_year: sacks))
+    poor = Outlook(living_on([main, second]), :poor)
     poor.income.yearly - poor.outgoings.yearly
   })
 
@@ -72,7 +67,7 @@ test "losing a second harvest doesn't leave the family better off" {
 }
 
 test "a month that's short only for a sale isn't once the sale is lost, but the year is no better" {
-  family = living_on([field(16, 10, "may-jun", 10, :may)])
+  family = living_on([selling(10, :may, rice_harvest(16, once("may-jun"), in_poor_year: 10))])
   (normal, poor) = (Outlook(family, :normal), Outlook(family, :poor))
   expect normal.is_lean(:may) and not poor.is_lean(:may)
   expect poor.rice_short.sum() == normal.rice_short.sum()
@@ -89,7 +84,7 @@ test "a month that breaks even isn't lean" {
 }
 
 test "the hardest stretch may cross the new year" {
-  outlook = Outlook(household_of([spending("School", "$5", timing(:month, "nov-feb"))]), :normal)
+  outlook = Outlook(household_of([spending("School", "$5", monthly("nov-feb"))]), :normal)
   expect outlook.hardest_stretch() == Stretch { first: :nov, last: :feb, shortfall: 80_000 }
 }
 
@@ -135,7 +130,8 @@ test "weekly spending counts all the days of a short season" {
 
 test "rice that's bought by the week covers the same rice eaten by the day" {
   purchases: List<List<Int>> = [[14], [2, 3, 9]]
-  bought = each(purchases).map(weight => buying_at_market(kg(weight), timing(:week, "all")))
+  bought =
+    each(purchases).map(weight => buying(kg(weight), timing(:week, "all"), price: "2,500r/kg"))
   family = household_of(bought + [eating(8)])
   expect rice.moved(family, :bought, :normal).yearly == 730 * kilogram
   expect Outlook(family, each(Year.all)).rice_short == calendar.nothing
@@ -143,10 +139,10 @@ test "rice that's bought by the week covers the same rice eaten by the day" {
 
 test "stored rice comes with the larger of one activity's two seasons" {
   tellings: List<List<Activity>> = [
-    [rice_field(9, 6, 6, timing(:occasion(3), "aug, nov-dec"))],
+    [growing(rice_harvest(9, timing(:occasion(3), "aug, nov-dec"), in_poor_year: 6, stored: 6))],
     [
-      rice_field(9, 6, 6, timing(:occasion(1), "aug")),
-      rice_field(9, 6, 0, timing(:occasion(2), "nov-dec")),
+      growing(rice_harvest(9, once("aug"), in_poor_year: 6, stored: 6)),
+      growing(rice_harvest(9, timing(:occasion(2), "nov-dec"), in_poor_year: 6)),
     ],
   ]
   family = rice_family(each(tellings))
@@ -160,12 +156,12 @@ test "stored rice comes with the larger of one activity's two seasons" {
 }
 
 test "of two equal harvests, stored rice comes with the later" {
-  march = rice_field(14, 9, 0, timing(:occasion(1), "mar"))
-  november = rice_field(14, 9, 6, timing(:occasion(1), "nov"))
+  march = growing(rice_harvest(14, once("mar"), in_poor_year: 9))
+  november = growing(rice_harvest(14, once("nov"), in_poor_year: 9, stored: 6))
   tellings: List<List<Activity>> = [
     [march, november],
     [november, march],
-    [rice_field(14, 9, 6, timing(:occasion(2), "mar, nov"))],
+    [growing(rice_harvest(14, timing(:occasion(2), "mar, nov"), in_poor_year: 9, stored: 6))],
   ]
   poor = Outlook(rice_family(each(tellings)), :poor)
   expect months_text(poor.lean_months()) == "Aug-Oct"

@@ -2,9 +2,10 @@ import ./activity
 import ./calendar { Month }
 import ./interview { Interview }
 import ./loan { Loan }
+import ./measure { Quantity }
 import ./samples {
-  amount, borrowing, june_loan, buying, buying_at_market, eating, farming_family, growing,
-  household_of, kept_rice, kg, paddy, rice_family, rice_field, spending, timing, units,
+  UpTo8, UpTo40, amount, borrowing, buying, eating, farming_family, growing, household_of,
+  june_loan, kg, monthly, once, paddy, rice_family, rice_harvest, spending, takings, timing, units,
   working_family,
 }
 
@@ -43,7 +44,7 @@ test "produce other than rice can be overdrawn too" {
 test "meals that the harvest can't cover are asked about until the rice is bought" {
   var family = with_another(eating(1))
   expect raised_by(family) is [:household(:rice_overdrawn(_))]
-  family.activities.push(buying(2, "oct"))
+  family.activities.push(buying(units(2), monthly("oct")))
 
   // A poor year's tables show 163 kg, since 7 kg of October's rice comes too late.
   expect texts(family) == [poor_hunger_text("170 kg", "Aug-Sep")]
@@ -51,7 +52,8 @@ test "meals that the harvest can't cover are asked about until the rice is bough
 
 test "weekly purchases that match the daily meals aren't asked about" {
   purchases: List<List<Int>> = [[14], [2, 3, 9]]
-  bought = each(purchases).map(weight => buying_at_market(kg(weight), timing(:week, "all")))
+  bought =
+    each(purchases).map(weight => buying(kg(weight), timing(:week, "all"), price: "2,500r/kg"))
   expect not asks(household_of(bought + [eating(8)]), "Rice")
 }
 
@@ -97,34 +99,29 @@ test "a market price of 0 is asked about, since it would make a poor year's rice
     == ["Rice: its price at the market is 0. What would a kg cost if they had to buy it?"]
 }
 
-// Milled sacks each month, with the price left at 0.
-fn unpriced(sacks: Str) -> Activity {
-  sack = paddy().measure
-  quantity = sack.parse_quantity(sacks) catch _ { panic("that's a quantity") }
-  portion = activity.Portion { measure: sack, quantity, timing: timing(:month, "all") }
-  Activity { name: "Rice bought", terms: :rice_bought(portion, Price {}) }
-}
-
 fn free_rice_text(weight: Str) -> Text {
   "Rice bought: {weight} a year is bought at a price of 0. Is it a gift or pay, or is the price "
     + "missing?"
 }
 
 test "rice that's bought with no price has to be explained, and again if its weight changes" {
-  var asked = Interview(household_of([unpriced("1.7"), eating(11)]))
+  var asked = Interview(household_of([
+    buying(Quantity { count: 1.7 }, monthly("all"), price: "0"),
+    eating(11),
+  ]))
   expect texts(asked.household) == [free_rice_text("1,020 kg")] and not asked.close()
   asked.answer(asked.questions()[0], "A gift from a daughter")
   expect asked.close()
 
-  asked.revise(household_of([unpriced("2"), eating(11)]))
+  asked.revise(household_of([buying(units(2), monthly("all"), price: "0"), eating(11)]))
   expect asked.open_questions().map(question => question.text()) == [free_rice_text("1,200 kg")]
   expect not asked.close()
 }
 
 test "rice that has a price, or of which none is bought, isn't asked about as free" {
-  priced = buying_at_market(measure.Quantity { count: 1.7 }, timing(:month, "all"))
+  priced = buying(Quantity { count: 1.7 }, monthly("all"), price: "2,500r/kg")
   expect not asks(household_of([priced, eating(11)]), "Rice bought:")
-  expect slips(unpriced("0"), household_of([])) == [:no_amount]
+  expect slips(buying(units(0), monthly("all"), price: "0"), household_of([])) == [:no_amount]
 }
 
 test "bought rice is asked about, by its weight as bought, just when it has no price" (
@@ -152,7 +149,7 @@ test "a poor year that's missing or better is asked about" {
 }
 
 test "an activity that's empty, repeated or run at a loss is asked about" {
-  expect texts(with_another(spending("School", "0", timing(:month, "all"))))
+  expect texts(with_another(spending("School", "0", monthly("all"))))
     == ["School: an amount is still 0. What should it be?"]
   expect texts(with_another(samples.noodle_stall())).count(text => text.contains("entered twice"))
     == 1
@@ -164,11 +161,11 @@ test "an activity that's empty, repeated or run at a loss is asked about" {
 test "meals are set against the family's size and the rice that it keeps" {
   expect asks(household_of([]), "no meals are entered")
   expect asks(Household { ..farming_family(), people: 2 }, "1,375 g a day for each person")
-  expect asks(with_another(buying(1, "jan-jun")), "1,324 kg is kept or bought")
+  expect asks(with_another(buying(units(1), monthly("jan-jun"))), "1,324 kg is kept or bought")
 }
 
 test "a year's cash has to be near a balance" {
-  expect asks(with_another(spending("Loan", "$20", timing(:month, "all"))), "Is there other income")
+  expect asks(with_another(spending("Loan", "$20", monthly("all"))), "Is there other income")
   var frugal = farming_family()
   _ = frugal.activities.pop()
   expect asks(frugal, "is some spending missing?")
@@ -221,34 +218,25 @@ test "each further copy of an activity is asked about" {
   expect Set.of(repeats).size == copies - 1
 }
 
-fn paid_once(riel: Int) -> activity.Payment {
-  activity.Payment {
-    amount: amount("{riel}r"),
-    in_poor_year: :same,
-    timing: timing(:occasion(1), "jan"),
-  }
-}
-
-fn cash_of(income: Int, outgoings: Int) -> Outlook {
+// The doubt about a family that gets and spends so many riel, once a year.
+fn doubt_about_cash(income: Int, outgoings: Int) -> HouseholdDoubt? {
   family = household_of([
-    Activity { name: "Wages", terms: :takings(paid_once(income)) },
-    Activity { name: "Food", terms: :spending(paid_once(outgoings)) },
+    takings("Wages", "{income}r", once("jan")),
+    spending("Food", "{outgoings}r", once("jan")),
   ])
-  Outlook(family, :normal)
+  cash_doubt(Outlook(family, :normal))
 }
 
 test "cash is asked about just past its limits" {
-  expect cash_doubt(cash_of(1000, each(500, 1100))) is none
-  expect cash_doubt(cash_of(1000, 1101)) == :overspent(1000, 1101)
-  expect cash_doubt(cash_of(1001, 500)) == :underspent(1001, 500)
+  expect doubt_about_cash(1000, each(500, 1100)) is none
+  expect doubt_about_cash(1000, 1101) == :overspent(1000, 1101)
+  expect doubt_about_cash(1001, 500) == :underspent(1001, 500)
 }
 
 test "takings are asked about once they cost more than they bring, or rise in a poor year" {
   (cost, in_poor_year) = (each("$1", "4001r"), each("$1", "4001r"))
-  payment = activity.Payment { ..paid_once(4000), in_poor_year: :instead(amount(in_poor_year)) }
   stall = Activity {
-    name: "Stall",
-    terms: :takings(payment),
+    ..takings("Stall", "4000r", once("jan"), in_poor_year),
     costs: [activity.Cost { name: "Stock", amount: amount(cost) }],
   }
 
@@ -262,8 +250,7 @@ test "a rice price is asked about just past five times the market's, or a fifth"
   (riel, is_odd) = each((499, true), (500, false), (12_500, false), (12_501, true))
   price = Price { amount: amount("{riel}r"), per: :kg }
   expect asks(with_harvest(Harvest { ..paddy(), price }), "Are the currency") == is_odd
-  var bought = buying(1, "oct")
-  if edit bought.terms is :rice_bought(_, paid) { paid = price }
+  bought = buying(units(1), monthly("oct"), price: "{riel}r/kg")
   expect asks(with_another(bought), "Are the currency") == is_odd
 }
 
@@ -275,8 +262,8 @@ test "meals are asked about just past 200 g and 800 g a day for each person" {
 test "rice that's kept is asked about once it's over a quarter more than the meals" {
   // They eat 365 kg, and a quarter more is what 912.5 kg of paddy gives at 50%.
   (kept, is_odd) = each(
-    (measure.Quantity { count: 912.5, unit: :kg }, false),
-    (measure.Quantity { count: 912.51, unit: :kg }, true),
+    (Quantity { count: 912.5, unit: :kg }, false),
+    (Quantity { count: 912.51, unit: :kg }, true),
   )
   family = Household {
     ..household_of([growing(Harvest { ..paddy(), kept }), eating(4)]),
@@ -285,8 +272,6 @@ test "rice that's kept is asked about once it's over a quarter more than the mea
 
   expect asks(family, "is kept or bought") == is_odd
 }
-
-fn in_november(sacks: Int) -> Harvest { kept_rice(sacks, timing(:occasion(1), "nov")) }
 
 fn hunger_questions(take activities: List<Activity>) -> List<Text> {
   texts(household_of(activities)).filter(text => text.contains("eat then?"))
@@ -299,30 +284,38 @@ fn hunger_text(weight: Str, months: Str) -> Text {
 
 test "rice that runs out before more is bought is asked about" {
   (stored, lacking, months) = each((0, "278.5 kg", "Jun-Sep"), (8, "22.5 kg", "Sep"))
-  crop = Harvest { ..in_november(20), stored: units(stored) }
-  expect hunger_questions([growing(crop), eating(11), buying(8, "oct")])
+  crop = rice_harvest(20, once("nov"), stored: stored)
+  expect hunger_questions([growing(crop), eating(11), buying(units(8), monthly("oct"))])
     == [hunger_text(lacking, months)]
 }
 
 test "rice that's in store, or bought in time, raises no question" {
-  crop = Harvest { ..in_november(20), stored: units(9) }
-  expect hunger_questions([growing(crop), eating(11), buying(8, "oct")]) == []
-  expect hunger_questions([growing(in_november(20)), eating(11), buying(2, "jun-sep")]) == []
+  crop = rice_harvest(20, once("nov"), stored: 9)
+  expect hunger_questions([growing(crop), eating(11), buying(units(8), monthly("oct"))]) == []
+  expect hunger_questions([
+    growing(rice_harvest(20, once("nov"))),
+    eating(11),
+    buying(units(2), monthly("jun-sep")),
+  ]) == []
 }
 
 test "rice that lasts twelve months from a smaller harvest raises no question" {
-  dry = Harvest { ..kept_rice(60, timing(:occasion(1), "mar")), kept: units(0), sold: units(60) }
-  expect hunger_questions([growing(dry), growing(in_november(32)), eating(11)]) == []
+  dry = Harvest { ..rice_harvest(60, once("mar")), kept: units(0), sold: units(60) }
+  expect hunger_questions([growing(dry), growing(rice_harvest(32, once("nov"))), eating(11)]) == []
 }
 
 test "a family with no rice harvest isn't asked when its rice runs out" {
-  expect hunger_questions([eating(11), buying(21, "oct")]) == []
-  expect hunger_questions([growing(in_november(0)), eating(11), buying(21, "oct")]) == []
+  expect hunger_questions([eating(11), buying(units(21), monthly("oct"))]) == []
+  expect hunger_questions([
+    growing(rice_harvest(0, once("nov"))),
+    eating(11),
+    buying(units(21), monthly("oct")),
+  ]) == []
 }
 
 test "a harvest that's used up as it comes in isn't short by its rounding" {
   crop = Harvest {
-    ..kept_rice(12, timing(:occasion(1), "nov-jan")),
+    ..rice_harvest(12, once("nov-jan")),
     kept: units(0),
     sold: units(10),
     set_aside: units(2),
@@ -338,9 +331,9 @@ fn poor_hunger_text(weight: Str, months: Str) -> Text {
 
 // A family that harvests 32 sacks in November, and buys 4.5 milled sacks in this month, if any.
 fn buying_late(in_poor_year: Int, month: Str?) -> Household {
-  var rice: List<Activity> = [rice_field(32, in_poor_year, 0, timing(:occasion(1), "nov"))]
+  var rice: List<Activity> = [growing(rice_harvest(32, once("nov"), in_poor_year: in_poor_year))]
   if month is some(name) {
-    rice.push(buying_at_market(measure.Quantity { count: 4.5 }, timing(:occasion(1), name)))
+    rice.push(buying(Quantity { count: 4.5 }, once(name), price: "2,500r/kg"))
   }
 
   rice_family(rice)
@@ -366,8 +359,8 @@ test "a poor year isn't asked about if its rice lasts, or its tables show all th
 }
 
 test "a poor year that lacks only what a normal one does gets no question of its own" {
-  crop = rice_field(20, 20, 0, timing(:occasion(1), "nov"))
-  expect hunger_questions(rice_family([crop, buying(8, "oct")]).activities)
+  crop = growing(rice_harvest(20, once("nov"), in_poor_year: 20))
+  expect hunger_questions(rice_family([crop, buying(units(8), monthly("oct"))]).activities)
     == [hunger_text("278.5 kg", "Jun-Sep")]
 }
 
@@ -378,22 +371,19 @@ test "a poor harvest that fails altogether is still one to count from" {
 
 test "a poor year is asked about from half a gram" {
   // Nov-Sep need 918.5 kg, which is 1,435.15625 kg of paddy.
-  cases: List<(measure.Quantity, List<Text>)> = [
-    (measure.Quantity { count: 143_515.55 }, []),
-    (measure.Quantity { count: 143_515.54 }, [poor_hunger_text("0.001 kg", "Sep")]),
+  cases: List<(Quantity, List<Text>)> = [
+    (Quantity { count: 143_515.55 }, []),
+    (Quantity { count: 143_515.54 }, [poor_hunger_text("0.001 kg", "Sep")]),
   ]
   (in_poor_year, expected) = each(cases)
   crop = Harvest {
-    ..in_november(160_000),
+    ..rice_harvest(160_000, once("nov")),
     measure: Measure { name: "pinch", kilograms: 0.01 },
     in_poor_year: :instead(in_poor_year),
   }
 
-  expect hunger_questions([growing(crop), eating(11), buying(4, "oct")]) == expected
+  expect hunger_questions([growing(crop), eating(11), buying(units(4), monthly("oct"))]) == expected
 }
-
-type Sacks = Int where 0 <= it <= 40
-type FewSacks = Int where 0 <= it <= 8
 
 // When a field is harvested, in months after its first, and which of those begin a harvest.
 table Pattern | months: Str | starts: Str {
@@ -407,7 +397,7 @@ fn months_after(first: Month, steps: Str) -> List<Month> {
 }
 
 // It gives `sacks` in each month of its harvest.
-data Field { first: Month, pattern: Pattern, sacks: Sacks, in_poor_year: Sacks, stored: FewSacks }
+data Field { first: Month, pattern: Pattern, sacks: UpTo40, in_poor_year: UpTo40, stored: UpTo8 }
 
 // The first month of the largest single season, or of the latest if several are equal.
 fn main_month(grown: [Field]) -> Month {
@@ -436,21 +426,20 @@ data RiceStory {
   first: Field,
   others: List<Field>,
   bought_in: Month,
-  bought: Sacks,
+  bought: UpTo40,
   sold_in: Month,
-  sold: FewSacks,
+  sold: UpTo8,
 }
 
 fn RiceStory.fields(self) -> List<Field> { [@first] + @others.first_items(2) }
 
 fn RiceStory.activities(self) -> List<Activity> {
-  var activities: List<Activity> = [eating(11), buying(@bought, @bought_in.name)]
+  var activities: List<Activity> = [eating(11), buying(units(@bought), monthly(@bought_in.name))]
   for at, field in @fields() {
     season = months_after(field.first, field.pattern.months)
+    when = calendar.Timing { rhythm: :occasion(season.size), season }
     activities.push(growing(Harvest {
-      ..kept_rice(field.sacks, calendar.Timing { rhythm: :occasion(season.size), season }),
-      in_poor_year: :instead(units(field.in_poor_year)),
-      stored: units(field.stored),
+      ..rice_harvest(field.sacks, when, field.in_poor_year, field.stored),
       sold: units(if at == 0 { @sold } else { 0 }),
       sale_season: [@sold_in],
     }))
@@ -511,10 +500,10 @@ test "a family is asked just when every harvest leaves it hungrier than we'd oth
 }
 
 test "a poor year's hungry month is shown to lack rice, or else the family is asked" (
-  in_poor_year: Sacks,
-  stored: FewSacks,
+  in_poor_year: UpTo40,
+  stored: UpTo8,
   harvested_in: Month,
-  bought: FewSacks,
+  bought: UpTo8,
   bought_in: Month,
 ) {
   first = Field { first: harvested_in, pattern: :once, sacks: 32, in_poor_year, stored }
@@ -552,13 +541,13 @@ fn food_text(weight: Str) -> Text {
 }
 
 test "fish that's all kept to eat, and fails in a poor year, is asked about" {
-  a_kg = measure.Quantity { count: 1, unit: :kg }
+  a_kg = Quantity { count: 1, unit: :kg }
   fish = Harvest {
     is_rice: false,
     measure: paddy().measure,
     timing: timing(:day, "all"),
     harvested: a_kg,
-    in_poor_year: :instead(measure.Quantity { count: 0.25, unit: :kg }),
+    in_poor_year: :instead(Quantity { count: 0.25, unit: :kg }),
     kept: a_kg,
   }
 
@@ -584,11 +573,11 @@ test "a poor year's loss is asked about beyond the sales, and up to what's kept"
 test "food other than rice never leaves the family's meals without a question" (
   is_rice: Bool,
   when: calendar.Timing,
-  harvested: FewSacks,
-  in_poor_year: FewSacks,
-  sold: FewSacks,
-  kept: FewSacks,
-  set_aside: FewSacks,
+  harvested: UpTo8,
+  in_poor_year: UpTo8,
+  sold: UpTo8,
+  kept: UpTo8,
+  set_aside: UpTo8,
 ) {
   // Each sack that's lost comes out of the sales, or else out of the family's meals.
   var to_sell: Int = sold, to_eat: Int = kept
@@ -597,9 +586,8 @@ test "food other than rice never leaves the family's meals without a question" (
   }
 
   asked = food_questions(Harvest {
-    ..kept_rice(harvested, when),
+    ..rice_harvest(harvested, when, in_poor_year),
     is_rice,
-    in_poor_year: :instead(units(in_poor_year)),
     sold: units(sold),
     kept: units(kept),
     set_aside: units(set_aside),
@@ -612,9 +600,9 @@ test "food other than rice never leaves the family's meals without a question" (
 test "a loan of 0, or one that's entered twice, is asked about" {
   expect texts(with_another(borrowing(Loan { taken: each(:earlier, :yearly(:may)) })))
     .has("Bank: an amount is still 0. What should it be?")
-  once = borrowing(june_loan(:equal_parts))
-  expect asks(household_of([once, once]), "Bank: it's entered twice")
-  expect not asks(household_of([once, borrowing(june_loan(:all_at_end))]), "Bank:")
+  bank = borrowing(june_loan(:equal_parts))
+  expect asks(household_of([bank, bank]), "Bank: it's entered twice")
+  expect not asks(household_of([bank, borrowing(june_loan(:all_at_end))]), "Bank:")
 }
 
 fn cash_questions(family: Household) -> List<Text> {

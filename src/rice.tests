@@ -1,7 +1,7 @@
 import ./balance
 import ./harvest { Harvest }
 import ./measure { kilogram }
-import ./samples { buying, eating, growing, household_of, paddy, timing, units }
+import ./samples { buying, eating, growing, household_of, monthly, paddy, timing, units }
 
 fn short_months(family: Household, year: Year) -> Text {
   short = store(family, year).short
@@ -9,7 +9,7 @@ fn short_months(family: Household, year: Year) -> Text {
 }
 
 test "rice that's sold is kept apart from rice that's eaten" {
-  family = household_of([growing(paddy()), eating(11), buying(1, "oct")])
+  family = household_of([growing(paddy()), eating(11), buying(units(1), monthly("oct"))])
   grams = Movement.all.map(movement => moved(family, movement, :normal).yearly / gram)
   expect grams == [3000 * 640, 50_000, 1200 * 640, 200 * 640, 11 * 250 * 365]
 }
@@ -34,14 +34,14 @@ test "a poor harvest runs out just before the next one" {
 test "rice that's in store or bought closes the gap" {
   with_store = household_of([growing(Harvest { ..paddy(), stored: units(6) }), eating(11)])
   expect short_months(with_store, :poor) == "none"
-  expect short_months(household_of([growing(paddy()), eating(11), buying(2, "aug-sep")]), :poor)
-    == "none"
+  with_bought = household_of([growing(paddy()), eating(11), buying(units(2), monthly("aug-sep"))])
+  expect short_months(with_bought, :poor) == "none"
 }
 
 test "rice from earlier years is eaten before the store runs out" {
   // Their 448 kg after seed, 192 kg in store and 14.75 kg left from October last until 26 June.
   crop = Harvest { ..paddy(), in_poor_year: :instead(units(18)), stored: units(6) }
-  family = household_of([growing(crop), eating(11), buying(2, "oct")])
+  family = household_of([growing(crop), eating(11), buying(units(2), monthly("oct"))])
   expect short_months(family, :poor) == "Jun-Sep"
 }
 
@@ -63,11 +63,9 @@ test "just as much is short as the year's uses exceed its sources" (family: Hous
   expect store(family, year).short.sum() == max(deficit, 0)
 }
 
-type Part = Int where 0 <= it <= 40
-
 test "rice that's bought to match the meals never leaves a month short, however it's told" (
-  first: Part,
-  second: Part,
+  first: samples.UpTo40,
+  second: samples.UpTo40,
   season: calendar.Season,
 ) {
   // What the meals take in so many days, or months, is bought as three activities.
@@ -83,7 +81,7 @@ test "rice that's bought to match the meals never leaves a month short, however 
   }
 
   bought = [first, second, 80 * turns - first - second].map(
-    weight => samples.buying_at_market(samples.kg(weight), Timing { rhythm: bought_each, season })
+    weight => buying(samples.kg(weight), Timing { rhythm: bought_each, season }, price: "2,500r/kg")
   )
   family = household_of(bought + [meals])
   short = store(family, :normal).short

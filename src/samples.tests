@@ -23,6 +23,9 @@ pub fn timing(rhythm: Rhythm, months: Str) -> Timing {
   Timing { rhythm, season: calendar.parse_season(months) catch _ { panic("that's a season") } }
 }
 
+pub fn once(months: Str) -> Timing { timing(:occasion(1), months) }
+pub fn monthly(months: Str) -> Timing { timing(:month, months) }
+
 pub fn noodle_stall() -> Activity {
   Activity {
     name: "Noodle stall",
@@ -33,7 +36,7 @@ pub fn noodle_stall() -> Activity {
     }),
     costs: [
       Cost { name: "Ingredients", amount: amount("20000r") },
-      Cost { name: "Pitch", amount: amount("$25"), own_timing: timing(:occasion(1), "nov") },
+      Cost { name: "Pitch", amount: amount("$25"), own_timing: once("nov") },
     ],
   }
 }
@@ -45,11 +48,15 @@ pub fn spending(name: Str, each_time: Str, when: Timing) -> Activity {
   }
 }
 
-pub fn takings(name: Str, each_time: Str, when: Timing) -> Activity {
-  Activity {
-    name,
-    terms: :takings(Payment { amount: amount(each_time), in_poor_year: :same, timing: when }),
+// A poor year is the same, unless its amount is given.
+pub fn takings(name: Str, each_time: Str, when: Timing, in_poor_year: Str? = none) -> Activity {
+  payment = Payment {
+    amount: amount(each_time),
+    in_poor_year: if in_poor_year is some(entry) { :instead(amount(entry)) } else { :same },
+    timing: when,
   }
+
+  Activity { name, terms: :takings(payment) }
 }
 
 pub fn kg(count: Int) -> Quantity { Quantity { ..units(count), unit: :kg } }
@@ -62,7 +69,7 @@ pub fn paddy() -> Harvest {
   Harvest {
     is_rice: true,
     measure: Measure { name: "sack", kilograms: 50 },
-    timing: timing(:occasion(1), "nov-dec"),
+    timing: once("nov-dec"),
     harvested: units(60),
     in_poor_year: :instead(units(30)),
     kept: units(32),
@@ -73,13 +80,19 @@ pub fn paddy() -> Harvest {
   }
 }
 
-// A rice harvest of so many sacks each time, which are all kept.
-pub fn kept_rice(sacks: Int, when: Timing) -> Harvest {
+// So many sacks each time, which are all kept. A poor year is the same, unless its sacks are given.
+pub fn rice_harvest(
+  sacks: Int,
+  when: Timing,
+  in_poor_year: Int? = none,
+  stored: Int = 0,
+) -> Harvest {
   Harvest {
     ..paddy(),
     timing: when,
     harvested: units(sacks),
-    in_poor_year: :same,
+    in_poor_year: if in_poor_year is some(count) { :instead(units(count)) } else { :same },
+    stored: units(stored),
     kept: units(sacks),
     set_aside: units(0),
     sold: units(0),
@@ -89,15 +102,6 @@ pub fn kept_rice(sacks: Int, when: Timing) -> Harvest {
 
 pub fn growing(take crop: Harvest) -> Activity {
   Activity { name: "Wet rice", terms: :harvest(crop) }
-}
-
-// The same, with so many sacks each time in a poor year, and so many left in store.
-pub fn rice_field(sacks: Int, in_poor_year: Int, stored: Int, when: Timing) -> Activity {
-  growing(Harvest {
-    ..kept_rice(sacks, when),
-    in_poor_year: :instead(units(in_poor_year)),
-    stored: units(stored),
-  })
 }
 
 // A family that eats 11 cans a day, and has 1,000r a day left over from its wages.
@@ -129,22 +133,11 @@ pub fn eating(cans_a_day: Int) -> Activity {
   Activity { name: "Rice eaten", terms: :rice_eaten(portion) }
 }
 
-// Buys milled rice at $30 for a sack of 50 kg.
-pub fn buying(sacks_a_month: Int, months: Str) -> Activity {
-  portion = Portion {
-    measure: paddy().measure,
-    quantity: units(sacks_a_month),
-    timing: timing(:month, months),
-  }
-
-  Activity { name: "Rice bought", terms: :rice_bought(portion, Price { amount: amount("$30") }) }
-}
-
-// Buys milled rice at 2,500r a kg.
-pub fn buying_at_market(quantity: Quantity, when: Timing) -> Activity {
+// Buys milled rice, by the sack of 50 kg unless the quantity says otherwise.
+pub fn buying(quantity: Quantity, when: Timing, price: Str = "$30/sack") -> Activity {
   portion = Portion { measure: paddy().measure, quantity, timing: when }
-  price = Price { amount: amount("2,500r"), per: :kg }
-  Activity { name: "Rice bought", terms: :rice_bought(portion, price) }
+  paid = portion.measure.parse_price(price) catch _ { panic("that's a price") }
+  Activity { name: "Rice bought", terms: :rice_bought(portion, paid) }
 }
 
 pub fn june_loan(repaying: Repaying) -> Loan {
@@ -179,23 +172,13 @@ pub fn farming_family() -> Household {
   ])
 }
 
-fn wages(normal: Str, poor: Str, months: Str) -> Activity {
-  payment = Payment {
-    amount: amount(normal),
-    in_poor_year: :instead(amount(poor)),
-    timing: timing(:month, months),
-  }
-
-  Activity { name: "Wages", terms: :takings(payment) }
-}
-
 // Each month leaves 100,000r over, but Jun-Aug cost 600,000r more and December brings 2,000,000r.
 pub fn working_family(savings: Str?, loans: [Loan] = []) -> Household {
   activities: List<Activity> = [
-    wages("600,000r", "500,000r", "all"),
-    wages("2,000,000r", "1,000,000r", "dec"),
-    spending("Food", "500,000r", timing(:month, "all")),
-    spending("Planting", "600,000r", timing(:month, "jun-aug")),
+    takings("Wages", "600,000r", monthly("all"), in_poor_year: "500,000r"),
+    takings("Wages", "2,000,000r", monthly("dec"), in_poor_year: "1,000,000r"),
+    spending("Food", "500,000r", monthly("all")),
+    spending("Planting", "600,000r", monthly("jun-aug")),
   ]
 
   Household {
@@ -211,25 +194,29 @@ pub fn twice_indebted_family() -> Household {
   working_family("400,000r", [june_loan(:all_at_end), brother])
 }
 
-type Sacks = Int where 0 <= it <= 60
-type Cans = Int where 0 <= it <= 20
-
-type FewSacks = Int where 0 <= it <= 3
+// Ranges for generated sacks and cans. In a small one, figures are often equal.
+pub type UpTo3 = Int where 0 <= it <= 3
+pub type UpTo8 = Int where 0 <= it <= 8
+pub type UpTo20 = Int where 0 <= it <= 20
+pub type UpTo40 = Int where 0 <= it <= 40
+pub type UpTo60 = Int where 0 <= it <= 60
 
 // A rice harvest. Its figures are few, so that seasons are often equal.
-pub data Plot { sacks: FewSacks, in_poor_year: FewSacks, stored: FewSacks, timing: Timing }
+pub data Plot { sacks: UpTo3, in_poor_year: UpTo3, stored: UpTo3, timing: Timing }
 
-pub fn Plot.activity(self) -> Activity { rice_field(@sacks, @in_poor_year, @stored, @timing) }
+pub fn Plot.activity(self) -> Activity {
+  growing(rice_harvest(@sacks, @timing, @in_poor_year, @stored))
+}
 
 // A generated Household seldom has both good and lean months, so these vary the farming family.
 pub data Variation {
   rate: Rate,
   milling: Milling,
-  in_poor_year: Sacks,
-  stored: Sacks,
-  sold: Sacks,
+  in_poor_year: UpTo60,
+  stored: UpTo60,
+  sold: UpTo60,
   sale_season: Season,
-  cans_a_day: Cans,
+  cans_a_day: UpTo20,
   school: Timing,
 }
 
@@ -247,7 +234,7 @@ pub fn Variation.family(self) -> Household {
     growing(crop),
     noodle_stall(),
     eating(@cans_a_day),
-    buying(1, "oct"),
+    buying(units(1), monthly("oct")),
     spending("School", "$1.25 + 500r", @school),
   ]
 

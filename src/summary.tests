@@ -356,7 +356,7 @@ test "the summary's figures are rounded to the cent at the household's rate" {
     (4000, "10,020r", "2.51"),
   )
 
-  food = samples.spending("Food", spent, samples.timing(:month, "apr"))
+  food = samples.spending("Food", spent, samples.monthly("apr"))
   lines = printed(Household { ..household_of([food]), rate }, :dollars)
   expect from(lines, "Apr")[0].starts_with("Apr - {shown} -{shown} ")
   expect lines.has("Year - {shown} -{shown}") and lines.has("Food - {shown} - {shown}")
@@ -364,7 +364,7 @@ test "the summary's figures are rounded to the cent at the household's rate" {
 
 test "a month that's short by one riel is still shown as short in dollars" {
   var family = working_family("0")
-  family.activities.push(samples.spending("Fee", "100,001r", samples.timing(:month, "mar")))
+  family.activities.push(samples.spending("Fee", "100,001r", samples.monthly("mar")))
   lines = printed(family, :dollars)
   expect lines.has("Mar 150.00 150.00 -0.00 ▒│ lean: cash") and lines.has("Mar -0.00 - - -0.00")
 }

@@ -219,8 +219,10 @@ test "whatever is typed at a choice is taken as its number, or else refused" (le
 test "rice is eaten by the can and bought by the sack" {
   var desk = desk_with([])
   _ = desk.press("ae\r\r\r\r\r11\rab\r\r\r\rsep-oct\r2\r$30/sack\r")
-  expect desk.state.interview.household
-    == samples.household_of([samples.eating(11), samples.buying(2, "sep-oct")])
+  expect desk.state.interview.household == samples.household_of([
+    samples.eating(11),
+    samples.buying(samples.units(2), samples.monthly("sep-oct")),
+  ])
 }
 
 const add_june_loan = "alBank\r\rjun\r$300\r1.5\r6\r1"
@@ -597,7 +599,7 @@ test "a 0 in any row that needs an amount is refused or asked about" {
 
   // With these, it has an activity of every kind.
   others: List<activity.Activity> = [
-    samples.buying(1, "mar"),
+    samples.buying(samples.units(1), samples.monthly("mar")),
     samples.borrowing(samples.june_loan(:equal_parts)),
     samples.cassava(10),
   ]
