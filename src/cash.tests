@@ -55,6 +55,21 @@ test "a daily catch is sold on each day of its season" {
   expect in_thousands(income(growing(fish), :normal, 4000))[..4] == [0, 12 * 28, 12 * 31, 0]
 }
 
+test "a weekly catch that's sold later brings in its price by the days of those months" {
+  fish = Harvest {
+    is_rice: false,
+    measure: paddy().measure,
+    timing: timing(:week, "jan"),
+    harvested: samples.kg(10),
+    sold: samples.kg(10),
+    price: measure.Price { amount: samples.amount("8,000r"), per: :kg },
+    sale_season: [:feb, :mar],
+  }
+
+  sales = income(Activity { name: "Fish", terms: :harvest(fish) }, :normal, 4000)
+  expect sales.yearly == 354_286 and sales.months[..3] == [0, 168_135, 186_151]
+}
+
 test "rice that's bought costs cash, and rice that's eaten is neither income nor a cost" {
   bought = samples.buying(units(2), monthly("sep-oct"))
   expect in_thousands(outgoings(bought, :normal, 4000))[7..11] == [0, 240, 240, 0]

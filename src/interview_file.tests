@@ -13,6 +13,62 @@ test "any interview reads back as it was saved" (family: Household, note: interv
   expect decode(encode(original).bytes) == original
 }
 
+// The much-asked family's closed interview, as an earlier build saved it.
+const six_answers: [u8] = embed "golden/six_answers.json"
+
+const six_notes: List<Text> = [
+  "Fed to the pigs", "They buy some", "From a daughter", "They borrow rice", "They eat maize",
+  "A brother helps",
+]
+
+test "questions are saved with their weights in milligrams" {
+  var finished = Interview(samples.much_asked_family())
+  for at, question in finished.questions() { finished.answer(question, six_notes[at]) }
+  expect finished.close() and encode(finished).bytes == six_answers
+
+  saved = encode(finished).words().list().join(" ")
+  expect saved.contains(
+    each(
+      `"unaccounted": { "used": "350000000", "available": "500000000" }`,
+      `"kept_food_lost": "150000000"`,
+      `"free_rice": "400000000"`,
+      `"rice_runs_out": { "months": [ "jun", "jul", "aug", "sep" ], "lacking": "278500000" }`,
+      `"poor_rice_runs_out": { "months": [ "apr", "may", "jun", "jul", "aug", "sep" ], "lacking": "438500000" }`,
+    )
+  )
+}
+
+test "an answer about rice that's left over is saved with both weights in milligrams" {
+  crop = samples.rice_harvest(40, samples.once("nov"))
+  var asked = Interview(samples.household_of([samples.growing(crop), samples.eating(11)]))
+  [question] = asked.questions() else panic("it's asked one question")
+  expect question.text().contains("1,280 kg is kept or bought, but meals come to 1,003.75 kg.")
+  asked.answer(question, "Fed to the pigs")
+  expect encode(asked)
+    .words()
+    .list()
+    .join(" ")
+    .contains(`"rice_left_over": [ "1280000000", "1003750000" ]`)
+}
+
+test "a closed file opens closed, with all of its answers" {
+  loaded = decode(six_answers)
+  expect loaded.is_closed
+  expect loaded.questions().filter_map(question => loaded.note_for(question)) == six_notes
+}
+
+test "changing a poor harvest opens just its question, until it's changed back" {
+  var loaded = decode(six_answers)
+  loaded.revise(samples.much_asked_family(rice_in_poor_year: 14))
+  expect loaded.open_questions() is [question]
+    and question.text().contains("in a poor year, once milled, 470.5 kg is lacking in Apr-Sep")
+  usual = loaded.questions()[3]
+  expect usual.text().contains("278.5 kg") and loaded.note_for(usual) == "They borrow rice"
+
+  loaded.revise(samples.much_asked_family(rice_in_poor_year: 15))
+  expect loaded.open_questions().is_empty()
+}
+
 test "a file can't close an interview that has questions" {
   expect not decode(`{"household":{},"is_closed":true}`).is_closed
 }

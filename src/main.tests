@@ -23,8 +23,8 @@ fn press(program: HostProcess, keys: Str, expected: Str) {
   expect becomes_true(5s, () => screen(program).contains(expected))
 }
 
-fn start(expected: Str) -> HostProcess {
-  program = start_command("sok.json", has_terminal: true)
+fn start(expected: Str, path: Str = "sok.json") -> HostProcess {
+  program = start_command(path, has_terminal: true)
   press(program, "", expected)
   program
 }
@@ -210,9 +210,9 @@ test "a copy that's removed is saved again" with scenarios {
   })
 }
 
-fn start_with_medicine() -> HostProcess {
-  write_file("sok.json", `{"household":{"name":"Sok"}}`)
-  program = start("Sok · 5 people")
+fn start_with_medicine(path: Str = "sok.json") -> HostProcess {
+  write_file(path, `{"household":{"name":"Sok"}}`)
+  program = start("Sok · 5 people", path)
   press(program, "asMedicine\r4\r20,000r\r{escape}", "quit")
   _ = tasks.sleep(1s)
   program
@@ -250,6 +250,22 @@ test "a removed file that can't be saved again is shown, and printed at the end"
     program.type_text("q")
     expect program.wait_for_exit(9s) == 1
     expect program.terminal_output().contains(`"name": "Medicine"`)
+  })
+}
+
+test "a folder that's removed isn't made again, and the interview is printed at the end"
+    with scenarios {
+  scenarios.run(main, autostart: false, () => {
+    program = start_with_medicine("takeo/sok.json")
+    expect files_with("Medicine") == ["takeo/sok.json"]
+    scenarios.remove_file("takeo/sok.json")
+    main_host().edit_disk(disk => expect disk.folders.swap_remove("takeo") is not none)
+    press(program, "", "Not saved")
+    program.type_text("q")
+    expect program.wait_for_exit(9s) == 1
+    expect program.terminal_output().contains(`"name": "Medicine"`)
+    expect files_with("") == []
+    main_host().edit_disk(disk => expect not disk.is_folder("takeo"))
   })
 }
 

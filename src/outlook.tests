@@ -120,6 +120,18 @@ test "weekly wages that match the daily food leave no month lean" {
   expect outlook.lean_months() == []
 }
 
+test "each activity is rounded by itself, so a month that breaks even can be lean by a riel" {
+  weekly = timing(:week, "all")
+  family = household_of([
+    takings("Wages", "30,000r", weekly),
+    takings("Wages", "40,000r", weekly),
+    spending("Food", "10,000r", timing(:day, "all")),
+  ])
+  outlook = Outlook(family, :normal)
+  expect outlook.income.months[0] == 309_999 and outlook.income.months[11] == 310_001
+  expect outlook.lean_months() == [:jan]
+}
+
 test "weekly spending counts all the days of a short season" {
   stall = takings("Stall", "10,000r", timing(:day, "jan"))
   outlook =

@@ -645,3 +645,14 @@ test "interest is asked about just past 5%" {
   expect texts(with_another(borrowing(Loan { ..at_most, interest: 5.01 })))[0]
     == "Bank: the interest is 5.01% a month. Is that really by the month?"
 }
+
+test "each activity's questions come in its order, and then those about rice and cash" {
+  expect texts(samples.much_asked_family()) == [
+    "Maize: 500 kg is harvested, but only 350 kg is sold, kept or set aside. Where does the rest go?",
+    food_text("150 kg").replace("Food:", "Maize:"),
+    free_rice_text("400 kg"),
+    hunger_text("278.5 kg", "Jun-Sep"),
+    poor_hunger_text("438.5 kg", "Apr-Sep"),
+    shortfall_text("April", "780,000r"),
+  ]
+}

@@ -26,3 +26,13 @@ test "a shortage that rounds to nothing still shows" {
     else panic("no January")
   expect cells(january)[7] == "<1" and january.tone == :alert
 }
+
+test "the page begins with the main harvest, and the rice from earlier years comes with it" {
+  crop = samples.rice_harvest(9, samples.timing(:occasion(3), "aug, nov-dec"), stored: 6)
+  lines = of(household_of([growing(crop), samples.eating(11)])).lines
+  expect lines[0].text == "100 kg of paddy counts as 64 kg."
+  expect lines[1].text == "Left from earlier years at the main harvest: 192 kg."
+  expect lines[3].text == "Normal year, in kg of milled rice"
+  expect cells(lines[5]) is ["Nov", _, _, _, _, _, "398", "-"]
+  expect cells(lines[16]) is ["Oct", _, _, _, _, _, "52", "-"]
+}

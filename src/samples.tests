@@ -194,6 +194,25 @@ pub fn twice_indebted_family() -> Household {
   working_family("400,000r", [june_loan(:all_at_end), brother])
 }
 
+// A family that's asked six questions, five of them with weights.
+pub fn much_asked_family(rice_in_poor_year: Int = 15) -> Household {
+  maize = Harvest {
+    ..rice_harvest(10, once("sep"), in_poor_year: 3),
+    is_rice: false,
+    kept: units(3),
+    sold: units(4),
+  }
+
+  wet_rice = Harvest { ..rice_harvest(20, once("nov"), rice_in_poor_year), price: Price {} }
+  family = rice_family([
+    growing(wet_rice),
+    Activity { name: "Maize", terms: :harvest(maize) },
+    buying(units(8), monthly("oct"), price: "0"),
+  ])
+  wedding = spending("Wedding", "900,000r", once("apr"))
+  Household { ..household_of(family.activities + [wedding]), savings: amount("0") }
+}
+
 // Ranges for generated sacks and cans. In a small one, figures are often equal.
 pub type UpTo3 = Int where 0 <= it <= 3
 pub type UpTo8 = Int where 0 <= it <= 8

@@ -177,6 +177,15 @@ fn findings(lines: [Text], year: Year) -> List<Text> {
   copy rest[..end + 1]
 }
 
+test "of two months that need as much saved or borrowed, the first is named" {
+  family = household_of([
+    samples.spending("School", "100,000r", samples.monthly("mar, sep")),
+    samples.takings("Wages", "200,000r", samples.monthly("jun, dec")),
+  ])
+  expect findings(printed(family), :normal)[..2]
+    == ["Normal year: Mar, Sep", "To save or borrow: 100,000r ($25), to cover Mar"]
+}
+
 // The months of a normal year that give this reason.
 fn lean_for(lines: [Text], reason: Str) -> Text {
   rows = from(lines, "Normal year, in riel")[2..]
