@@ -4,6 +4,7 @@ import ./harvest { Harvest }
 import ./loan { Loan }
 import ./measure { Measure, Price, Quantity }
 import ./money { Money }
+import ./weight { Specks }
 
 // An amount that's paid or received each time.
 pub data Payment { amount: Money, in_poor_year: InPoorYear<Money>, timing: Timing }
@@ -31,11 +32,11 @@ pub spec fn portion_weight(portion: Portion) -> Int {
     * calendar.sevenths_a_year(portion.timing)
 }
 
-pub fn Portion.yearly(self) -> i128 {
+pub fn Portion.yearly(self) -> Specks {
   claim result >= 0
   claim result == portion_weight(self)
 
-  @measure.weigh(@quantity) / 7 * @timing.sevenths()
+  @measure.weigh_yearly(@quantity, @timing)
 }
 
 pub type Terms =

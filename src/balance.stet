@@ -3,8 +3,9 @@ import ./activity { Activity, Portion }
 import ./calendar { sevenths_a_year }
 import ./harvest { Harvest, weight_a_year }
 import ./household { Household, Milling }
-import ./measure { Measure, Quantity, milligram, weight_of }
+import ./measure { Measure, Quantity, weight_of }
 import ./rice { as_rice, milled, once_milled }
+import ./weight { Milligrams, Specks, in_milligrams, milligram }
 
 // The rule is stated here on the family's own words, apart from the code that weighs them.
 spec fn tenths_of_gram(unit: Measure, quantity: Quantity) -> Int {
@@ -107,13 +108,17 @@ pub spec fn rice_available(family: Household) -> Int {
   family.activities.sum(activity => rice_available_from(activity, family.milling))
 }
 
-// In specks.
-pub data Balance { used: i128 = 0, available: i128 = 0 }
+// It's worked out in Specks, and a question holds it in Milligrams.
+pub data Balance<Weight: Number> { used: Weight = 0, available: Weight = 0 }
 
 pub fn Balance.is_overdrawn(self) -> Bool { @used > @available }
 
+pub fn for_question(exact: Balance<Specks>) -> Balance<Milligrams> {
+  Balance { used: in_milligrams(exact.used), available: in_milligrams(exact.available) }
+}
+
 // One harvest by itself: what's sold, kept and set aside, against what came in or was in store.
-pub fn of_harvest(crop: Harvest) -> Balance {
+pub fn of_harvest(crop: Harvest) -> Balance<Specks> {
   claim result.is_overdrawn() == uses_too_much(crop)
   claim result.used == harvest_used(crop) and result.available == harvest_available(crop)
 
@@ -124,7 +129,7 @@ pub fn of_harvest(crop: Harvest) -> Balance {
 }
 
 // Rice that's kept isn't counted here, since the meals say how much is really eaten.
-fn rice_of(activity: Activity, milling: Milling) -> Balance {
+fn rice_of(activity: Activity, milling: Milling) -> Balance<Specks> {
   claim result.used - result.available == milligram / 7 * rice_excess(activity, milling)
   claim result.used == rice_used_by(activity, milling)
   claim result.available == rice_available_from(activity, milling)
@@ -144,11 +149,11 @@ fn rice_of(activity: Activity, milling: Milling) -> Balance {
 
 // All of the household's rice, once milled: sales and meals against every harvest, purchase and
 // store.
-pub fn of_rice(family: Household) -> Balance {
+pub fn of_rice(family: Household) -> Balance<Specks> {
   claim result.is_overdrawn() == uses_too_much_rice(family)
   claim result.used == rice_used(family) and result.available == rice_available(family)
 
-  var total = Balance {}
+  var total = Balance<Specks> {}
   for at, activity in family.activities {
     invariant total.used - total.available
       == milligram / 7 * family.activities[..at].sum(done => rice_excess(done, family.milling))

@@ -1,4 +1,4 @@
-import ./measure { kilogram }
+import ./weight { kilogram }
 import ./samples { buying, eating, growing, household_of, kg, monthly, paddy, units }
 
 test "a harvest is overdrawn by the smallest excess, unless the store covers it" {

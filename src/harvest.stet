@@ -1,6 +1,7 @@
 // Something that the family grows, catches or raises, and what becomes of it.
 import ./calendar { InPoorYear, Season, Timing, Year }
 import ./measure { Measure, Price, Quantity }
+import ./weight { Specks }
 
 // The quantities are for each time that it's harvested, apart from `stored`. Rice is paddy.
 pub data Harvest {
@@ -48,23 +49,23 @@ pub spec fn when_sold(crop: Harvest) -> Timing {
 }
 
 // What one of the harvest's quantities weighs over a whole year.
-pub fn Harvest.yearly(self, each_time: Quantity) -> i128 {
+pub fn Harvest.yearly(self, each_time: Quantity) -> Specks {
   claim result >= 0
   claim result == weight_a_year(self, each_time)
 
-  @measure.weigh(each_time) / 7 * @timing.sevenths()
+  @measure.weigh_yearly(each_time, @timing)
 }
 
-pub fn Harvest.harvested_in(self, year: Year) -> i128 {
+pub fn Harvest.harvested_in(self, year: Year) -> Specks {
   claim result == weight_harvested(self, year)
 
   @yearly(@in_poor_year.or_normal(year, @harvested))
 }
 
-fn Harvest.lost_in(self, year: Year) -> i128 { max(@yearly(@harvested) - @harvested_in(year), 0) }
+fn Harvest.lost_in(self, year: Year) -> Specks { max(@yearly(@harvested) - @harvested_in(year), 0) }
 
 // A family feeds itself first, so what a poor year takes comes out of its sales.
-pub fn Harvest.sold_in(self, year: Year) -> i128 {
+pub fn Harvest.sold_in(self, year: Year) -> Specks {
   claim result == weight_sold(self, year)
   claim 0 <= result <= @yearly(@sold)
   claim if year is :normal { result == @yearly(@sold) }
@@ -79,7 +80,7 @@ pub fn Harvest.sold_in(self, year: Year) -> i128 {
 }
 
 // What the sales can't cover comes out of what's kept to eat.
-pub fn Harvest.kept_lost_in(self, year: Year) -> i128 {
+pub fn Harvest.kept_lost_in(self, year: Year) -> Specks {
   min(max(@lost_in(year) - @yearly(@sold), 0), @yearly(@kept))
 }
 

@@ -55,7 +55,9 @@ fn decode(contents: [u8]) -> Interview {
   // Older files have this weight to the milligram.
   var answers = saved.answers
   for edit answer in answers {
-    if edit answer.question is :household(:rice_runs_out(gap)) { gap.round_to_gram() }
+    if edit answer.question is :household(:rice_runs_out(gap)) {
+      gap.lacking = gap.lacking.to_nearest_gram()
+    }
   }
 
   var loaded = Interview(saved.household, answers)

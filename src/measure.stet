@@ -1,14 +1,9 @@
 // Produce as the family counts it: by the sack, the tang or the can, or by weight.
 import unicode
+import ./calendar { Timing }
 import ./money { Money, Rate }
 import ./typed { Number, Refusal }
-
-// Weights are worked out in specks. Every quantity and its milled share are whole milligrams, and a
-// milligram's specks divide by any number up to 12. So a seventh of one is exact too, and so is its
-// share of any number of months.
-pub const milligram = 27_720
-pub const gram = 1000 * milligram
-pub const kilogram = 1000 * gram
+import ./weight { Specks, kilogram, milligram }
 
 type Kilograms = Number where 0.01 <= it <= 1000
 type Count = Number where 0 <= it <= 1_000_000
@@ -20,7 +15,7 @@ pub type Unit = own | kg | tonne
 pub data Quantity { count: Count = 0, unit: Unit = :own }
 pub data Price { amount: Money = Money {}, per: Unit = :own }
 
-// What a hundredth of this unit weighs.
+// The specks in a hundredth of this unit.
 fn Measure.hundredth(self, unit: Unit) -> Int {
   match unit {
     :own => @kilograms.units * (kilogram / 10_000)
@@ -29,12 +24,18 @@ fn Measure.hundredth(self, unit: Unit) -> Int {
   }
 }
 
-pub fn Measure.weigh(self, quantity: Quantity) -> i128 {
+pub fn Measure.weigh(self, quantity: Quantity) -> Specks {
   claim result >= 0
   claim (result == 0) == (quantity.count == 0)
   claim result == weight_of(self, quantity)
 
   quantity.count.units * @hundredth(quantity.unit)
+}
+
+// What a year of this quantity weighs. A timing counts in sevenths, since a season needn't be whole
+// weeks, and a seventh of any quantity is whole specks.
+pub fn Measure.weigh_yearly(self, each_time: Quantity, timing: Timing) -> Specks {
+  @weigh(each_time) / 7 * timing.sevenths()
 }
 
 pub spec fn specks_in(measure: Measure, unit: Unit) -> Int {
@@ -59,7 +60,7 @@ pub spec fn price_of(measure: Measure, weight: Int, price: Price, rate: Rate) ->
 }
 
 // What this weight of produce fetches at this price, in riel.
-pub fn Measure.value(self, weight: i128, price: Price, rate: Rate) -> i128 {
+pub fn Measure.value(self, weight: Specks, price: Price, rate: Rate) -> i128 {
   require weight >= 0
 
   // It's the price times the number of units, to within half a riel.
@@ -71,14 +72,6 @@ pub fn Measure.value(self, weight: i128, price: Price, rate: Rate) -> i128 {
 }
 
 fn number_text(number: Number) -> Text { number.text().without_trailing_zeros().with_commas() }
-
-pub fn weight_text(weight: i128) -> Text {
-  require weight >= 0
-
-  grams = (weight + gram / 2) / gram
-  "{money.with_commas(grams / 1000)}.{Int(grams % 1000).zero_pad(3)}".without_trailing_zeros()
-    + " kg"
-}
 
 pub fn Measure.text(self) -> Text { "{@name} {number_text(@kilograms)} kg" }
 

@@ -33,8 +33,3 @@ test "quantities and prices read back as they're shown" (quantity: Quantity, pri
   expect measure.parse_quantity(measure.quantity_text(quantity)) == quantity
   expect measure.parse_price(measure.price_text(price)) == price
 }
-
-test "a weight is shown to the gram" {
-  expect weight_text(1200 * kilogram) == "1,200 kg" and weight_text(0) == "0 kg"
-  expect weight_text(1_250_400 * milligram) == "1.25 kg"
-}

@@ -2,15 +2,16 @@
 part proofs/outlook
 
 import ./activity { Activity }
-import ./calendar { Month, Monthly, Year }
+import ./calendar { Month, Year }
 import ./cash { earned, earned_in, payment_total, spent, spent_in }
 import ./flow { Flow }
 import ./harvest { Harvest, weight_a_year, weight_harvested }
 import ./household { Household, Milling }
 import ./loan { borrowed_in, repaid_in, yearly_burden }
-import ./measure { Quantity, kilogram }
+import ./measure { Quantity }
 import ./money { Money, Rate, riel_for }
 import ./rice { missing }
+import ./weight { MonthlySpecks, Specks, kilogram }
 
 // `outgoings` includes `extra_rice`, which is what it costs to make up for a poor harvest. Neither
 // it nor `income` includes loans.
@@ -18,7 +19,7 @@ pub data Outlook {
   income: Flow,
   outgoings: Flow,
   extra_rice: Flow,
-  rice_short: Monthly,
+  rice_short: MonthlySpecks,
   borrowed: Flow,
   repaid: Flow,
 }
@@ -30,13 +31,13 @@ spec fn extra_weight(family: Household, year: Year) -> Int {
 }
 
 // Rounds the running total and not each month, so that more rice never costs less.
-fn market_cost(weights: Monthly, price: Money, rate: Rate) -> Flow {
+fn market_cost(weights: MonthlySpecks, price: Money, rate: Rate) -> Flow {
   claim result.yearly == riel_for(price, rate, weights.sum(), kilogram)
   claim every at in 0..12 {
     if weights[at] == 0 { result.months[at] == 0 }
   }
 
-  var costs = calendar.nothing, bought: i128 = 0
+  var costs = calendar.nothing, bought: Specks = 0
   for at, weight in weights {
     invariant bought == weights[..at].sum()
       and costs.sum() == riel_for(price, rate, bought, kilogram)

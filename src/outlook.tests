@@ -5,6 +5,7 @@ import ./samples {
   buying, eating, farming_family, growing, household_of, kg, monthly, once, paddy, rice_family,
   rice_harvest, spending, takings, timing, units,
 }
+import ./weight { gram }
 
 test "the lean months are those after the stall closes" {
   normal = Outlook(farming_family(), :normal)
@@ -161,7 +162,7 @@ test "stored rice comes with the larger of one activity's two seasons" {
   expect Outlook(family, :normal).lean_months() == []
 
   poor = Outlook(family, :poor)
-  expect poor.rice_short.map(weight => weight / measure.gram)
+  expect poor.rice_short.map(weight => weight / gram)
     == [0, 0, 0, 0, 7000, 82_500, 85_250, 0, 0, 61_000, 0, 0]
   expect months_text(poor.lean_months()) == "May-Jul, Oct"
   expect poor.hardest_stretch()?.shortfall == 418_875

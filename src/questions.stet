@@ -7,13 +7,14 @@ import ./harvest { Harvest }
 import ./household { Household }
 import ./in_hand
 import ./loan { Interest, Loan, interest_text }
-import ./measure { Measure, Price, gram, kilogram, milligram, weight_text }
+import ./measure { Measure, Price }
 import ./money { Rate, riel_text }
 import ./outlook { Outlook }
 import ./rice
+import ./weight { Milligrams, gram, in_milligrams, kilogram, milligram, weight_text }
 
 // A question holds the figures that raised it, so an answer doesn't outlive them. They're
-// saved with the answer, and their weights are in milligrams.
+// saved with the answer.
 pub type Question =
   | activity(Id, name: Text, Doubt)
   | household(HouseholdDoubt)
@@ -29,15 +30,9 @@ pub fn Question.reads_as(self, name: Str, doubt: Doubt) -> Bool {
   self is :activity(_, own_name, own_doubt) and own_name == name and own_doubt == doubt
 }
 
-pub data Totals { used: i128 = 0, available: i128 = 0 }
-
-fn Totals.of(exact: Balance) -> Totals {
-  Totals { used: exact.used / milligram, available: exact.available / milligram }
-}
-
 pub type Doubt =
-  | overdrawn(Totals)
-  | unaccounted(Totals)
+  | overdrawn(Balance<Milligrams>)
+  | unaccounted(Balance<Milligrams>)
   | no_amount
   | no_price
   | odd_rice_price(riel_a_kg: i128, at_market: i128)
@@ -45,15 +40,15 @@ pub type Doubt =
   | poor_year_unasked
   | poor_year_better
   | entered_twice
-  | kept_food_lost(weight: i128)
+  | kept_food_lost(weight: Milligrams)
   | high_interest(Interest)
   // This is never raised. Only the answers of older files have it.
-  | also_overdrawn(Totals, earlier: Size)
-  | free_rice(weight: i128)
+  | also_overdrawn(Balance<Milligrams>, earlier: Size)
+  | free_rice(weight: Milligrams)
 
 pub type HouseholdDoubt =
-  | rice_overdrawn(Totals)
-  | rice_left_over(kept_or_bought: i128, eaten: i128)
+  | rice_overdrawn(Balance<Milligrams>)
+  | rice_left_over(kept_or_bought: Milligrams, eaten: Milligrams)
   | no_meals
   | odd_meals(grams_a_day: i128)
   | overspent(income: i128, outgoings: i128)
@@ -97,19 +92,19 @@ fn sale_doubt(crop: Harvest, family: Household) -> Doubt? {
 
 fn purchase_doubt(portion: Portion, price: Price, family: Household) -> Doubt? {
   if not price.amount.is_zero() { return rice_price_doubt(portion.measure, price, family) }
-  if portion.quantity.count == 0 { none } else { :free_rice(portion.yearly() / milligram) }
+  if portion.quantity.count == 0 { none } else { :free_rice(in_milligrams(portion.yearly())) }
 }
 
 fn unaccounted_doubt(crop: Harvest) -> Doubt? {
   (used, harvested) = (balance.of_harvest(crop).used, crop.harvested_in(:normal))
   if (harvested - used) * 100 <= harvested * unaccounted_percent { return none }
-  :unaccounted(Totals.of(Balance { used, available: harvested }))
+  :unaccounted(balance.for_question(Balance { used, available: harvested }))
 }
 
 // Rice that's lost needs no question, since the rice store shows it and it's costed.
 fn kept_food_doubt(crop: Harvest) -> Doubt? {
   lost = crop.kept_lost_in(:poor)
-  if lost > 0 and not crop.is_rice { :kept_food_lost(lost / milligram) } else { none }
+  if lost > 0 and not crop.is_rice { :kept_food_lost(in_milligrams(lost)) } else { none }
 }
 
 fn loss_doubt(subject: Activity, rate: Rate) -> Doubt? {
@@ -184,7 +179,7 @@ fn meal_doubts(family: Household) -> List<HouseholdDoubt> {
 
   to_eat = rice.kept(family) + rice.moved(family, :bought, :normal).yearly
   if exceeds_by(to_eat, eaten, rice_left_over_percent) {
-    doubts.push(:rice_left_over(to_eat / milligram, eaten / milligram))
+    doubts.push(:rice_left_over(in_milligrams(to_eat), in_milligrams(eaten)))
   }
 
   doubts
@@ -206,8 +201,8 @@ fn shortfall_doubt(family: Household, normal: Outlook) -> HouseholdDoubt? {
   :cash_runs_out(try held.runs_out, -held.lowest)
 }
 
-spec fn gives(figures: Totals, used: Int, available: Int) -> Bool {
-  figures.used == used / milligram and figures.available == available / milligram
+spec fn gives(figures: Balance<Milligrams>, used: Int, available: Int) -> Bool {
+  i128(figures.used) == used / milligram and i128(figures.available) == available / milligram
 }
 
 spec fn is_overdrawn(subject: Activity) -> Bool {
@@ -249,7 +244,7 @@ fn overdraft_question(subject: Activity) -> Question? {
   :harvest(crop) = subject.terms else return none
   figures = balance.of_harvest(crop)
   if figures.is_overdrawn() {
-    :activity(subject.id, subject.name, :overdrawn(Totals.of(figures)))
+    :activity(subject.id, subject.name, :overdrawn(balance.for_question(figures)))
   } else {
     none
   }
@@ -261,7 +256,7 @@ fn overdrawn_questions(family: Household) -> List<Question> {
   var raised = family.activities.filter_map(overdraft_question)
   all_rice = balance.of_rice(family)
   if all_rice.is_overdrawn() {
-    raised.push(:household(:rice_overdrawn(Totals.of(all_rice))))
+    raised.push(:household(:rice_overdrawn(balance.for_question(all_rice))))
   }
 
   raised
@@ -292,7 +287,7 @@ pub fn source_of(question: Question, family: Household) -> Size? {
   family.activities.find_where(subject => subject.id == id)
 }
 
-fn kg_text(milligrams: i128) -> Text { weight_text(milligrams * milligram) }
+fn kg_text(saved: Milligrams) -> Text { weight_text(saved.in_specks()) }
 
 fn Doubt.text(self) -> Text {
   match self {

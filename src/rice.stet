@@ -1,13 +1,14 @@
 // Follows the household's rice from all of its sources to all of its uses. Families harvest paddy
-// and eat milled rice, so every weight here is what it would come to once milled.
+// and eat milled rice, so every weight here is what it would come to once milled, in specks.
 part proofs/rice
 
 import ./activity { Activity, Portion, portion_weight, when_done }
-import ./calendar { Month, Monthly, Timing, Year, share_of }
+import ./calendar { Month, Timing, Year, share_of }
 import ./flow { Flow }
 import ./harvest { Harvest, weight_a_year, weight_harvested, weight_sold, when_sold }
 import ./household { Household, Milling }
-import ./measure { gram, milligram, weight_of }
+import ./measure { weight_of }
+import ./weight { Milligrams, MonthlySpecks, Specks, gram, in_milligrams, milligram }
 
 pub table Movement | title: Str {
   harvested        | "Harvested"
@@ -89,13 +90,13 @@ pub spec fn all_stored(family: Household) -> Int {
   family.activities.sum(subject => weight_stored(subject, family.milling))
 }
 
-pub fn milled(paddy: i128, milling: Milling) -> i128 {
+pub fn milled(paddy: Specks, milling: Milling) -> Specks {
   claim result == once_milled(paddy, milling)
 
   paddy * milling / 100
 }
 
-pub fn milled_portion(portion: Portion, milling: Milling) -> i128 {
+pub fn milled_portion(portion: Portion, milling: Milling) -> Specks {
   if portion.is_milled { portion.yearly() } else { milled(portion.yearly(), milling) }
 }
 
@@ -142,8 +143,8 @@ pub fn moved(family: Household, movement: Movement, year: Year) -> Flow {
   total
 }
 
-fn over_rice_harvests(family: Household, paddy: fn(Harvest) -> i128) -> i128 {
-  var total: i128 = 0
+fn over_rice_harvests(family: Household, paddy: fn(Harvest) -> Specks) -> Specks {
+  var total: Specks = 0
   for activity in family.activities {
     if activity.terms is :harvest(crop) and crop.is_rice {
       total += milled(paddy(crop), family.milling)
@@ -154,19 +155,19 @@ fn over_rice_harvests(family: Household, paddy: fn(Harvest) -> i128) -> i128 {
 }
 
 // The rice that's left from earlier years.
-pub fn stored(family: Household) -> i128 {
+pub fn stored(family: Household) -> Specks {
   claim result == all_stored(family) and result >= 0
 
   over_rice_harvests(family, crop => crop.measure.weigh(crop.stored))
 }
 
 // The rice that the family says it keeps to eat, which needn't be what its meals come to.
-pub fn kept(family: Household) -> i128 {
+pub fn kept(family: Household) -> Specks {
   over_rice_harvests(family, crop => crop.yearly(crop.kept))
 }
 
 // What's in the rice store at the end of each month, and what was needed but wasn't there.
-pub data Store { first_month: Month, left: Monthly, short: Monthly }
+pub data Store { first_month: Month, left: MonthlySpecks, short: MonthlySpecks }
 
 // How much more rice comes in than goes out in this month.
 spec fn net_in(month: Month, family: Household, year: Year) -> Int {
@@ -217,7 +218,7 @@ spec fn is_carried_into(at: Int, store: Store, net: Int) -> Bool {
   store.left[at] == max(before + net, 0) and store.short[at] == max(-(before + net), 0)
 }
 
-fn net_changes(family: Household, year: Year) -> Monthly {
+fn net_changes(family: Household, year: Year) -> MonthlySpecks {
   claim every month: Month { result[Int(month)] == net_in(month, family, year) }
   claim result.sum() == net_a_year(family, year)
 
@@ -232,7 +233,7 @@ fn net_changes(family: Household, year: Year) -> Monthly {
 
 // Rice from earlier years is what was left when the harvest came in, so it's added with the
 // harvest.
-fn with_stored(changes: Monthly, in_store: i128, harvest_month: Month) -> Monthly {
+fn with_stored(changes: MonthlySpecks, in_store: Specks, harvest_month: Month) -> MonthlySpecks {
   claim every month: Month {
     result[Int(month)] == changes[Int(month)] + if month == harvest_month { in_store } else { 0 }
   }
@@ -244,7 +245,7 @@ fn with_stored(changes: Monthly, in_store: i128, harvest_month: Month) -> Monthl
   total
 }
 
-fn run_from(first_month: Month, changes: Monthly) -> Store {
+fn run_from(first_month: Month, changes: MonthlySpecks) -> Store {
   claim every at in 0..12 { is_carried_into(at, result, changes[at]) }
   claim result.left[(Int(result.first_month) + 11) % 12] == changes.sum() + result.short.sum()
 
@@ -253,7 +254,7 @@ fn run_from(first_month: Month, changes: Monthly) -> Store {
   claim if Int(first_month) == low_point(changes, 11) { result.short.sum() == least }
 
   var store = Store { first_month, left: calendar.nothing, short: calendar.nothing }
-  var level: i128 = 0
+  var level: Specks = 0
   spec first = Int(first_month)
   for step in 0..12 {
     invariant level >= 0 and level == gain(changes, first, step) + store.short.sum()
@@ -279,7 +280,7 @@ fn run_from(first_month: Month, changes: Monthly) -> Store {
   store
 }
 
-fn least_short(preferred: Month, changes: Monthly) -> Store {
+fn least_short(preferred: Month, changes: MonthlySpecks) -> Store {
   claim every at in 0..12 { is_carried_into(at, result, changes[at]) }
   claim result.left[(Int(result.first_month) + 11) % 12] == changes.sum() + result.short.sum()
   claim result.short.sum() == max(-changes.sum(), 0)
@@ -307,8 +308,8 @@ fn first_months(harvest: Flow) -> List<Month> {
 }
 
 // What's harvested from this month on, until one that has no harvest.
-fn season_weight(harvest: Flow, first_month: Month) -> i128 {
-  var total: i128 = 0
+fn season_weight(harvest: Flow, first_month: Month) -> Specks {
+  var total: Specks = 0
   for step in 0..12 {
     amount = harvest.months[Int(first_month.plus(step))]
     if amount == 0 { break }
@@ -319,7 +320,7 @@ fn season_weight(harvest: Flow, first_month: Month) -> i128 {
 }
 
 // One unbroken season of one activity, in a normal year.
-data RiceSeason { first_month: Month, weight: i128 }
+data RiceSeason { first_month: Month, weight: Specks }
 
 fn rice_seasons(family: Household) -> List<RiceSeason> {
   family.activities.flat_map(activity => {
@@ -369,24 +370,18 @@ fn Store.short_months(self) -> List<Month> {
   Month.all.filter(month => @short[Int(month)] >= half_a_gram)
 }
 
-// The months in which there's no rice to eat, and how much they lack. It's saved with its answer,
-// so `lacking` is in milligrams.
-pub data Gap { months: List<Month>, lacking: i128 }
+// The months in which there's no rice to eat, and how much they lack.
+pub data Gap { months: List<Month>, lacking: Milligrams }
 
-// As its question reads, so that an answer doesn't depend on how the months were rounded.
-pub fn Gap.round_to_gram(edit self) {
-  if @lacking.checked_add(500) is some(raised) { @lacking = raised / 1000 * 1000 }
-}
-
+// It's to the gram, as its question reads, so that an answer doesn't depend on how the months were
+// rounded.
 fn Store.gap(self) -> Gap {
-  var gap = Gap { months: @short_months(), lacking: @short.sum() / milligram }
-  gap.round_to_gram()
-  gap
+  Gap { months: @short_months(), lacking: in_milligrams(@short.sum()).to_nearest_gram() }
 }
 
 // In `store`, rice from late in the year feeds its earlier months. This begins the year at a
 // harvest, with only what's left in store.
-fn run_from_harvest(start: Month, changes: Monthly, in_store: i128) -> Store {
+fn run_from_harvest(start: Month, changes: MonthlySpecks, in_store: Specks) -> Store {
   run_from(start, with_stored(changes, in_store, start))
 }
 
@@ -428,7 +423,7 @@ pub fn hidden_poor_gap(family: Household) -> Gap? {
 
 // What's short beyond the usual year's gap, in the first months that lack more than they usually
 // do. The two years are compared by their totals, since a shortage can move to other months.
-pub fn Store.short_beyond(self, usual: Store) -> Monthly {
+pub fn Store.short_beyond(self, usual: Store) -> MonthlySpecks {
   claim result.sum() == max(@short.sum() - usual.short.sum(), 0)
   claim every at in 0..12 { 0 <= result[at] <= max(@short[at] - usual.short[at], 0) }
 

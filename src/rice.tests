@@ -1,6 +1,6 @@
 import ./balance
 import ./harvest { Harvest }
-import ./measure { kilogram }
+import ./weight { kilogram }
 import ./samples { buying, eating, growing, household_of, monthly, paddy, timing, units }
 
 fn short_months(family: Household, year: Year) -> Text {

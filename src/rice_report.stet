@@ -1,18 +1,16 @@
 // The rice page: where the household's rice comes from and goes, month by month.
 import ./calendar { Month, Monthly, Year }
 import ./household { Household }
-import ./measure { kilogram, weight_text }
 import ./money { figure }
 import ./report { Report, TableRow }
 import ./rice { Movement }
-
-pub fn nearest_kg(weight: i128) -> i128 { (weight + kilogram / 2) / kilogram }
+import ./weight { MonthlySpecks, Specks, kilogram, nearest_kg, weight_text }
 
 // Rounds the running total and not each month, so that the months shown add up to the year shown.
-pub fn whole_kg(weights: Monthly) -> Monthly {
+pub fn whole_kg(weights: MonthlySpecks) -> Monthly {
   claim result.sum() == (weights.sum() + kilogram / 2) / kilogram
 
-  var rounded = calendar.nothing, total: i128 = 0
+  var rounded = calendar.nothing, total: Specks = 0
   for at, weight in weights {
     invariant total == weights[..at].sum() and rounded.sum() == nearest_kg(total)
 
@@ -24,7 +22,7 @@ pub fn whole_kg(weights: Monthly) -> Monthly {
 }
 
 // A shortage that rounds to nothing still makes a month lean, so it has to show.
-fn shortage_text(short: Monthly, at: Size) -> Text {
+fn shortage_text(short: MonthlySpecks, at: Size) -> Text {
   shown = whole_kg(short)[at]
   if shown == 0 and short[at] > 0 { "<1" } else { figure(shown) }
 }

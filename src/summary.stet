@@ -5,13 +5,12 @@ import ./currency { Currency, Exchange }
 import ./household { Household }
 import ./in_hand
 import ./interview { Interview }
-import ./measure { weight_text }
 import ./money { figure, total_text }
 import ./outlook { Outlook }
 import ./questions
 import ./report { Report, TableRow }
 import ./rice { Movement }
-import ./rice_report { nearest_kg }
+import ./weight { nearest_kg, weight_text }
 
 // The columns on each side of a chart's axis.
 const bar_width = 8

@@ -8,12 +8,12 @@ spec fn steps_to(at: Int, first: Int) -> Int {
 }
 
 // The total of the first so many months from January.
-spec fn total_by(changes: Monthly, months: Int) -> Int {
+spec fn total_by(changes: MonthlySpecks, months: Int) -> Int {
   if 0 <= months <= 12 { changes[..months].sum() } else { 0 }
 }
 
 // The total of so many months from `first`, which may run on past December.
-spec fn gain(changes: Monthly, first: Int, months: Int) -> Int {
+spec fn gain(changes: MonthlySpecks, first: Int, months: Int) -> Int {
   opaque
 
   claim if months == 0 and first <= 12 { result == 0 }
@@ -29,13 +29,13 @@ spec fn gain(changes: Monthly, first: Int, months: Int) -> Int {
   through_end - total_by(changes, first)
 }
 
-proof fn gain_grows(changes: Monthly, first: Int, months: Int, at: Int) {
+proof fn gain_grows(changes: MonthlySpecks, first: Int, months: Int, at: Int) {
   require 0 <= first < 12 and 0 <= at < 12 and steps_to(at, first) == months
   claim gain(changes, first, months + 1) == gain(changes, first, months) + changes[at]
 }
 
 // Of the months up to `last`, the one that begins with the running total at its lowest.
-spec fn low_point(changes: Monthly, last: Int) -> Int {
+spec fn low_point(changes: MonthlySpecks, last: Int) -> Int {
   claim 0 <= result <= max(last, 0)
   claim every at in 0..=last { total_by(changes, result) <= total_by(changes, at) }
 
@@ -45,7 +45,7 @@ spec fn low_point(changes: Monthly, last: Int) -> Int {
 }
 
 // A year that begins there never falls further behind than it ends.
-proof fn low_point_is_best(changes: Monthly, months: Int) {
+proof fn low_point_is_best(changes: MonthlySpecks, months: Int) {
   require 0 <= months <= 12
   claim gain(changes, low_point(changes, 11), months) >= min(changes.sum(), 0)
 
