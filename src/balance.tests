@@ -1,4 +1,5 @@
 import ./weight { kilogram }
+import ./rice_store
 import ./samples { buying, eating, growing, household_of, kg, monthly, paddy, units }
 
 test "a harvest is overdrawn by the smallest excess, unless the store covers it" {
@@ -19,7 +20,7 @@ test "meals are set against what's left after milling, and against what's bought
 
 test "rice is overdrawn just when the rice page shows a shortage" (family: Household) {
   total = of_rice(family)
-  expect rice.store(family, :normal).short.sum() == max(total.used - total.available, 0)
+  expect rice_store.of(family, :normal).short.sum() == max(total.used - total.available, 0)
 }
 
 type Kilograms = Int where 0 <= it <= 100

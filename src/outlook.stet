@@ -11,6 +11,7 @@ import ./loan { borrowed_in, repaid_in, yearly_burden }
 import ./measure { Quantity }
 import ./money { Money, Rate, riel_for }
 import ./rice { missing }
+import ./rice_store
 import ./weight { MonthlySpecks, Specks, kilogram }
 
 // `outgoings` includes `extra_rice`, which is what it costs to make up for a poor harvest. Neither
@@ -156,12 +157,12 @@ pub fn Outlook.new(family: Household, year: Year) -> Outlook {
     if result.extra_rice.months[at] > 0 { result.rice_short[at] > 0 }
   }
 
-  claim result.rice_short == rice.store(family, year).short
+  claim result.rice_short == rice_store.of(family, year).short
   claim result.rice_short.sum() == missing(family, year)
   claim are_loans_of(family, result.borrowed, result.repaid)
 
-  store = rice.store(family, year)
-  to_buy = store.short_beyond(rice.store(family, :normal))
+  store = rice_store.of(family, year)
+  to_buy = store.short_beyond(rice_store.of(family, :normal))
   extra_rice = market_cost(to_buy, family.rice_price, family.rate)
   outgoings = total_outgoings(family, year).plus(extra_rice)
   (income, (borrowed, repaid)) = (total_income(family, year), borrowed_and_repaid(family))

@@ -11,6 +11,7 @@ import ./measure { Measure, Price }
 import ./money { Rate, riel_text }
 import ./outlook { Outlook }
 import ./rice
+import ./rice_gaps { Gap }
 import ./weight { Milligrams, gram, in_milligrams, kilogram, milligram, weight_text }
 
 // A question holds the figures that raised it, so an answer doesn't outlive them. They're
@@ -54,9 +55,9 @@ pub type HouseholdDoubt =
   | overspent(income: i128, outgoings: i128)
   | underspent(income: i128, outgoings: i128)
   | no_market_price
-  | rice_runs_out(rice.Gap)
+  | rice_runs_out(Gap)
   | cash_runs_out(Month, shortfall: i128)
-  | poor_rice_runs_out(rice.Gap)
+  | poor_rice_runs_out(Gap)
 
 // Figures from memory are rough, so small gaps raise no question. Overdrawn produce has no margin.
 const unaccounted_percent = 10
@@ -264,8 +265,11 @@ fn overdrawn_questions(family: Household) -> List<Question> {
 
 fn other_questions(family: Household) -> List<Question> {
   var raised = slip_questions(family)
-  if rice.hidden_gap(family) is some(gap) { raised.push(:household(:rice_runs_out(gap))) }
-  if rice.hidden_poor_gap(family) is some(gap) { raised.push(:household(:poor_rice_runs_out(gap))) }
+  if rice_gaps.hidden_gap(family) is some(gap) { raised.push(:household(:rice_runs_out(gap))) }
+  if rice_gaps.hidden_poor_gap(family) is some(gap) {
+    raised.push(:household(:poor_rice_runs_out(gap)))
+  }
+
   for doubt in meal_doubts(family) { raised.push(:household(doubt)) }
   if family.rice_price.is_zero() { raised.push(:household(:no_market_price)) }
   normal = Outlook(family, :normal)
@@ -328,7 +332,7 @@ fn Doubt.text(self) -> Text {
   }
 }
 
-fn gap_text(gap: rice.Gap) -> Text {
+fn gap_text(gap: Gap) -> Text {
   "once milled, {kg_text(gap.lacking)} is lacking in {months_text(gap.months)}, counting from the "
     + "main harvest with only what's left in store. What does the family eat then?"
 }

@@ -4,6 +4,7 @@ import ./household { Household }
 import ./money { figure }
 import ./report { Report, TableRow }
 import ./rice { Movement }
+import ./rice_store
 import ./weight { MonthlySpecks, Specks, kilogram, nearest_kg, weight_text }
 
 // Rounds the running total and not each month, so that the months shown add up to the year shown.
@@ -28,7 +29,7 @@ fn shortage_text(short: MonthlySpecks, at: Size) -> Text {
 }
 
 fn add_year(edit page: Report, family: Household, year: Year) {
-  store = rice.store(family, year)
+  store = rice_store.of(family, year)
   columns = Movement.all.map(movement => whole_kg(rice.moved(family, movement, year).months))
   var rows: List<TableRow> = [
     TableRow {

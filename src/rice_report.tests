@@ -7,7 +7,7 @@ fn cells(line: report.Line) -> List<Text> { line.text.words().map(word => Text(w
 test "the page marks just the months that lack rice, in each year" (variation: Variation) {
   lines = of(variation.family()).lines
   for year in Year.all {
-    store = rice.store(variation.family(), year)
+    store = rice_store.of(variation.family(), year)
     heading = lines.find_where(line => line.text.starts_with(year.title)) else panic("no heading")
     for step in 0..12 {
       (month, line) = (store.first_month.plus(step), lines[heading + 2 + step])

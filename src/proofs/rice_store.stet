@@ -1,6 +1,6 @@
 // Why one of the twelve months always begins a rice year in which nothing more is short than the
 // whole year lacks.
-part of rice
+part of rice_store
 
 // How many months after `first` the month `at` comes.
 spec fn steps_to(at: Int, first: Int) -> Int {
