@@ -265,11 +265,9 @@ fn overdrawn_questions(family: Household) -> List<Question> {
 
 fn other_questions(family: Household) -> List<Question> {
   var raised = slip_questions(family)
-  if rice_gaps.hidden_gap(family) is some(gap) { raised.push(:household(:rice_runs_out(gap))) }
-  if rice_gaps.hidden_poor_gap(family) is some(gap) {
-    raised.push(:household(:poor_rice_runs_out(gap)))
-  }
-
+  gaps = rice_gaps.hidden_in(family)
+  if gaps.normal is some(gap) { raised.push(:household(:rice_runs_out(gap))) }
+  if gaps.poor is some(gap) { raised.push(:household(:poor_rice_runs_out(gap))) }
   for doubt in meal_doubts(family) { raised.push(:household(doubt)) }
   if family.rice_price.is_zero() { raised.push(:household(:no_market_price)) }
   normal = Outlook(family, :normal)
