@@ -3,10 +3,9 @@
 import io
 import json { Json }
 import system { Setting }
-import ./activity { no_id }
 import ./household { Household }
 import ./interview { Answer, Interview }
-import ./older_answers
+import ./older_files
 
 data Saved { household: Household, answers: List<Answer> = [], is_closed: Bool = false }
 Saved is Json { is_saved = true }
@@ -47,22 +46,12 @@ pub fn encode(interview: Interview) -> Text {
   json.pretty(json.encode(saved)) + "\n"
 }
 
-fn decode(contents: [u8]) -> Interview {
+pub fn decode(contents: [u8]) -> Interview {
   saved = json.decode_saved<Saved>(contents) catch e {
     fail FileError { message: "that file doesn't hold an interview: {e}" }
   }
 
-  // Older files have this weight to the milligram.
-  var answers = saved.answers
-  for edit answer in answers {
-    if edit answer.question is :household(:rice_runs_out(gap)) {
-      gap.lacking = gap.lacking.to_nearest_gram()
-    }
-  }
-
-  var loaded = Interview(saved.household, answers)
-  is_older = saved.household.activities.all(subject => subject.id == no_id)
-  if is_older { loaded = older_answers.placed(loaded) }
+  var loaded = older_files.upgrade(saved.household, saved.answers)
 
   // A file that was edited by hand may raise new questions, and then it stays open.
   if saved.is_closed { _ = loaded.close() }

@@ -6,8 +6,7 @@ part of questions
 pub type Question =
   | activity(Id, name: Text, Doubt)
   | household(HouseholdDoubt)
-  // The rest are never raised. They're in older files, and older_answers.stet gives them an
-  // activity.
+  // The rest are never raised. Only older files have them, and older_files.stet reads them.
   | about(activity: Text, Doubt)
   | also_about(activity: Text, Doubt, earlier: Size)
 

@@ -1,9 +1,29 @@
-// Older files have no ids. Their answers give an activity's name, and how many questions before
-// theirs read the same. This finds the activity that each of those answers is for.
-import ./activity { Activity }
+// Brings the answers that earlier builds saved up to date.
+import ./activity { Activity, no_id }
+import ./household { Household }
 import ./interview { Answer, Interview }
 import ./questions { Doubt, Question }
 
+// The interview that a file holds, whichever build wrote it.
+pub fn upgrade(household: Household, take answers: List<Answer>) -> Interview {
+  for edit answer in answers { round_late_rice(edit answer.question) }
+  loaded = Interview(household, answers)
+  if is_from_before_ids(household) { placed(loaded) } else { loaded }
+}
+
+// The question about a normal year's late rice once had its weight to the milligram.
+fn round_late_rice(edit question: Question) {
+  if edit question is :household(:rice_runs_out(gap)) {
+    gap.lacking = gap.lacking.to_nearest_gram()
+  }
+}
+
+fn is_from_before_ids(household: Household) -> Bool {
+  household.activities.all(subject => subject.id == no_id)
+}
+
+// Before activities had ids, an answer gave its activity's name, and how many questions before its
+// own read the same.
 data Place { name: Text, doubt: Doubt, earlier: Size }
 
 fn place_of(question: Question) -> Place? {
@@ -35,8 +55,9 @@ fn Place.waits_for(self, activities: [Activity], raised: [Question]) -> Question
   if raised.has(question) { none } else { question }
 }
 
-// An answer whose activity can't be told stays as it is, and never settles anything.
-pub fn placed(take older: Interview) -> Interview {
+// Gives each answer to the activity that it's for. One whose activity can't be told stays as it is,
+// and never settles anything.
+fn placed(take older: Interview) -> Interview {
   raised = older.questions()
   var answers = older.answers
   for edit answer in answers {
