@@ -70,10 +70,26 @@ pub fn Outlook.year_end(self) -> i128 {
   @income.yearly - @outgoings.yearly + @borrowed.yearly - @repaid.yearly
 }
 
-// What's borrowed isn't counted here, since it doesn't stop a month from being lean.
-pub fn Outlook.is_lean(self, month: Month) -> Bool {
-  @left_over(month) < @repaid.months[Int(month)] or @lacks_rice(month)
+pub type LeanReason = cash | cash_and_rice | loan | loan_and_rice | rice
+
+// A loan is a reason only if the month has enough cash before its repayments.
+table reason_for(lacks_cash: Bool, cannot_repay: Bool, lacks_rice: Bool) -> LeanReason? {
+  true  | _     | true  => :cash_and_rice
+  true  | _     | false => :cash
+  false | true  | true  => :loan_and_rice
+  false | true  | false => :loan
+  false | false | true  => :rice
+  false | false | false => none
 }
+
+// Returns none for a good month. What's borrowed isn't counted here, since it doesn't stop a month
+// from being lean.
+pub fn Outlook.lean_reason(self, month: Month) -> LeanReason? {
+  left = @left_over(month)
+  reason_for(left < 0, left < @repaid.months[Int(month)], @lacks_rice(month))
+}
+
+pub fn Outlook.is_lean(self, month: Month) -> Bool { @lean_reason(month) is not none }
 
 pub fn Outlook.lean_months(self) -> List<Month> {
   claim every month: Month {

@@ -6,7 +6,7 @@ import ./household { Household }
 import ./in_hand
 import ./interview { Interview }
 import ./money { figure, total_text }
-import ./outlook { Outlook }
+import ./outlook { LeanReason, Outlook }
 import ./questions
 import ./report { Report, TableRow }
 import ./rice { Movement }
@@ -67,13 +67,12 @@ fn bar(left_over: i128, largest: i128) -> Text {
     + " ".repeat(bar_width - above)
 }
 
-table lean_reason(lacks_cash: Bool, cannot_repay: Bool, lacks_rice: Bool) -> Str {
-  true  | _     | true  => "lean: cash, rice"
-  true  | _     | false => "lean: cash"
-  false | true  | true  => "lean: loan, rice"
-  false | true  | false => "lean: loan"
-  false | false | true  => "lean: rice"
-  false | false | false => ""
+table lean_text(reason: LeanReason) -> Str {
+  :cash          => "lean: cash"
+  :cash_and_rice => "lean: cash, rice"
+  :loan          => "lean: loan"
+  :loan_and_rice => "lean: loan, rice"
+  :rice          => "lean: rice"
 }
 
 fn left_over_by_month(outlook: Outlook) -> Monthly {
@@ -89,11 +88,10 @@ fn add_months(edit page: Report, outlook: Outlook, year: Year, largest: i128, ex
   )
   var rows: List<TableRow> = [TableRow { cells: ["", "Cash in", "Cash out", "Left over"] }]
   for at, month in Month.all {
-    left = outlook.left_over(month)
-    reason = lean_reason(left < 0, left < outlook.repaid.months[at], outlook.lacks_rice(month))
+    reason = if outlook.lean_reason(month) is some(why) { lean_text(why) } else { "" }
     rows.push(TableRow {
       cells: [Text(month.label())] + columns.map(column => column[at]),
-      remark: "{bar(left, largest)} {reason}",
+      remark: "{bar(outlook.left_over(month), largest)} {reason}",
       tone: if outlook.is_lean(month) { :alert } else { :plain },
     })
   }
