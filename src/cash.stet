@@ -4,7 +4,7 @@ import ./activity { Activity, Cost, Payment, portion_weight, when_done }
 import ./calendar { Month, Timing, Year, sevenths_a_year, share_of }
 import ./flow { Flow }
 import ./harvest { Harvest, weight_sold, when_sold }
-import ./measure { Quantity, price_of }
+import ./measure { price_of }
 import ./money { Money, Rate, riel_for }
 
 // What the family's own words come to. These share none of the code that they judge, and they never
@@ -108,25 +108,6 @@ pub fn income(activity: Activity, year: Year, rate: Rate) -> Flow {
     :harvest(crop) => sales(crop, year, rate)
     :takings(payment) => repeated(payment.amount_in(year), payment.timing, rate)
     :spending(_) | :rice_eaten(_) | :rice_bought(_, _) | :loan(_) => Flow.nothing()
-  }
-}
-
-// However much is kept, stored or set aside, no month of either year has a riel more for it.
-pub proof fn kept_produce_is_not_income(
-  first: Activity,
-  second: Activity,
-  crop: Harvest,
-  kept: Quantity,
-  stored: Quantity,
-  set_aside: Quantity,
-  year: Year,
-  rate: Rate,
-) {
-  require first.terms == :harvest(crop)
-  require second.terms == :harvest(Harvest { ..crop, kept, stored, set_aside })
-
-  claim if income(first, year, rate) returns before {
-    if income(second, year, rate) returns after { before == after }
   }
 }
 

@@ -47,7 +47,7 @@ test "a daily catch is sold on each day of its season" {
     ..paddy(),
     is_rice: false,
     timing: timing(:day, "feb-mar"),
-    sold: Quantity { count: 1.5, unit: :kg },
+    sold: measure.Quantity { count: 1.5, unit: :kg },
     price: measure.Price { amount: samples.amount("$2"), per: :kg },
     sale_season: none,
   }

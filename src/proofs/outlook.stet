@@ -2,18 +2,16 @@
 // richer, a loan is never a gain, and a month is lean just when it's short.
 part of outlook
 
-// The household, if one of its harvests were told in another way.
-spec fn retells(second: Household, first: Household, at: Size, crop: Harvest) -> Bool {
+// Whether two households are the same apart from one activity.
+spec fn differ_only_at(at: Size, first: Household, second: Household) -> Bool {
   at < first.activities.size
+    and at < second.activities.size
     and identical(second, Household { ..first, activities: second.activities })
-    and identical(second.activities, first.activities.with_item_at(at, Activity {
-      ..first.activities[at],
-      terms: :harvest(crop),
-    }))
+    and identical(second.activities, first.activities.with_item_at(at, second.activities[at]))
 }
 
 // However much of a harvest is kept, stored or set aside, the household has not a riel more income
-// in any month of either year.
+// in any month of either year, whatever the harvest is then called or costs.
 pub proof fn kept_produce_is_not_household_income(
   first: Household,
   second: Household,
@@ -25,8 +23,9 @@ pub proof fn kept_produce_is_not_household_income(
   year: Year,
   month: Month,
 ) {
-  require retells(second, first, at, Harvest { ..crop, kept, stored, set_aside })
+  require differ_only_at(at, first, second)
   require first.activities[at].terms == :harvest(crop)
+  require second.activities[at].terms == :harvest(Harvest { ..crop, kept, stored, set_aside })
 
   claim if Outlook(first, year) returns before {
     if Outlook(second, year) returns after {
@@ -58,8 +57,13 @@ pub proof fn a_worse_harvest_is_never_richer(
   crop: Harvest,
   less: Quantity,
 ) {
-  require retells(second, first, at, Harvest { ..crop, in_poor_year: :instead(less) })
+  require differ_only_at(at, first, second)
   require first.activities[at].terms == :harvest(crop)
+  require identical(second.activities[at], Activity {
+    ..first.activities[at],
+    terms: :harvest(Harvest { ..crop, in_poor_year: :instead(less) }),
+  })
+
   require weight_a_year(crop, less) <= weight_harvested(crop, :poor)
 
   claim if Outlook(first, :poor) returns before {
