@@ -1,6 +1,6 @@
 // budget FILE [--summary] [--dollars]
 //
-// Interviews a household about its year. The interview is saved in FILE after each answer, and if
+// Interviews a household about its year. The interview is saved in FILE after each entry, and if
 // FILE is already there, it carries on from it.
 import cli
 import io

@@ -102,7 +102,7 @@ test "the summary is printed in dollars only with --dollars" with scenarios {
   })
 }
 
-test "an answer survives however the program is stopped" with scenarios {
+test "an entry survives however the program is stopped" with scenarios {
   scenarios.run(main, autostart: false, () => {
     program = start("Who is the head")
     press(program, "Sok\r", "Which village")
@@ -422,7 +422,7 @@ test "a file that can't be read isn't taken for a new interview" with scenarios 
   })
 }
 
-test "two copies on one file don't overwrite each other" with scenarios {
+test "two runs on one file don't overwrite each other" with scenarios {
   scenarios.run(main, autostart: false, () => {
     (first, second) = (start("Who is the head"), start("Who is the head"))
     first.type_text("Sok\r{escape}q")

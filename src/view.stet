@@ -1,5 +1,6 @@
-// What the screen shows, and what each key does. This runs again after every key, so the state is
-// changed only inside handlers.
+// The frame around every screen, and the two that only show a report. The other screens have their
+// keys in home_view.stet, form_view.stet and questions_view.stet. This runs again after every key,
+// so the state is changed only inside handlers.
 import extra/term_ui as ui
 import extra/tui { Style }
 import ./app { App }
