@@ -36,6 +36,34 @@ fn saved_text(path: Str, field: Str) -> Text? {
 
 fn saved_name() -> Text? { saved_text("sok.json", "name") }
 
+test "the interview in README.md prints the lean months that it shows" with scenarios {
+  scenarios.run(main, autostart: false, () => {
+    program = start("Who is the head")
+    press(program, "Sok\r{escape}", "Sok · 5 people")
+    press(program, "arWet rice\r\r\r\rnov\r40\r30\r", "still in store")
+    press(program, "\r34\r\r8\r1100r/kg\r{escape}", "40 sacks once, Nov")
+    press(program, "ae\r\r\r\r\r11\r", "11 cans a day")
+    press(program, "atWages\r4dec-may\r$100\r$80\r{escape}", "$100 a month, Dec-May")
+    press(program, "asFood\r1\r7000r\r{escape}", "7,000r a day")
+    press(program, "c", "[ ] Wet rice: 2,100 kg is sold")
+    press(program, "\rA brother gave two sacks\r{escape}", "No open questions")
+    program.type_text("c{escape}q")
+    expect program.wait_for_exit(5s) == 0
+    expect run_command("sok.json --summary").stdout.starts_with("""
+      Sok · 5 people · $1 = 4,000r
+
+      Lean months
+      Normal year: Jun-Oct
+        To save or borrow: 1,071,000r ($268), to cover Jun-Oct
+        The year ends 285,000r ($71) ahead
+      Poor year: Jun-Nov
+        To save or borrow: 1,390,375r ($348), to cover Jun-Nov
+        Rice is short by 43.75 kg, in Oct
+        The year ends 744,375r ($186) behind
+      """)
+  })
+}
+
 test "an interview is saved at the end, and carries on from there" with scenarios {
   scenarios.run(main, autostart: false, () => {
     first = start("Who is the head")
